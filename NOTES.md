@@ -1,0 +1,22 @@
+# Notes
+
+## Open questions about the spec
+- **How often is "often enough"?** It's the heap's `patience`, 32 unless its maker says otherwise. A request is overtaken each time that a later one gets a block while it waits. With 0, it claims as soon as it has to wait.
+- **What if other claims leave no stretch that's long enough?** Claims never overlap, and they're made in order of arrival. So that request waits for an older claim to end, and nobody behind it claims first, even if there's room for a shorter stretch. Otherwise small claims could starve it as small blocks did.
+- **What is a request without a claim waiting on?** The report gives the blocks in the stretch that it would claim now. If the claims leave it no stretch, the report gives the blocks that hold up those claims.
+- **What if a stretch never drains?** A claim doesn't move. Its request is served elsewhere if room appears, and otherwise waits until its deadline or a cancel. So a worker that waits while it holds a block can deadlock with a claim on that block, and should set a deadline.
+
+## Rules that must always hold
+1. No two live blocks share a byte, and every block lies inside the heap.
+2. No new block is placed inside a stretch that another request has claimed.
+3. A request that has been overtaken often enough claims the stretch with the fewest live bytes that could hold it.
+4. A claimant is served as soon as its stretch is empty, unless it was served elsewhere sooner. Nobody waits while there's room that they may use.
+5. A canceled or expired request holds no bytes and leaves no claim behind.
+6. A free wakes only the threads that it has served.
+7. The report shows exactly the blocks that each waiter is still waiting on.
+
+## Other rules
+- A stretch is exactly as long as its request. Of a block that crosses its edge, only the bytes inside count as its live bytes, but the claimant waits for the whole block.
+- "Elsewhere" may overlap the claimant's own stretch, though never another's.
+- Freed room goes first to the claimants whose stretches it empties, and then to the oldest waiter that fits.
+- A request for less than a byte, or for more than the whole heap, is refused at once.
