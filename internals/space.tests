@@ -1,0 +1,61 @@
+fn Space.place(edit self, number: Int, size: Size) -> Block {
+  @allocate(number, size) else panic("there's room")
+}
+
+test "holes merge, in whichever order their blocks are freed" {
+  var space = Space.new(30)
+  blocks = [space.place(1, 10), space.place(2, 10), space.place(3, 10)]
+  expect space.allocate(4, 1) is none
+
+  for index in each([0, 1, 2], [0, 2, 1], [1, 0, 2], [2, 1, 0]) { space.free(blocks[index]) }
+  expect space.used == 0 and space.place(4, 30).offset == 0
+}
+
+test "a freed block isn't mistaken for the one that takes its place" {
+  var space = Space.new(10)
+  first = space.place(1, 10)
+  space.free(first)
+  expect not space.is_live(first)
+
+  second = space.place(2, 10)
+  expect space.is_live(second) and not space.is_live(first)
+}
+
+test "a steady turnover of blocks needs no more segments" {
+  var space = Space.new(100)
+  for number in 1..1000 { space.free(space.place(number, 1 + number % 100)) }
+  expect space.segments.size == 3
+}
+
+test "the smallest and the largest heaps work" {
+  var empty = Space.new(0), huge = Space.new(1 << 56)
+  expect empty.allocate(1, 1) is none
+  expect huge.place(1, (1 << 56) - 1).offset == 0 and huge.place(2, 1).offset == (1 << 56) - 1
+}
+
+type Step = allocate(u8) | free(u8)
+
+test "blocks never overlap, and only a lack of room refuses one" (steps: List<Step>) {
+  var space = Space.new(300), is_used = List.filled(300, false), live = List<Block>()
+  for index, step in steps {
+    match step {
+      :allocate(pick) => {
+        size = 1 + Int(pick) % 100
+        placed = space.allocate(index + 1, size)
+        expect (placed is not none)
+          == is_used.split_where(byte => byte).any(run => run.size >= size)
+        block = placed else continue
+        expect block.size == size and not is_used[block.offset..block.offset + size].has(true)
+        is_used[block.offset..block.offset + size].fill(true)
+        live.push(block)
+      }
+      :free(pick) => if not live.is_empty() {
+        block = live.remove(Int(pick) % live.size)
+        space.free(block)
+        is_used[block.offset..block.offset + block.size].fill(false)
+      }
+    }
+
+    expect space.used == is_used.count(byte => byte)
+  }
+}
