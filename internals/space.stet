@@ -47,6 +47,9 @@ pub fn Space.allocate(edit self, number: Int, size: Size) -> Block? {
   @occupy(id, number)
 }
 
+// Returns the largest size that `allocate` would place.
+pub fn Space.room(self) -> Size { @bins.largest() }
+
 pub fn Space.is_live(self, block: Block) -> Bool {
   @segments.get(block.segment) is some(segment)
     and segment.number == block.number

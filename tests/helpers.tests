@@ -1,0 +1,18 @@
+import ../allocator { Allocator, Block }
+
+pub fn served(edit heap: Allocator, size: Int) -> Block {
+  :served(block) = heap.request(size) else panic("{size} bytes should fit at once")
+  block
+}
+
+pub fn waiting(edit heap: Allocator, size: Int) -> Int {
+  :waiting(number) = heap.request(size) else panic("{size} bytes should have to wait")
+  number
+}
+
+// Asks for blocks that together fill an empty heap, so that they lie in this order.
+pub fn fill(edit heap: Allocator, sizes: [Int]) -> List<Block> {
+  sizes.map(size => served(edit heap, size))
+}
+
+pub fn numbers(blocks: [Block]) -> List<Int> { blocks.map(block => block.number) }
