@@ -7,6 +7,13 @@ type Choice { start: Size, free: Int }
 
 pub fn Stretch.size(self) -> Size { @end - @start }
 
+// Returns the bytes that are in both, or none if they share no byte.
+pub fn Stretch.overlap(self, other: Stretch) -> Stretch? {
+  start = max(@start, other.start)
+  end = min(@end, other.end)
+  if start < end { Stretch { start, end } } else { none }
+}
+
 // Returns the stretch of `size` bytes that lies inside one of the regions and has the most free
 // bytes, or none if no region is that long. Both lists are in order of address, without overlaps,
 // and each hole lies inside a region.
