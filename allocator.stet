@@ -59,7 +59,7 @@ pub fn Allocator.free(edit self, block: Block) -> List<Block> fails NotLive {
   if not @space.is_live(block) { fail NotLive { number: block.number } }
 
   var served = List<Block>()
-  @space.free(block)
+  @space.free(block, edit served)
   @settle(edit served)
   served
 }

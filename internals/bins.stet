@@ -85,6 +85,17 @@ pub fn Bins.largest(self) -> Size {
   @heaps[word * 64 + highest_bit(@used_bins[word])][0].size
 }
 
+// Returns the id of every hole, in no particular order.
+pub fn Bins.ids(self) -> List<u32> {
+  var ids = List<u32>(), bin = 0
+  while @used_bin_after(bin) is some(next) {
+    for entry in @heaps[next] { ids.push(entry.id) }
+    bin = next
+  }
+
+  ids
+}
+
 fn Bins.used_bin_after(self, bin: Bin) -> Int? {
   word = bin >> 6
   later_bins = @used_bins[word] & bits_above(bin & 63)

@@ -39,6 +39,8 @@ test "it agrees with a plain list of sizes" (seed: u32) {
     }
   }
 
+  expect bins.ids().map(id => sizes[id]).sorted() == sizes.filter(size => size > 0).sorted()
+
   // Taking out the largest each time reaches every level of the heaps.
   for size in reverse sizes.filter(size => size > 0).sorted() {
     expect bins.largest() == size

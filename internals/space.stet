@@ -1,6 +1,8 @@
 // Which bytes of the heap are in use. The heap is a chain of segments in order of address, and each
-// is a block or a hole. No two holes are neighbors.
+// is a block or a hole. No two holes are neighbors, and no hole holds the whole of a claim.
 import ./bins { Bins }
+import ./claims { Claims }
+import ./stretches { Stretch }
 
 // The chain is a ring that starts and ends at this segment, which has no bytes.
 const edge: u32 = 0
@@ -21,30 +23,37 @@ pub Block is Equal
 
 type Segment { start: Size, end: Size, number: Int, previous: u32, next: u32 }
 
+// A hole that would hold a claimant's block, partly inside that claimant's own stretch.
+type Opening { number: Int, hole: u32 }
+
 pub type Space {
   pub readonly capacity: Size,
   pub readonly used: Size = 0,
   segments: List<Segment>,
   spare_ids: List<u32> = [],
+  // Each hole is listed by the size of its unclaimed part, and not at all if it has none.
   bins: Bins = Bins.new(),
+  claims: Claims,
+  openings: List<Opening> = [],
 }
 
 pub fn Space.new(capacity: Size) -> Space {
   ring = Segment { start: 0, end: 0, number: edge_number, previous: edge, next: edge }
-  var space = Space { capacity, segments: [ring] }
+  var space = Space { capacity, segments: [ring], claims: Claims.new(capacity) }
   if capacity > 0 { space.list_hole(space.insert_hole(edge, 0, capacity)) }
   space
 }
 
-// Places a block, or returns none if there's no room for it.
+// Places a block outside every claim, or returns none if there's no room for it.
 pub fn Space.allocate(edit self, number: Int, size: Size) -> Block? {
   require number > 0, size > 0
 
   id = try @bins.find(size)
-  @bins.remove(id)
-  start = @segments[id].start
-  @split_tail(id, start + size)
-  @occupy(id, number)
+  start = @listed_part(id).start
+  @unlist_hole(id)
+  block = @carve(id, number, Stretch { start, end: start + size })
+  if block.segment != id { @list_hole(id) }
+  block
 }
 
 // Returns the largest size that `allocate` would place.
@@ -57,7 +66,9 @@ pub fn Space.is_live(self, block: Block) -> Bool {
     and segment.end == block.offset + block.size
 }
 
-pub fn Space.free(edit self, block: Block) {
+// Frees a block. Each claimed stretch that this empties becomes its claimant's block, which is
+// added to `served`.
+pub fn Space.free(edit self, block: Block, edit served: List<Block>) {
   require @is_live(block)
 
   id = block.segment
@@ -66,27 +77,101 @@ pub fn Space.free(edit self, block: Block) {
   @segments[id].number = hole_number
   if @is_hole(previous) { @segments[id].start = @remove_hole(previous).start }
   if @is_hole(next) { @segments[id].end = @remove_hole(next).end }
-  @list_hole(id)
+  if @has_claims() {
+    for emptied in @claims.remove_inside(@bounds(id)) {
+      served.push(@carve(id, emptied.number, emptied.stretch))
+    }
+  }
+
+  if @is_hole(id) { @list_hole(id) }
 }
+
+// Claims the stretch with the fewest live bytes for a request that doesn't fit, or returns none if
+// the other claims leave no stretch that long. It takes time in proportion to the holes and claims.
+pub fn Space.add_claim(edit self, number: Int, size: Size) -> Stretch? {
+  require size > @room()
+
+  if size > @claims.widest_gap { return none }
+  var ids = @bins.ids()
+  ids.sort_by_int(id => @segments[id].start)
+  holes = ids.map(id => @listed_part(id))
+  stretch = stretches.emptiest(@claims.gaps(), holes, size) else panic("the widest gap holds it")
+  @claims.add(number, stretch)
+  for index, hole in holes {
+    if hole.overlap(stretch) is not none { @relist_hole(ids[index]) }
+  }
+
+  stretch
+}
+
+// Ends the claim on a stretch, so that any request may use its holes.
+pub fn Space.remove_claim(edit self, stretch: Stretch) {
+  [removed] = @claims.remove_inside(stretch) else panic("the stretch is one claim")
+  var id = removed.hole else return
+  while @segments[id].start > stretch.start { id = @segments[id].previous }
+  while id != edge and @segments[id].start < stretch.end {
+    if @is_hole(id) { @relist_hole(id) }
+    id = @segments[id].next
+  }
+}
+
+// Returns the lowest number among the claimants that would fit with the help of their own stretch.
+// Once that claim is removed, `allocate` has room for it.
+pub fn Space.oldest_opening(self) -> Int? { @openings.min_by(opening => opening.number)?.number }
+
+fn Space.has_claims(self) -> Bool { not @claims.all.is_empty() }
 
 fn Space.is_hole(self, id: u32) -> Bool { @segments[id].number == hole_number }
 
-fn Space.list_hole(edit self, id: u32) { @bins.add(id, @segments[id].end - @segments[id].start) }
-
-// Turns a hole that isn't listed into a block.
-fn Space.occupy(edit self, id: u32, number: Int) -> Block {
-  Segment { start, end, .. } = @segments[id]
-  @segments[id].number = number
-  @used += end - start
-  Block { number, offset: start, size: end - start, segment: id }
+fn Space.bounds(self, id: u32) -> Stretch {
+  Stretch { start: @segments[id].start, end: @segments[id].end }
 }
 
-// Makes a segment end at `at`, and lists the rest of it as a hole.
-fn Space.split_tail(edit self, id: u32, at: Size) {
-  end = @segments[id].end
-  if at == end { return }
-  @segments[id].end = at
-  @list_hole(@insert_hole(id, at, end))
+// Returns the part of a hole that the bins know of.
+fn Space.listed_part(self, id: u32) -> Stretch {
+  if not @has_claims() { return @bounds(id) }
+  @claims.unclaimed_part(@bounds(id)) else panic("a hole in the bins has an unclaimed part")
+}
+
+// A hole has to be listed anew whenever its bounds change, or the claims that overlap it do.
+fn Space.list_hole(edit self, id: u32) {
+  hole = @bounds(id)
+  if not @has_claims() {
+    @bins.add(id, hole.size())
+    return
+  }
+
+  if @claims.unclaimed_part(hole) is some(part) { @bins.add(id, part.size()) }
+  edit openings = @openings
+  @claims.note_hole(id, hole, number => openings.push(Opening { number, hole: id }))
+}
+
+fn Space.unlist_hole(edit self, id: u32) {
+  @bins.remove(id)
+  if not @openings.is_empty() { @openings.retain(opening => opening.hole != id) }
+}
+
+fn Space.relist_hole(edit self, id: u32) {
+  @unlist_hole(id)
+  @list_hole(id)
+}
+
+// Makes a block out of part of a hole that isn't listed. What lies before the block is listed as a
+// new hole. What lies after it keeps the id, and is left for the caller to list or carve again.
+fn Space.carve(edit self, id: u32, number: Int, part: Stretch) -> Block {
+  Segment { start, end, .. } = @segments[id]
+  if start < part.start { @list_hole(@split_front(id, part.start)) }
+  segment = if part.end < end { @split_front(id, part.end) } else { id }
+  @segments[segment].number = number
+  @used += part.size()
+  Block { number, offset: part.start, size: part.size(), segment }
+}
+
+// Moves a hole's bytes before `at` to a new hole, and returns that.
+fn Space.split_front(edit self, id: u32, at: Size) -> u32 {
+  Segment { start, previous, .. } = @segments[id]
+  @segments[id].start = at
+  @insert_hole(previous, start, at)
 }
 
 // Links in a hole after `previous`, without listing it.
@@ -102,7 +187,7 @@ fn Space.insert_hole(edit self, previous: u32, start: Size, end: Size) -> u32 {
 
 fn Space.remove_hole(edit self, id: u32) -> Segment {
   hole = @segments[id]
-  @bins.remove(id)
+  @unlist_hole(id)
   @segments[hole.previous].next = hole.next
   @segments[hole.next].previous = hole.previous
   @spare_ids.push(id)

@@ -2,19 +2,26 @@ fn Space.place(edit self, number: Int, size: Size) -> Block {
   @allocate(number, size) else panic("there's room")
 }
 
+// Frees a block, and returns the number and offset of each claimant's block that this makes.
+fn Space.release(edit self, block: Block) -> ignorable List<(Int, Int)> {
+  var served = List<Block>()
+  @free(block, edit served)
+  served.map(each => (each.number, each.offset))
+}
+
 test "holes merge, in whichever order their blocks are freed" {
   var space = Space.new(30)
   blocks = [space.place(1, 10), space.place(2, 10), space.place(3, 10)]
   expect space.allocate(4, 1) is none
 
-  for index in each([0, 1, 2], [0, 2, 1], [1, 0, 2], [2, 1, 0]) { space.free(blocks[index]) }
+  for index in each([0, 1, 2], [0, 2, 1], [1, 0, 2], [2, 1, 0]) { space.release(blocks[index]) }
   expect space.used == 0 and space.place(4, 30).offset == 0
 }
 
 test "a freed block isn't mistaken for the one that takes its place" {
   var space = Space.new(10)
   first = space.place(1, 10)
-  space.free(first)
+  space.release(first)
   expect not space.is_live(first)
 
   second = space.place(2, 10)
@@ -23,7 +30,7 @@ test "a freed block isn't mistaken for the one that takes its place" {
 
 test "a steady turnover of blocks needs no more segments" {
   var space = Space.new(100)
-  for number in 1..1000 { space.free(space.place(number, 1 + number % 100)) }
+  for number in 1..1000 { space.release(space.place(number, 1 + number % 100)) }
   expect space.segments.size == 3
 }
 
@@ -31,6 +38,27 @@ test "the smallest and the largest heaps work" {
   var empty = Space.new(0), huge = Space.new(1 << 56)
   expect empty.allocate(1, 1) is none
   expect huge.place(1, (1 << 56) - 1).offset == 0 and huge.place(2, 1).offset == (1 << 56) - 1
+}
+
+test "a claim's holes can't be used until it's removed" {
+  var space = Space.new(50)
+  blocks = List.filled_by(5, index => space.place(index + 1, 10))
+  space.release(blocks[1])
+  space.release(blocks[3])
+  expect space.add_claim(6, 25) == Stretch { start: 10, end: 35 }
+  expect space.room() == 5 and space.add_claim(7, 16) is none
+
+  space.remove_claim(Stretch { start: 10, end: 35 })
+  expect [space.place(8, 10).offset, space.place(9, 10).offset].sorted() == [10, 30]
+}
+
+test "one free can empty several claims, and leave part of another" {
+  var space = Space.new(100)
+  block = space.place(1, 70)
+  _ = space.place(2, 30)
+  for number in 3..6 { _ = space.add_claim(number, 30) }
+  expect space.release(block) == [(3, 0), (4, 30)]
+  expect space.room() == 0 and space.used == 90
 }
 
 type Step = allocate(u8) | free(u8)
@@ -51,7 +79,7 @@ test "blocks never overlap, and only a lack of room refuses one" (steps: List<St
       }
       :free(pick) => if not live.is_empty() {
         block = live.remove(Int(pick) % live.size)
-        space.free(block)
+        space.release(block)
         is_used[block.offset..block.offset + block.size].fill(false)
       }
     }
