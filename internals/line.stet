@@ -3,6 +3,7 @@
 // One that leaves keeps its position until the line is compacted. A tree over the positions finds
 // the oldest waiter that fits a hole, and counts how often one was overtaken, in logarithmic time.
 // So a free doesn't look at the waiters that it can't help.
+import ./stretches { Stretch }
 
 const min_width = 32
 
@@ -15,6 +16,7 @@ pub type Position = Size
 pub type Waiter {
   pub readonly number: Int,
   pub readonly size: Size,
+  pub readonly claimed: Stretch? = none,
   // Corrects the counts that `overtaken` adds up, which don't begin when this waiter joins.
   overtaken_offset: Int,
 }
@@ -28,6 +30,9 @@ pub type Line {
   // Node 1 is the root, node n has children 2n and 2n + 1, and the second half are the leaves.
   tree: List<Node> = List.filled(2 * min_width, Node {}),
   served_on_arrival: Int = 0,
+  // The waiters before this position have claims, and the rest don't. It's a waiter's position, or
+  // else the end of the line.
+  claim_turn: Position = 0,
 }
 
 pub fn Line.new() -> Line { Line {} }
@@ -49,6 +54,19 @@ pub fn Line.leave(edit self, position: Position, was_served: Bool) {
 
   @set_leaf(position, Node { served: Int(was_served) })
   @size -= 1
+  @skip_vacant_turns()
+}
+
+// Returns the oldest waiter that has no claim. Nobody behind it has been overtaken more often.
+pub fn Line.next_to_claim(self) -> Position? {
+  if @claim_turn < @waiters.size { @claim_turn } else { none }
+}
+
+// Records the stretch that `next_to_claim` has claimed, and passes the turn on.
+pub fn Line.record_claim(edit self, stretch: Stretch) {
+  @waiters[@claim_turn].claimed = stretch
+  @claim_turn += 1
+  @skip_vacant_turns()
 }
 
 pub fn Line.at(self, position: Position) -> Waiter { @waiters[position] }
@@ -92,6 +110,10 @@ fn Line.is_waiting(self, position: Position) -> Bool {
   position < @waiters.size and @tree[@width() + position].smallest != vacant
 }
 
+fn Line.skip_vacant_turns(edit self) {
+  while @claim_turn < @waiters.size and not @is_waiting(@claim_turn) { @claim_turn += 1 }
+}
+
 fn Line.set_leaf(edit self, position: Position, leaf: Node) {
   var node = @width() + position
   @tree[node] = leaf
@@ -107,6 +129,8 @@ fn Line.compact(edit self) {
     ..@waiters[position],
     overtaken_offset: @overtaken(position) - @served_on_arrival,
   })
+
+  @claim_turn = @waiters.count(waiter => waiter.claimed is not none)
 
   var width = min_width
   while width < 2 * @waiters.size { width *= 2 }
