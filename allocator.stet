@@ -9,6 +9,7 @@ pub module
 import ./internals/line { Line, Position }
 import ./internals/space { Space }
 import ./internals/stretches
+import ./report { Queued, Report, Snapshot }
 
 pub const default_patience = 32
 
@@ -88,6 +89,23 @@ pub fn Allocator.used(self) -> Size { @space.used }
 // Returns the stretch that a request has claimed, or none if it isn't waiting on a claim.
 pub fn Allocator.claim_of(self, number: Int) -> Stretch? {
   @line.at(try @line.find(number)).claimed
+}
+
+// Says which blocks each waiter is still waiting on.
+pub fn Allocator.report(self) -> Report { @snapshot().report() }
+
+internal fn Allocator.snapshot(self) -> Snapshot {
+  Snapshot {
+    capacity: @space.capacity,
+    blocks: @space.blocks(),
+    gaps: @space.gaps_between_claims(),
+    holes: @space.unclaimed_holes(),
+    queued: @line.positions().map(position => {
+      waiter = @line.at(position)
+      overtaken = @line.overtaken(position)
+      Queued { number: waiter.number, size: waiter.size, overtaken, claimed: waiter.claimed }
+    }),
+  }
 }
 
 // Lets the oldest waiter that can be served or can claim do so, until none can. Taking both in one

@@ -92,8 +92,7 @@ pub fn Space.add_claim(edit self, number: Int, size: Size) -> Stretch? {
   require size > @room()
 
   if size > @claims.widest_gap { return none }
-  var ids = @bins.ids()
-  ids.sort_by_int(id => @segments[id].start)
+  ids = @listed_ids()
   holes = ids.map(id => @listed_part(id))
   stretch = stretches.emptiest(@claims.gaps(), holes, size) else panic("the widest gap holds it")
   @claims.add(number, stretch)
@@ -119,12 +118,39 @@ pub fn Space.remove_claim(edit self, stretch: Stretch) {
 // Once that claim is removed, `allocate` has room for it.
 pub fn Space.oldest_opening(self) -> Int? { @openings.min_by(opening => opening.number)?.number }
 
+// Returns the live blocks, in order of address.
+pub fn Space.blocks(self) -> List<Block> {
+  var blocks = List<Block>(), id = @segments[edge].next
+  while id != edge {
+    Segment { start, end, number, next, .. } = @segments[id]
+    if not @is_hole(id) {
+      blocks.push(Block { number, offset: start, size: end - start, segment: id })
+    }
+
+    id = next
+  }
+
+  blocks
+}
+
+// Returns the free bytes outside claims, in order of address.
+pub fn Space.unclaimed_holes(self) -> List<Stretch> { @listed_ids().map(id => @listed_part(id)) }
+
+pub fn Space.gaps_between_claims(self) -> List<Stretch> { @claims.gaps() }
+
 fn Space.has_claims(self) -> Bool { not @claims.all.is_empty() }
 
 fn Space.is_hole(self, id: u32) -> Bool { @segments[id].number == hole_number }
 
 fn Space.bounds(self, id: u32) -> Stretch {
   Stretch { start: @segments[id].start, end: @segments[id].end }
+}
+
+// Returns the holes that are in the bins, in order of address.
+fn Space.listed_ids(self) -> List<u32> {
+  var ids = @bins.ids()
+  ids.sort_by_int(id => @segments[id].start)
+  ids
 }
 
 // Returns the part of a hole that the bins know of.

@@ -3,6 +3,7 @@
 // from the real allocator and checks it.
 import random
 import ../allocator { Allocator, Block, NotWaiting }
+import ../report { Report }
 
 const nobody = 0
 
@@ -109,6 +110,44 @@ fn Model.advance(edit self, real: Allocator, edit served: List<Block>) -> Bool {
   false
 }
 
+// Returns the numbers of the blocks that own any of the chosen bytes, in order of address.
+fn Model.blocks_where(self, is_chosen: fn(Int) -> Bool) -> List<Int> {
+  var numbers = List<Int>()
+  for at, owner in @owners {
+    if owner != nobody and is_chosen(at) { numbers.push_unique(owner) }
+  }
+
+  numbers
+}
+
+fn Model.check_report(self, report: Report) {
+  expect report.capacity == @owners.size and report.used == @live_bytes(0, @owners.size)
+  expect report.waiters.size == @waiters.size
+  for index, shown in report.waiters {
+    Waiter { number, size, overtaken, claim_start } = @waiters[index]
+    expect (shown.number, shown.size, shown.overtaken) == (number, size, overtaken)
+    blocks = match shown.standing {
+      :claimed(stretch) => {
+        expect claim_start == stretch.start and stretch.end == stretch.start + size
+        @blocks_where(at => @claimants[at] == number)
+      }
+      :would_claim(stretch) => {
+        expect claim_start is none and stretch.end == stretch.start + size
+        expect @is_unclaimed(stretch.start, size)
+        expect @live_bytes(stretch.start, size) == @fewest_live_bytes(size)
+        @blocks_where(at => stretch.start <= at < stretch.end)
+      }
+      :behind_claims => {
+        expect claim_start is none and @fewest_live_bytes(size) is none
+        @blocks_where(at => @claimants[at] != nobody)
+      }
+    }
+
+    // Nobody waits on nothing.
+    expect shown.blocks.map(block => block.number) == blocks and not blocks.is_empty()
+  }
+}
+
 // Checks that the real allocator has served just those that it should, and has the same claims.
 fn Model.catch_up(edit self, real: Allocator, take served: List<Block>) {
   while @advance(real, edit served) {}
@@ -125,7 +164,7 @@ type Step = request(u16) | free(u16) | cancel(u16)
 fn run(capacity: Size, patience: Size, steps: [Step]) {
   var real = Allocator.new(capacity, patience), model = Model.new(capacity, patience)
   var live = List<Block>()
-  for step in steps {
+  for index, step in steps {
     var served = List<Block>()
     match step {
       :request(pick) => {
@@ -152,6 +191,9 @@ fn run(capacity: Size, patience: Size, steps: [Step]) {
 
     live.extend(served)
     model.catch_up(real, served)
+
+    // Checking a report is slow, so a larger heap's is checked less often.
+    if index % capacity.ceil_div(16) == 0 { model.check_report(real.report()) }
   }
 
   // Whatever has happened, freeing the blocks serves everyone, and leaves the heap in one piece.

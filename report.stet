@@ -1,0 +1,100 @@
+// Who is waiting, and on which blocks.
+
+pub module
+
+import ./internals/space
+import ./internals/stretches
+
+pub type Stretch = stretches.Stretch
+
+pub type Block = space.Block
+
+// The waiters are listed oldest first.
+pub data Report { capacity: Size, used: Size, waiters: List<Waiter> }
+
+// `blocks` are the live blocks that it's waiting on, in order of address.
+pub data Waiter { number: Int, size: Size, overtaken: Int, standing: Standing, blocks: List<Block> }
+
+// Says where a waiter's blocks are.
+// - `claimed`: in its own stretch, which no new block can enter.
+// - `would_claim`: in the stretch that it would choose now, which others may still use.
+// - `behind_claims`: in the others' claims, since those leave it no stretch.
+pub type Standing = claimed(Stretch) | would_claim(Stretch) | behind_claims
+
+pub Report is Shown {
+  fn text(self) -> Text {
+    var text = "{@used} of {@capacity} bytes in use, {@waiters.size} waiting"
+    for waiter in @waiters {
+      text.add("\n#{waiter.number} needs {waiter.size.with_noun("byte", "bytes")}, ")
+      text.add("overtaken {waiter.overtaken.with_noun("time", "times")}, ")
+      text.add(match waiter.standing {
+        :claimed(stretch) => "has claimed {stretch.start}..{stretch.end}"
+        :would_claim(stretch) => "would claim {stretch.start}..{stretch.end}"
+        :behind_claims => "is behind other claims"
+      })
+
+      for block in waiter.blocks {
+        text.add("\n  waits on #{block.number} at {block.offset}..{block.offset + block.size}")
+      }
+    }
+
+    text
+  }
+}
+
+internal data Queued { number: Int, size: Size, overtaken: Int, claimed: Stretch? }
+
+// All that a report is made from. It's quick to take, so the rest can be done without the lock.
+// `gaps` are the stretches between claims, and `holes` are their free parts.
+internal data Snapshot {
+  capacity: Size,
+  blocks: List<Block>,
+  gaps: List<Stretch>,
+  holes: List<Stretch>,
+  queued: List<Queued>,
+}
+
+internal fn Snapshot.report(self) -> Report {
+  in_claims = @blocks_in_claims()
+  waiters = @queued.map(queued => {
+    standing = @standing_of(queued)
+    blocks = match standing {
+      :claimed(stretch) | :would_claim(stretch) => copy blocks_in(@blocks, stretch)
+      :behind_claims => copy in_claims
+    }
+
+    Waiter {
+      number: queued.number,
+      size: queued.size,
+      overtaken: queued.overtaken,
+      standing,
+      blocks,
+    }
+  })
+
+  Report { capacity: @capacity, used: @blocks.sum(block => block.size), waiters }
+}
+
+fn Snapshot.standing_of(self, queued: Queued) -> Standing {
+  if queued.claimed is some(stretch) { return :claimed(stretch) }
+  :would_claim(stretches.emptiest(@gaps, @holes, queued.size) else return :behind_claims)
+}
+
+fn Snapshot.blocks_in_claims(self) -> List<Block> {
+  var blocks = List<Block>()
+  for index in 1..@gaps.size {
+    blocks.extend(blocks_in(@blocks, Stretch {
+      start: @gaps[index - 1].end,
+      end: @gaps[index].start,
+    }))
+  }
+
+  blocks.dedup()  // A block can reach into several claims.
+  blocks
+}
+
+// Returns the blocks that have a byte in the stretch. They must be in order of address.
+fn blocks_in(blocks: [Block], stretch: Stretch) -> [Block] {
+  rest = blocks[blocks.partition_point(block => block.offset + block.size <= stretch.start)..]
+  rest[..rest.partition_point(block => block.offset < stretch.end)]
+}
