@@ -1,3 +1,194 @@
 // A blocking heap where threads wait for space, and small requests can't starve a large one.
+//
+//     with Memory = fairheap.Heap.new(1 << 20) {
+//       cores.each(4, _ => {
+//         lease = fairheap.allocate(4096, timeout: 2s)
+//         …
+//       })  // Each lease is freed as it's dropped.
+//     }
+//
+// allocator.stet decides who gets what. This module adds the lock and the waiting.
 
 pub module
+
+import tasks { Notify }
+import ./allocator { Allocator, BadSize, Block }
+import ./report { Report, Snapshot }
+
+// Provide this around the call that starts the threads, so that they all share one heap.
+pub locked port Memory = Heap
+
+pub port type Heap {
+  // Tells this heap from any other, since their numbers overlap.
+  identity: Notify,
+  allocator: Allocator,
+  // The requests that had to wait, until their callers have taken the answer or given up.
+  sleepers: Map<Int, Sleeper> = Map(),
+}
+
+// Each has its own `wake`, so that serving one disturbs no other.
+type Sleeper { wake: Notify, answer: Answer = :pending }
+
+internal type Answer = pending | served(Block) | canceled
+
+internal type Ticket = served(Block) | waiting(Int, Notify)
+
+// A live block, which is freed when this is dropped, even by a panic.
+pub unique type Lease { heap: Notify, pub readonly block: Block } cleanup release(heap, block)
+
+// A place in line. Dropping it withdraws the request, and frees its block if it had been served.
+pub unique type Request { heap: Notify, ticket: Ticket } cleanup withdraw(heap, ticket)
+
+pub type NotServed = timed_out | canceled
+
+pub NotServed is Shown {
+  fn text(self) -> Text {
+    match self {
+      :timed_out => "the deadline passed before there was room"
+      :canceled => "the request for memory was canceled"
+    }
+  }
+}
+
+// A waiter claims a stretch once `patience` later requests have been served ahead of it.
+pub fn Heap.new(capacity: Size, patience: Size = allocator.default_patience) -> Heap uses tasks {
+  Heap { identity: Notify.new(), allocator: Allocator.new(capacity, patience) }
+}
+
+// Waits for a block of `size` bytes. It gives up after `timeout`, at the task's deadline, or when
+// the task or the request is canceled. With a timeout of 0s, it only takes room that's free now.
+pub fn allocate(size: Int, timeout: Duration = forever) -> Lease fails BadSize | NotServed
+    uses Memory, tasks {
+  request(size).wait(timeout)
+}
+
+// Gets in line without waiting yet, so that the caller can tell others the number to `cancel`.
+pub fn request(size: Int) -> Request fails BadSize uses Memory {
+  (heap, ticket) = Memory.request(size)
+  Request { heap, ticket }
+}
+
+// Makes a request's wait fail with `:canceled`. Returns false, and changes nothing, if it isn't in
+// line, as when it has just been served.
+pub fn cancel(number: Int) -> Bool uses Memory { Memory.cancel(number) }
+
+// Says which blocks each waiter is still waiting on.
+pub fn report() -> Report uses Memory { Memory.snapshot().report() }
+
+// The number that reports and `cancel` know it by, and that its block will have.
+pub fn Request.number(self) -> Int {
+  match @ticket {
+    :served(block) => block.number
+    :waiting(number, _) => number
+  }
+}
+
+// Waits for the block, as `allocate` does.
+pub fn Request.wait(take self, timeout: Duration = forever) -> Lease fails NotServed
+    uses Memory, tasks {
+  heap = @heap
+  if @ticket is :waiting(number, wake) {
+    _ = wake.wait_until(timeout, () => Memory.is_answered(heap, number) catch _ { wrong_heap() })
+  }
+
+  // Each failure drops self, which gives back a block that came too late.
+  if tasks.cancel_reason() is some(reason) {
+    fail if reason is :timed_out { NotServed.timed_out } else { NotServed.canceled }
+  }
+
+  block = match @ticket {
+    :served(block) => block
+    :waiting(number, _) => match Memory.take_answer(number) {
+      :served(block) => block
+      :pending => fail NotServed.timed_out
+      :canceled => fail NotServed.canceled
+    }
+  }
+
+  @cancel_cleanup()
+  Lease { heap, block }
+}
+
+// Frees the block now, and not at the end of the lease's scope.
+pub fn Lease.free(take self) uses Memory {}
+
+fn release(heap: Notify, block: Block) {
+  Memory.release(heap, block) catch _ { wrong_heap() }
+}
+
+fn withdraw(heap: Notify, ticket: Ticket) {
+  match ticket {
+    :served(block) => release(heap, block)
+    :waiting(number, _) => Memory.withdraw(heap, number) catch _ { wrong_heap() }
+  }
+}
+
+// A method fails with this, and its caller panics. A panic under the lock would end the process.
+internal data WrongHeap {}
+
+fn wrong_heap() -> never {
+  panic("a lease or a request was used under another heap's `with`")
+}
+
+internal fn Heap.request(edit self, size: Int) -> (Notify, Ticket) fails BadSize uses tasks {
+  match @allocator.request(size) {
+    :served(block) => (@identity, :served(block))
+    :waiting(number) => {
+      wake = Notify.new()
+      @sleepers[number] = Sleeper { wake }
+      (@identity, :waiting(number, wake))
+    }
+  }
+}
+
+internal fn Heap.is_answered(self, heap: Notify, number: Int) -> Bool fails WrongHeap {
+  @check_identity(heap)
+  @sleepers[number].answer is not :pending
+}
+
+// If the answer is a block, the caller now has to free it.
+internal fn Heap.take_answer(edit self, number: Int) -> Answer {
+  answer = @sleepers[number].answer
+  if answer is :served(_) { @sleepers.swap_remove(number) }
+  answer
+}
+
+internal fn Heap.cancel(edit self, number: Int) -> Bool uses tasks {
+  served = @allocator.cancel(number) catch _ { return false }
+  @answer(number, :canceled)
+  @hand_over(served)
+  true
+}
+
+// This and `release` do nothing the second time, since a cleanup that's interrupted runs again.
+internal fn Heap.withdraw(edit self, heap: Notify, number: Int) fails WrongHeap uses tasks {
+  @check_identity(heap)
+  sleeper = @sleepers.swap_remove(number) else return
+  match sleeper.answer {
+    :pending => @hand_over(@allocator.cancel(number) catch _ { panic("it's still in line") })
+    :served(block) => @release(heap, block)
+    :canceled => {}
+  }
+}
+
+internal fn Heap.release(edit self, heap: Notify, block: Block) fails WrongHeap uses tasks {
+  @check_identity(heap)
+  @hand_over(@allocator.free(block) catch allocator.NotLive(_) { return })
+}
+
+internal fn Heap.snapshot(self) -> Snapshot { @allocator.snapshot() }
+
+fn Heap.check_identity(self, heap: Notify) {
+  if heap != @identity { fail WrongHeap {} }
+}
+
+// A block is placed before its thread wakes, so the thread never wakes to find the room gone.
+fn Heap.hand_over(edit self, served: [Block]) {
+  for block in served { @answer(block.number, :served(block)) }
+}
+
+fn Heap.answer(edit self, number: Int, answer: Answer) {
+  edit sleeper = @sleepers[number]
+  sleeper.answer = answer
+  sleeper.wake.wake_all()
+}

@@ -1,0 +1,157 @@
+import sim
+
+// Long enough for the other tasks to run until they're all waiting.
+fn pause() { _ = tasks.sleep(1ms) }
+
+fn is_idle() -> Bool { report().used == 0 and report().waiters.is_empty() }
+
+test "a waiter gets its block when a lease is dropped" with Memory = Heap.new(100) {
+  (_, size) = tasks.all(
+    () => {
+      lease = allocate(60)
+      _ = tasks.sleep(1s)
+      expect report().waiters.map(waiter => waiter.blocks) == [[lease.block]]
+    },
+    () => {
+      pause()
+      allocate(50).block.size
+    },
+  )
+
+  expect size == 50 and is_idle()
+}
+
+test "a size that could never be served fails at once" with Memory = Heap.new(100) {
+  expect allocate(each(-1, 0, 101)) fails BadSize { .. }
+}
+
+test "a timeout of 0s takes only room that's free now" with Memory = Heap.new(100, patience: 0) {
+  lease = allocate(60, timeout: 0s)
+  expect allocate(41, timeout: 0s) fails :timed_out
+  expect allocate(40, timeout: 0s).block.offset == lease.block.size
+}
+
+type Ending = timeout | deadline | task_canceled | request_canceled
+
+// Asks for the whole heap, and has the wait end after a second.
+fn wait_in_vain(ending: Ending) -> Lease {
+  match ending {
+    :timeout => allocate(100, timeout: 1s)
+    :deadline => tasks.limit_waits(1s, () => allocate(100))
+    :task_canceled => tasks.cancel_when(() => allocate(100), () => { _ = tasks.sleep(1s) })
+    :request_canceled => tasks.all(
+      () => allocate(100),
+      () => {
+        _ = tasks.sleep(1s)
+        expect cancel(report().waiters[0].number)
+      },
+    ).0
+  }
+}
+
+test "a claimant that gives up leaves its stretch to the others"
+    with Memory = Heap.new(100, patience: 0) {
+  sim.set_max_delay(0ms)
+  ending = each(Ending.all)
+  reason: NotServed = if ending is :timeout | :deadline { :timed_out } else { :canceled }
+  lease = allocate(10)
+  start = Clock.monotonic()
+  _ = tasks.all(
+    () => {
+      _ = wait_in_vain(ending) catch NotServed(why) {
+        expect why == reason
+        return
+      }
+
+      panic("there was never room")
+    },
+    () => {
+      pause()
+      expect report().waiters[0].standing is :claimed(_)
+      _ = allocate(90)
+      expect Clock.monotonic() - start == 1s
+    },
+  )
+
+  lease.free()
+  expect is_idle()
+}
+
+test "a request that's dropped leaves nothing, whether or not it was served"
+    with Memory = Heap.new(100, patience: 0) {
+  served_at_once = request(100)
+  served_later = request(100)
+  never_served = request(100)
+  _ = take never_served
+  _ = take served_at_once
+  expect report().used == 100 and report().waiters.is_empty()
+  _ = take served_later
+  expect is_idle()
+}
+
+test "a cancel counts if it comes before the block does" with Memory = Heap.new(100) {
+  lease = allocate(100)
+  early = request(100)
+  late = request(100)
+  expect cancel(early.number()) and not cancel(early.number())
+  lease.free()
+  number = late.number()
+  expect not cancel(number)
+  expect early.wait() fails :canceled
+  expect late.wait().block.number == number
+  expect is_idle()
+}
+
+test "a task that's already past its deadline takes nothing" with Memory = Heap.new(100) {
+  expect tasks.limit_waits(0s, () => allocate(1)) fails :timed_out
+  expect is_idle()
+}
+
+test "a panic frees its work's leases, and withdraws its requests"
+    with Memory = Heap.new(100, patience: 0) {
+  sim.allow_panics(1)
+  outcome = tasks.isolated(() => {
+    lease = allocate(10)
+    _ = tasks.all(
+      () => allocate(100).block.size,
+      () => {
+        pause()
+        expect report().waiters[0].standing is :claimed(_)
+        if report().used == 10 { panic("a bug in a worker") }
+      },
+    )
+
+    lease.block.size
+  }) catch tasks.StopReport(_) {
+    -1
+  }
+
+  expect outcome == -1 and is_idle()
+}
+
+test "a free wakes only the waiters that it serves" with Memory = Heap.new(100) {
+  first = allocate(30)
+  rest = allocate(70)
+  var held: List<Lease> = [rest, first]
+  _ = tasks.all(
+    () => {
+      pause()
+      before = Memory.is_answered.calls.size
+      _ = held.pop()
+      pause()
+
+      // A waiter looks at its answer each time that it wakes.
+      looks = Memory.is_answered.calls[before..]
+      expect looks.size == 2 and looks.all(look => look.result == true)
+      expect report().waiters.map(waiter => waiter.size).sorted() == [40, 50, 60]
+      held.clear()
+    },
+    () => tasks.map([60, 20, 50, 10, 40], size => {
+      lease = allocate(size)
+      _ = tasks.sleep(1s)
+      lease.block.size
+    }),
+  )
+
+  expect is_idle()
+}
