@@ -22,3 +22,4 @@
 - A request for less than a byte, or for more than the whole heap, is refused at once.
 - `cancel` has no effect on a request that has been served, even if its thread hasn't woken yet. But a task that's canceled or past its own deadline gives such a block back, and fails.
 - A deadline takes effect when the waiting task next runs. Another task that computes for long on the same core delays that, and the claim stays until then.
+- A new block isn't cleared. It holds zeros, or what an earlier block left there.

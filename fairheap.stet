@@ -22,6 +22,7 @@ pub port type Heap {
   // Tells this heap from any other, since their numbers overlap.
   identity: Notify,
   allocator: Allocator,
+  bytes: List<u8>,
   // The requests that had to wait, until their callers have taken the answer or given up.
   sleepers: Map<Int, Sleeper> = Map(),
 }
@@ -50,9 +51,22 @@ pub NotServed is Shown {
   }
 }
 
+// A read or a write of `size` bytes from `at` would have left its block.
+pub data OutOfBounds { at: Int, size: Int, block_size: Size }
+
+pub OutOfBounds is Shown {
+  fn text(self) -> Text {
+    "{@size} bytes at {@at} aren't inside a block of {@block_size}"
+  }
+}
+
 // A waiter claims a stretch once `patience` later requests have been served ahead of it.
 pub fn Heap.new(capacity: Size, patience: Size = allocator.default_patience) -> Heap uses tasks {
-  Heap { identity: Notify.new(), allocator: Allocator.new(capacity, patience) }
+  Heap {
+    identity: Notify.new(),
+    allocator: Allocator.new(capacity, patience),
+    bytes: List.filled(capacity, u8(0)),
+  }
 }
 
 // Waits for a block of `size` bytes. It gives up after `timeout`, at the task's deadline, or when
@@ -109,8 +123,29 @@ pub fn Request.wait(take self, timeout: Duration = forever) -> Lease fails NotSe
   Lease { heap, block }
 }
 
+// Copies bytes into the block, starting `at` bytes from its beginning.
+pub fn Lease.write(self, at: Int, bytes: [u8]) fails OutOfBounds uses Memory {
+  offset = offset_in_heap(@block, at, bytes.size)
+  Memory.write(@heap, offset, bytes) catch _ { wrong_heap() }
+}
+
+// Copies bytes out of the block. Any that this lease hasn't written are as an earlier one left
+// them.
+pub fn Lease.read(self, at: Int, size: Int) -> List<u8> fails OutOfBounds uses Memory {
+  offset = offset_in_heap(@block, at, size)
+  Memory.read(@heap, offset, size) catch _ { wrong_heap() }
+}
+
 // Frees the block now, and not at the end of the lease's scope.
 pub fn Lease.free(take self) uses Memory {}
+
+fn offset_in_heap(block: Block, at: Int, size: Int) -> Size fails OutOfBounds {
+  if at < 0 or size < 0 or at > block.size - size {
+    fail OutOfBounds { at, size, block_size: block.size }
+  }
+
+  block.offset + at
+}
 
 fn release(heap: Notify, block: Block) {
   Memory.release(heap, block) catch _ { wrong_heap() }
@@ -174,6 +209,16 @@ internal fn Heap.withdraw(edit self, heap: Notify, number: Int) fails WrongHeap 
 internal fn Heap.release(edit self, heap: Notify, block: Block) fails WrongHeap uses tasks {
   @check_identity(heap)
   @hand_over(@allocator.free(block) catch allocator.NotLive(_) { return })
+}
+
+internal fn Heap.write(edit self, heap: Notify, offset: Size, bytes: [u8]) fails WrongHeap {
+  @check_identity(heap)
+  @bytes[offset..offset + bytes.size].copy_from(bytes)
+}
+
+internal fn Heap.read(self, heap: Notify, offset: Size, size: Size) -> List<u8> fails WrongHeap {
+  @check_identity(heap)
+  copy @bytes[offset..offset + size]
 }
 
 internal fn Heap.snapshot(self) -> Snapshot { @allocator.snapshot() }

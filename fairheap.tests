@@ -155,3 +155,39 @@ test "a free wakes only the waiters that it serves" with Memory = Heap.new(100) 
 
   expect is_idle()
 }
+
+test "each lease reads back what it wrote" with Memory = Heap.new(8) {
+  left = allocate(4)
+  right = allocate(4)
+  right.write(0, "pear")
+  left.write(0, "plum")
+  left.write(3, "s")
+  expect left.read(0, 4) == "plus".bytes and right.read(1, 3) == "ear".bytes
+  expect right.read(4, 0).is_empty()
+}
+
+test "a lease can't reach outside its block" with Memory = Heap.new(12) {
+  leases = List.filled_by(3, _ => allocate(4))
+  at = each(Int.min_value(), -1, 3, 4, Int.max_value())
+  expect leases[1].write(at, "xy") fails OutOfBounds { .. }
+  expect leases[1].read(at, 2) fails OutOfBounds { .. }
+  expect leases[1].read(0, each(Int.min_value(), -1, 5, Int.max_value())) fails OutOfBounds { .. }
+  expect leases.all(lease => lease.read(0, 4) == [0, 0, 0, 0])
+}
+
+test "a lease can't touch another heap" with Memory = Heap.new(4) {
+  sim.allow_panics(1)
+  outer = allocate(4)
+  with Memory = Heap.new(4) {
+    inner = allocate(4)
+    expect tasks.isolated(() => outer.write(0, "oops")) fails tasks.StopReport { .. }
+    expect inner.read(0, 4) == [0, 0, 0, 0]
+  }
+}
+
+test "each failure says what was wrong" {
+  expect "{NotServed.timed_out}" == "the deadline passed before there was room"
+  expect "{NotServed.canceled}" == "the request for memory was canceled"
+  expect "{OutOfBounds { at: 3, size: 2, block_size: 4 }}"
+    == "2 bytes at 3 aren't inside a block of 4"
+}
