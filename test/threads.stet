@@ -1,0 +1,48 @@
+// Runs a crowded heap on real threads. Each worker fills its blocks with its own mark, and checks
+// that the mark is still there. Some wait forever, and the rest time out or are canceled.
+import cores
+import fairheap { Heap, Memory, NotServed }
+import random
+
+const capacity = 4096
+const workers = 8
+const rounds = 20_000
+
+// Nobody cancels a request of this size, and it has no deadline, so each one has to be served.
+const large = capacity - 96
+
+fn use_block(mark: u8, size: Size, timeout: Duration) {
+  lease = fairheap.allocate(size, timeout)
+  bytes = List.filled(size, mark)
+  lease.write(0, bytes)
+  if lease.read(0, size) != bytes { panic("two blocks share a byte") }
+}
+
+fn work(worker: Int) {
+  var rng = random.new(worker)
+  mark = u8(worker)
+  for _ in 0..rounds {
+    match worker {
+      0 => use_block(mark, large, forever)
+      1 => for waiter in fairheap.report().waiters {
+        if waiter.blocks.is_empty() { panic("request {waiter.number} is waiting on nothing") }
+        if waiter.size != large { _ = fairheap.cancel(waiter.number) }
+      }
+      2 | 3 => use_block(mark, 1 + rng.below(3000), 1us * rng.below(50)) catch NotServed(_) {}
+      else => use_block(mark, 1 + rng.below(1000), forever) catch :canceled {}
+    }
+  }
+}
+
+fn main() {
+  for patience in [0, 4, 32] {
+    with Memory = Heap.new(capacity, patience) {
+      cores.each(workers, work)
+      report = fairheap.report()
+      if report.used != 0 or not report.waiters.is_empty() { panic("left behind: {report}") }
+      _ = fairheap.allocate(capacity, timeout: 0s)
+    }
+  }
+
+  Console.print("ok")
+}

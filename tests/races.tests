@@ -1,0 +1,79 @@
+// Several threads use one heap at once, in many orders.
+import cores
+import sim
+import tasks
+import ../fairheap { Heap, Memory, NotServed }
+
+const capacity = 12
+
+// Holds a block for a while, and expects nobody else to write in it.
+fn use_block(mark: u8, size: Size, timeout: Duration) {
+  lease = fairheap.allocate(size, timeout)
+  lease.write(0, List.filled(size, mark))
+  _ = tasks.sleep(1ms * Sim.below(3))
+  expect lease.read(0, size) == List.filled(size, mark)
+}
+
+fn expect_nothing_left() {
+  expect fairheap.report().used == 0 and fairheap.report().waiters.is_empty()
+  expect fairheap.allocate(capacity, timeout: 0s) succeeds
+}
+
+test "with no deadlines, every thread is served" {
+  with Memory = Heap.new(capacity, patience: each(0, 2)) {
+    _ = simulate(only: [], () => cores.map([3, 12, 5, 8], size => {
+      for _ in 0..2 { use_block(u8(size), size, forever) }
+      size
+    }))
+
+    expect_nothing_left()
+  }
+}
+
+type Role = patient | timing_out | past_deadline | canceling
+
+test "timeouts and cancels that race with frees leave nothing behind" (seed: u8) {
+  with Memory = Heap.new(capacity, patience: Int(seed) % 2) {
+    _ = simulate(only: [], () => cores.map(Role.all, role => {
+      for _ in 0..2 {
+        size = 4 + Sim.below(9)
+        delay = 1ms * Sim.below(4)
+        mark = u8(Int(role))
+        match role {
+          :patient => use_block(mark, size, forever) catch :canceled {}
+          :timing_out => use_block(mark, size, delay) catch NotServed(_) {}
+          :past_deadline => tasks.limit_waits(
+            delay,
+            () => use_block(mark, size, forever),
+          ) catch NotServed(_) {}
+          :canceling => {
+            _ = tasks.sleep(delay)
+            if fairheap.report().waiters.first() is some(waiter) {
+              _ = fairheap.cancel(waiter.number)
+            }
+          }
+        }
+      }
+
+      role
+    }))
+
+    expect_nothing_left()
+  }
+}
+
+test "a cancel that reports success is never served" with Memory = Heap.new(capacity) {
+  outcomes = simulate(only: [], () => cores.map([0, 1, 2], thread => match thread {
+    0 | 1 => {
+      use_block(u8(thread), capacity, forever) catch :canceled { return 1 }
+      0
+    }
+    else => {
+      _ = tasks.sleep(1ms * Sim.below(3))
+      Int(fairheap.cancel(2))
+    }
+  }))
+
+  expect outcomes[0] + outcomes[1] == outcomes[2]
+  expect_nothing_left()
+}
