@@ -1,0 +1,98 @@
+// Times the allocator by itself, and then the blocking heap on real threads.
+import cores
+import random
+import ../allocator { Allocator, Block }
+import ../fairheap { Heap, Memory }
+
+// Prints the time that `work` takes for each of `count` things.
+fn measure<E>(name: Str, count: Int, work: fn() fails E) fails E {
+  start = Clock.monotonic()
+  work()
+  nanos = (Clock.monotonic() - start).float_seconds() * 1e9 / F64(count)
+  Console.print("{name.pad_end(60)}{nanos.to_fixed(0).pad_start(12)} ns")
+}
+
+fn served(edit heap: Allocator, size: Int) -> Block {
+  :served(block) = heap.request(size) else panic("the heap is large enough")
+  block
+}
+
+fn turnover(live_count: Size) {
+  rounds = 5_000_000
+  var rng = random.new(1), heap = Allocator.new(live_count * 4096)
+  var live = List.filled_by(live_count, _ => served(edit heap, 1 + rng.below(2048)))
+  measure(
+    "free and request, {live_count} live blocks",
+    rounds,
+    () => for _ in 0..rounds {
+      index = rng.below(live_count)
+      _ = heap.free(live[index])
+      live[index] = served(edit heap, 1 + rng.below(2048))
+    },
+  )
+}
+
+// The heap holds about half of the requests, so the rest are waiting, and some have claims.
+fn crowd(request_count: Size) {
+  rounds = 200_000
+  var rng = random.new(2), heap = Allocator.new(request_count * 512), live = List<Block>()
+  measure("the same in a full heap, {request_count} live or waiting", rounds, () => {
+    for round in 0..rounds {
+      if round >= request_count {
+        live.append(heap.free(live.swap_remove(rng.below(live.size))))
+      }
+
+      if heap.request(1 + rng.below(2048)) is :served(block) { live.push(block) }
+    }
+  })
+}
+
+fn fragmented(hole_count: Size) {
+  var rng = random.new(3), heap = Allocator.new(hole_count * 128, patience: 0)
+  var blocks = List.filled_by(2 * hole_count, _ => served(edit heap, 64))
+  rng.shuffle(edit blocks)
+  for block in blocks {
+    if block.offset % 128 == 0 { _ = heap.free(block) }
+  }
+
+  measure(
+    "a claim among {hole_count} holes",
+    10,
+    () => for _ in 0..10 { _ = heap.request(hole_count) },
+  )
+
+  measure("a report on that heap", 1, () => if heap.report().waiters.size != 10 {
+    panic("ten requests are waiting")
+  })
+}
+
+fn stampede(waiter_count: Size) {
+  var heap = Allocator.new(waiter_count, patience: 0)
+  block = served(edit heap, waiter_count)
+  measure("a claim, with up to {waiter_count} others", waiter_count, () => {
+    for _ in 0..waiter_count { _ = heap.request(1) }
+  })
+
+  measure("each of those, served by one free", waiter_count, () => {
+    if heap.free(block).size != waiter_count { panic("every claimant is served") }
+  })
+}
+
+fn threads(name: Str, count: Size, capacity: Size, rounds: Int) {
+  with Memory = Heap.new(capacity) {
+    measure("allocate and drop, {name}", count * rounds, () => cores.each(count, thread => {
+      var rng = random.new(thread)
+      for _ in 0..rounds { fairheap.allocate(1024 + rng.below(1024)).free() }
+    }))
+  }
+}
+
+fn main() {
+  for live_count in [100, 10_000, 1_000_000] { turnover(live_count) }
+  for request_count in [64, 1000, 10_000] { crowd(request_count) }
+  for hole_count in [1000, 1_000_000] { fragmented(hole_count) }
+  stampede(10_000)
+  threads("1 thread", 1, 1 << 20, 2_000_000)
+  threads("4 threads", 4, 1 << 20, 500_000)
+  threads("4 threads with room for 1", 4, 2047, 50_000)
+}
