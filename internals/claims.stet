@@ -15,8 +15,10 @@ pub fn Claims.new(capacity: Size) -> Claims { Claims { capacity, widest_gap: cap
 
 // Adds a claim, which must lie inside a gap.
 pub fn Claims.add(edit self, number: Int, stretch: Stretch) {
-  @all.insert(@first_past(stretch.start), Claim { number, stretch })
-  @widest_gap = widest(gaps_between(@all, @capacity))
+  index = @first_past(stretch.start)
+  splits_widest = gap_before(@all, @capacity, index).size() == @widest_gap
+  @all.insert(index, Claim { number, stretch })
+  if splits_widest { @widest_gap = widest_gap_between(@all, @capacity) }
 }
 
 // Removes and returns the claims that lie wholly inside `bounds`.
@@ -32,8 +34,20 @@ pub fn Claims.remove_inside(edit self, bounds: Stretch) -> List<Claim> {
   removed
 }
 
-// Returns the stretches that lie between the claims, some of which may be empty.
-pub fn Claims.gaps(self) -> List<Stretch> { gaps_between(@all, @capacity) }
+// Returns the stretches between the claims that have at least `min_size` bytes.
+pub fn Claims.gaps(self, min_size: Size = 0) -> List<Stretch> {
+  var gaps = List<Stretch>(), start: Size = 0
+  for each in @all {
+    if each.stretch.start - start >= min_size {
+      gaps.push(Stretch { start, end: each.stretch.start })
+    }
+
+    start = each.stretch.end
+  }
+
+  if @capacity - start >= min_size { gaps.push(Stretch { start, end: @capacity }) }
+  gaps
+}
 
 // Returns the part of a hole that any request may use. There's at most one, since a claim that lies
 // wholly inside a hole has been served.
@@ -68,12 +82,12 @@ fn gap_before(claims: [Claim], capacity: Size, index: Size) -> Stretch {
   }
 }
 
-fn gaps_between(claims: [Claim], capacity: Size) -> List<Stretch> {
-  List.filled_by(claims.size + 1, index => gap_before(claims, capacity, index))
-}
+fn widest_gap_between(claims: [Claim], capacity: Size) -> Size {
+  var widest = 0, start = 0
+  for each in claims {
+    widest = max(widest, each.stretch.start - start)
+    start = each.stretch.end
+  }
 
-fn widest(gaps: [Stretch]) -> Size {
-  var size: Size = 0
-  for gap in gaps { size = max(size, gap.size()) }
-  size
+  max(widest, capacity - start)
 }

@@ -11,6 +11,7 @@ fn three_claims() -> Claims {
 test "the gaps follow the claims" {
   var claims = three_claims()
   expect claims.gaps() == [span(0, 10), span(30, 50), span(70, 70), span(75, 100)]
+  expect claims.gaps(20) == [span(30, 50), span(75, 100)]
   expect claims.widest_gap == 25
   expect claims.remove_inside(span(11, 69)).is_empty()
   expect claims.remove_inside(span(20, 75)).map(each => each.number) == [1, 3]

@@ -94,7 +94,8 @@ pub fn Space.add_claim(edit self, number: Int, size: Size) -> Stretch? {
   if size > @claims.widest_gap { return none }
   ids = @listed_ids()
   holes = ids.map(id => @listed_part(id))
-  stretch = stretches.emptiest(@claims.gaps(), holes, size) else panic("the widest gap holds it")
+  stretch =
+    stretches.emptiest(@claims.gaps(size), holes, size) else panic("the widest gap holds it")
   @claims.add(number, stretch)
   for index, hole in holes {
     if hole.overlap(stretch) is not none { @relist_hole(ids[index]) }

@@ -16,10 +16,11 @@ pub fn Stretch.overlap(self, other: Stretch) -> Stretch? {
 
 // Returns the stretch of `size` bytes that lies inside one of the regions and has the most free
 // bytes, or none if no region is that long. Both lists are in order of address, without overlaps,
-// and each hole lies inside a region.
+// and no hole crosses a region's edge.
 pub fn emptiest(regions: [Stretch], holes: [Stretch], size: Size) -> Stretch? {
   var best: Choice? = none, first = 0
   for region in regions {
+    while first < holes.size and holes[first].start < region.start { first += 1 }
     var last = first
     while last < holes.size and holes[last].end <= region.end { last += 1 }
     if region.size() >= size {
