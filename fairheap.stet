@@ -37,6 +37,10 @@ internal type Ticket = served(Block) | waiting(Int, Notify)
 // A live block, which is freed when this is dropped, even by a panic.
 pub unique type Lease { heap: Notify, pub readonly block: Block } cleanup release(heap, block)
 
+// A live block on its way to another thread. A Lease can't go in a locked queue, since dropping it
+// there would take the heap's lock inside the queue's. Careful: dropping this leaks the block.
+pub unique type Parcel { heap: Notify, block: Block }
+
 // A place in line. Dropping it withdraws the request, and frees its block if it had been served.
 pub unique type Request { heap: Notify, ticket: Ticket } cleanup withdraw(heap, ticket)
 
@@ -138,6 +142,14 @@ pub fn Lease.read(self, at: Int, size: Int) -> List<u8> fails OutOfBounds uses M
 
 // Frees the block now, and not at the end of the lease's scope.
 pub fn Lease.free(take self) uses Memory {}
+
+pub fn Lease.into_parcel(take self) -> Parcel {
+  parcel = Parcel { heap: @heap, block: @block }
+  @cancel_cleanup()
+  parcel
+}
+
+pub fn Parcel.into_lease(take self) -> Lease { Lease { heap: @heap, block: @block } }
 
 fn offset_in_heap(block: Block, at: Int, size: Int) -> Size fails OutOfBounds {
   if at < 0 or size < 0 or at > block.size - size {

@@ -29,7 +29,7 @@ fn work(worker: Int) {
         if waiter.size != large { _ = fairheap.cancel(waiter.number) }
       }
       2 | 3 => use_block(mark, 1 + rng.below(3000), 1us * rng.below(50)) catch NotServed(_) {}
-      else => use_block(mark, 1 + rng.below(1000), forever) catch :canceled {}
+      else => use_block(mark, 1 + rng.below(1000), forever) catch NotServed.canceled {}
     }
   }
 }
@@ -40,7 +40,7 @@ fn main() {
       cores.each(workers, work)
       report = fairheap.report()
       if report.used != 0 or not report.waiters.is_empty() { panic("left behind: {report}") }
-      _ = fairheap.allocate(capacity, timeout: 0s)
+      fairheap.allocate(capacity, timeout: 0s).free()
     }
   }
 
