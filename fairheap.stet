@@ -129,6 +129,10 @@ pub fn Request.wait(take self, timeout: Duration = forever) -> Lease fails NotSe
 
 // Copies bytes into the block, starting `at` bytes from its beginning.
 pub fn Lease.write(self, at: Int, bytes: [u8]) fails OutOfBounds uses Memory {
+  claim before Memory.write(_, start, written) {
+    @block.offset <= start and start + written.size <= @block.offset + @block.size
+  }
+
   offset = offset_in_heap(@block, at, bytes.size)
   Memory.write(@heap, offset, bytes) catch _ { wrong_heap() }
 }
@@ -136,6 +140,10 @@ pub fn Lease.write(self, at: Int, bytes: [u8]) fails OutOfBounds uses Memory {
 // Copies bytes out of the block. Any that this lease hasn't written are as an earlier one left
 // them.
 pub fn Lease.read(self, at: Int, size: Int) -> List<u8> fails OutOfBounds uses Memory {
+  claim before Memory.read(_, start, count) {
+    @block.offset <= start and start + count <= @block.offset + @block.size
+  }
+
   offset = offset_in_heap(@block, at, size)
   Memory.read(@heap, offset, size) catch _ { wrong_heap() }
 }
@@ -152,6 +160,9 @@ pub fn Lease.into_parcel(take self) -> Parcel {
 pub fn Parcel.into_lease(take self) -> Lease { Lease { heap: @heap, block: @block } }
 
 fn offset_in_heap(block: Block, at: Int, size: Int) -> Size fails OutOfBounds {
+  claim succeeds == (at >= 0 and size >= 0 and at + size <= block.size)
+  claim if succeeds { result == block.offset + at }
+
   if at < 0 or size < 0 or at > block.size - size {
     fail OutOfBounds { at, size, block_size: block.size }
   }
@@ -224,11 +235,17 @@ internal fn Heap.release(edit self, heap: Notify, block: Block) fails WrongHeap 
 }
 
 internal fn Heap.write(edit self, heap: Notify, offset: Size, bytes: [u8]) fails WrongHeap {
+  claim if succeeds {
+    @bytes == (old @bytes)[..offset] + bytes + (old @bytes)[offset + bytes.size..]
+  }
+
   @check_identity(heap)
   @bytes[offset..offset + bytes.size].copy_from(bytes)
 }
 
 internal fn Heap.read(self, heap: Notify, offset: Size, size: Size) -> List<u8> fails WrongHeap {
+  claim if succeeds { result == @bytes[offset..offset + size] }
+
   @check_identity(heap)
   copy @bytes[offset..offset + size]
 }

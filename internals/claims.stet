@@ -10,15 +10,21 @@ pub type Claims {
   // The size of the largest gap. It's kept, since a request that finds no gap asks again and again.
   pub readonly widest_gap: Size,
 }
+  // Each claim lies inside the heap, and no two share a byte.
+  claim every each in @all { each.stretch.start < each.stretch.end <= @capacity }
+  claim every later in 0..@all.size {
+    every earlier in 0..later { @all[earlier].stretch.end <= @all[later].stretch.start }
+  }
 
 pub fn Claims.new(capacity: Size) -> Claims { Claims { capacity, widest_gap: capacity } }
 
 // Adds a claim, which must lie inside a gap.
 pub fn Claims.add(edit self, number: Int, stretch: Stretch) {
   index = @first_past(stretch.start)
-  splits_widest = gap_before(@all, @capacity, index).size() == @widest_gap
+  gap = gap_before(@all, @capacity, index)
+  if not gap.start <= stretch.start < stretch.end <= gap.end { panic("a claim lies inside a gap") }
   @all.insert(index, Claim { number, stretch })
-  if splits_widest { @widest_gap = widest_gap_between(@all, @capacity) }
+  if gap.size() == @widest_gap { @widest_gap = widest_gap_between(@all, @capacity) }
 }
 
 // Removes and returns the claims that lie wholly inside `bounds`.
@@ -52,6 +58,10 @@ pub fn Claims.gaps(self, min_size: Size = 0) -> List<Stretch> {
 // Returns the part of a hole that any request may use. There's at most one, since a claim that lies
 // wholly inside a hole has been served.
 pub fn Claims.unclaimed_part(self, hole: Stretch) -> Stretch? {
+  claim if result is some(part) {
+    hole.start <= part.start < part.end <= hole.end and @leaves_free(part.start, part.end)
+  }
+
   var index = @first_past(hole.start)
   if index < @all.size and @all[index].stretch.start <= hole.start { index += 1 }
   hole.overlap(gap_before(@all, @capacity, index))
@@ -68,6 +78,11 @@ pub fn Claims.note_hole(edit self, id: u32, hole: Stretch, on_room: fn(Int)) {
     if end - start >= @all[index].stretch.size() { on_room(@all[index].number) }
     index += 1
   }
+}
+
+// Whether no claim has any of the bytes from `start` up to `end`.
+pub spec fn Claims.leaves_free(self, start: Int, end: Int) -> Bool {
+  every each in @all { each.stretch.end <= start or end <= each.stretch.start }
 }
 
 // Returns the index of the first claim that has a byte at or after `offset`.

@@ -48,8 +48,13 @@ pub fn Space.new(capacity: Size) -> Space {
 pub fn Space.allocate(edit self, number: Int, size: Size) -> Block? {
   require number > 0, size > 0
 
+  claim if result is some(block) {
+    block.size == size and (old @claims).leaves_free(block.offset, block.offset + size)
+  }
+
   id = try @bins.find(size)
-  start = @listed_part(id).start
+  Stretch { start, end } = @listed_part(id)
+  if end - start < size { panic("the bins know each hole's size") }
   @unlist_hole(id)
   block = @carve(id, number, Stretch { start, end: start + size })
   if block.segment != id { @list_hole(id) }
