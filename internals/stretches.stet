@@ -36,7 +36,6 @@ pub fn emptiest(regions: [Stretch], holes: [Stretch], size: Size) -> Stretch? {
 
   var best: Choice? = none, first = 0
   for index, region in regions {
-    invariant 0 <= first <= holes.size
     invariant if is_tidy {
       every i in 0..first { index > 0 and holes[i].end <= regions[index - 1].end }
     }
@@ -54,7 +53,6 @@ pub fn emptiest(regions: [Stretch], holes: [Stretch], size: Size) -> Stretch? {
     }
 
     while first < holes.size and holes[first].start < region.start {
-      invariant 0 <= first <= holes.size
       invariant if is_tidy {
         every i in 0..first { holes[i].end <= region.start }
       }
@@ -63,38 +61,20 @@ pub fn emptiest(regions: [Stretch], holes: [Stretch], size: Size) -> Stretch? {
     }
 
     var last = first
-    while last < holes.size and holes[last].end <= region.end {
-      invariant first <= last <= holes.size
-      invariant every i in first..last { holes[i].end <= region.end }
-
-      last += 1
-    }
+    while last < holes.size and holes[last].end <= region.end { last += 1 }
 
     if region.size() >= size {
       choice = emptiest_in(region, holes[first..last], size)
-      prove if is_tidy { is_in_order(holes[first..last]) }
-      prove if is_tidy {
-        every hole in holes[first..last] { is_inside(hole, region) }
-      }
 
-      prove if is_tidy {
-        every i in last..holes.size { region.end <= holes[i].start }
-      }
-
-      prove if is_tidy {
-        every start in region.start..=region.end - size {
+      // Inside the region, its own holes are all that count.
+      prove every start in region.start..=region.end - size {
+        if is_tidy {
           free_in(holes, start, size) == free_in(holes[first..last], start, size)
         }
       } by {
-        prove every start in region.start..=region.end - size {
-          free_in(holes, start, size) == free_in(holes[first..last], start, size)
-        } by {
-          outside_holes_add_nothing(holes, first, last, start, size)
-        }
+        if is_tidy { outside_holes_add_nothing(holes, first, last, start, size) }
       }
 
-      prove if is_tidy { has_at_most(holes, region, size, choice.free) }
-      prove if is_tidy { choice.free <= free_in(holes, choice.start, size) }
       if choice.free > (best?.free else -1) { best = choice }
     }
 
@@ -118,20 +98,14 @@ fn emptiest_in(region: Stretch, holes: [Stretch], size: Size) -> Choice {
 
   var best = Choice { start: region.start, free: 0 }
   var ahead = 0, free_before_start = 0, free_before_ahead = 0
-  proof free_grows_slowly(holes, region.start, region.start + size)
   for index, hole in holes {
-    invariant 0 <= ahead <= holes.size
     invariant free_before_start == total(holes[..index])
       and free_before_ahead == total(holes[..ahead])
     invariant if is_tidy {
       every i in 0..ahead { index > 0 and holes[i].end <= holes[index - 1].start + size }
     }
 
-    invariant if is_tidy {
-      region.start <= best.start <= region.end - size
-        and 0 <= best.free <= free_in(holes, best.start, size)
-    }
-
+    // No stretch that starts by the end of the previous hole beats the best so far.
     invariant if is_tidy and index > 0 {
       every other in region.start..=holes[index - 1].end {
         if other + size <= region.end { free_in(holes, other, size) <= best.free }
@@ -142,9 +116,6 @@ fn emptiest_in(region: Stretch, holes: [Stretch], size: Size) -> Choice {
     end = start + size
     while ahead < holes.size and holes[ahead].end <= end {
       invariant 0 <= ahead <= holes.size and free_before_ahead == total(holes[..ahead])
-      invariant if is_tidy {
-        every i in 0..ahead { holes[i].end <= end }
-      }
 
       free_before_ahead += holes[ahead].size()
       ahead += 1
@@ -175,15 +146,6 @@ fn emptiest_in(region: Stretch, holes: [Stretch], size: Size) -> Choice {
 
     if free > best.free { best = Choice { start, free } }
     free_before_start += hole.size()
-  }
-
-  prove every other in region.start..=region.end {
-    if is_tidy and (holes.size == 0 or holes[holes.size - 1].end < other) {
-      free_in(holes, other, size) == 0
-    }
-  } by {
-    free_before_is_a_total(holes, holes.size, other)
-    free_before_is_a_total(holes, holes.size, other + size)
   }
 
   best
@@ -238,9 +200,6 @@ proof fn free_grows_slowly(holes: [Stretch], from: Int, to: Int) {
     last = holes[holes.size - 1]
     rest = holes[..holes.size - 1]
     free_grows_slowly(rest, min(from, last.start), min(to, last.start))
-    free_before_is_a_total(rest, rest.size, last.start)
-    free_before_is_a_total(rest, rest.size, from)
-    free_before_is_a_total(rest, rest.size, to)
   }
 }
 
@@ -274,7 +233,6 @@ proof fn sliding_loses_nothing(holes: [Stretch], index: Int, start: Int, size: I
   if 0 <= index < holes.size {
     free_before_is_a_total(holes, index, start)
     free_before_is_a_total(holes, index, holes[index].start)
-    free_grows_slowly(holes, start + size, end)
     free_grows_slowly(holes, end, start + size)
   }
 }
