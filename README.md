@@ -47,7 +47,7 @@ demo/main.stet shows a large job starve without claims, and then get served with
       waits on #22 at 360..420
 
 ### Without threads
-The module `allocator` has the same rules with no lock, clock or bytes, for sharing out offsets from an event loop. Each `free` or `cancel` returns the blocks of the waiters that it has served. If the capacity and every size are multiples of some alignment, so is every offset.
+The module `allocator` has the same rules with no lock, clock or bytes, for sharing out offsets from an event loop. Each `free` or `cancel` returns the blocks of the waiters that it has served. If the capacity and every size are multiples of some alignment, so is every offset. It needs the same grant, but only to give each allocator an identity, so that it can refuse another's blocks. An `Allocator` can't be copied.
 
 ```stet
 import local/fairheap/allocator { Allocator }

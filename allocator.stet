@@ -40,11 +40,17 @@ pub NotWaiting is Shown {
   fn text(self) -> Text { "request {@number} isn't waiting" }
 }
 
-// Between calls, no waiter fits anywhere that it may go.
-pub type Allocator { patience: Size, space: Space, line: Line = Line.new(), last_number: Int = 0 }
+// Between calls, no waiter fits anywhere that it may go. It can't be copied, since both copies
+// would hand out the same bytes, and take back each other's blocks.
+pub unique type Allocator {
+  patience: Size,
+  space: Space,
+  line: Line = Line.new(),
+  last_number: Int = 0,
+}
 
 // A waiter claims a stretch once `patience` later requests have been served ahead of it.
-pub fn Allocator.new(capacity: Size, patience: Size = default_patience) -> Allocator {
+pub fn Allocator.new(capacity: Size, patience: Size = default_patience) -> Allocator uses tasks {
   Allocator { patience, space: Space.new(capacity) }
 }
 

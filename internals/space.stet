@@ -1,5 +1,6 @@
 // Which bytes of the heap are in use. The heap is a chain of segments in order of address, and each
 // is a block or a hole. No two holes are neighbors, and no hole holds the whole of a claim.
+import tasks { Notify }
 import ./bins { Bins }
 import ./claims { Claims }
 import ./stretches { Stretch }
@@ -16,6 +17,7 @@ pub type Block {
   pub readonly number: Int,
   pub readonly offset: Size,
   pub readonly size: Size,
+  heap: Notify,
   segment: u32,
 }
 
@@ -27,6 +29,8 @@ type Segment { start: Size, end: Size, number: Int, previous: u32, next: u32 }
 type Opening { number: Int, hole: u32 }
 
 pub type Space {
+  // Tells this heap's blocks from any other's, since their numbers overlap. Nobody waits on it.
+  identity: Notify,
   pub readonly capacity: Size,
   pub readonly used: Size = 0,
   segments: List<Segment>,
@@ -39,7 +43,13 @@ pub type Space {
 
 pub fn Space.new(capacity: Size) -> Space {
   ring = Segment { start: 0, end: 0, number: edge_number, previous: edge, next: edge }
-  var space = Space { capacity, segments: [ring], claims: Claims.new(capacity) }
+  var space = Space {
+    identity: Notify.new(),
+    capacity,
+    segments: [ring],
+    claims: Claims.new(capacity),
+  }
+
   if capacity > 0 { space.list_hole(space.insert_hole(edge, 0, capacity)) }
   space
 }
@@ -65,7 +75,8 @@ pub fn Space.allocate(edit self, number: Int, size: Size) -> Block? {
 pub fn Space.room(self) -> Size { @bins.largest() }
 
 pub fn Space.is_live(self, block: Block) -> Bool {
-  @segments.get(block.segment) is some(segment)
+  block.heap == @identity
+    and @segments.get(block.segment) is some(segment)
     and segment.number == block.number
     and segment.start == block.offset
     and segment.end == block.offset + block.size
@@ -130,7 +141,7 @@ pub fn Space.blocks(self) -> List<Block> {
   while id != edge {
     Segment { start, end, number, next, .. } = @segments[id]
     if not @is_hole(id) {
-      blocks.push(Block { number, offset: start, size: end - start, segment: id })
+      blocks.push(Block { number, offset: start, size: end - start, heap: @identity, segment: id })
     }
 
     id = next
@@ -196,7 +207,7 @@ fn Space.carve(edit self, id: u32, number: Int, part: Stretch) -> Block {
   segment = if part.end < end { @split_front(id, part.end) } else { id }
   @segments[segment].number = number
   @used += part.size()
-  Block { number, offset: part.start, size: part.size(), segment }
+  Block { number, offset: part.start, size: part.size(), heap: @identity, segment }
 }
 
 // Moves a hole's bytes before `at` to a new hole, and returns that.

@@ -28,6 +28,22 @@ test "a freed block isn't mistaken for the one that takes its place" {
   expect space.is_live(second) and not space.is_live(first)
 }
 
+test "a block is live only if all of it matches" {
+  var space = Space.new(30), other = Space.new(30)
+  _ = space.place(1, 10)
+  block = space.place(2, 10)
+  forged = each(
+    Block { ..block, number: 1 },
+    Block { ..block, offset: 5, size: 15 },
+    Block { ..block, offset: 15, size: 5 },
+    Block { ..block, size: 5 },
+    Block { ..block, segment: 99 },
+    Block { ..block, heap: other.place(2, 10).heap },
+  )
+
+  expect space.is_live(block) and not space.is_live(forged)
+}
+
 test "a steady turnover of blocks needs no more segments" {
   var space = Space.new(100)
   for number in 1..1000 { space.release(space.place(number, 1 + number % 100)) }

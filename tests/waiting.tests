@@ -41,6 +41,15 @@ test "a second free doesn't release the block that took the place" {
   expect heap.used() == 10
 }
 
+test "a block from another allocator is refused, though it has a twin here" {
+  var first = Allocator.new(100), second = Allocator.new(100)
+  foreign = served(edit first, 60)
+  own = served(edit second, 60)
+  expect second.free(foreign) fails NotLive { number: 1 }
+  expect foreign != own and second.request(60) is :waiting(_)
+  expect first.free(foreign) succeeds and second.free(own) succeeds
+}
+
 test "each failure says what was wrong" {
   expect "{BadSize { size: 0, capacity: 9 }}" == "asked for 0 bytes, but a block has 1 to 9"
   expect "{NotLive { number: 3 }}" == "block 3 isn't live"
