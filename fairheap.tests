@@ -3,7 +3,10 @@ import sim
 // Long enough for the other tasks to run until they're all waiting.
 fn pause() { _ = tasks.sleep(1ms) }
 
-fn is_idle() -> Bool { report().used == 0 and report().waiters.is_empty() }
+// Whether nothing is live, nobody is in line, and no request has left an entry behind.
+fn is_idle(sleepers: Map<Int, Sleeper>) -> Bool {
+  report().used == 0 and report().waiters.is_empty() and sleepers.is_empty()
+}
 
 test "a waiter gets its block when a lease is dropped" with Memory = Heap.new(100) {
   (_, size) = tasks.all(
@@ -18,7 +21,7 @@ test "a waiter gets its block when a lease is dropped" with Memory = Heap.new(10
     },
   )
 
-  expect size == 50 and is_idle()
+  expect size == 50 and is_idle(Memory.sleepers)
 }
 
 test "a size that could never be served fails at once" with Memory = Heap.new(100) {
@@ -74,7 +77,7 @@ test "a claimant that gives up leaves its stretch to the others"
   )
 
   lease.free()
-  expect is_idle()
+  expect is_idle(Memory.sleepers)
 }
 
 test "a request that's dropped leaves nothing, whether or not it was served"
@@ -86,7 +89,7 @@ test "a request that's dropped leaves nothing, whether or not it was served"
   _ = take served_at_once
   expect report().used == 100 and report().waiters.is_empty()
   _ = take served_later
-  expect is_idle()
+  expect is_idle(Memory.sleepers)
 }
 
 test "a cancel counts if it comes before the block does" with Memory = Heap.new(100) {
@@ -99,12 +102,12 @@ test "a cancel counts if it comes before the block does" with Memory = Heap.new(
   expect not cancel(number)
   expect early.wait() fails :canceled
   expect late.wait().block.number == number
-  expect is_idle()
+  expect is_idle(Memory.sleepers)
 }
 
 test "a task that's already past its deadline takes nothing" with Memory = Heap.new(100) {
   expect tasks.limit_waits(0s, () => allocate(1)) fails :timed_out
-  expect is_idle()
+  expect is_idle(Memory.sleepers)
 }
 
 test "a panic frees its work's leases, and withdraws its requests"
@@ -126,7 +129,7 @@ test "a panic frees its work's leases, and withdraws its requests"
     -1
   }
 
-  expect outcome == -1 and is_idle()
+  expect outcome == -1 and is_idle(Memory.sleepers)
 }
 
 test "a free wakes only the waiters that it serves" with Memory = Heap.new(100) {
@@ -153,7 +156,7 @@ test "a free wakes only the waiters that it serves" with Memory = Heap.new(100) 
     }),
   )
 
-  expect is_idle()
+  expect is_idle(Memory.sleepers)
 }
 
 test "each lease reads back what it wrote" with Memory = Heap.new(8) {
@@ -172,7 +175,7 @@ test "a parcel keeps its block, until it's a lease again" with Memory = Heap.new
   parcel = lease.into_parcel()
   expect report().used == 4
   expect parcel.into_lease().read(0, 4) == "post".bytes
-  expect is_idle()
+  expect is_idle(Memory.sleepers)
 }
 
 test "a lease can't reach outside its block" with Memory = Heap.new(12) {
@@ -192,6 +195,44 @@ test "a lease can't touch another heap" with Memory = Heap.new(4) {
     expect tasks.isolated(() => outer.write(0, "oops")) fails tasks.StopReport { .. }
     expect inner.read(0, 4) == [0, 0, 0, 0]
   }
+}
+
+type Misuse = read | free | wait | drop_request
+
+test "nor can any other use of a lease or a request" with Memory = Heap.new(4) {
+  sim.allow_panics(2)
+  lease = allocate(4)
+  waiter = request(4)
+
+  // These stand for another heap's, which may have the same numbers.
+  heap = Notify.new()
+  misuse = each(Misuse.all)
+  expect tasks.isolated(() => match misuse {
+    :read => _ = Lease { heap, block: lease.block }.read(0, 4)
+    :free => Lease { heap, block: lease.block }.free()
+    :wait => _ = Request { heap, ticket: waiter.ticket }.wait(1s)
+    :drop_request => _ = Request { heap, ticket: waiter.ticket }
+  }) fails tasks.StopReport { .. }
+
+  expect report().waiters.map(each => (each.number, each.blocks)) == [(2, [lease.block])]
+}
+
+test "a cleanup that runs again frees nothing more" with Memory = Heap.new(4) {
+  first = allocate(4)
+  second = request(4)
+  third = request(4)
+  for _ in 0..2 { withdraw(second.heap, second.ticket) }
+  for _ in 0..2 { release(first.heap, first.block) }
+  lease = third.wait(0s)
+  expect report().used == 4
+  lease.free()
+  expect is_idle(Memory.sleepers)
+}
+
+test "a request has its block's number, even if it never waited" with Memory = Heap.new(4) {
+  requests = List.filled_by(2, _ => request(2))
+  expect requests.map(each => each.number()) == [1, 2]
+  for index, each in take requests { expect each.wait().block.number == index + 1 }
 }
 
 test "each failure says what was wrong" {
