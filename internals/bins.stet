@@ -4,11 +4,13 @@
 // TLSF may overlook a hole that only just fits, which here would leave a thread asleep beside room
 // that it could use. So each bin is also a max-heap, and a search is exact in constant time. Adding
 // or removing a hole takes constant time on average, and logarithmic time at worst.
+part proofs/bins
 
-const word_count = 14
-const bin_count = 64 * word_count
+import ./bitmap { Bitmap }
 
-type Bin = Int where 0 <= it < bin_count
+const bin_count = bitmap.capacity
+
+type Bin = bitmap.Member
 
 type Entry { size: Size, id: u32 }
 
@@ -18,22 +20,26 @@ type Place { bin: u32, index: u32 }
 pub type Bins {
   heaps: List<List<Entry>>,
   places: List<Place>,  // This is indexed by id.
-  used_bins: [u64; word_count],
-  used_words: u64,
+  used_bins: Bitmap,
 }
+  claim @heaps.size == bin_count and @heaps[0].is_empty()
+  claim every place in @places { place.bin < bin_count }
+  claim every bin in 1..bin_count { is_indexed(@heaps[bin], @places, bin) }
+  claim every heap in @heaps { is_in_order(heap) }
+  claim every bin, heap in @heaps { @used_bins.has(bin) == (heap.size > 0) }
 
 pub fn Bins.new() -> Bins {
-  Bins {
-    heaps: List.filled_by(bin_count, _ => List<Entry>()),
-    places: [],
-    used_bins: [u64(0); word_count],
-    used_words: 0,
-  }
+  claim every id: u32 { result.size_of(id) == 0 }
+
+  Bins { heaps: List.filled_by(bin_count, _ => List<Entry>()), places: [], used_bins: Bitmap.new() }
 }
 
 // Lists a hole under an id that isn't listed yet. Memory grows with the largest id.
 pub fn Bins.add(edit self, id: u32, size: Size) {
-  require size > 0
+  require size > 0, id >= @places.size or @places[id].bin == 0
+  claim every each: u32 {
+    @size_of(each) == if each == id { size } else { (old self).size_of(each) }
+  }
 
   if id >= @places.size { @places.grow_to(Int(id) + 1, Place { bin: 0, index: 0 }) }
   bin = bin_of(size)
@@ -42,12 +48,15 @@ pub fn Bins.add(edit self, id: u32, size: Size) {
   heap.push(entry)
   @places[id].bin = u32(bin)
   sift(edit heap, edit @places, heap.size - 1, entry)
-  @used_bins[bin >> 6] |= bit(bin & 63)
-  @used_words |= bit(bin >> 6)
+  @used_bins.add(bin)
 }
 
 // Takes a hole off the index, if it's there.
 pub fn Bins.remove(edit self, id: u32) {
+  claim every each: u32 {
+    @size_of(each) == if each == id { 0 } else { (old self).size_of(each) }
+  }
+
   place = @places.get(id) else return
   bin = Int(place.bin)
   index = Int(place.index)
@@ -59,14 +68,18 @@ pub fn Bins.remove(edit self, id: u32) {
   if index < heap.size {
     sift(edit heap, edit @places, index, last)
   } else if heap.is_empty() {
-    @used_bins[bin >> 6] &= ~bit(bin & 63)
-    if @used_bins[bin >> 6] == 0 { @used_words &= ~bit(bin >> 6) }
+    @used_bins.remove(bin)
   }
 }
 
 // Returns a hole of at least `size` from the lowest bin that has one, or none if no hole is that
 // large. It prefers a bin's last entry, which is the cheapest to remove.
 pub fn Bins.find(self, size: Size) -> u32? {
+  claim if result is some(id) { @size_of(id) >= max(size, 1) }
+  claim if result is none {
+    every id: u32 { @size_of(id) < max(size, 1) }
+  }
+
   bin = bin_of(size)
   own = @heaps[bin][..]
   if own.last() is some(last) {
@@ -74,55 +87,92 @@ pub fn Bins.find(self, size: Size) -> u32? {
     if own[0].size >= size { return own[0].id }
   }
 
-  larger = @heaps[try @used_bin_after(bin)][..]
+  proof {
+    first_is_largest(own)
+    bins_go_by_size(size)
+  }
+
+  larger = @heaps[try @used_bins.next(bin)][..]
   larger[larger.size - 1].id
 }
 
 // Returns the size of the largest hole, or 0 if there are none.
 pub fn Bins.largest(self) -> Size {
-  if @used_words == 0 { return 0 }
-  word = highest_bit(@used_words)
-  @heaps[word * 64 + highest_bit(@used_bins[word])][0].size
+  claim every id: u32 { @size_of(id) <= result }
+  claim result == 0 or any id: u32 { @size_of(id) == result }
+
+  heap = @heaps[@used_bins.highest() else return 0][..]
+  proof {
+    first_is_largest(heap)
+    bins_go_by_size(heap[0].size)
+  }
+
+  prove @size_of(heap[0].id) == heap[0].size
+  heap[0].size
 }
 
 // Returns the id of every hole, in no particular order.
 pub fn Bins.ids(self) -> List<u32> {
+  claim every id: u32 { result.has(id) == (@size_of(id) > 0) }
+  claim has_no_repeats(result)
+
   var ids = List<u32>(), bin = 0
-  while @used_bin_after(bin) is some(next) {
-    for entry in @heaps[next] { ids.push(entry.id) }
+  while @used_bins.next(bin) is some(next) {
+    invariant lists_up_to(ids, @places, bin + 1, 0)
+
+    prove every place in @places { not bin < place.bin < next } by {
+      prove place.bin == 0 or @heaps[place.bin].size > 0
+    }
+
+    for index, entry in @heaps[next] {
+      invariant lists_up_to(ids, @places, next, index)
+
+      ids.push(entry.id)
+    }
+
     bin = next
   }
 
   ids
 }
 
-fn Bins.used_bin_after(self, bin: Bin) -> Int? {
-  word = bin >> 6
-  later_bins = @used_bins[word] & bits_above(bin & 63)
-  if later_bins != 0 { return word * 64 + lowest_bit(later_bins) }
-
-  later_words = @used_words & bits_above(word)
-  if later_words == 0 { return none }
-  next_word = lowest_bit(later_words)
-  next_word * 64 + lowest_bit(@used_bins[next_word])
-}
-
 // Each size below 32 has a bin to itself. A larger one goes by its five highest bits.
 fn bin_of(size: Size) -> Bin {
-  shift = max(Int(u64(size).bit_width()) - 5, 0)
+  claim (result == 0) == (size == 0)
+
+  shift = shift_of(size)
   shift * 16 + (size >> shift)
+}
+
+fn shift_of(size: Size) -> Int {
+  claim 0 <= result <= 52 and size >> result < 32 and (result == 0 or size >> result >= 16)
+
+  max(Int(u64(size).bit_width()) - 5, 0)
 }
 
 // Stores `entry` in place of the one at `from`, and moves it up or down until the heap is in order.
 inline fn sift(edit heap: [Entry], edit places: [Place], from: Size, entry: Entry) {
+  proved require from < heap.size and entry.id < places.size
+  proved require is_indexed_but_for(heap, places, from, entry) and is_in_order_but_for(heap, from)
+  claim is_indexed(heap, places, places[entry.id].bin) and is_in_order(heap)
+  claim heap[places[entry.id].index] == entry
+  claim only_moved(heap, places, old heap, old places, entry)
+
   var at = from
   while at > 0 and heap[(at - 1) / 2].size < entry.size {
+    invariant at < heap.size and only_moved(heap, places, old heap, old places, entry)
+    invariant is_indexed_but_for(heap, places, at, entry) and is_in_order_but_for(heap, at)
+
     parent = (at - 1) / 2
     store(edit heap, edit places, at, heap[parent])
     at = parent
   }
 
   while 2 * at + 1 < heap.size {
+    invariant at < heap.size and only_moved(heap, places, old heap, old places, entry)
+    invariant is_indexed_but_for(heap, places, at, entry) and is_in_order_but_for(heap, at)
+    invariant at == 0 or heap[(at - 1) / 2].size >= entry.size
+
     var child = 2 * at + 1
     if child + 1 < heap.size and heap[child + 1].size > heap[child].size { child += 1 }
     if heap[child].size <= entry.size { break }
@@ -138,10 +188,17 @@ inline fn store(edit heap: [Entry], edit places: [Place], at: Int, entry: Entry)
   places[entry.id].index = u32(at)
 }
 
-fn bit(position: Int) -> u64 { u64(1) << position }
+// The size that an id is listed with, or 0 if it isn't listed.
+pub spec fn Bins.size_of(self, id: u32) -> Int {
+  if @places.get(id) is some(place) and place.bin != 0 {
+    @heaps[place.bin][place.index].size
+  } else {
+    0
+  }
+}
 
-fn bits_above(position: Int) -> u64 { ~u64(1) <<% position }
-
-fn lowest_bit(bits: u64) -> Int { Int(bits.trailing_zeros()) }
-
-fn highest_bit(bits: u64) -> Int { Int(bits.bit_width()) - 1 }
+pub spec fn has_no_repeats(ids: [u32]) -> Bool {
+  every j in 0..ids.size {
+    every i in 0..j { ids[i] != ids[j] }
+  }
+}
