@@ -51,6 +51,9 @@ pub unique type Allocator {
 
 // A waiter claims a stretch once `patience` later requests have been served ahead of it.
 pub fn Allocator.new(capacity: Size, patience: Size = default_patience) -> Allocator uses tasks {
+  claim result.capacity() == capacity
+  claim every block: Block { not result.is_live(block) }
+
   Allocator { patience, space: Space.new(capacity) }
 }
 
@@ -71,8 +74,7 @@ pub fn Allocator.request(edit self, size: Int) -> Outcome fails BadSize {
 pub fn Allocator.free(edit self, block: Block) -> List<Block> fails NotLive {
   if not @space.is_live(block) { fail NotLive { number: block.number } }
 
-  var served = List<Block>()
-  @space.free(block, edit served)
+  var served = @space.free(block)
   for each in served { @line.leave(@position_of(each.number), was_served: true) }
   @settle(edit served)
   served
@@ -157,3 +159,8 @@ fn Allocator.dismiss(edit self, position: Position, was_served: Bool) {
 fn Allocator.position_of(self, claimant: Int) -> Position {
   @line.find(claimant) else panic("a claim belongs to a waiter")
 }
+
+// Whether a block has been handed out by this allocator, and not freed since.
+pub spec fn Allocator.is_live(self, block: Block) -> Bool { @space.is_live(block) }
+
+pub spec fn Allocator.capacity(self) -> Size { @space.capacity }

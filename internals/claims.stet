@@ -5,11 +5,12 @@ import ./stretches { Stretch }
 pub data Claim { number: Int, stretch: Stretch, hole: u32? = none }
 
 pub type Claims {
-  capacity: Size,
+  pub readonly capacity: Size,
   pub readonly all: List<Claim> = [],
   // The size of the largest gap. It's kept, since a request that finds no gap asks again and again.
   pub readonly widest_gap: Size,
 }
+  claim every each in @all { each.number > 0 }
   // Each claim lies inside the heap, and no two share a byte.
   claim every each in @all { each.stretch.start < each.stretch.end <= @capacity }
   claim every later in 0..@all.size {
@@ -20,6 +21,8 @@ pub fn Claims.new(capacity: Size) -> Claims { Claims { capacity, widest_gap: cap
 
 // Adds a claim, which must lie inside a gap.
 pub fn Claims.add(edit self, number: Int, stretch: Stretch) {
+  require number > 0
+
   index = @first_past(stretch.start)
   gap = gap_before(@all, @capacity, index)
   if not gap.start <= stretch.start < stretch.end <= gap.end { panic("a claim lies inside a gap") }
@@ -29,6 +32,14 @@ pub fn Claims.add(edit self, number: Int, stretch: Stretch) {
 
 // Removes and returns the claims that lie wholly inside `bounds`.
 pub fn Claims.remove_inside(edit self, bounds: Stretch) -> List<Claim> {
+  claim every each in result {
+    each.number > 0 and each.stretch.start < each.stretch.end and each.stretch.is_inside(bounds)
+  }
+
+  claim every later in 0..result.size {
+    every earlier in 0..later { result[earlier].stretch.end <= result[later].stretch.start }
+  }
+
   first = @all.partition_point(each => each.stretch.start < bounds.start)
   var last = first
   while last < @all.size and @all[last].stretch.end <= bounds.end { last += 1 }

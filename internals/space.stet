@@ -2,15 +2,9 @@
 // is a block or a hole. No two holes are neighbors, and no hole holds the whole of a claim.
 import tasks { Notify }
 import ./bins { Bins }
+import ./chain { Chain, Segment, edge, hole_number }
 import ./claims { Claims }
 import ./stretches { Stretch }
-
-// The chain is a ring that starts and ends at this segment, which has no bytes.
-const edge: u32 = 0
-
-// Requests are numbered from 1, so these can't be mistaken for a block's number.
-const hole_number = 0
-const edge_number = -1
 
 // Some bytes of the heap. Its number is that of the request that it was given to.
 pub type Block {
@@ -23,8 +17,6 @@ pub type Block {
 
 pub Block is Equal
 
-type Segment { start: Size, end: Size, number: Int, previous: u32, next: u32 }
-
 // A hole that would hold a claimant's block, partly inside that claimant's own stretch.
 type Opening { number: Int, hole: u32 }
 
@@ -33,24 +25,29 @@ pub type Space {
   identity: Notify,
   pub readonly capacity: Size,
   pub readonly used: Size = 0,
-  segments: List<Segment>,
-  spare_ids: List<u32> = [],
+  chain: Chain,
   // Each hole is listed by the size of its unclaimed part, and not at all if it has none.
   bins: Bins = Bins.new(),
   claims: Claims,
   openings: List<Opening> = [],
 }
+  claim @chain.capacity == @capacity and @claims.capacity == @capacity
+  claim every id: u32 {
+    if @bins.size_of(id) > 0 { @chain.has_hole(id) }
+  }
 
 pub fn Space.new(capacity: Size) -> Space {
-  ring = Segment { start: 0, end: 0, number: edge_number, previous: edge, next: edge }
+  claim result.capacity == capacity
+  claim every block: Block { not result.is_live(block) }
+
   var space = Space {
     identity: Notify.new(),
     capacity,
-    segments: [ring],
+    chain: Chain.new(capacity),
     claims: Claims.new(capacity),
   }
 
-  if capacity > 0 { space.list_hole(space.insert_hole(edge, 0, capacity)) }
+  if capacity > 0 { space.list_hole(space.chain.first()) }
   space
 }
 
@@ -60,6 +57,11 @@ pub fn Space.allocate(edit self, number: Int, size: Size) -> Block? {
 
   claim if result is some(block) {
     block.size == size and (old @claims).leaves_free(block.offset, block.offset + size)
+  }
+
+  claim if result is some(block) { block.number == number and not (old self).is_live(block) }
+  claim every block: Block {
+    @is_live(block) == ((old self).is_live(block) or result == block)
   }
 
   id = try @bins.find(size)
@@ -76,36 +78,57 @@ pub fn Space.room(self) -> Size { @bins.largest() }
 
 pub fn Space.is_live(self, block: Block) -> Bool {
   block.heap == @identity
-    and @segments.get(block.segment) is some(segment)
-    and segment.number == block.number
+    and @chain.segments.get(block.segment) is some(segment)
+    and hole_number < segment.number == block.number
     and segment.start == block.offset
     and segment.end == block.offset + block.size
 }
 
-// Frees a block. Each claimed stretch that this empties becomes its claimant's block, which is
-// added to `served`.
-pub fn Space.free(edit self, block: Block, edit served: List<Block>) {
+// Frees a block. Each claimed stretch that this empties becomes its claimant's block, and those
+// blocks are returned.
+pub fn Space.free(edit self, block: Block) -> List<Block> {
   require @is_live(block)
 
+  claim every other: Block {
+    @is_live(other) == (result.has(other) or (other != block and (old self).is_live(other)))
+  }
+
+  var served = List<Block>()
   id = block.segment
-  Segment { previous, next, .. } = @segments[id]
   @used -= block.size
-  @segments[id].number = hole_number
-  if @is_hole(previous) { @segments[id].start = @remove_hole(previous).start }
-  if @is_hole(next) { @segments[id].end = @remove_hole(next).end }
+  @chain.set_number(id, hole_number)
+  prove every other: Block {
+    @is_live(other) == (other != block and (old self).is_live(other))
+  }
+
+  @merge(id, @chain.segments[id].previous)
+  @merge(id, @chain.segments[id].next)
   if @has_claims() {
-    for emptied in @claims.remove_inside(@bounds(id)) {
-      served.push(@carve(id, emptied.number, emptied.stretch))
+    emptied = @claims.remove_inside(@chain.bounds(id))
+    for index, each in emptied {
+      invariant @chain.has(id) and @bins.size_of(id) == 0
+      invariant every later in emptied[index..] {
+        @chain.is_hole(id) and later.stretch.is_inside(@chain.bounds(id))
+      }
+
+      invariant every other: Block {
+        @is_live(other) == (served.has(other) or (other != block and (old self).is_live(other)))
+      }
+
+      served.push(@carve(id, each.number, each.stretch))
     }
   }
 
-  if @is_hole(id) { @list_hole(id) }
+  if @chain.is_hole(id) { @list_hole(id) }
+  served
 }
 
 // Claims the stretch with the fewest live bytes for a request that doesn't fit, or returns none if
 // the other claims leave no stretch that long. It takes time in proportion to the holes and claims.
 pub fn Space.add_claim(edit self, number: Int, size: Size) -> Stretch? {
-  require size > @room()
+  require number > 0, size > @room()
+
+  claim identical(@chain, old @chain)
 
   if size > @claims.widest_gap { return none }
   ids = @listed_ids()
@@ -122,12 +145,14 @@ pub fn Space.add_claim(edit self, number: Int, size: Size) -> Stretch? {
 
 // Ends the claim on a stretch, so that any request may use its holes.
 pub fn Space.remove_claim(edit self, stretch: Stretch) {
+  claim identical(@chain, old @chain)
+
   [removed] = @claims.remove_inside(stretch) else panic("the stretch is one claim")
   var id = removed.hole else return
-  while @segments[id].start > stretch.start { id = @segments[id].previous }
-  while id != edge and @segments[id].start < stretch.end {
-    if @is_hole(id) { @relist_hole(id) }
-    id = @segments[id].next
+  while @chain.segments[id].start > stretch.start { id = @chain.segments[id].previous }
+  while id != edge and @chain.segments[id].start < stretch.end {
+    if @chain.is_hole(id) { @relist_hole(id) }
+    id = @chain.segments[id].next
   }
 }
 
@@ -137,10 +162,10 @@ pub fn Space.oldest_opening(self) -> Int? { @openings.min_by(opening => opening.
 
 // Returns the live blocks, in order of address.
 pub fn Space.blocks(self) -> List<Block> {
-  var blocks = List<Block>(), id = @segments[edge].next
+  var blocks = List<Block>(), id = @chain.first()
   while id != edge {
-    Segment { start, end, number, next, .. } = @segments[id]
-    if not @is_hole(id) {
+    Segment { start, end, number, next, .. } = @chain.segments[id]
+    if not @chain.is_hole(id) {
       blocks.push(Block { number, offset: start, size: end - start, heap: @identity, segment: id })
     }
 
@@ -157,28 +182,29 @@ pub fn Space.gaps_between_claims(self) -> List<Stretch> { @claims.gaps() }
 
 fn Space.has_claims(self) -> Bool { not @claims.all.is_empty() }
 
-fn Space.is_hole(self, id: u32) -> Bool { @segments[id].number == hole_number }
-
-fn Space.bounds(self, id: u32) -> Stretch {
-  Stretch { start: @segments[id].start, end: @segments[id].end }
-}
-
 // Returns the holes that are in the bins, in order of address.
 fn Space.listed_ids(self) -> List<u32> {
+  claim every id in result { @chain.has_hole(id) }
+
   var ids = @bins.ids()
-  ids.sort_by_int(id => @segments[id].start)
+  ids.sort_by_int(id => @chain.segments[id].start)
   ids
 }
 
 // Returns the part of a hole that the bins know of.
 fn Space.listed_part(self, id: u32) -> Stretch {
-  if not @has_claims() { return @bounds(id) }
-  @claims.unclaimed_part(@bounds(id)) else panic("a hole in the bins has an unclaimed part")
+  if not @has_claims() { return @chain.bounds(id) }
+  @claims.unclaimed_part(@chain.bounds(id)) else panic("a hole in the bins has an unclaimed part")
 }
 
 // A hole has to be listed anew whenever its bounds change, or the claims that overlap it do.
 fn Space.list_hole(edit self, id: u32) {
-  hole = @bounds(id)
+  proved require @chain.has_hole(id)
+  claim every other: u32 {
+    other == id or @bins.size_of(other) == (old @bins).size_of(other)
+  }
+
+  hole = @chain.bounds(id)
   if not @has_claims() {
     @bins.add(id, hole.size())
     return
@@ -195,6 +221,8 @@ fn Space.unlist_hole(edit self, id: u32) {
 }
 
 fn Space.relist_hole(edit self, id: u32) {
+  proved require @chain.has_hole(id)
+
   @unlist_hole(id)
   @list_hole(id)
 }
@@ -202,37 +230,41 @@ fn Space.relist_hole(edit self, id: u32) {
 // Makes a block out of part of a hole that isn't listed. What lies before the block is listed as a
 // new hole. What lies after it keeps the id, and is left for the caller to list or carve again.
 fn Space.carve(edit self, id: u32, number: Int, part: Stretch) -> Block {
-  Segment { start, end, .. } = @segments[id]
-  if start < part.start { @list_hole(@split_front(id, part.start)) }
-  segment = if part.end < end { @split_front(id, part.end) } else { id }
-  @segments[segment].number = number
+  proved require number > 0 and @chain.has_hole(id) and @bins.size_of(id) == 0
+  proved require part.start < part.end and part.is_inside(@chain.bounds(id))
+  claim result.number == number and result.is_at(part) and not (old self).is_live(result)
+  claim every block: Block {
+    @is_live(block) == ((old self).is_live(block) or block == result)
+  }
+
+  claim @chain.has(id) and @bins.size_of(id) == 0
+  claim if part.end < (old @chain).segments[id].end {
+    result.segment != id and @chain.holds(id, hole_number, part.end, (old @chain).segments[id].end)
+  } else {
+    result.segment == id
+  }
+
+  Segment { start, end, .. } = @chain.segments[id]
+  if start < part.start { @list_hole(@chain.split_front(id, part.start)) }
+  segment = if part.end < end { @chain.split_front(id, part.end) } else { id }
+  @chain.set_number(segment, number)
   @used += part.size()
   Block { number, offset: part.start, size: part.size(), heap: @identity, segment }
 }
 
-// Moves a hole's bytes before `at` to a new hole, and returns that.
-fn Space.split_front(edit self, id: u32, at: Size) -> u32 {
-  Segment { start, previous, .. } = @segments[id]
-  @segments[id].start = at
-  @insert_hole(previous, start, at)
+// Gives a hole that isn't listed the bytes of its neighbor, if that's a hole too.
+fn Space.merge(edit self, id: u32, neighbor: u32) {
+  proved require @chain.has_hole(id) and @bins.size_of(id) == 0
+  proved require neighbor == @chain.segments[id].previous or neighbor == @chain.segments[id].next
+  claim @chain.has_hole(id) and @bins.size_of(id) == 0
+  claim every block: Block { @is_live(block) == (old self).is_live(block) }
+
+  if not @chain.is_hole(neighbor) { return }
+  @unlist_hole(neighbor)
+  @chain.absorb(id, neighbor)
 }
 
-// Links in a hole after `previous`, without listing it.
-fn Space.insert_hole(edit self, previous: u32, start: Size, end: Size) -> u32 {
-  next = @segments[previous].next
-  hole = Segment { start, end, number: hole_number, previous, next }
-  id = @spare_ids.pop() else u32(@segments.size)
-  if id == @segments.size { @segments.push(hole) } else { @segments[id] = hole }
-  @segments[previous].next = id
-  @segments[next].previous = id
-  id
-}
-
-fn Space.remove_hole(edit self, id: u32) -> Segment {
-  hole = @segments[id]
-  @unlist_hole(id)
-  @segments[hole.previous].next = hole.next
-  @segments[hole.next].previous = hole.previous
-  @spare_ids.push(id)
-  hole
+// Whether the block has exactly the stretch's bytes.
+pub spec fn Block.is_at(self, stretch: Stretch) -> Bool {
+  @offset == stretch.start and @offset + @size == stretch.end
 }

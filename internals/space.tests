@@ -4,9 +4,7 @@ fn Space.place(edit self, number: Int, size: Size) -> Block {
 
 // Frees a block, and returns the number and offset of each claimant's block that this makes.
 fn Space.release(edit self, block: Block) -> ignorable List<(Int, Int)> {
-  var served = List<Block>()
-  @free(block, edit served)
-  served.map(each => (each.number, each.offset))
+  @free(block).map(each => (each.number, each.offset))
 }
 
 test "holes merge, in whichever order their blocks are freed" {
@@ -47,7 +45,7 @@ test "a block is live only if all of it matches" {
 test "a steady turnover of blocks needs no more segments" {
   var space = Space.new(100)
   for number in 1..1000 { space.release(space.place(number, 1 + number % 100)) }
-  expect space.segments.size == 3
+  expect space.chain.segments.size == 3
 }
 
 test "the smallest and the largest heaps work" {

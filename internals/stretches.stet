@@ -90,7 +90,7 @@ pub fn emptiest(regions: [Stretch], holes: [Stretch], size: Size) -> Stretch? {
 fn emptiest_in(region: Stretch, holes: [Stretch], size: Size) -> Choice {
   require size <= region.size()
 
-  spec is_tidy = is_in_order(holes) and every hole in holes { is_inside(hole, region) }
+  spec is_tidy = is_in_order(holes) and every hole in holes { hole.is_inside(region) }
 
   claim if is_tidy { region.start <= result.start <= region.end - size }
   claim if is_tidy { 0 <= result.free <= free_in(holes, result.start, size) }
@@ -159,14 +159,14 @@ spec fn is_in_order(stretches: [Stretch]) -> Bool {
   }
 }
 
-spec fn is_inside(inner: Stretch, outer: Stretch) -> Bool {
-  outer.start <= inner.start and inner.end <= outer.end
+pub spec fn Stretch.is_inside(self, outer: Stretch) -> Bool {
+  outer.start <= @start and @end <= outer.end
 }
 
 spec fn respects_edges(holes: [Stretch], regions: [Stretch]) -> Bool {
   every hole in holes {
     every region in regions {
-      is_inside(hole, region) or hole.end <= region.start or region.end <= hole.start
+      hole.is_inside(region) or hole.end <= region.start or region.end <= hole.start
     }
   }
 }

@@ -1,0 +1,15 @@
+// The rules in NOTES.md that hold for every allocator, whatever calls it has had. The claims in
+// allocator.stet say what each call changes.
+import ./allocator { Allocator, Block }
+
+pub proof fn a_block_lies_inside_the_heap(heap: Allocator, block: Block) {
+  require heap.is_live(block)
+
+  claim block.size > 0 and block.offset + block.size <= heap.capacity()
+}
+
+pub proof fn blocks_share_no_byte(heap: Allocator, one: Block, other: Block) {
+  require heap.is_live(one), heap.is_live(other), one != other
+
+  claim one.offset + one.size <= other.offset or other.offset + other.size <= one.offset
+}
