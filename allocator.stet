@@ -48,6 +48,7 @@ pub unique type Allocator {
   line: Line = Line.new(),
   last_number: Int = 0,
 }
+  claim @line.is_older_than(@last_number + 1)
 
 // A waiter claims a stretch once `patience` later requests have been served ahead of it.
 pub fn Allocator.new(capacity: Size, patience: Size = default_patience) -> Allocator uses tasks {

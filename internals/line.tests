@@ -21,7 +21,7 @@ test "a steady turnover behind one old waiter needs no more memory" {
     line.leave(line.oldest_that_fits(1) else panic("it has just joined"), was_served: true)
   }
 
-  expect line.width() == min_width and line.overtaken(0) == 1000
+  expect line.tree.width() == tree.min_width and line.overtaken(0) == 1000
 }
 
 data PlainWaiter { number: Int, size: Size, overtaken: Int = 0 }
