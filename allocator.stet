@@ -6,7 +6,7 @@
 
 pub module
 
-import ./internals/line { Line, Position }
+import ./internals/line { Line, Position, Wish }
 import ./internals/space { Space }
 import ./internals/stretches
 import ./report { Queued, Report, Snapshot }
@@ -49,17 +49,63 @@ pub unique type Allocator {
   last_number: Int = 0,
 }
   claim @line.is_older_than(@last_number + 1)
+  // Each claim belongs to a waiter, and is as long as its request.
+  claim claims_agree(@space, @line)
+  claim every number: Int {
+    if @line.wish_of(number) is some(wish) and wish.claimed is some(stretch) {
+      stretch.size() == wish.size
+    }
+  }
+  // A waiter has no block, and nor has a request that's yet to be made.
+  claim every block: Block {
+    if @space.is_live(block) {
+      block.number <= @last_number and @line.wish_of(block.number) is none
+    }
+  }
+  // A request that's gone never comes back.
+  claim every pub method {
+    every number in 1..(old self).next_number() {
+      if (old self).has_no_trace_of(number) { @has_no_trace_of(number) }
+    }
+  }
 
 // A waiter claims a stretch once `patience` later requests have been served ahead of it.
 pub fn Allocator.new(capacity: Size, patience: Size = default_patience) -> Allocator uses tasks {
   claim result.capacity() == capacity
   claim every block: Block { not result.is_live(block) }
+  claim every number: Int { not result.is_waiting(number) }
 
   Allocator { patience, space: Space.new(capacity) }
 }
 
 // Asks for a block, and joins the line if there's no room for it.
 pub fn Allocator.request(edit self, size: Int) -> Outcome fails BadSize {
+  spec number = (old self).next_number()
+
+  claim fails == not 1 <= size <= @capacity()
+  claim if fails { identical(self, old self) } else { @next_number() == number + 1 }
+  claim if succeeds {
+    match result {
+      :served(block) => block.number == number and block.size == size and not @is_waiting(number)
+      :waiting(given) => given == number and @size_wanted(number) == size
+    }
+  }
+
+  claim every block: Block {
+    if succeeds {
+      @is_live(block) == ((old self).is_live(block) or result == :served(block))
+    }
+  }
+
+  claim every other: Int { other == number or @keeps_waiting(old self, other) }
+
+  // No new block is placed inside a claimed stretch.
+  claim every claimant: Int {
+    if succeeds and result is :served(block) and (old self).claim_of(claimant) is some(stretch) {
+      block.avoids(stretch)
+    }
+  }
+
   if not 1 <= size <= @space.capacity { fail BadSize { size, capacity: @space.capacity } }
 
   @last_number += 1
@@ -67,16 +113,56 @@ pub fn Allocator.request(edit self, size: Int) -> Outcome fails BadSize {
   if placed is not none { @line.count_overtake() } else { @line.join(@last_number, size) }
 
   // No room has been freed, so nobody can be served, but some may now be due a claim.
-  while @try_claim(ahead_of: none) {}
+  spec before = self
+  while @try_claim(ahead_of: none) {
+    invariant @has_only_claimed(before)
+  }
+
   if placed is some(block) { :served(block) } else { :waiting(@last_number) }
 }
 
 // Frees a block, and returns the blocks of the waiters that this has served.
 pub fn Allocator.free(edit self, block: Block) -> List<Block> fails NotLive {
+  claim fails == not (old self).is_live(block)
+  claim if fails { identical(self, old self) }
+  claim every other: Block {
+    if succeeds {
+      @is_live(other) == (result.has(other) or (other != block and (old self).is_live(other)))
+    }
+  }
+
+  claim if succeeds { @has_served(old self, result, canceled: none) }
+  claim if succeeds { (old self).claims_were_kept_by(result, canceled: none) }
+
   if not @space.is_live(block) { fail NotLive { number: block.number } }
 
   var served = @space.free(block)
-  for each in served { @line.leave(@position_of(each.number), was_served: true) }
+  prove every each in served {
+    @line.wish_of(each.number) is some(wish)
+      and wish.claimed is some(stretch)
+      and each.is_at(stretch)
+  }
+
+  for index, each in served {
+    invariant every number: Int {
+      @line.wish_of(number)
+        == if has_number(served[..index], number) { none } else { (old @line).wish_of(number) }
+    }
+
+    invariant @line.is_older_than(@last_number + 1)
+
+    @line.leave(position_of(@line, each.number), was_served: true)
+  }
+
+  prove every other: Block {
+    if @space.is_live(other) {
+      other.number <= @last_number and @line.wish_of(other.number) is none
+    }
+  }
+
+  prove claims_agree(@space, @line)
+  prove @has_served(old self, served, canceled: none)
+  prove (old self).claims_were_kept_by(served, canceled: none)
   @settle(edit served)
   served
 }
@@ -84,6 +170,20 @@ pub fn Allocator.free(edit self, block: Block) -> List<Block> fails NotLive {
 // Takes a request out of line and ends its claim. Returns the blocks of the waiters that this has
 // served.
 pub fn Allocator.cancel(edit self, number: Int) -> List<Block> fails NotWaiting {
+  claim fails == not (old self).is_waiting(number)
+  claim if fails { identical(self, old self) }
+  claim every block: Block {
+    if succeeds {
+      @is_live(block) == (result.has(block) or (old self).is_live(block))
+    }
+  }
+
+  claim if succeeds { @has_served(old self, result, canceled: number) }
+  claim if succeeds { (old self).claims_were_kept_by(result, canceled: number) }
+
+  // It holds no bytes, and leaves no claim behind.
+  claim if succeeds { @has_no_trace_of(number) }
+
   position = @line.find(number) else fail NotWaiting { number }
 
   var served = List<Block>()
@@ -120,7 +220,25 @@ internal fn Allocator.snapshot(self) -> Snapshot {
 // Lets the oldest waiter that can be served or can claim do so, until none can. Taking both in one
 // order means that a crowd of small waiters can't rush past a large one in a single free.
 fn Allocator.settle(edit self, edit served: List<Block>) {
+  spec count = (old served).size
+
+  claim (old served).is_prefix_of(served)
+  claim every block: Block {
+    @is_live(block) == ((old self).is_live(block) or served[count..].has(block))
+  }
+
+  claim @has_served(old self, served[count..], canceled: none)
+    and (old self).claims_were_kept_by(served[count..], canceled: none)
+
   while @line.size > 0 {
+    invariant (old served).is_prefix_of(served)
+    invariant every block: Block {
+      @is_live(block) == ((old self).is_live(block) or served[count..].has(block))
+    }
+
+    invariant @has_served(old self, served[count..], canceled: none)
+    invariant (old self).claims_were_kept_by(served[count..], canceled: none)
+
     ready = @oldest_ready()
     if @try_claim(ahead_of: ready) { continue }
     served.push(@serve(ready else return))
@@ -129,13 +247,15 @@ fn Allocator.settle(edit self, edit served: List<Block>) {
 
 fn Allocator.oldest_ready(self) -> Position? {
   outside_claims = @line.oldest_that_fits(@space.room())
-  claimant = @position_of(@space.oldest_opening() else return outside_claims)
+  claimant = position_of(@line, @space.oldest_opening() else return outside_claims)
   min(claimant, outside_claims else claimant)
 }
 
 // Only the oldest waiter without a claim may make one. If those behind it could claim while it
 // finds no stretch, their claims could keep it from ever finding one.
 fn Allocator.try_claim(edit self, ahead_of: Position?) -> Bool {
+  claim @has_only_claimed(old self)
+
   position = @line.next_to_claim() else return false
   if ahead_of is some(ready) and ready <= position { return false }
   if @line.overtaken(position) < @patience { return false }
@@ -147,21 +267,104 @@ fn Allocator.try_claim(edit self, ahead_of: Position?) -> Bool {
 }
 
 fn Allocator.serve(edit self, position: Position) -> Block {
+  claim every block: Block {
+    @is_live(block) == ((old self).is_live(block) or block == result)
+  }
+
+  claim @has_served(old self, [result], canceled: none)
+    and (old self).claims_were_kept_by([result], canceled: none)
+
   waiter = @line.at(position)
   @dismiss(position, was_served: true)
   @space.allocate(waiter.number, waiter.size) else panic("only a waiter that fits is served")
 }
 
 fn Allocator.dismiss(edit self, position: Position, was_served: Bool) {
+  spec number = (old @line).at(position).number
+
+  claim (old @line).wish_of(number)
+    == Wish { size: (old @line).at(position).size, claimed: (old @line).at(position).claimed }
+  claim not @is_waiting(number) and @line.differs_only_in(old @line, number)
+  claim every block: Block { @is_live(block) == (old self).is_live(block) }
+
   if @line.at(position).claimed is some(stretch) { @space.remove_claim(stretch) }
   @line.leave(position, was_served)
 }
 
-fn Allocator.position_of(self, claimant: Int) -> Position {
-  @line.find(claimant) else panic("a claim belongs to a waiter")
+fn position_of(line: Line, claimant: Int) -> Position {
+  line.find(claimant) else panic("a claim belongs to a waiter")
 }
 
 // Whether a block has been handed out by this allocator, and not freed since.
 pub spec fn Allocator.is_live(self, block: Block) -> Bool { @space.is_live(block) }
 
 pub spec fn Allocator.capacity(self) -> Size { @space.capacity }
+
+// The number that the next request will get.
+pub spec fn Allocator.next_number(self) -> Int { @last_number + 1 }
+
+// The size of a request that's in line.
+pub spec fn Allocator.size_wanted(self, number: Int) -> Size? { @line.wish_of(number)?.size }
+
+pub spec fn Allocator.is_waiting(self, number: Int) -> Bool { @size_wanted(number) is not none }
+
+// Whether a request is in line just if it was before, and has kept any claim that it had.
+pub spec fn Allocator.keeps_waiting(self, before: Allocator, number: Int) -> Bool {
+  @size_wanted(number) == before.size_wanted(number)
+    and (before.claim_of(number) is none or @claim_of(number) == before.claim_of(number))
+}
+
+// Whether each block went to a different waiter, has the size that it asked for and took it out of
+// line, and all the other waiters are still there.
+pub spec fn Allocator.has_served(self, before: Allocator, served: [Block], canceled: Int?) -> Bool {
+  @next_number() == before.next_number()
+    and (every block in served {
+      block.number != canceled
+        and before.size_wanted(block.number) == block.size
+        and not @is_waiting(block.number)
+    })
+    and (every j in 0..served.size {
+      every i in 0..j { served[i].number != served[j].number }
+    })
+    and every number: Int {
+      number == canceled or has_number(served, number) or @keeps_waiting(before, number)
+    }
+}
+
+// Whether none of the blocks is in a stretch that's claimed here, unless it's that claimant's own,
+// or the claimant was canceled or got an earlier one of them.
+pub spec fn Allocator.claims_were_kept_by(self, served: [Block], canceled: Int?) -> Bool {
+  every index, block in served {
+    every claimant: Int {
+      if @claim_of(claimant) is some(stretch) and not block.avoids(stretch) {
+        claimant == canceled or any i in 0..index + 1 { served[i].number == claimant }
+      }
+    }
+  }
+}
+
+// Whether a request has no place in line, no block and no claim.
+pub spec fn Allocator.has_no_trace_of(self, number: Int) -> Bool {
+  not @is_waiting(number)
+    and (every block: Block {
+      if @is_live(block) { block.number != number }
+    })
+    and every stretch: Stretch { not @space.has_claim(number, stretch) }
+}
+
+spec fn has_number(blocks: [Block], number: Int) -> Bool {
+  any block in blocks { block.number == number }
+}
+
+spec fn claims_agree(space: Space, line: Line) -> Bool {
+  every number: Int, stretch: Stretch {
+    space.has_claim(number, stretch)
+      == (line.wish_of(number) is some(wish) and wish.claimed == stretch)
+  }
+}
+
+spec fn Allocator.has_only_claimed(self, before: Allocator) -> Bool {
+  @last_number == before.last_number
+    and (every block: Block { @is_live(block) == before.is_live(block) })
+    and every number: Int { @keeps_waiting(before, number) }
+}

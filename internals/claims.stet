@@ -23,6 +23,11 @@ pub fn Claims.new(capacity: Size) -> Claims { Claims { capacity, widest_gap: cap
 pub fn Claims.add(edit self, number: Int, stretch: Stretch) {
   require number > 0
 
+  claim (old self).leaves_free(stretch.start, stretch.end)
+  claim every each: Claim {
+    @all.has(each) == ((old @all).has(each) or each == Claim { number, stretch })
+  }
+
   index = @first_past(stretch.start)
   gap = gap_before(@all, @capacity, index)
   if not gap.start <= stretch.start < stretch.end <= gap.end { panic("a claim lies inside a gap") }
@@ -32,6 +37,25 @@ pub fn Claims.add(edit self, number: Int, stretch: Stretch) {
 
 // Removes and returns the claims that lie wholly inside `bounds`.
 pub fn Claims.remove_inside(edit self, bounds: Stretch) -> List<Claim> {
+  claim every number: Int, stretch: Stretch {
+    @has(number, stretch) == ((old self).has(number, stretch) and not stretch.is_inside(bounds))
+  }
+
+  claim every number: Int, stretch: Stretch {
+    if (old self).has(number, stretch) and stretch.is_inside(bounds) {
+      any each in result { each.number == number and each.stretch == stretch }
+    }
+  }
+
+  claim every each in result { (old self).has(each.number, each.stretch) }
+  claim every each: Claim {
+    result.has(each) == ((old @all).has(each) and each.stretch.is_inside(bounds))
+  }
+
+  claim every each: Claim {
+    @all.has(each) == ((old @all).has(each) and not each.stretch.is_inside(bounds))
+  }
+
   claim every each in result {
     each.number > 0 and each.stretch.start < each.stretch.end and each.stretch.is_inside(bounds)
   }
@@ -81,6 +105,8 @@ pub fn Claims.unclaimed_part(self, hole: Stretch) -> Stretch? {
 // Records a hole in the claims that it overlaps. Calls `on_room` with the number of each whose
 // request would fit in the hole, given that it may use its own stretch but not its neighbors'.
 pub fn Claims.note_hole(edit self, id: u32, hole: Stretch, on_room: fn(Int)) {
+  claim @is_like(old self)
+
   var index = @first_past(hole.start)
   while index < @all.size and @all[index].stretch.start < hole.end {
     @all[index].hole = id
@@ -88,6 +114,17 @@ pub fn Claims.note_hole(edit self, id: u32, hole: Stretch, on_room: fn(Int)) {
     end = min(hole.end, gap_before(@all, @capacity, index + 1).end)
     if end - start >= @all[index].stretch.size() { on_room(@all[index].number) }
     index += 1
+  }
+}
+
+pub spec fn Claims.has(self, number: Int, stretch: Stretch) -> Bool {
+  any each in @all { each.number == number and each.stretch == stretch }
+}
+
+// Whether the two are the same, apart from which holes they have noted.
+pub spec fn Claims.is_like(self, other: Claims) -> Bool {
+  @all.size == other.all.size and every index, each in @all {
+    each.number == other.all[index].number and each.stretch == other.all[index].stretch
   }
 }
 

@@ -91,7 +91,11 @@ pub fn Line.record_claim(edit self, stretch: Stretch) {
   @claim_turn = first_waiting(@tree, @claim_turn + 1, @waiters.size)
 }
 
-pub fn Line.at(self, position: Position) -> Waiter { @waiters[position] }
+pub fn Line.at(self, position: Position) -> Waiter {
+  require position < @waiters.size
+
+  @waiters[position]
+}
 
 pub fn Line.find(self, number: Int) -> Position? {
   claim if result is some(position) { @is_waiting(position) and @at(position).number == number }

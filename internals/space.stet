@@ -39,6 +39,7 @@ pub type Space {
 pub fn Space.new(capacity: Size) -> Space {
   claim result.capacity == capacity
   claim every block: Block { not result.is_live(block) }
+  claim every number: Int, stretch: Stretch { not result.has_claim(number, stretch) }
 
   var space = Space {
     identity: Notify.new(),
@@ -56,10 +57,14 @@ pub fn Space.allocate(edit self, number: Int, size: Size) -> Block? {
   require number > 0, size > 0
 
   claim if result is some(block) {
-    block.size == size and (old @claims).leaves_free(block.offset, block.offset + size)
+    block.number == number and block.size == size and not (old self).is_live(block)
   }
 
-  claim if result is some(block) { block.number == number and not (old self).is_live(block) }
+  claim every claimant: Int, stretch: Stretch {
+    if result is some(block) and (old self).has_claim(claimant, stretch) { block.avoids(stretch) }
+  }
+
+  claim @has_claims_of(old self)
   claim every block: Block {
     @is_live(block) == ((old self).is_live(block) or result == block)
   }
@@ -93,7 +98,8 @@ pub fn Space.free(edit self, block: Block) -> List<Block> {
     @is_live(other) == (result.has(other) or (other != block and (old self).is_live(other)))
   }
 
-  var served = List<Block>()
+  claim @has_handed_over(old self, result)
+
   id = block.segment
   @used -= block.size
   @chain.set_number(id, hole_number)
@@ -103,22 +109,7 @@ pub fn Space.free(edit self, block: Block) -> List<Block> {
 
   @merge(id, @chain.segments[id].previous)
   @merge(id, @chain.segments[id].next)
-  if @has_claims() {
-    emptied = @claims.remove_inside(@chain.bounds(id))
-    for index, each in emptied {
-      invariant @chain.has(id) and @bins.size_of(id) == 0
-      invariant every later in emptied[index..] {
-        @chain.is_hole(id) and later.stretch.is_inside(@chain.bounds(id))
-      }
-
-      invariant every other: Block {
-        @is_live(other) == (served.has(other) or (other != block and (old self).is_live(other)))
-      }
-
-      served.push(@carve(id, each.number, each.stretch))
-    }
-  }
-
+  served = if @has_claims() { @hand_over(id) } else { List<Block>() }
   if @chain.is_hole(id) { @list_hole(id) }
   served
 }
@@ -128,6 +119,12 @@ pub fn Space.free(edit self, block: Block) -> List<Block> {
 pub fn Space.add_claim(edit self, number: Int, size: Size) -> Stretch? {
   require number > 0, size > @room()
 
+  claim if result is some(stretch) { stretch.size() == size }
+  claim every claimant: Int, stretch: Stretch {
+    @has_claim(claimant, stretch)
+      == ((old self).has_claim(claimant, stretch) or (claimant == number and result == stretch))
+  }
+
   claim identical(@chain, old @chain)
 
   if size > @claims.widest_gap { return none }
@@ -136,7 +133,10 @@ pub fn Space.add_claim(edit self, number: Int, size: Size) -> Stretch? {
   stretch =
     stretches.emptiest(@claims.gaps(size), holes, size) else panic("the widest gap holds it")
   @claims.add(number, stretch)
+  spec added = @claims
   for index, hole in holes {
+    invariant @claims.is_like(added)
+
     if hole.overlap(stretch) is not none { @relist_hole(ids[index]) }
   }
 
@@ -145,12 +145,20 @@ pub fn Space.add_claim(edit self, number: Int, size: Size) -> Stretch? {
 
 // Ends the claim on a stretch, so that any request may use its holes.
 pub fn Space.remove_claim(edit self, stretch: Stretch) {
+  claim every number: Int, other: Stretch {
+    @has_claim(number, other)
+      == ((old self).has_claim(number, other) and not other.is_inside(stretch))
+  }
+
   claim identical(@chain, old @chain)
 
   [removed] = @claims.remove_inside(stretch) else panic("the stretch is one claim")
   var id = removed.hole else return
   while @chain.segments[id].start > stretch.start { id = @chain.segments[id].previous }
+  spec remaining = @claims
   while id != edge and @chain.segments[id].start < stretch.end {
+    invariant @claims.is_like(remaining)
+
     if @chain.is_hole(id) { @relist_hole(id) }
     id = @chain.segments[id].next
   }
@@ -200,6 +208,7 @@ fn Space.listed_part(self, id: u32) -> Stretch {
 // A hole has to be listed anew whenever its bounds change, or the claims that overlap it do.
 fn Space.list_hole(edit self, id: u32) {
   proved require @chain.has_hole(id)
+  claim @claims.is_like(old @claims)
   claim every other: u32 {
     other == id or @bins.size_of(other) == (old @bins).size_of(other)
   }
@@ -227,11 +236,51 @@ fn Space.relist_hole(edit self, id: u32) {
   @list_hole(id)
 }
 
+// Makes a block of each claim that lies wholly inside a hole that isn't listed. What lies after
+// the last keeps the id, as in `carve`.
+fn Space.hand_over(edit self, id: u32) -> List<Block> {
+  proved require @chain.has_hole(id) and @bins.size_of(id) == 0
+  claim @chain.has(id) and @bins.size_of(id) == 0
+  claim every block: Block {
+    @is_live(block) == (result.has(block) or (old self).is_live(block))
+  }
+
+  claim @has_handed_over(old self, result)
+
+  var served = List<Block>()
+  emptied = @claims.remove_inside(@chain.bounds(id))
+  spec remaining = @claims
+  for index, each in emptied {
+    invariant @claims.is_like(remaining) and served.size == index
+    invariant every i, done in served {
+      done.number == emptied[i].number and done.is_at(emptied[i].stretch)
+    }
+
+    invariant @chain.has(id) and @bins.size_of(id) == 0
+    invariant every later in emptied[index..] {
+      @chain.is_hole(id) and later.stretch.is_inside(@chain.bounds(id))
+    }
+
+    invariant every block: Block {
+      @is_live(block) == (served.has(block) or (old self).is_live(block))
+    }
+
+    served.push(@carve(id, each.number, each.stretch))
+  }
+
+  prove every number: Int, stretch: Stretch {
+    @has_claim(number, stretch) == remaining.has(number, stretch)
+  }
+
+  served
+}
+
 // Makes a block out of part of a hole that isn't listed. What lies before the block is listed as a
 // new hole. What lies after it keeps the id, and is left for the caller to list or carve again.
 fn Space.carve(edit self, id: u32, number: Int, part: Stretch) -> Block {
   proved require number > 0 and @chain.has_hole(id) and @bins.size_of(id) == 0
   proved require part.start < part.end and part.is_inside(@chain.bounds(id))
+  claim @claims.is_like(old @claims)
   claim result.number == number and result.is_at(part) and not (old self).is_live(result)
   claim every block: Block {
     @is_live(block) == ((old self).is_live(block) or block == result)
@@ -267,4 +316,41 @@ fn Space.merge(edit self, id: u32, neighbor: u32) {
 // Whether the block has exactly the stretch's bytes.
 pub spec fn Block.is_at(self, stretch: Stretch) -> Bool {
   @offset == stretch.start and @offset + @size == stretch.end
+}
+
+pub spec fn Block.avoids(self, stretch: Stretch) -> Bool {
+  @offset + @size <= stretch.start or stretch.end <= @offset
+}
+
+pub spec fn Space.has_claim(self, number: Int, stretch: Stretch) -> Bool {
+  @claims.has(number, stretch)
+}
+
+pub spec fn Space.has_claims_of(self, other: Space) -> Bool {
+  every number: Int, stretch: Stretch {
+    @has_claim(number, stretch) == other.has_claim(number, stretch)
+  }
+}
+
+// Whether each block has taken the place of one claim, in order of address, and the other claims
+// are as they were.
+pub spec fn Space.has_handed_over(self, before: Space, served: [Block]) -> Bool {
+  (every block in served {
+    any stretch: Stretch {
+      block.is_at(stretch) and before.has_claim(block.number, stretch)
+    }
+  })
+    and (every j in 0..served.size {
+      every i in 0..j { served[i].offset < served[j].offset }
+    })
+    and (every number: Int, stretch: Stretch {
+      if @has_claim(number, stretch) {
+        before.has_claim(number, stretch) and every block in served { block.avoids(stretch) }
+      }
+    })
+    and every number: Int, stretch: Stretch {
+      if before.has_claim(number, stretch) and not @has_claim(number, stretch) {
+        any block in served { block.number == number and block.is_at(stretch) }
+      }
+    }
 }

@@ -24,9 +24,8 @@ pub fn emptiest(regions: [Stretch], holes: [Stretch], size: Size) -> Stretch? {
     (result is none) == every region in regions { region.end - region.start < size }
   }
 
-  claim if is_tidy and result is some(chosen) {
-    chosen.end == chosen.start + size and fits_in_one(regions, chosen.start, size)
-  }
+  claim if result is some(chosen) { chosen.size() == size }
+  claim if is_tidy and result is some(chosen) { fits_in_one(regions, chosen.start, size) }
 
   claim if is_tidy and result is some(chosen) {
     every region in regions {
@@ -161,6 +160,10 @@ spec fn is_in_order(stretches: [Stretch]) -> Bool {
 
 pub spec fn Stretch.is_inside(self, outer: Stretch) -> Bool {
   outer.start <= @start and @end <= outer.end
+}
+
+pub spec fn Stretch.avoids(self, other: Stretch) -> Bool {
+  @end <= other.start or other.end <= @start
 }
 
 spec fn respects_edges(holes: [Stretch], regions: [Stretch]) -> Bool {
