@@ -207,8 +207,7 @@ internal fn Allocator.snapshot(self) -> Snapshot {
   Snapshot {
     capacity: @space.capacity,
     blocks: @space.blocks(),
-    gaps: @space.gaps_between_claims(),
-    holes: @space.unclaimed_holes(),
+    unclaimed: @space.unclaimed(),
     queued: @line.positions().map(position => {
       waiter = @line.at(position)
       overtaken = @line.overtaken(position)

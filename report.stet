@@ -45,12 +45,10 @@ pub Report is Shown {
 internal data Queued { number: Int, size: Size, overtaken: Int, claimed: Stretch? }
 
 // All that a report is made from. It's quick to take, so the rest can be done without the lock.
-// `gaps` are the stretches between claims, and `holes` are their free parts.
 internal data Snapshot {
   capacity: Size,
   blocks: List<Block>,
-  gaps: List<Stretch>,
-  holes: List<Stretch>,
+  unclaimed: space.Unclaimed,
   queued: List<Queued>,
 }
 
@@ -77,16 +75,16 @@ internal fn Snapshot.report(self) -> Report {
 
 fn Snapshot.standing_of(self, queued: Queued) -> Standing {
   if queued.claimed is some(stretch) { return :claimed(stretch) }
-  :would_claim(stretches.emptiest(@gaps, @holes, queued.size) else return :behind_claims)
+  stretch = stretches.emptiest(@unclaimed.gaps, @unclaimed.holes, queued.size)
+  :would_claim(stretch else return :behind_claims)
 }
 
 fn Snapshot.blocks_in_claims(self) -> List<Block> {
   var blocks = List<Block>()
-  for index in 1..@gaps.size {
-    blocks.extend(blocks_in(@blocks, Stretch {
-      start: @gaps[index - 1].end,
-      end: @gaps[index].start,
-    }))
+  gaps = @unclaimed.gaps
+  for index in 1..gaps.size {
+    claimed = Stretch { start: gaps[index - 1].end, end: gaps[index].start }
+    blocks.extend(blocks_in(@blocks, claimed))
   }
 
   blocks.dedup()  // A block can reach into several claims.

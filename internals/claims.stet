@@ -77,8 +77,15 @@ pub fn Claims.remove_inside(edit self, bounds: Stretch) -> List<Claim> {
 
 // Returns the stretches between the claims that have at least `min_size` bytes.
 pub fn Claims.gaps(self, min_size: Size = 0) -> List<Stretch> {
+  claim stretches.is_in_order(result)
+  claim every gap in result { @is_gap(gap) }
+
   var gaps = List<Stretch>(), start: Size = 0
-  for each in @all {
+  for index, each in @all {
+    invariant start == if index > 0 { @all[index - 1].stretch.end } else { 0 }
+    invariant stretches.is_in_order(gaps)
+      and every gap in gaps { gap.end <= start and @is_gap(gap) }
+
     if each.stretch.start - start >= min_size {
       gaps.push(Stretch { start, end: each.stretch.start })
     }
@@ -126,6 +133,14 @@ pub spec fn Claims.is_like(self, other: Claims) -> Bool {
   @all.size == other.all.size and every index, each in @all {
     each.number == other.all[index].number and each.stretch == other.all[index].stretch
   }
+}
+
+// Whether a stretch has no claimed byte, and reaches a claim or the heap's edge at both ends.
+pub spec fn Claims.is_gap(self, gap: Stretch) -> Bool {
+  gap.end <= @capacity
+    and @leaves_free(gap.start, gap.end)
+    and (gap.start == 0 or any each in @all { each.stretch.end == gap.start })
+    and (gap.end == @capacity or any each in @all { each.stretch.start == gap.end })
 }
 
 // Whether no claim has any of the bytes from `start` up to `end`.

@@ -20,6 +20,10 @@ pub Block is Equal
 // A hole that would hold a claimant's block, partly inside that claimant's own stretch.
 type Opening { number: Int, hole: u32 }
 
+// The stretches between claims, and their free parts. Both are in order of address.
+pub type Unclaimed { pub readonly gaps: List<Stretch>, pub readonly holes: List<Stretch> }
+  claim stretches.is_tidy(@gaps, @holes)
+
 pub type Space {
   // Tells this heap's blocks from any other's, since their numbers overlap. Nobody waits on it.
   identity: Notify,
@@ -129,7 +133,7 @@ pub fn Space.add_claim(edit self, number: Int, size: Size) -> Stretch? {
 
   if size > @claims.widest_gap { return none }
   ids = @listed_ids()
-  holes = ids.map(id => @listed_part(id))
+  holes = @listed_parts(ids)
   stretch =
     stretches.emptiest(@claims.gaps(size), holes, size) else panic("the widest gap holds it")
   @claims.add(number, stretch)
@@ -183,24 +187,35 @@ pub fn Space.blocks(self) -> List<Block> {
   blocks
 }
 
-// Returns the free bytes outside claims, in order of address.
-pub fn Space.unclaimed_holes(self) -> List<Stretch> { @listed_ids().map(id => @listed_part(id)) }
-
-pub fn Space.gaps_between_claims(self) -> List<Stretch> { @claims.gaps() }
+pub fn Space.unclaimed(self) -> Unclaimed {
+  Unclaimed { gaps: @claims.gaps(), holes: @listed_parts(@listed_ids()) }
+}
 
 fn Space.has_claims(self) -> Bool { not @claims.all.is_empty() }
 
 // Returns the holes that are in the bins, in order of address.
 fn Space.listed_ids(self) -> List<u32> {
-  claim every id in result { @chain.has_hole(id) }
+  claim @are_holes_in_order(result)
+  claim every id: u32 { result.has(id) == (@bins.size_of(id) > 0) }
 
   var ids = @bins.ids()
   ids.sort_by_int(id => @chain.segments[id].start)
+  prove bins.has_no_repeats(ids)
   ids
+}
+
+fn Space.listed_parts(self, ids: [u32]) -> List<Stretch> {
+  proved require @are_holes_in_order(ids)
+  claim result.size == ids.size and stretches.is_in_order(result)
+  claim every index, part in result { @is_unclaimed_part(part, ids[index]) }
+
+  ids.map(id => @listed_part(id))
 }
 
 // Returns the part of a hole that the bins know of.
 fn Space.listed_part(self, id: u32) -> Stretch {
+  claim if @chain.has_hole(id) { @is_unclaimed_part(result, id) }
+
   if not @has_claims() { return @chain.bounds(id) }
   @claims.unclaimed_part(@chain.bounds(id)) else panic("a hole in the bins has an unclaimed part")
 }
@@ -353,4 +368,15 @@ pub spec fn Space.has_handed_over(self, before: Space, served: [Block]) -> Bool 
         any block in served { block.number == number and block.is_at(stretch) }
       }
     }
+}
+
+spec fn Space.are_holes_in_order(self, ids: [u32]) -> Bool {
+  (every id in ids { @chain.has_hole(id) }) and every j in 0..ids.size {
+    every i in 0..j { @chain.segments[ids[i]].end <= @chain.segments[ids[j]].start }
+  }
+}
+
+spec fn Space.is_unclaimed_part(self, part: Stretch, id: u32) -> Bool {
+  @chain.segments[id].start <= part.start < part.end <= @chain.segments[id].end
+    and @claims.leaves_free(part.start, part.end)
 }

@@ -15,19 +15,15 @@ pub fn Stretch.overlap(self, other: Stretch) -> Stretch? {
 }
 
 // Returns the stretch of `size` bytes that lies inside one of the regions and has the most free
-// bytes, or none if no region is that long. Both lists are in order of address, without overlaps,
-// and no hole crosses a region's edge.
+// bytes, or none if no region is that long.
 pub fn emptiest(regions: [Stretch], holes: [Stretch], size: Size) -> Stretch? {
-  spec is_tidy = is_in_order(regions) and is_in_order(holes) and respects_edges(holes, regions)
-
-  claim if is_tidy {
-    (result is none) == every region in regions { region.end - region.start < size }
+  proved require is_tidy(regions, holes)
+  claim (result is none) == every region in regions { region.end - region.start < size }
+  claim if result is some(chosen) {
+    chosen.size() == size and fits_in_one(regions, chosen.start, size)
   }
 
-  claim if result is some(chosen) { chosen.size() == size }
-  claim if is_tidy and result is some(chosen) { fits_in_one(regions, chosen.start, size) }
-
-  claim if is_tidy and result is some(chosen) {
+  claim if result is some(chosen) {
     every region in regions {
       has_at_most(holes, region, size, free_in(holes, chosen.start, size))
     }
@@ -35,26 +31,18 @@ pub fn emptiest(regions: [Stretch], holes: [Stretch], size: Size) -> Stretch? {
 
   var best: Choice? = none, first = 0
   for index, region in regions {
-    invariant if is_tidy {
-      every i in 0..first { index > 0 and holes[i].end <= regions[index - 1].end }
-    }
-
-    invariant if is_tidy {
-      (best is none) == every done in regions[..index] { done.end - done.start < size }
-    }
-
-    invariant if is_tidy and best is some(kept) {
+    invariant every i in 0..first { index > 0 and holes[i].end <= regions[index - 1].end }
+    invariant (best is none) == every done in regions[..index] { done.end - done.start < size }
+    invariant if best is some(kept) {
       fits_in_one(regions, kept.start, size) and 0 <= kept.free <= free_in(holes, kept.start, size)
     }
 
-    invariant if is_tidy and best is some(kept) {
+    invariant if best is some(kept) {
       every done in regions[..index] { has_at_most(holes, done, size, kept.free) }
     }
 
     while first < holes.size and holes[first].start < region.start {
-      invariant if is_tidy {
-        every i in 0..first { holes[i].end <= region.start }
-      }
+      invariant every i in 0..first { holes[i].end <= region.start }
 
       first += 1
     }
@@ -67,11 +55,9 @@ pub fn emptiest(regions: [Stretch], holes: [Stretch], size: Size) -> Stretch? {
 
       // Inside the region, its own holes are all that count.
       prove every start in region.start..=region.end - size {
-        if is_tidy {
-          free_in(holes, start, size) == free_in(holes[first..last], start, size)
-        }
+        free_in(holes, start, size) == free_in(holes[first..last], start, size)
       } by {
-        if is_tidy { outside_holes_add_nothing(holes, first, last, start, size) }
+        outside_holes_add_nothing(holes, first, last, start, size)
       }
 
       if choice.free > (best?.free else -1) { best = choice }
@@ -88,24 +74,20 @@ pub fn emptiest(regions: [Stretch], holes: [Stretch], size: Size) -> Stretch? {
 // forward to the start of the next one. So only those starts are tried, in one pass.
 fn emptiest_in(region: Stretch, holes: [Stretch], size: Size) -> Choice {
   require size <= region.size()
-
-  spec is_tidy = is_in_order(holes) and every hole in holes { hole.is_inside(region) }
-
-  claim if is_tidy { region.start <= result.start <= region.end - size }
-  claim if is_tidy { 0 <= result.free <= free_in(holes, result.start, size) }
-  claim if is_tidy { has_at_most(holes, region, size, result.free) }
+  proved require is_in_order(holes) and every hole in holes { hole.is_inside(region) }
+  claim region.start <= result.start <= region.end - size
+  claim 0 <= result.free <= free_in(holes, result.start, size)
+  claim has_at_most(holes, region, size, result.free)
 
   var best = Choice { start: region.start, free: 0 }
   var ahead = 0, free_before_start = 0, free_before_ahead = 0
   for index, hole in holes {
     invariant free_before_start == total(holes[..index])
       and free_before_ahead == total(holes[..ahead])
-    invariant if is_tidy {
-      every i in 0..ahead { index > 0 and holes[i].end <= holes[index - 1].start + size }
-    }
+    invariant every i in 0..ahead { index > 0 and holes[i].end <= holes[index - 1].start + size }
 
     // No stretch that starts by the end of the previous hole beats the best so far.
-    invariant if is_tidy and index > 0 {
+    invariant if index > 0 {
       every other in region.start..=holes[index - 1].end {
         if other + size <= region.end { free_in(holes, other, size) <= best.free }
       }
@@ -124,19 +106,15 @@ fn emptiest_in(region: Stretch, holes: [Stretch], size: Size) -> Choice {
     // bytes. Its own turn has counted them already.
     cut_hole = if ahead < holes.size { max(end - holes[ahead].start, 0) } else { 0 }
     free = free_before_ahead + cut_hole - free_before_start
-    prove if is_tidy {
-      free == free_before(holes, end) - free_before(holes, hole.start)
-    } by {
+    prove free == free_before(holes, end) - free_before(holes, hole.start) by {
       free_before_is_a_total(holes, ahead, end)
       free_before_is_a_total(holes, index, hole.start)
     }
 
-    prove if is_tidy { free <= free_in(holes, start, size) } by {
-      free_grows_slowly(holes, start, hole.start)
-    }
+    prove free <= free_in(holes, start, size) by { free_grows_slowly(holes, start, hole.start) }
 
     prove every other in region.start..=hole.end {
-      if is_tidy and other + size <= region.end and (index == 0 or holes[index - 1].end < other) {
+      if other + size <= region.end and (index == 0 or holes[index - 1].end < other) {
         free_in(holes, other, size) <= free
       }
     } by {
@@ -152,7 +130,13 @@ fn emptiest_in(region: Stretch, holes: [Stretch], size: Size) -> Choice {
 
 // The claims above are written in these terms.
 
-spec fn is_in_order(stretches: [Stretch]) -> Bool {
+// Whether both lists are in order of address, without overlaps, and no hole crosses a region's
+// edge.
+pub spec fn is_tidy(regions: [Stretch], holes: [Stretch]) -> Bool {
+  is_in_order(regions) and is_in_order(holes) and respects_edges(holes, regions)
+}
+
+pub spec fn is_in_order(stretches: [Stretch]) -> Bool {
   every later in 0..stretches.size {
     every earlier in 0..later { stretches[earlier].end <= stretches[later].start }
   }
