@@ -44,11 +44,11 @@ pub NotWaiting is Shown {
 // would hand out the same bytes, and take back each other's blocks.
 pub unique type Allocator {
   patience: Size,
-  space: Space,
+  internal readonly space: Space,
   line: Line = Line.new(),
   last_number: Int = 0,
 }
-  claim @line.is_older_than(@last_number + 1)
+  claim @space.is_sound() and @line.is_older_than(@last_number + 1)
   // Each claim belongs to a waiter, and is as long as its request.
   claim claims_agree(@space, @line)
   claim every number: Int {

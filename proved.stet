@@ -1,6 +1,7 @@
 // The rules in NOTES.md that hold for every allocator, whatever calls it has had. The claims in
 // allocator.stet say what each call changes.
 import ./allocator { Allocator, Block }
+import ./internals/space
 
 pub proof fn a_block_lies_inside_the_heap(heap: Allocator, block: Block) {
   require heap.is_live(block)
@@ -12,4 +13,13 @@ pub proof fn blocks_share_no_byte(heap: Allocator, one: Block, other: Block) {
   require heap.is_live(one), heap.is_live(other), one != other
 
   claim one.offset + one.size <= other.offset or other.offset + other.size <= one.offset
+}
+
+// A claimant is served as soon as its stretch is empty, since between calls no claim is.
+pub proof fn a_claimant_waits_on_a_block(heap: Allocator, number: Int) {
+  claim if heap.claim_of(number) is some(stretch) {
+    any block: Block { heap.is_live(block) and not block.avoids(stretch) }
+  }
+
+  if heap.claim_of(number) is some(stretch) { space.no_claim_is_empty(heap.space, number, stretch) }
 }

@@ -75,6 +75,8 @@ pub fn Chain.first(self) -> u32 { @segments[edge].next }
 pub fn Chain.is_hole(self, id: u32) -> Bool { @segments[id].number == hole_number }
 
 pub fn Chain.bounds(self, id: u32) -> Stretch {
+  require id < @segments.size, @segments[id].start <= @segments[id].end
+
   Stretch { start: @segments[id].start, end: @segments[id].end }
 }
 
@@ -159,4 +161,15 @@ pub spec fn Chain.differs_only_in(self, before: Chain, one: Int, other: Int) -> 
 
 spec fn is_linked(segments: [Segment], id: Int) -> Bool {
   id == edge or (0 <= id < segments.size and segments[id].number >= hole_number)
+}
+
+// Every byte from a segment's start to the end of the heap is in some block or hole.
+pub proof fn covers(chain: Chain, from: u32, at: Int) {
+  require chain.has(from), chain.segments[from].start <= at < chain.capacity
+  decreases chain.capacity - chain.segments[from].start
+  claim any id: u32 {
+    chain.has(id) and chain.segments[id].start <= at < chain.segments[id].end
+  }
+
+  if at >= chain.segments[from].end { covers(chain, chain.segments[from].next, at) }
 }

@@ -37,6 +37,12 @@ pub fn Claims.add(edit self, number: Int, stretch: Stretch) {
 
 // Removes and returns the claims that lie wholly inside `bounds`.
 pub fn Claims.remove_inside(edit self, bounds: Stretch) -> List<Claim> {
+  claim every part: Stretch {
+    if part.avoids(bounds) {
+      @leaves_free(part.start, part.end) == (old self).leaves_free(part.start, part.end)
+    }
+  }
+
   claim every number: Int, stretch: Stretch {
     @has(number, stretch) == ((old self).has(number, stretch) and not stretch.is_inside(bounds))
   }
@@ -104,6 +110,15 @@ pub fn Claims.unclaimed_part(self, hole: Stretch) -> Stretch? {
     hole.start <= part.start < part.end <= hole.end and @leaves_free(part.start, part.end)
   }
 
+  claim every part: Stretch {
+    if @has_none_inside(hole)
+        and part.start < part.end <= @capacity
+        and part.is_inside(hole)
+        and @leaves_free(part.start, part.end) {
+      result is some(whole) and part.is_inside(whole)
+    }
+  }
+
   var index = @first_past(hole.start)
   if index < @all.size and @all[index].stretch.start <= hole.start { index += 1 }
   hole.overlap(gap_before(@all, @capacity, index))
@@ -113,9 +128,17 @@ pub fn Claims.unclaimed_part(self, hole: Stretch) -> Stretch? {
 // request would fit in the hole, given that it may use its own stretch but not its neighbors'.
 pub fn Claims.note_hole(edit self, id: u32, hole: Stretch, on_room: fn(Int)) {
   claim @is_like(old self)
+  claim every index, each in @all {
+    each.hole == if each.stretch.avoids(hole) { (old @all)[index].hole } else { id }
+  }
 
   var index = @first_past(hole.start)
   while index < @all.size and @all[index].stretch.start < hole.end {
+    invariant @is_like(old self) and (index == @all.size or hole.start < @all[index].stretch.end)
+    invariant every i, each in @all {
+      each.hole == if i >= index or each.stretch.avoids(hole) { (old @all)[i].hole } else { id }
+    }
+
     @all[index].hole = id
     start = max(hole.start, gap_before(@all, @capacity, index).start)
     end = min(hole.end, gap_before(@all, @capacity, index + 1).end)
@@ -141,6 +164,10 @@ pub spec fn Claims.is_gap(self, gap: Stretch) -> Bool {
     and @leaves_free(gap.start, gap.end)
     and (gap.start == 0 or any each in @all { each.stretch.end == gap.start })
     and (gap.end == @capacity or any each in @all { each.stretch.start == gap.end })
+}
+
+pub spec fn Claims.has_none_inside(self, bounds: Stretch) -> Bool {
+  every each in @all { not each.stretch.is_inside(bounds) }
 }
 
 // Whether no claim has any of the bytes from `start` up to `end`.

@@ -1,9 +1,11 @@
 // Which bytes of the heap are in use. The heap is a chain of segments in order of address, and each
 // is a block or a hole. No two holes are neighbors, and no hole holds the whole of a claim.
+part proofs/space
+
 import tasks { Notify }
 import ./bins { Bins }
 import ./chain { Chain, Segment, edge, hole_number }
-import ./claims { Claims }
+import ./claims { Claim, Claims }
 import ./stretches { Stretch }
 
 // Some bytes of the heap. Its number is that of the request that it was given to.
@@ -41,7 +43,7 @@ pub type Space {
   }
 
 pub fn Space.new(capacity: Size) -> Space {
-  claim result.capacity == capacity
+  claim result.is_sound() and result.capacity == capacity
   claim every block: Block { not result.is_live(block) }
   claim every number: Int, stretch: Stretch { not result.has_claim(number, stretch) }
 
@@ -59,7 +61,8 @@ pub fn Space.new(capacity: Size) -> Space {
 // Places a block outside every claim, or returns none if there's no room for it.
 pub fn Space.allocate(edit self, number: Int, size: Size) -> Block? {
   require number > 0, size > 0
-
+  proved require @is_sound()
+  claim @is_sound()
   claim if result is some(block) {
     block.number == number and block.size == size and not (old self).is_live(block)
   }
@@ -97,7 +100,8 @@ pub fn Space.is_live(self, block: Block) -> Bool {
 // blocks are returned.
 pub fn Space.free(edit self, block: Block) -> List<Block> {
   require @is_live(block)
-
+  proved require @is_sound()
+  claim @is_sound()
   claim every other: Block {
     @is_live(other) == (result.has(other) or (other != block and (old self).is_live(other)))
   }
@@ -113,6 +117,7 @@ pub fn Space.free(edit self, block: Block) -> List<Block> {
 
   @merge(id, @chain.segments[id].previous)
   @merge(id, @chain.segments[id].next)
+  prove @holes_are_apart(edge)
   served = if @has_claims() { @hand_over(id) } else { List<Block>() }
   if @chain.is_hole(id) { @list_hole(id) }
   served
@@ -122,7 +127,8 @@ pub fn Space.free(edit self, block: Block) -> List<Block> {
 // the other claims leave no stretch that long. It takes time in proportion to the holes and claims.
 pub fn Space.add_claim(edit self, number: Int, size: Size) -> Stretch? {
   require number > 0, size > @room()
-
+  proved require @is_sound()
+  claim @is_sound()
   claim if result is some(stretch) { stretch.size() == size }
   claim every claimant: Int, stretch: Stretch {
     @has_claim(claimant, stretch)
@@ -136,10 +142,36 @@ pub fn Space.add_claim(edit self, number: Int, size: Size) -> Stretch? {
   holes = @listed_parts(ids)
   stretch =
     stretches.emptiest(@claims.gaps(size), holes, size) else panic("the widest gap holds it")
+  prove @claims.leaves_free(stretch.start, stretch.end)
+  prove every id: u32 {
+    if @hole_overlaps(id, stretch) {
+      not stretch.is_inside(@chain.bounds(id))
+        and any i, hole in holes { ids[i] == id and not hole.avoids(stretch) }
+    }
+  } by {
+    if @hole_overlaps(id, stretch) and stretch.overlap(@chain.bounds(id)) is some(part) {
+      prove @is_unclaimed_part(part, id)
+      prove ids.has(id)
+    }
+  }
+
   @claims.add(number, stretch)
+  prove every id: u32 {
+    if @chain.has_hole(id) { @claims.has_none_inside(@chain.bounds(id)) }
+  }
+
+  prove every id: u32 {
+    if @chain.has_hole(id) and not @hole_overlaps(id, stretch) { @is_up_to_date(id) }
+  }
+
   spec added = @claims
   for index, hole in holes {
-    invariant @claims.is_like(added)
+    invariant @claims.is_like(added) and every each in @claims.all { @notes_a_hole_or_none(each) }
+    invariant every id: u32 {
+      if @chain.has_hole(id) and not @hole_overlaps(id, stretch) { @is_up_to_date(id) }
+    }
+
+    invariant every i in 0..index { holes[i].avoids(stretch) or @is_up_to_date(ids[i]) }
 
     if hole.overlap(stretch) is not none { @relist_hole(ids[index]) }
   }
@@ -149,6 +181,8 @@ pub fn Space.add_claim(edit self, number: Int, size: Size) -> Stretch? {
 
 // Ends the claim on a stretch, so that any request may use its holes.
 pub fn Space.remove_claim(edit self, stretch: Stretch) {
+  proved require @is_sound()
+  claim @is_sound()
   claim every number: Int, other: Stretch {
     @has_claim(number, other)
       == ((old self).has_claim(number, other) and not other.is_inside(stretch))
@@ -157,11 +191,33 @@ pub fn Space.remove_claim(edit self, stretch: Stretch) {
   claim identical(@chain, old @chain)
 
   [removed] = @claims.remove_inside(stretch) else panic("the stretch is one claim")
+  prove every id: u32 {
+    if @chain.has_hole(id) { @claims.has_none_inside(@chain.bounds(id)) }
+  }
+
+  prove every id: u32 {
+    if @chain.has_hole(id) and not @hole_overlaps(id, removed.stretch) { @is_up_to_date(id) }
+  }
+
   var id = removed.hole else return
-  while @chain.segments[id].start > stretch.start { id = @chain.segments[id].previous }
+  while @chain.segments[id].start > stretch.start {
+    invariant @chain.has(id)
+
+    id = @chain.segments[id].previous
+  }
+
   spec remaining = @claims
   while id != edge and @chain.segments[id].start < stretch.end {
     invariant @claims.is_like(remaining)
+      and every each in @claims.all { @notes_a_hole_or_none(each) }
+    invariant id == edge or @chain.has(id)
+    invariant every other: u32 {
+      if @chain.has_hole(other)
+          and (not @hole_overlaps(other, removed.stretch)
+            or @chain.segments[other].start < @chain.segments[id].start) {
+        @is_up_to_date(other)
+      }
+    }
 
     if @chain.is_hole(id) { @relist_hole(id) }
     id = @chain.segments[id].next
@@ -176,12 +232,8 @@ pub fn Space.oldest_opening(self) -> Int? { @openings.min_by(opening => opening.
 pub fn Space.blocks(self) -> List<Block> {
   var blocks = List<Block>(), id = @chain.first()
   while id != edge {
-    Segment { start, end, number, next, .. } = @chain.segments[id]
-    if not @chain.is_hole(id) {
-      blocks.push(Block { number, offset: start, size: end - start, heap: @identity, segment: id })
-    }
-
-    id = next
+    if not @chain.is_hole(id) { blocks.push(@block_at(id)) }
+    id = @chain.segments[id].next
   }
 
   blocks
@@ -189,6 +241,11 @@ pub fn Space.blocks(self) -> List<Block> {
 
 pub fn Space.unclaimed(self) -> Unclaimed {
   Unclaimed { gaps: @claims.gaps(), holes: @listed_parts(@listed_ids()) }
+}
+
+fn Space.block_at(self, id: u32) -> Block {
+  Segment { start, end, number, .. } = @chain.segments[id]
+  Block { number, offset: start, size: end - start, heap: @identity, segment: id }
 }
 
 fn Space.has_claims(self) -> Bool { not @claims.all.is_empty() }
@@ -207,14 +264,14 @@ fn Space.listed_ids(self) -> List<u32> {
 fn Space.listed_parts(self, ids: [u32]) -> List<Stretch> {
   proved require @are_holes_in_order(ids)
   claim result.size == ids.size and stretches.is_in_order(result)
-  claim every index, part in result { @is_unclaimed_part(part, ids[index]) }
+  claim every index, part in result { @is_whole_unclaimed_part(part, ids[index]) }
 
   ids.map(id => @listed_part(id))
 }
 
 // Returns the part of a hole that the bins know of.
 fn Space.listed_part(self, id: u32) -> Stretch {
-  claim if @chain.has_hole(id) { @is_unclaimed_part(result, id) }
+  claim if @chain.has_hole(id) { @is_whole_unclaimed_part(result, id) }
 
   if not @has_claims() { return @chain.bounds(id) }
   @claims.unclaimed_part(@chain.bounds(id)) else panic("a hole in the bins has an unclaimed part")
@@ -222,8 +279,8 @@ fn Space.listed_part(self, id: u32) -> Stretch {
 
 // A hole has to be listed anew whenever its bounds change, or the claims that overlap it do.
 fn Space.list_hole(edit self, id: u32) {
-  proved require @chain.has_hole(id)
-  claim @claims.is_like(old @claims)
+  proved require @chain.has_hole(id) and @claims.has_none_inside(@chain.bounds(id))
+  claim @is_up_to_date(id) and @has_spoiled_only(old self, id)
   claim every other: u32 {
     other == id or @bins.size_of(other) == (old @bins).size_of(other)
   }
@@ -245,7 +302,8 @@ fn Space.unlist_hole(edit self, id: u32) {
 }
 
 fn Space.relist_hole(edit self, id: u32) {
-  proved require @chain.has_hole(id)
+  proved require @chain.has_hole(id) and @claims.has_none_inside(@chain.bounds(id))
+  claim @is_up_to_date(id) and @has_spoiled_only(old self, id)
 
   @unlist_hole(id)
   @list_hole(id)
@@ -255,7 +313,8 @@ fn Space.relist_hole(edit self, id: u32) {
 // the last keeps the id, as in `carve`.
 fn Space.hand_over(edit self, id: u32) -> List<Block> {
   proved require @chain.has_hole(id) and @bins.size_of(id) == 0
-  claim @chain.has(id) and @bins.size_of(id) == 0
+  proved require @holes_are_apart(edge) and @is_up_to_date_but_for(id)
+  claim @is_ready_to_list(id)
   claim every block: Block {
     @is_live(block) == (result.has(block) or (old self).is_live(block))
   }
@@ -264,6 +323,17 @@ fn Space.hand_over(edit self, id: u32) -> List<Block> {
 
   var served = List<Block>()
   emptied = @claims.remove_inside(@chain.bounds(id))
+  prove every other: u32 {
+    if other != id and @chain.has_hole(other) { @is_up_to_date(other) }
+  } by {
+    if other != id and @chain.has_hole(other) {
+      prove (old self).is_up_to_date(other) and @chain.bounds(other).avoids(@chain.bounds(id))
+      prove every part: Stretch {
+        if @is_unclaimed_part(part, other) { (old self).is_unclaimed_part(part, other) }
+      }
+    }
+  }
+
   spec remaining = @claims
   for index, each in emptied {
     invariant @claims.is_like(remaining) and served.size == index
@@ -271,9 +341,11 @@ fn Space.hand_over(edit self, id: u32) -> List<Block> {
       done.number == emptied[i].number and done.is_at(emptied[i].stretch)
     }
 
-    invariant @chain.has(id) and @bins.size_of(id) == 0
+    invariant @is_ready_to_list(id)
     invariant every later in emptied[index..] {
-      @chain.is_hole(id) and later.stretch.is_inside(@chain.bounds(id))
+      @chain.is_hole(id)
+        and later.stretch.is_inside(@chain.bounds(id))
+        and @claims.leaves_free(later.stretch.start, later.stretch.end)
     }
 
     invariant every block: Block {
@@ -293,15 +365,17 @@ fn Space.hand_over(edit self, id: u32) -> List<Block> {
 // Makes a block out of part of a hole that isn't listed. What lies before the block is listed as a
 // new hole. What lies after it keeps the id, and is left for the caller to list or carve again.
 fn Space.carve(edit self, id: u32, number: Int, part: Stretch) -> Block {
-  proved require number > 0 and @chain.has_hole(id) and @bins.size_of(id) == 0
-  proved require part.start < part.end and part.is_inside(@chain.bounds(id))
+  proved require number > 0
+    and @is_ready_to_list(id)
+    and @chain.has_hole(id)
+    and @is_unclaimed_part(part, id)
   claim @claims.is_like(old @claims)
   claim result.number == number and result.is_at(part) and not (old self).is_live(result)
   claim every block: Block {
     @is_live(block) == ((old self).is_live(block) or block == result)
   }
 
-  claim @chain.has(id) and @bins.size_of(id) == 0
+  claim @is_ready_to_list(id)
   claim if part.end < (old @chain).segments[id].end {
     result.segment != id and @chain.holds(id, hole_number, part.end, (old @chain).segments[id].end)
   } else {
@@ -313,13 +387,20 @@ fn Space.carve(edit self, id: u32, number: Int, part: Stretch) -> Block {
   segment = if part.end < end { @chain.split_front(id, part.end) } else { id }
   @chain.set_number(segment, number)
   @used += part.size()
-  Block { number, offset: part.start, size: part.size(), heap: @identity, segment }
+  @block_at(segment)
 }
 
 // Gives a hole that isn't listed the bytes of its neighbor, if that's a hole too.
 fn Space.merge(edit self, id: u32, neighbor: u32) {
   proved require @chain.has_hole(id) and @bins.size_of(id) == 0
   proved require neighbor == @chain.segments[id].previous or neighbor == @chain.segments[id].next
+  proved require @holes_are_apart(id) and @is_up_to_date_but_for(id)
+  claim @holes_are_apart(id) and @is_up_to_date_but_for(id)
+  claim if neighbor == (old @chain).segments[id].previous or not (old self).has_hole_before(id) {
+    not @has_hole_before(id)
+  }
+
+  claim if neighbor == (old @chain).segments[id].next { not @has_hole_after(id) }
   claim @chain.has_hole(id) and @bins.size_of(id) == 0
   claim every block: Block { @is_live(block) == (old self).is_live(block) }
 
@@ -347,6 +428,13 @@ pub spec fn Space.has_claims_of(self, other: Space) -> Bool {
   }
 }
 
+// Whether a stretch of the heap has no byte of a live block.
+pub spec fn Space.is_empty(self, stretch: Stretch) -> Bool {
+  stretch.start < stretch.end <= @capacity and every block: Block {
+    if @is_live(block) { block.avoids(stretch) }
+  }
+}
+
 // Whether each block has taken the place of one claim, in order of address, and the other claims
 // are as they were.
 pub spec fn Space.has_handed_over(self, before: Space, served: [Block]) -> Bool {
@@ -368,15 +456,4 @@ pub spec fn Space.has_handed_over(self, before: Space, served: [Block]) -> Bool 
         any block in served { block.number == number and block.is_at(stretch) }
       }
     }
-}
-
-spec fn Space.are_holes_in_order(self, ids: [u32]) -> Bool {
-  (every id in ids { @chain.has_hole(id) }) and every j in 0..ids.size {
-    every i in 0..j { @chain.segments[ids[i]].end <= @chain.segments[ids[j]].start }
-  }
-}
-
-spec fn Space.is_unclaimed_part(self, part: Stretch, id: u32) -> Bool {
-  @chain.segments[id].start <= part.start < part.end <= @chain.segments[id].end
-    and @claims.leaves_free(part.start, part.end)
 }

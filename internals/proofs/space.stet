@@ -1,0 +1,135 @@
+// What a Space keeps true inside, and the lemmas that its proofs use.
+part of space
+
+// This holds between calls.
+pub spec fn Space.is_sound(self) -> Bool { @holes_are_apart(edge) and @is_up_to_date_but_for(edge) }
+
+// This holds while one hole is being changed, before it's listed anew.
+spec fn Space.is_up_to_date_but_for(self, changing: u32) -> Bool {
+  (every id: u32 {
+    if id != changing and @chain.has_hole(id) { @is_up_to_date(id) }
+  })
+    and every each in @claims.all {
+      @notes_a_hole_or_none(each) or @hole_overlaps(changing, each.stretch)
+    }
+}
+
+// Whether a hole is known to the bins and to the claims that it overlaps, and has emptied none.
+spec fn Space.is_up_to_date(self, id: u32) -> Bool {
+  @chain.has_hole(id)
+    and @claims.has_none_inside(@chain.bounds(id))
+    and (every part: Stretch {
+      if @is_unclaimed_part(part, id) { part.size() <= @bins.size_of(id) }
+    })
+    and every each in @claims.all {
+      if @hole_overlaps(id, each.stretch) { each.hole is not none }
+    }
+}
+
+spec fn Space.notes_a_hole_or_none(self, each: Claim) -> Bool {
+  if each.hole is some(id) { @hole_overlaps(id, each.stretch) }
+}
+
+spec fn Space.hole_overlaps(self, id: u32, stretch: Stretch) -> Bool {
+  @chain.has_hole(id)
+    and @chain.segments[id].start < stretch.end
+    and stretch.start < @chain.segments[id].end
+}
+
+// Whether no two holes are neighbors, apart from the one that's being changed.
+spec fn Space.holes_are_apart(self, changing: u32) -> Bool {
+  every one: u32, other: u32 {
+    if one != changing and other != changing and @chain.has_hole(one) and @chain.has_hole(other) {
+      @chain.segments[one].end != @chain.segments[other].start
+    }
+  }
+}
+
+spec fn Space.has_hole_before(self, id: u32) -> Bool {
+  @chain.has(id) and any other: u32 {
+    @chain.has_hole(other) and @chain.segments[other].end == @chain.segments[id].start
+  }
+}
+
+spec fn Space.has_hole_after(self, id: u32) -> Bool {
+  @chain.has(id) and any other: u32 {
+    @chain.has_hole(other) and @chain.segments[other].start == @chain.segments[id].end
+  }
+}
+
+// Whether every hole and claim that was up to date still is, apart from this hole.
+spec fn Space.has_spoiled_only(self, before: Space, id: u32) -> Bool {
+  @claims.is_like(before.claims)
+    and (every other: u32 {
+      if other != id and before.is_up_to_date(other) { @is_up_to_date(other) }
+    })
+    and every index, each in @claims.all {
+      if before.notes_a_hole_or_none(before.claims.all[index]) or @hole_overlaps(id, each.stretch) {
+        @notes_a_hole_or_none(each)
+      }
+    }
+}
+
+spec fn Space.are_holes_in_order(self, ids: [u32]) -> Bool {
+  (every id in ids { @chain.has_hole(id) }) and every j in 0..ids.size {
+    every i in 0..j { @chain.segments[ids[i]].end <= @chain.segments[ids[j]].start }
+  }
+}
+
+spec fn Space.is_unclaimed_part(self, part: Stretch, id: u32) -> Bool {
+  @chain.segments[id].start <= part.start < part.end <= @chain.segments[id].end
+    and @claims.leaves_free(part.start, part.end)
+}
+
+// Whether it also takes in every other such part, as it does unless the hole holds a whole claim.
+spec fn Space.is_whole_unclaimed_part(self, part: Stretch, id: u32) -> Bool {
+  @is_unclaimed_part(part, id)
+    and if @claims.has_none_inside(@chain.bounds(id)) {
+      every other: Stretch {
+        if @is_unclaimed_part(other, id) { other.is_inside(part) }
+      }
+    }
+}
+
+// Whether all that's left to do is to list this segment, if it's a hole.
+spec fn Space.is_ready_to_list(self, id: u32) -> Bool {
+  @chain.has(id)
+    and @bins.size_of(id) == 0
+    and @holes_are_apart(edge)
+    and @is_up_to_date_but_for(id)
+    and (not @chain.is_hole(id) or @claims.has_none_inside(@chain.bounds(id)))
+}
+
+pub proof fn no_claim_is_empty(space: Space, number: Int, stretch: Stretch) {
+  require space.is_sound(), space.has_claim(number, stretch)
+  claim any block: Block { space.is_live(block) and not block.avoids(stretch) }
+
+  if space.is_empty(stretch) { empty_stretch_is_in_a_hole(space, stretch) }
+}
+
+// Its first byte is in a hole, and what comes after a hole is a block or the heap's end.
+proof fn empty_stretch_is_in_a_hole(space: Space, stretch: Stretch) {
+  require space.is_sound(), space.is_empty(stretch)
+  claim any id: u32 {
+    space.chain.has_hole(id) and stretch.is_inside(space.chain.bounds(id))
+  }
+
+  chain.covers(space.chain, space.chain.first(), stretch.start)
+  prove every id: u32 {
+    if space.chain.has(id) and not space.chain.is_hole(id) {
+      space.chain.bounds(id).avoids(stretch)
+    }
+  } by {
+    prove space.is_live(space.block_at(id))
+  }
+
+  prove every id: u32 {
+    if space.chain.has(id)
+        and space.chain.segments[id].start <= stretch.start < space.chain.segments[id].end {
+      space.chain.has_hole(id) and stretch.is_inside(space.chain.bounds(id))
+    }
+  } by {
+    next = space.chain.segments[id].next
+    prove next == edge or (space.chain.has(next) and not space.chain.is_hole(next))
+  }
+}
