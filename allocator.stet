@@ -62,6 +62,10 @@ pub unique type Allocator {
       block.number <= @last_number and @line.wish_of(block.number) is none
     }
   }
+  // Nobody waits while there's room that they may use. That's true of a new allocator too.
+  claim every pub method {
+    if (old self).nobody_fits() { @nobody_fits() }
+  }
   // A request that's gone never comes back.
   claim every pub method {
     every number in 1..(old self).next_number() {
@@ -74,6 +78,7 @@ pub fn Allocator.new(capacity: Size, patience: Size = default_patience) -> Alloc
   claim result.capacity() == capacity
   claim every block: Block { not result.is_live(block) }
   claim every number: Int { not result.is_waiting(number) }
+  claim result.nobody_fits()
 
   Allocator { patience, space: Space.new(capacity) }
 }
@@ -113,9 +118,19 @@ pub fn Allocator.request(edit self, size: Int) -> Outcome fails BadSize {
   if placed is not none { @line.count_overtake() } else { @line.join(@last_number, size) }
 
   // No room has been freed, so nobody can be served, but some may now be due a claim.
+  prove every room: Stretch {
+    if placed is none and room.size() == size { not @space.may_use(@last_number, room) }
+  } by {
+    if @space.may_use(@last_number, room) {
+      space.no_room_is_missed(@space, @last_number, none, room)
+    }
+  }
+
+  prove if (old self).nobody_fits() { @nobody_fits() }
   spec before = self
   while @try_claim(ahead_of: none) {
     invariant @has_only_claimed(before)
+    invariant if before.nobody_fits() { @nobody_fits() }
   }
 
   if placed is some(block) { :served(block) } else { :waiting(@last_number) }
@@ -221,6 +236,7 @@ internal fn Allocator.snapshot(self) -> Snapshot {
 fn Allocator.settle(edit self, edit served: List<Block>) {
   spec count = (old served).size
 
+  claim @nobody_fits()
   claim (old served).is_prefix_of(served)
   claim every block: Block {
     @is_live(block) == ((old self).is_live(block) or served[count..].has(block))
@@ -229,7 +245,7 @@ fn Allocator.settle(edit self, edit served: List<Block>) {
   claim @has_served(old self, served[count..], canceled: none)
     and (old self).claims_were_kept_by(served[count..], canceled: none)
 
-  while @line.size > 0 {
+  while not @line.is_empty() {
     invariant (old served).is_prefix_of(served)
     invariant every block: Block {
       @is_live(block) == ((old self).is_live(block) or served[count..].has(block))
@@ -245,6 +261,20 @@ fn Allocator.settle(edit self, edit served: List<Block>) {
 }
 
 fn Allocator.oldest_ready(self) -> Position? {
+  claim if result is none { @nobody_fits() }
+
+  prove every number: Int, room: Stretch {
+    if @line.wish_of(number) is some(wish)
+        and wish.size == room.size()
+        and @space.may_use(number, room) {
+      wish.size <= @space.room() or @space.oldest_opening() is not none
+    }
+  } by {
+    if @line.wish_of(number) is some(wish) {
+      space.no_room_is_missed(@space, number, wish.claimed, room)
+    }
+  }
+
   outside_claims = @line.oldest_that_fits(@space.room())
   claimant = position_of(@line, @space.oldest_opening() else return outside_claims)
   min(claimant, outside_claims else claimant)
@@ -254,6 +284,8 @@ fn Allocator.oldest_ready(self) -> Position? {
 // finds no stretch, their claims could keep it from ever finding one.
 fn Allocator.try_claim(edit self, ahead_of: Position?) -> Bool {
   claim @has_only_claimed(old self)
+  claim if (old self).nobody_fits() { @nobody_fits() }
+  claim result or identical(self, old self)
 
   position = @line.next_to_claim() else return false
   if ahead_of is some(ready) and ready <= position { return false }
@@ -339,6 +371,13 @@ pub spec fn Allocator.claims_were_kept_by(self, served: [Block], canceled: Int?)
         claimant == canceled or any i in 0..index + 1 { served[i].number == claimant }
       }
     }
+  }
+}
+
+// Whether no waiter could have a block that overlaps no live block, and nobody else's claim.
+pub spec fn Allocator.nobody_fits(self) -> Bool {
+  every number: Int, room: Stretch {
+    if @size_wanted(number) == room.size() { not @space.may_use(number, room) }
   }
 }
 

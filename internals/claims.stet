@@ -4,6 +4,9 @@ import ./stretches { Stretch }
 // `hole` is one of the holes that overlap the stretch, if any does. The others are found from it.
 pub data Claim { number: Int, stretch: Stretch, hole: u32? = none }
 
+// A hole that would hold a claimant's block, partly inside that claimant's own stretch.
+pub data Opening { number: Int, hole: u32 }
+
 pub type Claims {
   pub readonly capacity: Size,
   pub readonly all: List<Claim> = [],
@@ -24,6 +27,12 @@ pub fn Claims.add(edit self, number: Int, stretch: Stretch) {
   require number > 0
 
   claim (old self).leaves_free(stretch.start, stretch.end)
+  claim every hole: Stretch {
+    if hole.avoids(stretch) { @has_opening(hole) == (old self).has_opening(hole) }
+  } by {
+    same_openings(self, old self, hole)
+  }
+
   claim every each: Claim {
     @all.has(each) == ((old @all).has(each) or each == Claim { number, stretch })
   }
@@ -37,6 +46,14 @@ pub fn Claims.add(edit self, number: Int, stretch: Stretch) {
 
 // Removes and returns the claims that lie wholly inside `bounds`.
 pub fn Claims.remove_inside(edit self, bounds: Stretch) -> List<Claim> {
+  claim every hole: Stretch {
+    if every each in result { hole.avoids(each.stretch) } {
+      @has_opening(hole) == (old self).has_opening(hole)
+    }
+  } by {
+    same_openings(self, old self, hole)
+  }
+
   claim every part: Stretch {
     if part.avoids(bounds) {
       @leaves_free(part.start, part.end) == (old self).leaves_free(part.start, part.end)
@@ -124,9 +141,18 @@ pub fn Claims.unclaimed_part(self, hole: Stretch) -> Stretch? {
   hole.overlap(gap_before(@all, @capacity, index))
 }
 
-// Records a hole in the claims that it overlaps. Calls `on_room` with the number of each whose
+// Records a hole in the claims that it overlaps. Adds an opening for each whose
 // request would fit in the hole, given that it may use its own stretch but not its neighbors'.
-pub fn Claims.note_hole(edit self, id: u32, hole: Stretch, on_room: fn(Int)) {
+pub fn Claims.note_hole(edit self, id: u32, hole: Stretch, edit openings: List<Opening>) {
+  claim (old openings).is_prefix_of(openings)
+  claim if @has_opening(hole) {
+    any opening in openings { opening.hole == id }
+  }
+
+  claim every other: Stretch { @has_opening(other) == (old self).has_opening(other) } by {
+    same_openings(self, old self, other)
+  }
+
   claim @is_like(old self)
   claim every index, each in @all {
     each.hole == if each.stretch.avoids(hole) { (old @all)[index].hole } else { id }
@@ -139,10 +165,22 @@ pub fn Claims.note_hole(edit self, id: u32, hole: Stretch, on_room: fn(Int)) {
       each.hole == if i >= index or each.stretch.avoids(hole) { (old @all)[i].hole } else { id }
     }
 
+    invariant (old openings).is_prefix_of(openings)
+    invariant every i in 0..index {
+      every part: Stretch {
+        if (old self).is_room_for((old @all)[i].stretch, part) and part.is_inside(hole) {
+          any opening in openings { opening.hole == id }
+        }
+      }
+    }
+
     @all[index].hole = id
     start = max(hole.start, gap_before(@all, @capacity, index).start)
     end = min(hole.end, gap_before(@all, @capacity, index + 1).end)
-    if end - start >= @all[index].stretch.size() { on_room(@all[index].number) }
+    if end - start >= @all[index].stretch.size() {
+      openings.push(Opening { number: @all[index].number, hole: id })
+    }
+
     index += 1
   }
 }
@@ -168,6 +206,47 @@ pub spec fn Claims.is_gap(self, gap: Stretch) -> Bool {
 
 pub spec fn Claims.has_none_inside(self, bounds: Stretch) -> Bool {
   every each in @all { not each.stretch.is_inside(bounds) }
+}
+
+// Whether a claimant would fit in a hole with the help of its own stretch.
+pub spec fn Claims.has_opening(self, hole: Stretch) -> Bool {
+  opaque
+  any each in @all {
+    any part: Stretch { part.is_inside(hole) and @is_room_for(each.stretch, part) }
+  }
+}
+
+// Whether `part` is as long as the claim on `own`, and overlaps that claim and no other.
+pub spec fn Claims.is_room_for(self, own: Stretch, part: Stretch) -> Bool {
+  part.end <= @capacity
+    and part.size() == own.size()
+    and every each in @all { part.avoids(each.stretch) == (each.stretch != own) }
+}
+
+pub proof fn room_is_an_opening(claims: Claims, own: Stretch, part: Stretch, hole: Stretch) {
+  claim if part.is_inside(hole)
+      and not claims.leaves_free(part.start, part.end)
+      and claims.is_room_for(own, part) {
+    claims.has_opening(hole)
+  }
+
+  unfold claims.has_opening(hole)
+}
+
+// Only the claims that overlap a hole decide whether it has an opening.
+proof fn same_openings(one: Claims, other: Claims, hole: Stretch) {
+  claim if one.capacity == other.capacity
+      and (every each in one.all {
+        hole.avoids(each.stretch) or other.has(each.number, each.stretch)
+      })
+      and (every each in other.all {
+        hole.avoids(each.stretch) or one.has(each.number, each.stretch)
+      }) {
+    one.has_opening(hole) == other.has_opening(hole)
+  }
+
+  unfold one.has_opening(hole)
+  unfold other.has_opening(hole)
 }
 
 // Whether no claim has any of the bytes from `start` up to `end`.

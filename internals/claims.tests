@@ -31,9 +31,9 @@ test usable {
 }
 
 fn claimants_that_fit(start: Size, end: Size) -> List<Int> {
-  var claims = three_claims(), numbers = List<Int>()
-  claims.note_hole(7, span(start, end), number => numbers.push(number))
-  numbers
+  var claims = three_claims(), openings = List<Opening>()
+  claims.note_hole(7, span(start, end), edit openings)
+  openings.map(opening => opening.number)
 }
 
 test claimants_that_fit {

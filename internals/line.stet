@@ -18,7 +18,6 @@ pub type Waiter {
 }
 
 pub type Line {
-  pub readonly size: Size = 0,
   waiters: List<Waiter> = [],
   tree: Tree = Tree.new([]),
   served_on_arrival: Int = 0,
@@ -46,6 +45,14 @@ pub fn Line.new() -> Line {
   Line {}
 }
 
+pub fn Line.is_empty(self) -> Bool {
+  claim if result {
+    every number: Int { @wish_of(number) is none }
+  }
+
+  @tree.smallest() == vacant
+}
+
 // Adds a request, whose number must be higher than any before it.
 pub fn Line.join(edit self, number: Int, size: Size) {
   proved require @is_older_than(number)
@@ -55,7 +62,6 @@ pub fn Line.join(edit self, number: Int, size: Size) {
   if @waiters.size == @tree.width() { @compact() }
   @waiters.push(Waiter { number, size, overtaken_offset: -@served_on_arrival })
   @tree.set(@waiters.size - 1, size)
-  @size += 1
 }
 
 // Records that a new request was served without waiting, which overtakes everyone in line.
@@ -70,7 +76,6 @@ pub fn Line.leave(edit self, position: Position, was_served: Bool) {
   claim @wish_of(number) is none and @differs_only_in(old self, number)
 
   @tree.set(position, vacant, was_served)
-  @size -= 1
   @claim_turn = first_waiting(@tree, @claim_turn, @waiters.size)
 }
 

@@ -49,7 +49,7 @@ test "it agrees with a plain list" (seed: u32) {
     room = rng.below(20)
     oldest = line.oldest_that_fits(room).map(position => line.at(position).number)
     expect oldest == plain.first_where(waiter => waiter.size <= room)?.number
-    expect line.size == plain.size
+    expect line.is_empty() == plain.is_empty()
     expect plain == line.positions().map(position => PlainWaiter {
       number: line.at(position).number,
       size: line.at(position).size,

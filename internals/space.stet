@@ -5,7 +5,7 @@ part proofs/space
 import tasks { Notify }
 import ./bins { Bins }
 import ./chain { Chain, Segment, edge, hole_number }
-import ./claims { Claim, Claims }
+import ./claims { Claim, Claims, Opening }
 import ./stretches { Stretch }
 
 // Some bytes of the heap. Its number is that of the request that it was given to.
@@ -18,9 +18,6 @@ pub type Block {
 }
 
 pub Block is Equal
-
-// A hole that would hold a claimant's block, partly inside that claimant's own stretch.
-type Opening { number: Int, hole: u32 }
 
 // The stretches between claims, and their free parts. Both are in order of address.
 pub type Unclaimed { pub readonly gaps: List<Stretch>, pub readonly holes: List<Stretch> }
@@ -72,6 +69,7 @@ pub fn Space.allocate(edit self, number: Int, size: Size) -> Block? {
   }
 
   claim @has_claims_of(old self)
+  claim if result is none { size > @room() and identical(self, old self) }
   claim every block: Block {
     @is_live(block) == ((old self).is_live(block) or result == block)
   }
@@ -129,7 +127,7 @@ pub fn Space.add_claim(edit self, number: Int, size: Size) -> Stretch? {
   require number > 0, size > @room()
   proved require @is_sound()
   claim @is_sound()
-  claim if result is some(stretch) { stretch.size() == size }
+  claim if result is some(stretch) { stretch.size() == size } else { identical(self, old self) }
   claim every claimant: Int, stretch: Stretch {
     @has_claim(claimant, stretch)
       == ((old self).has_claim(claimant, stretch) or (claimant == number and result == stretch))
@@ -162,6 +160,11 @@ pub fn Space.add_claim(edit self, number: Int, size: Size) -> Stretch? {
 
   prove every id: u32 {
     if @chain.has_hole(id) and not @hole_overlaps(id, stretch) { @is_up_to_date(id) }
+  } by {
+    prove (old self).is_up_to_date(id) and @chain.bounds(id).avoids(stretch)
+    prove every part: Stretch {
+      if @is_unclaimed_part(part, id) { (old self).is_unclaimed_part(part, id) }
+    }
   }
 
   spec added = @claims
@@ -292,8 +295,7 @@ fn Space.list_hole(edit self, id: u32) {
   }
 
   if @claims.unclaimed_part(hole) is some(part) { @bins.add(id, part.size()) }
-  edit openings = @openings
-  @claims.note_hole(id, hole, number => openings.push(Opening { number, hole: id }))
+  @claims.note_hole(id, hole, edit @openings)
 }
 
 fn Space.unlist_hole(edit self, id: u32) {
@@ -432,6 +434,13 @@ pub spec fn Space.has_claims_of(self, other: Space) -> Bool {
 pub spec fn Space.is_empty(self, stretch: Stretch) -> Bool {
   stretch.start < stretch.end <= @capacity and every block: Block {
     if @is_live(block) { block.avoids(stretch) }
+  }
+}
+
+// Whether a stretch is empty, and no other request has a claim on any of it.
+pub spec fn Space.may_use(self, number: Int, room: Stretch) -> Bool {
+  @is_empty(room) and every claimant: Int, stretch: Stretch {
+    if @has_claim(claimant, stretch) { claimant == number or room.avoids(stretch) }
   }
 }
 

@@ -44,6 +44,15 @@ pub fn Tree.size_at(self, position: Int) -> Int {
   @nodes[@width() + position].smallest
 }
 
+// Returns the size of the smallest waiter, or `vacant`.
+pub fn Tree.smallest(self) -> Int {
+  claim every position in 0..@width() { @size_at(position) >= result } by {
+    root_is_smallest(self, @width() + position)
+  }
+
+  @nodes[1].smallest
+}
+
 pub fn Tree.set(edit self, position: Size, size: Int, was_served: Bool = false) {
   claim @width() == (old self).width()
   claim every each in 0..@width() {
@@ -70,11 +79,7 @@ pub fn Tree.first_that_fits(self, room: Size) -> Size? {
     every position in 0..@width() { @size_at(position) > room }
   }
 
-  prove every node in 1..@nodes.size { @nodes[node].smallest >= @nodes[1].smallest } by {
-    root_is_smallest(self, node)
-  }
-
-  if @nodes[1].smallest > room { return none }
+  if @smallest() > room { return none }
   var node = 1
   while node < @width() {
     invariant 1 <= node < @nodes.size and @nodes[node].smallest <= room

@@ -21,8 +21,11 @@ spec fn Space.is_up_to_date(self, id: u32) -> Bool {
     and (every part: Stretch {
       if @is_unclaimed_part(part, id) { part.size() <= @bins.size_of(id) }
     })
-    and every each in @claims.all {
+    and (every each in @claims.all {
       if @hole_overlaps(id, each.stretch) { each.hole is not none }
+    })
+    and if @claims.has_opening(@chain.bounds(id)) {
+      any opening in @openings { opening.hole == id }
     }
 }
 
@@ -105,6 +108,37 @@ pub proof fn no_claim_is_empty(space: Space, number: Int, stretch: Stretch) {
   claim any block: Block { space.is_live(block) and not block.avoids(stretch) }
 
   if space.is_empty(stretch) { empty_stretch_is_in_a_hole(space, stretch) }
+}
+
+// Wherever a request could go, `room` or `oldest_opening` knows of it. `own` is that request's
+// claim.
+pub proof fn no_room_is_missed(space: Space, number: Int, own: Stretch?, room: Stretch) {
+  require space.is_sound(), space.may_use(number, room)
+  require every stretch: Stretch {
+    if space.has_claim(number, stretch) { stretch == own }
+  }
+
+  require if own is some(stretch) { stretch.size() == room.size() }
+
+  claim room.size() <= space.room() or (own is not none and space.oldest_opening() is not none)
+
+  empty_stretch_is_in_a_hole(space, room)
+  prove every each in space.claims.all { each.stretch == own or room.avoids(each.stretch) } by {
+    prove space.has_claim(each.number, each.stretch)
+  }
+
+  prove every id: u32 {
+    if space.chain.has_hole(id) and room.is_inside(space.chain.bounds(id)) {
+      room.size() <= space.bins.size_of(id) or (own is not none and space.openings.size > 0)
+    }
+  } by {
+    prove space.is_up_to_date(id)
+    if space.claims.leaves_free(room.start, room.end) {
+      prove space.is_unclaimed_part(room, id)
+    } else if own is some(stretch) {
+      claims.room_is_an_opening(space.claims, stretch, room, space.chain.bounds(id))
+    }
+  }
 }
 
 // Its first byte is in a hole, and what comes after a hole is a block or the heap's end.
