@@ -19,6 +19,7 @@ pub type Claims {
   claim every later in 0..@all.size {
     every earlier in 0..later { @all[earlier].stretch.end <= @all[later].stretch.start }
   }
+  claim every index in 0..@all.size + 1 { gap_size(@all, @capacity, index) <= @widest_gap }
 
 pub fn Claims.new(capacity: Size) -> Claims { Claims { capacity, widest_gap: capacity } }
 
@@ -102,9 +103,20 @@ pub fn Claims.remove_inside(edit self, bounds: Stretch) -> List<Claim> {
 pub fn Claims.gaps(self, min_size: Size = 0) -> List<Stretch> {
   claim stretches.is_in_order(result)
   claim every gap in result { @is_gap(gap) }
+  claim every part: Stretch {
+    if @is_unclaimed(part) and part.size() >= min_size {
+      any gap in result { part.is_inside(gap) }
+    }
+  }
 
   var gaps = List<Stretch>(), start: Size = 0
   for index, each in @all {
+    invariant every part: Stretch {
+      if @is_unclaimed(part) and part.size() >= min_size and part.start < start {
+        any gap in gaps { part.is_inside(gap) }
+      }
+    }
+
     invariant start == if index > 0 { @all[index - 1].stretch.end } else { 0 }
     invariant stretches.is_in_order(gaps)
       and every gap in gaps { gap.end <= start and @is_gap(gap) }
@@ -249,6 +261,21 @@ proof fn same_openings(one: Claims, other: Claims, hole: Stretch) {
   unfold other.has_opening(hole)
 }
 
+pub spec fn Claims.is_unclaimed(self, part: Stretch) -> Bool {
+  part.start < part.end <= @capacity and @leaves_free(part.start, part.end)
+}
+
+spec fn gap_size(claims: [Claim], capacity: Int, index: Int) -> Int {
+  (if 0 <= index < claims.size { claims[index].stretch.start } else { capacity })
+    - if 0 < index <= claims.size { claims[index - 1].stretch.end } else { 0 }
+}
+
+pub proof fn no_gap_is_wider(claims: Claims, part: Stretch) {
+  claim if claims.is_unclaimed(part) { part.size() <= claims.widest_gap }
+
+  prove gap_size(claims.all, claims.capacity, claims.first_past(part.start)) <= claims.widest_gap
+}
+
 // Whether no claim has any of the bytes from `start` up to `end`.
 pub spec fn Claims.leaves_free(self, start: Int, end: Int) -> Bool {
   every each in @all { each.stretch.end <= start or end <= each.stretch.start }
@@ -267,8 +294,13 @@ fn gap_before(claims: [Claim], capacity: Size, index: Size) -> Stretch {
 }
 
 fn widest_gap_between(claims: [Claim], capacity: Size) -> Size {
+  claim every index in 0..claims.size + 1 { gap_size(claims, capacity, index) <= result }
+
   var widest = 0, start = 0
-  for each in claims {
+  for index, each in claims {
+    invariant start == if index > 0 { claims[index - 1].stretch.end } else { 0 }
+    invariant every done in 0..index { gap_size(claims, capacity, done) <= widest }
+
     widest = max(widest, each.stretch.start - start)
     start = each.stretch.end
   }

@@ -128,6 +128,13 @@ pub fn Space.add_claim(edit self, number: Int, size: Size) -> Stretch? {
   proved require @is_sound()
   claim @is_sound()
   claim if result is some(stretch) { stretch.size() == size } else { identical(self, old self) }
+  claim every other: Stretch {
+    if other.size() == size and (old @claims).is_unclaimed(other) {
+      result is some(chosen)
+        and (old self).live_bytes(chosen.start, size) <= (old self).live_bytes(other.start, size)
+    }
+  }
+
   claim every claimant: Int, stretch: Stretch {
     @has_claim(claimant, stretch)
       == ((old self).has_claim(claimant, stretch) or (claimant == number and result == stretch))
@@ -135,12 +142,29 @@ pub fn Space.add_claim(edit self, number: Int, size: Size) -> Stretch? {
 
   claim identical(@chain, old @chain)
 
-  if size > @claims.widest_gap { return none }
+  if size > @claims.widest_gap {
+    prove every other: Stretch { other.size() != size or not @claims.is_unclaimed(other) } by {
+      claims.no_gap_is_wider(@claims, other)
+    }
+
+    return none
+  }
+
   ids = @listed_ids()
   holes = @listed_parts(ids)
+  proof lists_the_free_bytes(self, ids, holes)
   stretch =
     stretches.emptiest(@claims.gaps(size), holes, size) else panic("the widest gap holds it")
-  prove @claims.leaves_free(stretch.start, stretch.end)
+  prove @claims.is_unclaimed(stretch)
+  prove every other: Stretch {
+    if other.size() == size and @claims.is_unclaimed(other) {
+      @live_bytes(stretch.start, size) <= @live_bytes(other.start, size)
+    }
+  } by {
+    bytes_are_live_or_free(self, holes, stretch, size)
+    bytes_are_live_or_free(self, holes, other, size)
+  }
+
   prove every id: u32 {
     if @hole_overlaps(id, stretch) {
       not stretch.is_inside(@chain.bounds(id))
@@ -441,6 +465,18 @@ pub spec fn Space.is_empty(self, stretch: Stretch) -> Bool {
 pub spec fn Space.may_use(self, number: Int, room: Stretch) -> Bool {
   @is_empty(room) and every claimant: Int, stretch: Stretch {
     if @has_claim(claimant, stretch) { claimant == number or room.avoids(stretch) }
+  }
+}
+
+// How many of the `size` bytes from `start` are in live blocks.
+spec fn Space.live_bytes(self, start: Int, size: Int) -> Int {
+  range_list(start, start + size).count(at => @is_live_byte(at))
+}
+
+spec fn Space.is_live_byte(self, at: Int) -> Bool {
+  opaque
+  any block: Block {
+    @is_live(block) and block.offset <= at < block.offset + block.size
   }
 }
 

@@ -166,7 +166,7 @@ spec fn free_before(holes: [Stretch], offset: Int) -> Int {
   holes.sum(hole => max(min(hole.end, offset) - hole.start, 0))
 }
 
-spec fn free_in(holes: [Stretch], start: Int, size: Int) -> Int {
+pub spec fn free_in(holes: [Stretch], start: Int, size: Int) -> Int {
   free_before(holes, start + size) - free_before(holes, start)
 }
 
@@ -175,7 +175,20 @@ spec fn has_at_most(holes: [Stretch], region: Stretch, size: Int, most: Int) -> 
   every start in region.start..=region.end - size { free_in(holes, start, size) <= most }
 }
 
+pub spec fn has_byte(holes: [Stretch], at: Int) -> Bool {
+  any hole in holes { hole.start <= at < hole.end }
+}
+
 spec fn total(holes: [Stretch]) -> Int { holes.sum(hole => hole.end - hole.start) }
+
+// `free_in` counts each byte of a hole once.
+pub proof fn one_more_byte(holes: [Stretch], start: Int, size: Int) {
+  require is_in_order(holes)
+  claim free_in(holes, start, size + 1)
+    == free_in(holes, start, size) + Int(has_byte(holes, start + size))
+
+  if holes.size > 0 { one_more_byte(holes[..holes.size - 1], start, size) }
+}
 
 // Moving an offset on by some bytes passes no more free bytes than that.
 proof fn free_grows_slowly(holes: [Stretch], from: Int, to: Int) {

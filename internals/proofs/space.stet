@@ -167,3 +167,55 @@ proof fn empty_stretch_is_in_a_hole(space: Space, stretch: Stretch) {
     prove next == edge or (space.chain.has(next) and not space.chain.is_hole(next))
   }
 }
+
+// Whether the holes are in order, and have just those of the unclaimed bytes that aren't live.
+spec fn Space.are_the_free_bytes(self, holes: [Stretch]) -> Bool {
+  opaque
+  stretches.is_in_order(holes) and every at in 0..@capacity {
+    if @claims.leaves_free(at, at + 1) { stretches.has_byte(holes, at) != @is_live_byte(at) }
+  }
+}
+
+proof fn lists_the_free_bytes(space: Space, ids: [u32], holes: [Stretch]) {
+  require space.is_sound(), holes.size == ids.size, stretches.is_in_order(holes)
+  require every id: u32 { ids.has(id) == (space.bins.size_of(id) > 0) }
+  require every index, id in ids {
+    space.chain.has_hole(id) and space.is_whole_unclaimed_part(holes[index], id)
+  }
+
+  claim space.are_the_free_bytes(holes)
+
+  prove every at in 0..space.capacity {
+    if space.claims.leaves_free(at, at + 1) {
+      stretches.has_byte(holes, at) != space.is_live_byte(at)
+    }
+  } by {
+    unfold space.is_live_byte(at)
+    byte = Stretch { start: at, end: at + 1 }
+    if space.is_empty(byte) {
+      empty_stretch_is_in_a_hole(space, byte)
+      prove every id: u32 {
+        if space.chain.has_hole(id) and space.is_unclaimed_part(byte, id) {
+          stretches.has_byte(holes, at)
+        }
+      } by {
+        prove space.is_up_to_date(id) and ids.has(id)
+      }
+    }
+  }
+
+  unfold space.are_the_free_bytes(holes)
+}
+
+proof fn bytes_are_live_or_free(space: Space, holes: [Stretch], part: Stretch, size: Int) {
+  require space.are_the_free_bytes(holes), space.claims.is_unclaimed(part), 0 <= size <= part.size()
+  claim space.live_bytes(part.start, size) + stretches.free_in(holes, part.start, size) == size
+
+  unfold space.are_the_free_bytes(holes)
+  if size > 0 {
+    bytes_are_live_or_free(space, holes, part, size - 1)
+    stretches.one_more_byte(holes, part.start, size - 1)
+    last = part.start + size - 1
+    prove stretches.has_byte(holes, last) != space.is_live_byte(last)
+  }
+}
