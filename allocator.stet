@@ -216,13 +216,39 @@ pub fn Allocator.claim_of(self, number: Int) -> Stretch? {
 }
 
 // Says which blocks each waiter is still waiting on.
-pub fn Allocator.report(self) -> Report { @snapshot().report() }
+pub fn Allocator.report(self) -> Report {
+  claim every number: Int {
+    @is_waiting(number) == result.waiters.any(waiter => waiter.number == number)
+  }
+
+  claim every waiter in result.waiters {
+    @size_wanted(waiter.number) == waiter.size and @claim_of(waiter.number) == waiter.claimed()
+  }
+
+  claim every waiter in result.waiters {
+    if waiter.standing is :claimed(stretch) | :would_claim(stretch) {
+      every block: Block {
+        waiter.blocks.has(block) == (@is_live(block) and not block.avoids(stretch))
+      }
+    }
+  }
+
+  @snapshot().report()
+}
 
 internal fn Allocator.snapshot(self) -> Snapshot {
+  claim every block: Block { result.layout.blocks.has(block) == @is_live(block) }
+  claim every number: Int {
+    @is_waiting(number) == result.queued.any(each => each.number == number)
+  }
+
+  claim every each in result.queued {
+    @size_wanted(each.number) == each.size and @claim_of(each.number) == each.claimed
+  }
+
   Snapshot {
     capacity: @space.capacity,
-    blocks: @space.blocks(),
-    unclaimed: @space.unclaimed(),
+    layout: @space.layout(),
     queued: @line.positions().map(position => {
       waiter = @line.at(position)
       overtaken = @line.overtaken(position)

@@ -45,54 +45,69 @@ pub Report is Shown {
 internal data Queued { number: Int, size: Size, overtaken: Int, claimed: Stretch? }
 
 // All that a report is made from. It's quick to take, so the rest can be done without the lock.
-internal data Snapshot {
-  capacity: Size,
-  blocks: List<Block>,
-  unclaimed: space.Unclaimed,
-  queued: List<Queued>,
-}
+internal data Snapshot { capacity: Size, layout: space.Layout, queued: List<Queued> }
 
 internal fn Snapshot.report(self) -> Report {
+  claim result.waiters.size == @queued.size
+  claim every index, waiter in result.waiters { @is_shown_by(@queued[index], waiter) }
+
   in_claims = @blocks_in_claims()
-  waiters = @queued.map(queued => {
-    standing = @standing_of(queued)
-    blocks = match standing {
-      :claimed(stretch) | :would_claim(stretch) => copy blocks_in(@blocks, stretch)
-      :behind_claims => copy in_claims
-    }
+  waiters = @queued.map(queued => @waiter_for(queued, in_claims))
+  Report { capacity: @capacity, used: @layout.blocks.sum(block => block.size), waiters }
+}
 
-    Waiter {
-      number: queued.number,
-      size: queued.size,
-      overtaken: queued.overtaken,
-      standing,
-      blocks,
-    }
-  })
+fn Snapshot.waiter_for(self, queued: Queued, in_claims: [Block]) -> Waiter {
+  claim @is_shown_by(queued, result)
 
-  Report { capacity: @capacity, used: @blocks.sum(block => block.size), waiters }
+  standing = @standing_of(queued)
+  blocks = match standing {
+    :claimed(stretch) | :would_claim(stretch) => copy blocks_in(@layout.blocks, stretch)
+    :behind_claims => copy in_claims
+  }
+
+  Waiter { number: queued.number, size: queued.size, overtaken: queued.overtaken, standing, blocks }
 }
 
 fn Snapshot.standing_of(self, queued: Queued) -> Standing {
   if queued.claimed is some(stretch) { return :claimed(stretch) }
-  stretch = stretches.emptiest(@unclaimed.gaps, @unclaimed.holes, queued.size)
+  stretch = stretches.emptiest(@layout.gaps, @layout.holes, queued.size)
   :would_claim(stretch else return :behind_claims)
 }
 
 fn Snapshot.blocks_in_claims(self) -> List<Block> {
   var blocks = List<Block>()
-  gaps = @unclaimed.gaps
+  gaps = @layout.gaps
   for index in 1..gaps.size {
     claimed = Stretch { start: gaps[index - 1].end, end: gaps[index].start }
-    blocks.extend(blocks_in(@blocks, claimed))
+    blocks.extend(blocks_in(@layout.blocks, claimed))
   }
 
   blocks.dedup()  // A block can reach into several claims.
   blocks
 }
 
-// Returns the blocks that have a byte in the stretch. They must be in order of address.
+// Returns the blocks that have a byte in the stretch.
 fn blocks_in(blocks: [Block], stretch: Stretch) -> [Block] {
+  proved require space.are_in_order(blocks)
+  claim every block: Block {
+    result.has(block) == (blocks.has(block) and not block.avoids(stretch))
+  }
+
   rest = blocks[blocks.partition_point(block => block.offset + block.size <= stretch.start)..]
   rest[..rest.partition_point(block => block.offset < stretch.end)]
+}
+
+pub spec fn Waiter.claimed(self) -> Stretch? {
+  if @standing is :claimed(stretch) { stretch } else { none }
+}
+
+spec fn Snapshot.is_shown_by(self, queued: Queued, waiter: Waiter) -> Bool {
+  waiter.number == queued.number
+    and waiter.size == queued.size
+    and waiter.claimed() == queued.claimed
+    and if waiter.standing is :claimed(stretch) | :would_claim(stretch) {
+      every block: Block {
+        waiter.blocks.has(block) == (@layout.blocks.has(block) and not block.avoids(stretch))
+      }
+    }
 }

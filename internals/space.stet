@@ -19,9 +19,13 @@ pub type Block {
 
 pub Block is Equal
 
-// The stretches between claims, and their free parts. Both are in order of address.
-pub type Unclaimed { pub readonly gaps: List<Stretch>, pub readonly holes: List<Stretch> }
-  claim stretches.is_tidy(@gaps, @holes)
+// The live blocks, the stretches between claims, and their free parts, all in order of address.
+pub type Layout {
+  pub readonly blocks: List<Block>,
+  pub readonly gaps: List<Stretch>,
+  pub readonly holes: List<Stretch>,
+}
+  claim are_in_order(@blocks) and stretches.is_tidy(@gaps, @holes)
 
 pub type Space {
   // Tells this heap's blocks from any other's, since their numbers overlap. Nobody waits on it.
@@ -256,9 +260,17 @@ pub fn Space.remove_claim(edit self, stretch: Stretch) {
 pub fn Space.oldest_opening(self) -> Int? { @openings.min_by(opening => opening.number)?.number }
 
 // Returns the live blocks, in order of address.
-pub fn Space.blocks(self) -> List<Block> {
+fn Space.blocks(self) -> List<Block> {
+  claim are_in_order(result)
+  claim every block: Block { result.has(block) == @is_live(block) }
+
   var blocks = List<Block>(), id = @chain.first()
   while id != edge {
+    invariant (id == edge or @chain.has(id)) and are_in_order(blocks)
+    invariant every block: Block {
+      blocks.has(block) == (@is_live(block) and block.offset < @chain.segments[id].start)
+    }
+
     if not @chain.is_hole(id) { blocks.push(@block_at(id)) }
     id = @chain.segments[id].next
   }
@@ -266,8 +278,10 @@ pub fn Space.blocks(self) -> List<Block> {
   blocks
 }
 
-pub fn Space.unclaimed(self) -> Unclaimed {
-  Unclaimed { gaps: @claims.gaps(), holes: @listed_parts(@listed_ids()) }
+pub fn Space.layout(self) -> Layout {
+  claim every block: Block { result.blocks.has(block) == @is_live(block) }
+
+  Layout { blocks: @blocks(), gaps: @claims.gaps(), holes: @listed_parts(@listed_ids()) }
 }
 
 fn Space.block_at(self, id: u32) -> Block {
@@ -442,6 +456,12 @@ pub spec fn Block.is_at(self, stretch: Stretch) -> Bool {
 
 pub spec fn Block.avoids(self, stretch: Stretch) -> Bool {
   @offset + @size <= stretch.start or stretch.end <= @offset
+}
+
+pub spec fn are_in_order(blocks: [Block]) -> Bool {
+  every j in 0..blocks.size {
+    every i in 0..j { blocks[i].offset + blocks[i].size <= blocks[j].offset }
+  }
 }
 
 pub spec fn Space.has_claim(self, number: Int, stretch: Stretch) -> Bool {
