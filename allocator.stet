@@ -48,7 +48,7 @@ pub unique type Allocator {
   line: Line = Line.new(),
   last_number: Int = 0,
 }
-  claim @space.is_sound() and @line.is_older_than(@last_number + 1)
+  claim @last_number >= 0 and @space.is_sound() and @line.is_older_than(@last_number + 1)
   // Each claim belongs to a waiter, and is as long as its request.
   claim claims_agree(@space, @line)
   claim every number: Int {
@@ -75,7 +75,7 @@ pub unique type Allocator {
 
 // A waiter claims a stretch once `patience` later requests have been served ahead of it.
 pub fn Allocator.new(capacity: Size, patience: Size = default_patience) -> Allocator uses tasks {
-  claim result.capacity() == capacity
+  claim result.capacity() == capacity and result.next_number() == 1
   claim every block: Block { not result.is_live(block) }
   claim every number: Int { not result.is_waiting(number) }
   claim result.nobody_fits()

@@ -26,6 +26,21 @@ pub port type Heap {
   // The requests that had to wait, until their callers have taken the answer or given up.
   sleepers: Map<Int, Sleeper> = Map(),
 }
+  claim @allocator.nobody_fits()
+  // A thread has its answer as soon as its request has left the line, and no sooner.
+  claim every number: Int {
+    @allocator.is_waiting(number) == (answer_to(@sleepers, number) == :pending)
+  }
+  // The answer is its own block, or else it was canceled and holds nothing.
+  claim every number: Int {
+    if answer_to(@sleepers, number) is some(answer) {
+      0 < number < @allocator.next_number() and match answer {
+        :pending => true
+        :served(block) => block.number == number
+        :canceled => @allocator.has_no_trace_of(number)
+      }
+    }
+  }
 
 // Each has its own `wake`, so that serving one disturbs no other.
 type Sleeper { wake: Notify, answer: Answer = :pending }
@@ -206,32 +221,62 @@ internal fn Heap.is_answered(self, heap: Notify, number: Int) -> Bool fails Wron
 
 // If the answer is a block, the caller now has to free it.
 internal fn Heap.take_answer(edit self, number: Int) -> Answer {
+  claim result == answer_to(old @sleepers, number)
+  claim @sleepers.has(number) == (result is not :served(_))
+
   answer = @sleepers[number].answer
   if answer is :served(_) { @sleepers.swap_remove(number) }
   answer
 }
 
 internal fn Heap.cancel(edit self, number: Int) -> Bool uses tasks {
+  claim result == (old @allocator).is_waiting(number)
+  claim if result { answer_to(@sleepers, number) == :canceled }
+
   served = @allocator.cancel(number) catch _ { return false }
-  @answer(number, :canceled)
-  @hand_over(served)
+  give_answer(edit @sleepers, number, :canceled)
+  hand_over(edit @sleepers, served)
   true
 }
 
 // This and `release` do nothing the second time, since a cleanup that's interrupted runs again.
 internal fn Heap.withdraw(edit self, heap: Notify, number: Int) fails WrongHeap uses tasks {
+  claim fails == (heap != @identity)
+  claim if succeeds { not @sleepers.has(number) }
+
+  // Whatever the request had come to, it gives it all back.
+  claim if succeeds and answer_to(old @sleepers, number) is some(answer) {
+    if answer is :served(block) {
+      not @allocator.is_live(block)
+    } else {
+      @allocator.has_no_trace_of(number)
+    }
+  }
+
   @check_identity(heap)
   sleeper = @sleepers.swap_remove(number) else return
   match sleeper.answer {
-    :pending => @hand_over(@allocator.cancel(number) catch _ { panic("it's still in line") })
+    :pending => {
+      served = @allocator.cancel(number) catch _ { panic("it's still in line") }
+      hand_over(edit @sleepers, served)
+    }
     :served(block) => @release(heap, block)
     :canceled => {}
   }
 }
 
 internal fn Heap.release(edit self, heap: Notify, block: Block) fails WrongHeap uses tasks {
+  claim fails == (heap != @identity)
+  claim if succeeds { not @allocator.is_live(block) }
+  claim every other: Block {
+    if other != block and (old @allocator).is_live(other) { @allocator.is_live(other) }
+  }
+
+  claim every number: Int { @sleepers.has(number) == (old @sleepers).has(number) }
+
   @check_identity(heap)
-  @hand_over(@allocator.free(block) catch allocator.NotLive(_) { return })
+  served = @allocator.free(block) catch allocator.NotLive(_) { return }
+  hand_over(edit @sleepers, served)
 }
 
 internal fn Heap.write(edit self, heap: Notify, offset: Size, bytes: [u8]) fails WrongHeap {
@@ -257,12 +302,39 @@ fn Heap.check_identity(self, heap: Notify) {
 }
 
 // A block is placed before its thread wakes, so the thread never wakes to find the room gone.
-fn Heap.hand_over(edit self, served: [Block]) {
-  for block in served { @answer(block.number, :served(block)) }
+fn hand_over(edit sleepers: Map<Int, Sleeper>, served: [Block]) {
+  claim has_answered(sleepers, old sleepers, served)
+
+  for index, block in served {
+    invariant has_answered(sleepers, old sleepers, served[..index])
+
+    give_answer(edit sleepers, block.number, :served(block))
+  }
 }
 
-fn Heap.answer(edit self, number: Int, answer: Answer) {
-  edit sleeper = @sleepers[number]
+fn give_answer(edit sleepers: Map<Int, Sleeper>, number: Int, answer: Answer) {
+  edit sleeper = sleepers[number]
   sleeper.answer = answer
   sleeper.wake.wake_all()
+}
+
+spec fn answer_to(sleepers: Map<Int, Sleeper>, number: Int) -> Answer? {
+  sleepers.get(number)?.answer
+}
+
+// Whether each request that has a block in `served` has been told so, and no other answer changed.
+spec fn has_answered(
+  sleepers: Map<Int, Sleeper>,
+  before: Map<Int, Sleeper>,
+  served: [Block],
+) -> Bool {
+  every number: Int {
+    if any block in served { block.number == number } {
+      before.has(number)
+        and answer_to(sleepers, number) is some(:served(block))
+        and block.number == number
+    } else {
+      answer_to(sleepers, number) == answer_to(before, number)
+    }
+  }
 }
