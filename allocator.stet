@@ -147,6 +147,8 @@ pub fn Allocator.free(edit self, block: Block) -> List<Block> fails NotLive {
   }
 
   claim if succeeds { @has_served(old self, result, canceled: none) }
+
+  // No new block is placed inside a claimed stretch.
   claim if succeeds { (old self).claims_were_kept_by(result, canceled: none) }
 
   if not @space.is_live(block) { fail NotLive { number: block.number } }
@@ -194,6 +196,8 @@ pub fn Allocator.cancel(edit self, number: Int) -> List<Block> fails NotWaiting 
   }
 
   claim if succeeds { @has_served(old self, result, canceled: number) }
+
+  // No new block is placed inside a claimed stretch.
   claim if succeeds { (old self).claims_were_kept_by(result, canceled: number) }
 
   // It holds no bytes, and leaves no claim behind.
@@ -351,6 +355,8 @@ fn Allocator.dismiss(edit self, position: Position, was_served: Bool) {
 fn position_of(line: Line, claimant: Int) -> Position {
   line.find(claimant) else panic("a claim belongs to a waiter")
 }
+
+// The claims above are written in these terms.
 
 // Whether a block has been handed out by this allocator, and not freed since.
 pub spec fn Allocator.is_live(self, block: Block) -> Bool { @space.is_live(block) }

@@ -1,4 +1,6 @@
 // The claimed stretches, in order of address.
+part proofs/claims
+
 import ./stretches { Stretch }
 
 // `hole` is one of the holes that overlap the stretch, if any does. The others are found from it.
@@ -47,6 +49,30 @@ pub fn Claims.add(edit self, number: Int, stretch: Stretch) {
 
 // Removes and returns the claims that lie wholly inside `bounds`.
 pub fn Claims.remove_inside(edit self, bounds: Stretch) -> List<Claim> {
+  claim every number: Int, stretch: Stretch {
+    @has(number, stretch) == ((old self).has(number, stretch) and not stretch.is_inside(bounds))
+  }
+
+  claim every number: Int, stretch: Stretch {
+    if (old self).has(number, stretch) and stretch.is_inside(bounds) {
+      any each in result { each.number == number and each.stretch == stretch }
+    }
+  }
+
+  claim every each in result { (old @all).has(each) }
+  claim every each: Claim {
+    @all.has(each) == ((old @all).has(each) and not each.stretch.is_inside(bounds))
+  }
+
+  claim every each in result {
+    each.number > 0 and each.stretch.start < each.stretch.end and each.stretch.is_inside(bounds)
+  }
+
+  claim every later in 0..result.size {
+    every earlier in 0..later { result[earlier].stretch.end <= result[later].stretch.start }
+  }
+
+  // Nothing changes for the bytes outside those claims.
   claim every hole: Stretch {
     if every each in result { hole.avoids(each.stretch) } {
       @has_opening(hole) == (old self).has_opening(hole)
@@ -59,33 +85,6 @@ pub fn Claims.remove_inside(edit self, bounds: Stretch) -> List<Claim> {
     if part.avoids(bounds) {
       @leaves_free(part.start, part.end) == (old self).leaves_free(part.start, part.end)
     }
-  }
-
-  claim every number: Int, stretch: Stretch {
-    @has(number, stretch) == ((old self).has(number, stretch) and not stretch.is_inside(bounds))
-  }
-
-  claim every number: Int, stretch: Stretch {
-    if (old self).has(number, stretch) and stretch.is_inside(bounds) {
-      any each in result { each.number == number and each.stretch == stretch }
-    }
-  }
-
-  claim every each in result { (old self).has(each.number, each.stretch) }
-  claim every each: Claim {
-    result.has(each) == ((old @all).has(each) and each.stretch.is_inside(bounds))
-  }
-
-  claim every each: Claim {
-    @all.has(each) == ((old @all).has(each) and not each.stretch.is_inside(bounds))
-  }
-
-  claim every each in result {
-    each.number > 0 and each.stretch.start < each.stretch.end and each.stretch.is_inside(bounds)
-  }
-
-  claim every later in 0..result.size {
-    every earlier in 0..later { result[earlier].stretch.end <= result[later].stretch.start }
   }
 
   first = @all.partition_point(each => each.stretch.start < bounds.start)
@@ -140,10 +139,7 @@ pub fn Claims.unclaimed_part(self, hole: Stretch) -> Stretch? {
   }
 
   claim every part: Stretch {
-    if @has_none_inside(hole)
-        and part.start < part.end <= @capacity
-        and part.is_inside(hole)
-        and @leaves_free(part.start, part.end) {
+    if @has_none_inside(hole) and @is_unclaimed(part) and part.is_inside(hole) {
       result is some(whole) and part.is_inside(whole)
     }
   }
@@ -153,8 +149,8 @@ pub fn Claims.unclaimed_part(self, hole: Stretch) -> Stretch? {
   hole.overlap(gap_before(@all, @capacity, index))
 }
 
-// Records a hole in the claims that it overlaps. Adds an opening for each whose
-// request would fit in the hole, given that it may use its own stretch but not its neighbors'.
+// Records a hole in the claims that it overlaps. Adds an opening for each whose request would fit
+// in the hole, given that it may use its own stretch but not its neighbors'.
 pub fn Claims.note_hole(edit self, id: u32, hole: Stretch, edit openings: List<Opening>) {
   claim (old openings).is_prefix_of(openings)
   claim if @has_opening(hole) {
@@ -197,6 +193,33 @@ pub fn Claims.note_hole(edit self, id: u32, hole: Stretch, edit openings: List<O
   }
 }
 
+// Returns the index of the first claim that has a byte at or after `offset`.
+fn Claims.first_past(self, offset: Size) -> Size {
+  @all.partition_point(each => each.stretch.end <= offset)
+}
+
+fn gap_before(claims: [Claim], capacity: Size, index: Size) -> Stretch {
+  Stretch {
+    start: if index > 0 { claims[index - 1].stretch.end } else { 0 },
+    end: if index < claims.size { claims[index].stretch.start } else { capacity },
+  }
+}
+
+fn widest_gap_between(claims: [Claim], capacity: Size) -> Size {
+  claim every index in 0..claims.size + 1 { gap_size(claims, capacity, index) <= result }
+
+  var widest = 0, start = 0
+  for index, each in claims {
+    invariant start == if index > 0 { claims[index - 1].stretch.end } else { 0 }
+    invariant every done in 0..index { gap_size(claims, capacity, done) <= widest }
+
+    widest = max(widest, each.stretch.start - start)
+    start = each.stretch.end
+  }
+
+  max(widest, capacity - start)
+}
+
 pub spec fn Claims.has(self, number: Int, stretch: Stretch) -> Bool {
   any each in @all { each.number == number and each.stretch == stretch }
 }
@@ -206,6 +229,15 @@ pub spec fn Claims.is_like(self, other: Claims) -> Bool {
   @all.size == other.all.size and every index, each in @all {
     each.number == other.all[index].number and each.stretch == other.all[index].stretch
   }
+}
+
+// Whether no claim has any of the bytes from `start` up to `end`.
+pub spec fn Claims.leaves_free(self, start: Int, end: Int) -> Bool {
+  every each in @all { each.stretch.end <= start or end <= each.stretch.start }
+}
+
+pub spec fn Claims.is_unclaimed(self, part: Stretch) -> Bool {
+  part.start < part.end <= @capacity and @leaves_free(part.start, part.end)
 }
 
 // Whether a stretch has no claimed byte, and reaches a claim or the heap's edge at both ends.
@@ -233,77 +265,4 @@ pub spec fn Claims.is_room_for(self, own: Stretch, part: Stretch) -> Bool {
   part.end <= @capacity
     and part.size() == own.size()
     and every each in @all { part.avoids(each.stretch) == (each.stretch != own) }
-}
-
-pub proof fn room_is_an_opening(claims: Claims, own: Stretch, part: Stretch, hole: Stretch) {
-  claim if part.is_inside(hole)
-      and not claims.leaves_free(part.start, part.end)
-      and claims.is_room_for(own, part) {
-    claims.has_opening(hole)
-  }
-
-  unfold claims.has_opening(hole)
-}
-
-// Only the claims that overlap a hole decide whether it has an opening.
-proof fn same_openings(one: Claims, other: Claims, hole: Stretch) {
-  claim if one.capacity == other.capacity
-      and (every each in one.all {
-        hole.avoids(each.stretch) or other.has(each.number, each.stretch)
-      })
-      and (every each in other.all {
-        hole.avoids(each.stretch) or one.has(each.number, each.stretch)
-      }) {
-    one.has_opening(hole) == other.has_opening(hole)
-  }
-
-  unfold one.has_opening(hole)
-  unfold other.has_opening(hole)
-}
-
-pub spec fn Claims.is_unclaimed(self, part: Stretch) -> Bool {
-  part.start < part.end <= @capacity and @leaves_free(part.start, part.end)
-}
-
-spec fn gap_size(claims: [Claim], capacity: Int, index: Int) -> Int {
-  (if 0 <= index < claims.size { claims[index].stretch.start } else { capacity })
-    - if 0 < index <= claims.size { claims[index - 1].stretch.end } else { 0 }
-}
-
-pub proof fn no_gap_is_wider(claims: Claims, part: Stretch) {
-  claim if claims.is_unclaimed(part) { part.size() <= claims.widest_gap }
-
-  prove gap_size(claims.all, claims.capacity, claims.first_past(part.start)) <= claims.widest_gap
-}
-
-// Whether no claim has any of the bytes from `start` up to `end`.
-pub spec fn Claims.leaves_free(self, start: Int, end: Int) -> Bool {
-  every each in @all { each.stretch.end <= start or end <= each.stretch.start }
-}
-
-// Returns the index of the first claim that has a byte at or after `offset`.
-fn Claims.first_past(self, offset: Size) -> Size {
-  @all.partition_point(each => each.stretch.end <= offset)
-}
-
-fn gap_before(claims: [Claim], capacity: Size, index: Size) -> Stretch {
-  Stretch {
-    start: if index > 0 { claims[index - 1].stretch.end } else { 0 },
-    end: if index < claims.size { claims[index].stretch.start } else { capacity },
-  }
-}
-
-fn widest_gap_between(claims: [Claim], capacity: Size) -> Size {
-  claim every index in 0..claims.size + 1 { gap_size(claims, capacity, index) <= result }
-
-  var widest = 0, start = 0
-  for index, each in claims {
-    invariant start == if index > 0 { claims[index - 1].stretch.end } else { 0 }
-    invariant every done in 0..index { gap_size(claims, capacity, done) <= widest }
-
-    widest = max(widest, each.stretch.start - start)
-    start = each.stretch.end
-  }
-
-  max(widest, capacity - start)
 }

@@ -132,6 +132,8 @@ pub fn Space.add_claim(edit self, number: Int, size: Size) -> Stretch? {
   proved require @is_sound()
   claim @is_sound()
   claim if result is some(stretch) { stretch.size() == size } else { identical(self, old self) }
+
+  // No stretch outside the other claims has fewer live bytes.
   claim every other: Stretch {
     if other.size() == size and (old @claims).is_unclaimed(other) {
       result is some(chosen)
@@ -156,29 +158,13 @@ pub fn Space.add_claim(edit self, number: Int, size: Size) -> Stretch? {
 
   ids = @listed_ids()
   holes = @listed_parts(ids)
-  proof lists_the_free_bytes(self, ids, holes)
   stretch =
     stretches.emptiest(@claims.gaps(size), holes, size) else panic("the widest gap holds it")
   prove @claims.is_unclaimed(stretch)
-  prove every other: Stretch {
-    if other.size() == size and @claims.is_unclaimed(other) {
-      @live_bytes(stretch.start, size) <= @live_bytes(other.start, size)
-    }
-  } by {
-    bytes_are_live_or_free(self, holes, stretch, size)
-    bytes_are_live_or_free(self, holes, other, size)
-  }
-
-  prove every id: u32 {
-    if @hole_overlaps(id, stretch) {
-      not stretch.is_inside(@chain.bounds(id))
-        and any i, hole in holes { ids[i] == id and not hole.avoids(stretch) }
-    }
-  } by {
-    if @hole_overlaps(id, stretch) and stretch.overlap(@chain.bounds(id)) is some(part) {
-      prove @is_unclaimed_part(part, id)
-      prove ids.has(id)
-    }
+  proof {
+    lists_the_free_bytes(self, ids, holes)
+    most_free_is_fewest_live(self, holes, stretch)
+    overlapped_holes_are_listed(self, ids, holes, stretch)
   }
 
   @claims.add(number, stretch)
@@ -448,6 +434,8 @@ fn Space.merge(edit self, id: u32, neighbor: u32) {
   @unlist_hole(neighbor)
   @chain.absorb(id, neighbor)
 }
+
+// The claims above are written in these terms, and in those of proofs/space.stet.
 
 // Whether the block has exactly the stretch's bytes.
 pub spec fn Block.is_at(self, stretch: Stretch) -> Bool {

@@ -168,6 +168,35 @@ proof fn empty_stretch_is_in_a_hole(space: Space, stretch: Stretch) {
   }
 }
 
+// Whether these are the ids in the bins, and each one's unclaimed part.
+spec fn Space.is_listing(self, ids: [u32], holes: [Stretch]) -> Bool {
+  holes.size == ids.size
+    and stretches.is_in_order(holes)
+    and (every id: u32 { ids.has(id) == (@bins.size_of(id) > 0) })
+    and every index, id in ids {
+      @chain.has_hole(id) and @is_whole_unclaimed_part(holes[index], id)
+    }
+}
+
+// A stretch that's too long for any hole isn't inside one, and each hole that it overlaps is
+// listed.
+proof fn overlapped_holes_are_listed(space: Space, ids: [u32], holes: [Stretch], stretch: Stretch) {
+  require space.is_sound(), space.is_listing(ids, holes)
+  require space.claims.is_unclaimed(stretch),
+    every id: u32 { space.bins.size_of(id) < stretch.size() }
+  claim every id: u32 {
+    if space.hole_overlaps(id, stretch) {
+      not stretch.is_inside(space.chain.bounds(id))
+        and any i, hole in holes { ids[i] == id and not hole.avoids(stretch) }
+    }
+  } by {
+    if space.hole_overlaps(id, stretch) and stretch.overlap(space.chain.bounds(id)) is some(part) {
+      prove space.is_unclaimed_part(part, id)
+      prove ids.has(id)
+    }
+  }
+}
+
 // Whether the holes are in order, and have just those of the unclaimed bytes that aren't live.
 spec fn Space.are_the_free_bytes(self, holes: [Stretch]) -> Bool {
   opaque
@@ -177,12 +206,7 @@ spec fn Space.are_the_free_bytes(self, holes: [Stretch]) -> Bool {
 }
 
 proof fn lists_the_free_bytes(space: Space, ids: [u32], holes: [Stretch]) {
-  require space.is_sound(), holes.size == ids.size, stretches.is_in_order(holes)
-  require every id: u32 { ids.has(id) == (space.bins.size_of(id) > 0) }
-  require every index, id in ids {
-    space.chain.has_hole(id) and space.is_whole_unclaimed_part(holes[index], id)
-  }
-
+  require space.is_sound(), space.is_listing(ids, holes)
   claim space.are_the_free_bytes(holes)
 
   prove every at in 0..space.capacity {
@@ -217,5 +241,23 @@ proof fn bytes_are_live_or_free(space: Space, holes: [Stretch], part: Stretch, s
     stretches.one_more_byte(holes, part.start, size - 1)
     last = part.start + size - 1
     prove stretches.has_byte(holes, last) != space.is_live_byte(last)
+  }
+}
+
+proof fn most_free_is_fewest_live(space: Space, holes: [Stretch], chosen: Stretch) {
+  require space.are_the_free_bytes(holes), space.claims.is_unclaimed(chosen)
+
+  spec size = chosen.size()
+
+  claim every other: Stretch {
+    if other.size() == size
+        and space.claims.is_unclaimed(other)
+        and stretches.free_in(holes, other.start, size)
+          <= stretches.free_in(holes, chosen.start, size) {
+      space.live_bytes(chosen.start, size) <= space.live_bytes(other.start, size)
+    }
+  } by {
+    bytes_are_live_or_free(space, holes, chosen, size)
+    bytes_are_live_or_free(space, holes, other, size)
   }
 }

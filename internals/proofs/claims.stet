@@ -1,0 +1,39 @@
+// The lemmas about claimed stretches and the gaps between them.
+part of claims
+
+spec fn gap_size(claims: [Claim], capacity: Int, index: Int) -> Int {
+  (if 0 <= index < claims.size { claims[index].stretch.start } else { capacity })
+    - if 0 < index <= claims.size { claims[index - 1].stretch.end } else { 0 }
+}
+
+pub proof fn no_gap_is_wider(claims: Claims, part: Stretch) {
+  claim if claims.is_unclaimed(part) { part.size() <= claims.widest_gap }
+
+  prove gap_size(claims.all, claims.capacity, claims.first_past(part.start)) <= claims.widest_gap
+}
+
+pub proof fn room_is_an_opening(claims: Claims, own: Stretch, part: Stretch, hole: Stretch) {
+  claim if part.is_inside(hole)
+      and not claims.leaves_free(part.start, part.end)
+      and claims.is_room_for(own, part) {
+    claims.has_opening(hole)
+  }
+
+  unfold claims.has_opening(hole)
+}
+
+// Only the claims that overlap a hole decide whether it has an opening.
+proof fn same_openings(one: Claims, other: Claims, hole: Stretch) {
+  claim if one.capacity == other.capacity
+      and (every each in one.all {
+        hole.avoids(each.stretch) or other.has(each.number, each.stretch)
+      })
+      and (every each in other.all {
+        hole.avoids(each.stretch) or one.has(each.number, each.stretch)
+      }) {
+    one.has_opening(hole) == other.has_opening(hole)
+  }
+
+  unfold one.has_opening(hole)
+  unfold other.has_opening(hole)
+}
