@@ -215,6 +215,8 @@ internal fn Heap.request(edit self, size: Int) -> (Notify, Ticket) fails BadSize
 }
 
 internal fn Heap.is_answered(self, heap: Notify, number: Int) -> Bool fails WrongHeap {
+  claim fails == (heap != @identity)
+
   @check_identity(heap)
   @sleepers[number].answer is not :pending
 }
@@ -280,6 +282,7 @@ internal fn Heap.release(edit self, heap: Notify, block: Block) fails WrongHeap 
 }
 
 internal fn Heap.write(edit self, heap: Notify, offset: Size, bytes: [u8]) fails WrongHeap {
+  claim fails == (heap != @identity)
   claim if succeeds {
     @bytes == (old @bytes)[..offset] + bytes + (old @bytes)[offset + bytes.size..]
   }
@@ -289,6 +292,7 @@ internal fn Heap.write(edit self, heap: Notify, offset: Size, bytes: [u8]) fails
 }
 
 internal fn Heap.read(self, heap: Notify, offset: Size, size: Size) -> List<u8> fails WrongHeap {
+  claim fails == (heap != @identity)
   claim if succeeds { result == @bytes[offset..offset + size] }
 
   @check_identity(heap)

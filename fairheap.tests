@@ -214,6 +214,8 @@ test "nor can any other use of a lease or a request" with Memory = Heap.new(4) {
     :drop_request => _ = Request { heap, ticket: waiter.ticket }
   }) fails tasks.StopReport { .. }
 
+  // The drop would panic in any case, so that alone doesn't show that the call was refused.
+  expect Memory.read never returned _ and Memory.is_answered never returned _
   expect report().waiters.map(each => (each.number, each.blocks)) == [(2, [lease.block])]
 }
 
