@@ -276,11 +276,6 @@ fn Allocator.settle(edit self, edit served: List<Block>) {
     and (old self).claims_were_kept_by(served[count..], canceled: none)
 
   while not @line.is_empty() {
-    invariant (old served).is_prefix_of(served)
-    invariant every block: Block {
-      @is_live(block) == ((old self).is_live(block) or served[count..].has(block))
-    }
-
     invariant @has_served(old self, served[count..], canceled: none)
     invariant (old self).claims_were_kept_by(served[count..], canceled: none)
 

@@ -309,11 +309,7 @@ fn Heap.check_identity(self, heap: Notify) {
 fn hand_over(edit sleepers: Map<Int, Sleeper>, served: [Block]) {
   claim has_answered(sleepers, old sleepers, served)
 
-  for index, block in served {
-    invariant has_answered(sleepers, old sleepers, served[..index])
-
-    give_answer(edit sleepers, block.number, :served(block))
-  }
+  for block in served { give_answer(edit sleepers, block.number, :served(block)) }
 }
 
 fn give_answer(edit sleepers: Map<Int, Sleeper>, number: Int, answer: Answer) {

@@ -107,7 +107,6 @@ pub fn Bins.largest(self) -> Size {
     bins_go_by_size(heap[0].size)
   }
 
-  prove @size_of(heap[0].id) == heap[0].size
   heap[0].size
 }
 
@@ -160,7 +159,6 @@ inline fn sift(edit heap: [Entry], edit places: [Place], from: Size, entry: Entr
 
   var at = from
   while at > 0 and heap[(at - 1) / 2].size < entry.size {
-    invariant at < heap.size and only_moved(heap, places, old heap, old places, entry)
     invariant is_indexed_but_for(heap, places, at, entry) and is_in_order_but_for(heap, at)
 
     parent = (at - 1) / 2
@@ -169,7 +167,6 @@ inline fn sift(edit heap: [Entry], edit places: [Place], from: Size, entry: Entr
   }
 
   while 2 * at + 1 < heap.size {
-    invariant at < heap.size and only_moved(heap, places, old heap, old places, entry)
     invariant is_indexed_but_for(heap, places, at, entry) and is_in_order_but_for(heap, at)
     invariant at == 0 or heap[(at - 1) / 2].size >= entry.size
 

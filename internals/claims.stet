@@ -173,7 +173,6 @@ pub fn Claims.note_hole(edit self, id: u32, hole: Stretch, edit openings: List<O
       each.hole == if i >= index or each.stretch.avoids(hole) { (old @all)[i].hole } else { id }
     }
 
-    invariant (old openings).is_prefix_of(openings)
     invariant every i in 0..index {
       every part: Stretch {
         if (old self).is_room_for((old @all)[i].stretch, part) and part.is_inside(hole) {

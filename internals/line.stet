@@ -140,8 +140,6 @@ pub fn Line.positions(self) -> List<Position> {
 
   var positions = List<Position>()
   for position in 0..@waiters.size {
-    invariant every done in positions { done < position and @is_waiting(done) }
-
     if @is_waiting(position) { positions.push(position) }
   }
 

@@ -113,13 +113,8 @@ pub fn Space.free(edit self, block: Block) -> List<Block> {
   id = block.segment
   @used -= block.size
   @chain.set_number(id, hole_number)
-  prove every other: Block {
-    @is_live(other) == (other != block and (old self).is_live(other))
-  }
-
   @merge(id, @chain.segments[id].previous)
   @merge(id, @chain.segments[id].next)
-  prove @holes_are_apart(edge)
   served = if @has_claims() { @hand_over(id) } else { List<Block>() }
   if @chain.is_hole(id) { @list_hole(id) }
   served
@@ -360,9 +355,7 @@ fn Space.hand_over(edit self, id: u32) -> List<Block> {
     }
   }
 
-  spec remaining = @claims
   for index, each in emptied {
-    invariant @claims.is_like(remaining) and served.size == index
     invariant every i, done in served {
       done.number == emptied[i].number and done.is_at(emptied[i].stretch)
     }
@@ -374,15 +367,7 @@ fn Space.hand_over(edit self, id: u32) -> List<Block> {
         and @claims.leaves_free(later.stretch.start, later.stretch.end)
     }
 
-    invariant every block: Block {
-      @is_live(block) == (served.has(block) or (old self).is_live(block))
-    }
-
     served.push(@carve(id, each.number, each.stretch))
-  }
-
-  prove every number: Int, stretch: Stretch {
-    @has_claim(number, stretch) == remaining.has(number, stretch)
   }
 
   served

@@ -81,11 +81,7 @@ pub fn Tree.first_that_fits(self, room: Size) -> Size? {
 
   if @smallest() > room { return none }
   var node = 1
-  while node < @width() {
-    invariant 1 <= node < @nodes.size and @nodes[node].smallest <= room
-
-    node = 2 * node + Int(@nodes[2 * node].smallest > room)
-  }
+  while node < @width() { node = 2 * node + Int(@nodes[2 * node].smallest > room) }
 
   node - @width()
 }

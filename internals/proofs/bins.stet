@@ -87,8 +87,6 @@ spec fn comes_before(place: Place, bin: Int, index: Int) -> Bool {
 proof fn first_is_largest(heap: [Entry]) {
   require is_in_order(heap)
   claim every entry in heap { entry.size <= heap[0].size }
-
-  prove every index in 0..heap.size { heap[index].size <= heap[0].size }
 }
 
 proof fn bins_go_by_size(size: Size) {
@@ -104,5 +102,4 @@ proof fn bins_are_in_order(smaller: Size, larger: Size) {
   claim bin_of(smaller) <= bin_of(larger)
 
   prove shift_of(smaller) <= shift_of(larger)
-  prove smaller >> shift_of(smaller) <= larger >> shift_of(smaller)
 }

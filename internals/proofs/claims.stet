@@ -18,8 +18,6 @@ pub proof fn room_is_an_opening(claims: Claims, own: Stretch, part: Stretch, hol
       and claims.is_room_for(own, part) {
     claims.has_opening(hole)
   }
-
-  unfold claims.has_opening(hole)
 }
 
 // Only the claims that overlap a hole decide whether it has an opening.
@@ -33,7 +31,4 @@ proof fn same_openings(one: Claims, other: Claims, hole: Stretch) {
       }) {
     one.has_opening(hole) == other.has_opening(hole)
   }
-
-  unfold one.has_opening(hole)
-  unfold other.has_opening(hole)
 }

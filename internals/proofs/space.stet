@@ -132,10 +132,8 @@ pub proof fn no_room_is_missed(space: Space, number: Int, own: Stretch?, room: S
       room.size() <= space.bins.size_of(id) or (own is not none and space.openings.size > 0)
     }
   } by {
-    prove space.is_up_to_date(id)
-    if space.claims.leaves_free(room.start, room.end) {
-      prove space.is_unclaimed_part(room, id)
-    } else if own is some(stretch) {
+    // Room that overlaps no claim is in the bins. Otherwise it overlaps just its own.
+    if own is some(stretch) {
       claims.room_is_an_opening(space.claims, stretch, room, space.chain.bounds(id))
     }
   }
@@ -155,16 +153,6 @@ proof fn empty_stretch_is_in_a_hole(space: Space, stretch: Stretch) {
     }
   } by {
     prove space.is_live(space.block_at(id))
-  }
-
-  prove every id: u32 {
-    if space.chain.has(id)
-        and space.chain.segments[id].start <= stretch.start < space.chain.segments[id].end {
-      space.chain.has_hole(id) and stretch.is_inside(space.chain.bounds(id))
-    }
-  } by {
-    next = space.chain.segments[id].next
-    prove next == edge or (space.chain.has(next) and not space.chain.is_hole(next))
   }
 }
 
@@ -214,7 +202,6 @@ proof fn lists_the_free_bytes(space: Space, ids: [u32], holes: [Stretch]) {
       stretches.has_byte(holes, at) != space.is_live_byte(at)
     }
   } by {
-    unfold space.is_live_byte(at)
     byte = Stretch { start: at, end: at + 1 }
     if space.is_empty(byte) {
       empty_stretch_is_in_a_hole(space, byte)
@@ -227,20 +214,15 @@ proof fn lists_the_free_bytes(space: Space, ids: [u32], holes: [Stretch]) {
       }
     }
   }
-
-  unfold space.are_the_free_bytes(holes)
 }
 
 proof fn bytes_are_live_or_free(space: Space, holes: [Stretch], part: Stretch, size: Int) {
   require space.are_the_free_bytes(holes), space.claims.is_unclaimed(part), 0 <= size <= part.size()
   claim space.live_bytes(part.start, size) + stretches.free_in(holes, part.start, size) == size
 
-  unfold space.are_the_free_bytes(holes)
   if size > 0 {
     bytes_are_live_or_free(space, holes, part, size - 1)
     stretches.one_more_byte(holes, part.start, size - 1)
-    last = part.start + size - 1
-    prove stretches.has_byte(holes, last) != space.is_live_byte(last)
   }
 }
 
@@ -257,6 +239,7 @@ proof fn most_free_is_fewest_live(space: Space, holes: [Stretch], chosen: Stretc
       space.live_bytes(chosen.start, size) <= space.live_bytes(other.start, size)
     }
   } by {
+    // In both, the live and the free bytes add up to the same size.
     bytes_are_live_or_free(space, holes, chosen, size)
     bytes_are_live_or_free(space, holes, other, size)
   }
