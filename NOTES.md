@@ -14,6 +14,7 @@
 5. A canceled or expired request holds no bytes and leaves no claim behind.
 6. A free wakes only the threads that it has served.
 7. The report shows exactly the blocks that each waiter is still waiting on.
+8. An allocator frees only its own live blocks. It refuses another's, even one with the same number, offset and size.
 
 ## Other rules
 - A stretch is exactly as long as its request. Of a block that crosses its edge, only the bytes inside count as its live bytes, but the claimant waits for the whole block.

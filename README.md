@@ -76,11 +76,24 @@ bench/main.stet gave these times on a shared machine with four cores:
 | The same, when four threads have room for only one | 3 to 7 µs |
 
 ## What's proved
-- The search for a stretch returns one with the fewest live bytes, and finds none only if no gap that it's given is long enough. Giving it the right holes and gaps is only tested.
-- A block that's placed in ordinary free room overlaps no claim. That the hole is large enough is checked on every call. Turning an emptied stretch into its claimant's block is only tested.
-- Claims lie inside the heap and never overlap. That a new one lies in a gap is checked on every call.
-- A lease reads and writes only inside its own block, and a write changes no other byte.
+These hold for an `Allocator` after any calls, and so for the one inside a `Heap`. The claims are in allocator.stet and proved.stet, except where another file is named.
+- **Blocks.** No two live blocks share a byte, and each lies inside the heap. A block has the size that was asked for, and stays live until it's freed. `free` refuses just the blocks that aren't live, and a call that fails changes nothing.
+- **No new block is placed inside a claimed stretch.** A block from `request`, `free` or `cancel` overlaps a stretch that was claimed when the call began only if it's that claimant's own, or the claimant was canceled or served earlier in the call. internals/space.stet proves the same of each placement, against the claims at that moment. Claims never overlap each other.
+- **A claimant is served as soon as its stretch is empty.** It keeps its claim until it's served or canceled, and between calls every claimed stretch has a byte of a live block.
+- **Nobody waits while there's room** that's free and in nobody else's claim. A waiter stays in line until a call returns its block, or it's canceled.
+- **A canceled request holds no bytes and leaves no claim,** then or after any later call.
+- **A new claim has the fewest live bytes** of the stretches of its size outside the other claims, and the search gives up only if there's no such stretch (internals/space.stet).
+- **An allocator's report lists just the waiters,** each with its size and its claim. For one that has claimed a stretch or would claim one, it lists exactly the live blocks in that stretch.
+
+These hold for a `Heap`, and are in fairheap.stet.
+- A waiting thread's answer is set as soon as its request leaves the line, and no sooner. It's a block with that request's number, or else a cancel, and then the request holds nothing.
+- Withdrawing a request gives up its place and its claim, or frees the block that it was answered with. No entry is kept for it after that, or once its block has been taken.
+- A lease reads and writes only inside its own block, and a write changes no other byte. Releasing a block frees no other.
+
+The proofs are about calls that return, so they don't rule out a panic or a call that never ends. A few facts are checked on every call, and a bug would panic there and not misplace a block: that a waiter who is chosen does fit, that a hole is as large as its index says, and that a request claims only when no unclaimed hole would hold it.
 
 ## What's only tested
-- That live blocks never overlap, who is served and who claims and when, that a cancel leaves nothing behind, and what a report lists. tests/model.tests compares all of those with a plain heap that has an owner for each byte.
-- Deadlines, cancels, cleanup after a panic, and that a free wakes only the waiters that it serves. These are tested in simulated time. Frees, deadlines and cancels also race each other, in many simulated orders and on real threads. Stet's runtime may now and then wake a thread for another's signal, and that thread goes back to sleep.
+- **Order.** Which waiter is served first, how often each has been overtaken, and when it claims. So that nobody starves is only tested. tests/model.tests compares all of that with a plain heap that has an owner for each byte.
+- **The rest of a report,** against the same model: its order, the bytes in use, which stretch a waiter would claim, and the blocks of one that's behind other claims.
+- **That each allocator and heap has its own identity,** by which it refuses another's blocks, leases and requests. So is the alignment of offsets.
+- **Waiting.** That a timeout, a deadline, a canceled task or a panic withdraws the request, that a lease's block is freed when it's dropped and no sooner, and that a free wakes just the waiters that it serves. These are tested in simulated time. Frees, deadlines and cancels also race each other, in many simulated orders and on real threads. Stet's runtime may now and then wake a thread for another's signal, and that thread goes back to sleep.
