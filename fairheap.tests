@@ -105,6 +105,19 @@ test "a cancel counts if it comes before the block does" with Memory = Heap.new(
   expect is_idle(Memory.sleepers)
 }
 
+test "a cancel still counts once the task's deadline has passed" with Memory = Heap.new(100) {
+  lease = allocate(100)
+  expect tasks.limit_waits(1s, () => {
+    waiter = request(100)
+    expect cancel(waiter.number())
+    _ = tasks.sleep(2s)
+    waiter.wait()
+  }) fails :canceled
+
+  lease.free()
+  expect is_idle(Memory.sleepers)
+}
+
 test "a task that's already past its deadline takes nothing" with Memory = Heap.new(100) {
   expect tasks.limit_waits(0s, () => allocate(1)) fails :timed_out
   expect is_idle(Memory.sleepers)

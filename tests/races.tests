@@ -77,3 +77,18 @@ test "a cancel that reports success is never served" with Memory = Heap.new(capa
   expect outcomes[0] + outcomes[1] == outcomes[2]
   expect_nothing_left()
 }
+
+test "a cancel that races with a timeout isn't lost" with Memory = Heap.new(capacity) {
+  lease = fairheap.allocate(capacity)
+  was_canceled = simulate(only: [], () => cores.map([0, 1], thread => match thread {
+    0 => {
+      use_block(0, capacity, timeout: 0s) catch NotServed(why) { return why is :canceled }
+      panic("there was never room")
+    }
+    else => fairheap.cancel(2)
+  }))
+
+  expect was_canceled[0] == was_canceled[1]
+  lease.free()
+  expect_nothing_left()
+}
