@@ -92,3 +92,44 @@ test "a cancel that races with a timeout isn't lost" with Memory = Heap.new(capa
   lease.free()
   expect_nothing_left()
 }
+
+type Limit = unlimited | timeout | deadline
+
+// Gets in line, and waits a little later. Returns the request's number, and why it wasn't served.
+fn wait_for_whole_heap(limit: Limit) -> (Int, NotServed?) {
+  time = 1ms * Sim.below(3)
+  tasks.limit_waits(if limit is :deadline { time } else { forever }, () => {
+    request = fairheap.request(capacity)
+    number = request.number()
+    _ = tasks.sleep(1ms * Sim.below(2))
+    lease = request.wait(if limit is :timeout { time } else { forever }) catch NotServed(why) {
+      return (number, why)
+    }
+
+    _ = tasks.sleep(1ms * Sim.below(3))
+    lease.free()
+    (number, none)
+  })
+}
+
+// Returns the number, and the failure that the cancel has promised for it.
+fn cancel_soon(number: Int) -> (Int, NotServed?) {
+  _ = tasks.sleep(1ms * Sim.below(3))
+  (number, if fairheap.cancel(number) { NotServed.canceled } else { none })
+}
+
+test "a wait fails as canceled just when a cancel says so" (limits: [Limit; 2], patience: u8) {
+  with Memory = Heap.new(capacity, Int(patience) % 2) {
+    ends = simulate(only: [], () => cores.map([0, 1, 2], thread => match thread {
+      0 | 1 => wait_for_whole_heap(limits[thread])
+      else => cancel_soon(2)
+    }))
+
+    for thread, (number, why) in ends[..2] {
+      expect (why == :canceled) == (ends[2] == (number, :canceled))
+      expect why != :timed_out or limits[thread] is not :unlimited
+    }
+
+    expect_nothing_left()
+  }
+}
