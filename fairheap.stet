@@ -120,26 +120,25 @@ pub fn Request.number(self) -> Int {
 pub fn Request.wait(take self, timeout: Duration = forever) -> Lease fails NotServed
     uses Memory, tasks {
   heap = @heap
-  if @ticket is :waiting(number, wake) {
-    _ = wake.wait_until(timeout, () => Memory.is_answered(heap, number) catch _ { wrong_heap() })
-  }
-
-  // Each failure drops self, which gives back a block that came too late.
-  if tasks.cancel_reason() is some(reason) {
-    fail if reason is :timed_out { NotServed.timed_out } else { NotServed.canceled }
-  }
-
-  block = match @ticket {
-    :served(block) => block
-    :waiting(number, _) => match Memory.take_answer(number) {
-      :served(block) => block
-      :pending => fail NotServed.timed_out
-      :canceled => fail NotServed.canceled
+  answer: Answer = match @ticket {
+    :served(block) => :served(block)
+    :waiting(number, wake) => {
+      _ = wake.wait_until(timeout, () => Memory.is_answered(heap, number) catch _ { wrong_heap() })
+      Memory.take_answer(number)
     }
   }
 
+  // Nothing may wait between here and the lease, or a stop could leave the block with no owner.
   @cancel_cleanup()
-  Lease { heap, block }
+  match answer {
+    :served(block) => {
+      lease = Lease { heap, block }
+      if interruption() is some(why) { fail why }  // This gives back a block that came too late.
+      lease
+    }
+    :pending => fail interruption() else NotServed.timed_out
+    :canceled => fail NotServed.canceled
+  }
 }
 
 // Copies bytes into the block, starting `at` bytes from its beginning.
@@ -185,6 +184,12 @@ fn offset_in_heap(block: Block, at: Int, size: Int) -> Size fails OutOfBounds {
   block.offset + at
 }
 
+// Says whether this task has been canceled or is past its deadline.
+fn interruption() -> NotServed? {
+  reason = try tasks.cancel_reason()
+  if reason is :timed_out { NotServed.timed_out } else { NotServed.canceled }
+}
+
 fn release(heap: Notify, block: Block) {
   Memory.release(heap, block) catch _ { wrong_heap() }
 }
@@ -221,14 +226,23 @@ internal fn Heap.is_answered(self, heap: Notify, number: Int) -> Bool fails Wron
   @sleepers[number].answer is not :pending
 }
 
-// If the answer is a block, the caller now has to free it.
-internal fn Heap.take_answer(edit self, number: Int) -> Answer {
+// Ends a wait. A request that's still pending leaves the line under the same lock, so no cancel or
+// free can answer it once its thread has given up. The caller has to free any block that it gets.
+internal fn Heap.take_answer(edit self, number: Int) -> Answer uses tasks {
   claim result == answer_to(old @sleepers, number)
-  claim @sleepers.has(number) == (result is not :served(_))
+  claim not @sleepers.has(number)
+  claim result is :served(_) or @allocator.has_no_trace_of(number)
+  claim every block: Block {
+    if (old @allocator).is_live(block) { @allocator.is_live(block) }
+  }
 
-  answer = @sleepers[number].answer
-  if answer is :served(_) { @sleepers.swap_remove(number) }
-  answer
+  sleeper = @sleepers.swap_remove(number) else panic("an answer is only taken once")
+  if sleeper.answer is :pending {
+    served = @allocator.cancel(number) catch _ { panic("it's still in line") }
+    hand_over(edit @sleepers, served)
+  }
+
+  sleeper.answer
 }
 
 internal fn Heap.cancel(edit self, number: Int) -> Bool uses tasks {
@@ -256,15 +270,8 @@ internal fn Heap.withdraw(edit self, heap: Notify, number: Int) fails WrongHeap 
   }
 
   @check_identity(heap)
-  sleeper = @sleepers.swap_remove(number) else return
-  match sleeper.answer {
-    :pending => {
-      served = @allocator.cancel(number) catch _ { panic("it's still in line") }
-      hand_over(edit @sleepers, served)
-    }
-    :served(block) => @release(heap, block)
-    :canceled => {}
-  }
+  if not @sleepers.has(number) { return }
+  if @take_answer(number) is :served(block) { @release(heap, block) }
 }
 
 internal fn Heap.release(edit self, heap: Notify, block: Block) fails WrongHeap uses tasks {

@@ -210,7 +210,7 @@ test "a lease can't touch another heap" with Memory = Heap.new(4) {
   }
 }
 
-type Misuse = read | free | wait | drop_request
+type Misuse = read | free | wait | late_wait | drop_request
 
 test "nor can any other use of a lease or a request" with Memory = Heap.new(4) {
   sim.allow_panics(2)
@@ -224,6 +224,7 @@ test "nor can any other use of a lease or a request" with Memory = Heap.new(4) {
     :read => _ = Lease { heap, block: lease.block }.read(0, 4)
     :free => Lease { heap, block: lease.block }.free()
     :wait => _ = Request { heap, ticket: waiter.ticket }.wait(1s)
+    :late_wait => _ = tasks.limit_waits(0s, () => Request { heap, ticket: waiter.ticket }.wait())
     :drop_request => _ = Request { heap, ticket: waiter.ticket }
   }) fails tasks.StopReport { .. }
 
