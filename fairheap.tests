@@ -123,6 +123,22 @@ test "a task that's already past its deadline takes nothing" with Memory = Heap.
   expect is_idle(Memory.sleepers)
 }
 
+test "a canceled task gives back a block that it was served" with Memory = Heap.new(100) {
+  had_to_wait = each(false, true)
+  expect tasks.cancel_when(
+    () => {
+      lease = allocate(if had_to_wait { 100 } else { 1 })
+      waiter = request(50)
+      lease.free()
+      expect report().used == 50 and tasks.sleep(2s) is :canceled
+      waiter.wait()
+    },
+    () => { _ = tasks.sleep(1s) },
+  ) fails :canceled
+
+  expect is_idle(Memory.sleepers)
+}
+
 test "a panic frees its work's leases, and withdraws its requests"
     with Memory = Heap.new(100, patience: 0) {
   sim.allow_panics(1)
