@@ -1,17 +1,21 @@
 # Notes
 
 ## Open questions about the spec
+- **When has a request expired?** When its task next runs, which is at once if it has a thread to itself. If another task computes for long on the same core, the request keeps its claim meanwhile, holds up other threads, and may be served after its timeout. The heap could keep the deadlines and end overdue requests on every call. That would cost a look at the clock, and waiters behind such a claim would still sleep until someone made a call.
 - **How often is "often enough"?** It's the heap's `patience`, 32 unless its maker says otherwise. A request is overtaken each time that a later one gets a block while it waits. With 0, it claims as soon as it has to wait.
 - **What if other claims leave no stretch that's long enough?** Claims never overlap, and they're made in order of arrival. So that request waits for an older claim to end, and nobody behind it claims first, even if there's room for a shorter stretch. Otherwise small claims could starve it as small blocks did.
 - **What is a request without a claim waiting on?** The report gives the blocks in the stretch that it would claim now. If the claims leave it no stretch, the report gives the blocks that hold up those claims.
-- **What if a stretch never drains?** A claim doesn't move. Its request is served elsewhere if room appears, and otherwise waits until its deadline or a cancel. So a worker that waits while it holds a block can deadlock with a claim on that block, and should set a deadline.
+- **What if a stretch never drains?** A claim doesn't move. Its request is served elsewhere if room appears, and otherwise waits until its deadline or a cancel. So one long-lived byte can starve a request that another stretch would have served, and a worker that waits while it holds a block can deadlock with a claim on that block. A stalled claim could move instead, but the spec promises the claimant that stretch.
+- **Must a dropped parcel free its block?** It doesn't, and a claim on that block never drains. Stet refuses a queue between threads whose items free their blocks when dropped, or can't be dropped. The package could have a queue of its own under the heap's lock, or do without parcels, which the spec doesn't ask for.
+- **Should `cancel` refuse another heap's number?** It can't tell, since a number is a plain Int. A handle that named its heap could, but would change `cancel` and the report for every caller.
+- **Is a stray wake allowed?** A free signals only the waiters that it serves, but Stet's runtime now and then wakes another, which goes back to sleep. A package has no control over that.
 
 ## Rules that must always hold
 1. No two live blocks share a byte, and every block lies inside the heap.
 2. No new block is placed inside a stretch that another request has claimed.
-3. A request that has been overtaken often enough claims the stretch with the fewest live bytes that could hold it.
+3. A request that has been overtaken often enough claims the stretch with the fewest live bytes that could hold it, once each older waiter has a claim and those claims leave it a stretch.
 4. A claimant is served as soon as its stretch is empty, unless it was served elsewhere sooner. Nobody waits while there's room that they may use.
-5. A canceled or expired request holds no bytes and leaves no claim behind.
+5. A canceled or expired request holds no bytes and leaves no claim behind. If `cancel` returns true, the wait fails with `:canceled`, even if its time has run out too.
 6. A free wakes only the threads that it has served.
 7. The report shows exactly the blocks that each waiter is still waiting on.
 8. An allocator frees only its own live blocks. It refuses another's, even one with the same number, offset and size.
@@ -22,5 +26,4 @@
 - Freed room goes first to the claimants whose stretches it empties, and then to the oldest waiter that fits.
 - A request for less than a byte, or for more than the whole heap, is refused at once.
 - `cancel` has no effect on a request that has been served, even if its thread hasn't woken yet. But a task that's canceled or past its own deadline gives such a block back, and fails.
-- A deadline takes effect when the waiting task next runs. Another task that computes for long on the same core delays that, and the claim stays until then.
 - A new block isn't cleared. It holds zeros, or what an earlier block left there.

@@ -2,7 +2,7 @@
 
 A blocking heap for threads that share a fixed buffer. A request that doesn't fit waits for space, with a deadline if it likes, and can be canceled.
 
-Small requests can't starve a large one. Once a waiter has been overtaken often enough, it claims the stretch with the fewest live bytes that could hold it. Nothing new is placed there, so the stretch drains while smaller requests continue elsewhere. The claimant is served as soon as the stretch is empty, or sooner if room appears somewhere else.
+Small requests can't starve a large one, so long as every block is freed in time. Once a waiter has been overtaken often enough, it claims the stretch with the fewest live bytes that could hold it. Nothing new is placed there, so the stretch drains while smaller requests continue elsewhere. The claimant is served as soon as the stretch is empty, or sooner if room appears somewhere else.
 
 ## Using it
 Add the package with `stet add PATH_TO_THIS_FOLDER local/fairheap`, and grant it `may use tasks` below its entry in package.stet. Your first `stet prove` or release checks some of this package's proofs again, which takes up to a minute.
@@ -30,15 +30,18 @@ fn main() {
 | `Heap.new(capacity, patience)` | Makes a heap. A waiter claims after it's been overtaken `patience` times, which is 32 by default. |
 | `allocate(size, timeout)` | Waits for a block, and returns a `Lease`. It fails with `NotServed` at the timeout, at the task's deadline or on a cancel, and with `BadSize` if no wait could help. |
 | `request(size)`, then `.wait(timeout)` | The same in two steps, so that you can pass `.number()` to another thread first. |
-| `cancel(number)` | Cancels a waiting request, from any thread. |
+| `cancel(number)` | Cancels a waiting request, from any thread. If it returns true, that wait fails with `:canceled`. |
 | `report()` | Says which blocks each waiter is still waiting on, as data that also prints. |
 | `lease.write(at, bytes)`, `lease.read(at, size)` | Copy bytes in and out, under the heap's lock. |
 | `lease.free()` | Frees the block early. A drop does the same, even after a panic in a unit of work. |
-| `lease.into_parcel()`, `parcel.into_lease()` | Pass a block through a queue to another thread, as test/handoff.stet does. A parcel that's dropped leaks its block. |
+| `lease.into_parcel()`, `parcel.into_lease()` | Pass a block through a queue to another thread, as test/handoff.stet does. |
 
-Two things need care:
+Some things need care:
 - **Don't wait forever while you hold a lease.** A claimant may be waiting on that block, and keeping you from the only free room.
-- **Each `with Memory` is one heap,** and calls go to the nearest. Using a lease under another heap's `with` panics.
+- **Give long-lived blocks a heap of their own.** A claim doesn't move, so one that takes in such a block can leave its request starving.
+- **A parcel that's dropped leaks its block for good.** `queue.put` drops it if the queue is closed, or the task is canceled or past its deadline. So does a queue that's dropped with parcels still in it.
+- **Don't compute for long on a core where another task is waiting.** A request only expires when its task next runs. Until then it keeps its claim, and may be served.
+- **Each `with Memory` is one heap,** and calls go to the nearest. Using a lease under another heap's `with` panics. But a number doesn't say which heap it's from, so `cancel` there would cancel that heap's request of the same number.
 
 demo/main.stet shows a large job starve without claims, and then get served with them. Build it with `stet build demo/main.stet -o tmp/demo`, and run `tmp/demo`. It prints reports like this one:
 
@@ -63,7 +66,11 @@ fn main() {
 ```
 
 ## Speed
-A request or a free takes constant time on average, and logarithmic time in the waiters and claims if there are any. Making a claim is the slow step, as it looks at every hole and claim while it holds the lock. Ending one passes over the blocks in its stretch. If a heap is so full that most requests claim, raise its patience. A report repeats the search for each waiter that has no claim, but does so outside the lock.
+A request or a free that makes or ends no claim takes constant time on average, and logarithmic time in the waiters and claims if there are any. Making a claim is the slow step, as it looks at every hole and claim while it holds the lock. Ending one passes over the blocks in its stretch, and moves the later claims down their list. If a heap is so full that most requests claim, raise its patience.
+
+Waiters that arrive together run out of patience together, and one call then makes all of their claims. With 1,000 waiters, that call took 0.5 s among 10,000 holes, and 6 s among 100,000.
+
+A report copies the list of live blocks under the lock. Outside it, it repeats the search for each waiter that has no claim, and gives each waiter its own list of blocks.
 
 bench/main.stet gave these times on a shared machine with four cores:
 
@@ -87,7 +94,7 @@ These hold for an `Allocator` after any calls, and so for the one inside a `Heap
 
 These hold for a `Heap`, and are in fairheap.stet.
 - A waiting thread's answer is set as soon as its request leaves the line, and no sooner. It's a block with that request's number, or else a cancel, and then the request holds nothing.
-- Withdrawing a request gives up its place and its claim, or frees the block that it was answered with. No entry is kept for it after that, or once its block has been taken.
+- Withdrawing a request gives up its place and its claim, or frees the block that it was answered with. A thread that takes any answer but a block gives up its place and its claim in the same step. No entry is kept for the request after either, or once its block has been taken.
 - A lease reads and writes only inside its own block, and a write changes no other byte. Releasing a block frees no other.
 
 The proofs are about calls that return, so they don't rule out a panic or a call that never ends. A few facts are checked on every call, and a bug would panic there and not misplace a block: that a waiter who is chosen does fit, that a hole is as large as its index says, and that a request claims only when no unclaimed hole would hold it.
@@ -95,5 +102,5 @@ The proofs are about calls that return, so they don't rule out a panic or a call
 ## What's only tested
 - **Order.** Which waiter is served first, how often each has been overtaken, and when it claims. So that nobody starves is only tested. tests/model.tests compares all of that with a plain heap that has an owner for each byte.
 - **The rest of a report,** against the same model: its order, the bytes in use, which stretch a waiter would claim, and the blocks of one that's behind other claims.
-- **That each allocator and heap has its own identity,** by which it refuses another's blocks, leases and requests. So is the alignment of offsets.
-- **Waiting.** That a timeout, a deadline, a canceled task or a panic withdraws the request, that a lease's block is freed when it's dropped and no sooner, and that a free wakes just the waiters that it serves. These are tested in simulated time. Frees, deadlines and cancels also race each other, in many simulated orders and on real threads. Stet's runtime may now and then wake a thread for another's signal, and that thread goes back to sleep.
+- **That each allocator and heap has its own identity,** by which it refuses another's blocks and leases, and a wait or a drop of another's waiting request. So is the alignment of offsets.
+- **Waiting.** That a timeout, a deadline, a canceled task or a panic withdraws the request, that a wait fails with `:canceled` when `cancel` has returned true, that a lease's block is freed when it's dropped and no sooner, and that a free wakes just the waiters that it serves. These are tested in simulated time. Frees, deadlines and cancels also race each other, in many simulated orders and on real threads. Stet's runtime may wake a thread for another's signal, and that thread goes back to sleep. On real threads, each sleeper was woken by about one in 500 of the frees that served someone else.
