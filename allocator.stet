@@ -211,6 +211,18 @@ pub fn Allocator.cancel(edit self, number: Int) -> List<Block> fails NotWaiting 
   served
 }
 
+// Cancels several waiters at once. Taken one at a time, the end of one's claim could serve the next,
+// or let it claim.
+internal fn Allocator.cancel_all(edit self, numbers: [Int]) -> List<Block> {
+  var served = List<Block>()
+  for number in numbers {
+    @dismiss(@line.find(number) else panic("each is in line"), was_served: false)
+  }
+
+  @settle(edit served)
+  served
+}
+
 // Returns how many bytes are in live blocks.
 pub fn Allocator.used(self) -> Size { @space.used }
 

@@ -158,8 +158,9 @@ fn Model.catch_up(edit self, real: Allocator, take served: List<Block>) {
   }
 }
 
-// A step's number picks among the live blocks or the waiters, or is a size.
-type Step = request(u16) | free(u16) | cancel(u16)
+// A step's number picks among the live blocks or the waiters, or is a size. For `cancel_all`,
+// each of its bits picks a waiter.
+type Step = request(u16) | free(u16) | cancel(u16) | cancel_all(u16)
 
 fn run(capacity: Size, patience: Size, steps: [Step]) {
   var real = Allocator.new(capacity, patience), model = Model.new(capacity, patience)
@@ -186,6 +187,13 @@ fn run(capacity: Size, patience: Size, steps: [Step]) {
         model.dismiss(number)
         served = real.cancel(number)
         expect real.claim_of(number) is none and real.cancel(number) fails NotWaiting { .. }
+      }
+      :cancel_all(picks) => {
+        numbers = model.waiters
+          .map(waiter => waiter.number)
+          .filter(number => ((picks >> (number % 16)) & 1) == 1)
+        for number in numbers { model.dismiss(number) }
+        served = real.cancel_all(numbers)
       }
     }
 
@@ -214,10 +222,11 @@ test "a tiny heap follows the rules" (steps: List<Step>, capacity: u8, patience:
 // Mostly small requests, so that the heap is cut into many pieces and has several claims at once.
 fn busy_steps(seed: u32, capacity: Size, count: Size) -> List<Step> {
   var rng = random.new(seed)
-  List.filled_by(count, _ => match rng.below(20) {
-    0 => Step.cancel(u16(rng.below(1000)))
-    1 => :request(u16(rng.below(capacity / (1 + rng.below(4)))))
-    2..=10 => :request(u16(rng.below(capacity / 8)))
+  List.filled_by(count, _ => match rng.below(41) {
+    0 | 1 => Step.cancel(u16(rng.below(1000)))
+    2 | 3 => :request(u16(rng.below(capacity / (1 + rng.below(4)))))
+    4..=21 => :request(u16(rng.below(capacity / 8)))
+    22 => :cancel_all(u16(rng.below(1 << 16) & rng.below(1 << 16)))
     else => :free(u16(rng.below(1000)))
   })
 }

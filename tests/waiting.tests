@@ -68,3 +68,10 @@ test "sizes that are multiples of an alignment get aligned offsets" (sizes: List
     expect live.all(block => block.offset % 16 == 0)
   }
 }
+
+test "of waiters that are canceled together, none gets another's stretch" {
+  var heap = Allocator.new(100, patience: 0)
+  _ = served(edit heap, 60)
+  line = [100, 40, 30].map(size => waiting(edit heap, size))
+  expect numbers(heap.cancel_all(line[..2])) == [line[2]]
+}
