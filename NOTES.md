@@ -1,7 +1,6 @@
 # Notes
 
 ## Open questions about the spec
-- **When has a request expired?** When its task next runs, which is at once if it has a thread to itself. If another task computes for long on the same core, the request keeps its claim meanwhile, holds up other threads, and may be served after its timeout. The heap could keep the deadlines and end overdue requests on every call. That would cost a look at the clock, and waiters behind such a claim would still sleep until someone made a call.
 - **How often is "often enough"?** It's the heap's `patience`, 32 unless its maker says otherwise. A request is overtaken each time that a later one gets a block while it waits. With 0, it claims as soon as it has to wait.
 - **What if other claims leave no stretch that's long enough?** Claims never overlap, and they're made in order of arrival. So that request waits for an older claim to end, and nobody behind it claims first, even if there's room for a shorter stretch. Otherwise small claims could starve it as small blocks did.
 - **What is a request without a claim waiting on?** The report gives the blocks in the stretch that it would claim now. If the claims leave it no stretch, the report gives the blocks that hold up those claims.
@@ -15,10 +14,11 @@
 2. No new block is placed inside a stretch that another request has claimed.
 3. A request that has been overtaken often enough claims the stretch with the fewest live bytes that could hold it, once each older waiter has a claim and those claims leave it a stretch.
 4. A claimant is served as soon as its stretch is empty, unless it was served elsewhere sooner. Nobody waits while there's room that they may use.
-5. A canceled or expired request holds no bytes and leaves no claim behind. If `cancel` returns true, the wait fails with `:canceled`, even if its time has run out too.
+5. A canceled or expired request holds no bytes and leaves no claim behind. If `cancel` returns true, the wait fails with `:canceled`, even if its time runs out before its task next runs.
 6. A free wakes only the threads that it has served.
 7. The report shows exactly the blocks that each waiter is still waiting on.
 8. An allocator frees only its own live blocks. It refuses another's, even one with the same number, offset and size.
+9. No call made after a request has expired serves it, shows it, or keeps anyone out of its stretch. Once its wait has begun, a request expires at the earlier of its timeout and its task's deadline, whether or not its task gets to run.
 
 ## Other rules
 - A stretch is exactly as long as its request. Of a block that crosses its edge, only the bytes inside count as its live bytes, but the claimant waits for the whole block.
@@ -26,4 +26,6 @@
 - Freed room goes first to the claimants whose stretches it empties, and then to the oldest waiter that fits.
 - A request for less than a byte, or for more than the whole heap, is refused at once.
 - `cancel` has no effect on a request that has been served, even if its thread hasn't woken yet. But a task that's canceled or past its own deadline gives such a block back, and fails.
+- A call ends all the overdue requests together, and serves those that they held up, before it does its own work. So a request that only an expired claim kept waiting still expires, if no call comes before its own time is up.
+- An expired request fails with `:timed_out`, even if its task has been canceled too by the time that it runs. Stet doesn't say when a task was canceled, so the heap can't tell which came first. A wait that begins in a canceled task fails with `:canceled`.
 - A new block isn't cleared. It holds zeros, or what an earlier block left there.

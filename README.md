@@ -5,7 +5,7 @@ A blocking heap for threads that share a fixed buffer. A request that doesn't fi
 Small requests can't starve a large one, so long as every block is freed in time. Once a waiter has been overtaken often enough, it claims the stretch with the fewest live bytes that could hold it. Nothing new is placed there, so the stretch drains while smaller requests continue elsewhere. The claimant is served as soon as the stretch is empty, or sooner if room appears somewhere else.
 
 ## Using it
-Add the package with `stet add PATH_TO_THIS_FOLDER local/fairheap`, and grant it `may use tasks` below its entry in package.stet. Your first `stet prove` or release checks some of this package's proofs again, which takes up to a minute.
+Add the package with `stet add PATH_TO_THIS_FOLDER local/fairheap`, and grant it `may use tasks, Clock` below its entry in package.stet. Your first `stet prove` or release checks some of this package's proofs again, which takes up to a minute.
 
 ```stet
 import cores
@@ -30,7 +30,7 @@ fn main() {
 | `Heap.new(capacity, patience)` | Makes a heap. A waiter claims after it's been overtaken `patience` times, which is 32 by default. |
 | `allocate(size, timeout)` | Waits for a block, and returns a `Lease`. It fails with `NotServed` at the timeout, at the task's deadline or on a cancel, and with `BadSize` if no wait could help. |
 | `request(size)`, then `.wait(timeout)` | The same in two steps, so that you can pass `.number()` to another thread first. |
-| `cancel(number)` | Cancels a waiting request, from any thread. If it returns true, that wait fails with `:canceled`. |
+| `cancel(number)` | Cancels a waiting request, from any thread. If it returns true, that wait fails with `:canceled`. It returns false for one that has been served or has expired. |
 | `report()` | Says which blocks each waiter is still waiting on, as data that also prints. |
 | `lease.write(at, bytes)`, `lease.read(at, size)` | Copy bytes in and out, under the heap's lock. |
 | `lease.free()` | Frees the block early. A drop does the same, even after a panic in a unit of work. |
@@ -40,7 +40,7 @@ Some things need care:
 - **Don't wait forever while you hold a lease.** A claimant may be waiting on that block, and keeping you from the only free room.
 - **Give long-lived blocks a heap of their own.** A claim doesn't move, so one that takes in such a block can leave its request starving.
 - **A parcel that's dropped leaks its block for good.** `queue.put` drops it if the queue is closed, or the task is canceled or past its deadline. So does a queue that's dropped with parcels still in it.
-- **Don't compute for long on a core where another task is waiting.** A request only expires when its task next runs. Until then it keeps its claim, and may be served.
+- **Nothing happens between calls.** Once its wait has begun, a request expires at its timeout or its task's deadline, even if another task is computing on its core. Every request, free, cancel or report from then on finds it gone. But those that it held up are only served by the first such call, or when its own task runs, whichever is sooner.
 - **Each `with Memory` is one heap,** and calls go to the nearest. Using a lease under another heap's `with` panics. But a number doesn't say which heap it's from, so `cancel` there would cancel that heap's request of the same number.
 
 demo/main.stet shows a large job starve without claims, and then get served with them. Build it with `stet build demo/main.stet -o tmp/demo`, and run `tmp/demo`. It prints reports like this one:

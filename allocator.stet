@@ -211,8 +211,8 @@ pub fn Allocator.cancel(edit self, number: Int) -> List<Block> fails NotWaiting 
   served
 }
 
-// Cancels several waiters at once. Taken one at a time, the end of one's claim could serve the next,
-// or let it claim.
+// Cancels several waiters at once. Taken one at a time, the end of one's claim could serve the
+// next, or let it claim.
 internal fn Allocator.cancel_all(edit self, numbers: [Int]) -> List<Block> {
   var served = List<Block>()
   for number in numbers {

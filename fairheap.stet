@@ -7,12 +7,13 @@
 //       })  // Each lease is freed as it's dropped.
 //     }
 //
-// allocator.stet decides who gets what. This module adds the lock and the waiting.
+// allocator.stet decides who gets what. This module adds the lock, the waiting and the clock.
 
 pub module
 
 import tasks { Notify }
 import ./allocator { Allocator, BadSize, Block }
+import ./internals/deadlines { Deadlines }
 import ./report { Report, Snapshot }
 
 // Provide this around the call that starts the threads, so that they all share one heap.
@@ -25,19 +26,22 @@ pub port type Heap {
   bytes: List<u8>,
   // The requests that had to wait, until their callers have taken the answer or given up.
   sleepers: Map<Int, Sleeper> = Map(),
+  // When the waits that have a limit run out. A waiter's task may not get to run then, so whatever
+  // uses the allocator calls `expire` first.
+  deadlines: Deadlines = Deadlines.new(),
 }
   claim @allocator.nobody_fits()
   // A thread has its answer as soon as its request has left the line, and no sooner.
   claim every number: Int {
     @allocator.is_waiting(number) == (answer_to(@sleepers, number) == :pending)
   }
-  // The answer is its own block, or else it was canceled and holds nothing.
+  // The answer is its own block, or else it holds nothing.
   claim every number: Int {
     if answer_to(@sleepers, number) is some(answer) {
       0 < number < @allocator.next_number() and match answer {
         :pending => true
         :served(block) => block.number == number
-        :canceled => @allocator.has_no_trace_of(number)
+        :canceled | :timed_out => @allocator.has_no_trace_of(number)
       }
     }
   }
@@ -45,7 +49,7 @@ pub port type Heap {
 // Each has its own `wake`, so that serving one disturbs no other.
 type Sleeper { wake: Notify, answer: Answer = :pending }
 
-internal type Answer = pending | served(Block) | canceled
+internal type Answer = pending | served(Block) | canceled | timed_out
 
 internal type Ticket = served(Block) | waiting(Int, Notify)
 
@@ -91,7 +95,7 @@ pub fn Heap.new(capacity: Size, patience: Size = allocator.default_patience) -> 
 // Waits for a block of `size` bytes. It gives up after `timeout`, at the task's deadline, or when
 // the task or the request is canceled. With a timeout of 0s, it only takes room that's free now.
 pub fn allocate(size: Int, timeout: Duration = forever) -> Lease fails BadSize | NotServed
-    uses Memory, tasks {
+    uses Memory, tasks, Clock {
   request(size).wait(timeout)
 }
 
@@ -102,11 +106,13 @@ pub fn request(size: Int) -> Request fails BadSize uses Memory {
 }
 
 // Makes a request's wait fail with `:canceled`. Returns false, and changes nothing, if it isn't in
-// line, as when it has just been served.
+// line, as when it has just been served or has expired.
 pub fn cancel(number: Int) -> Bool uses Memory { Memory.cancel(number) }
 
 // Says which blocks each waiter is still waiting on.
-pub fn report() -> Report uses Memory { Memory.snapshot().report() }
+pub fn report() -> Report uses Memory {
+  (Memory.snapshot_if_untimed() else Memory.snapshot()).report()
+}
 
 // The number that reports and `cancel` know it by, and that its block will have.
 pub fn Request.number(self) -> Int {
@@ -118,12 +124,13 @@ pub fn Request.number(self) -> Int {
 
 // Waits for the block, as `allocate` does.
 pub fn Request.wait(take self, timeout: Duration = forever) -> Lease fails NotServed
-    uses Memory, tasks {
+    uses Memory, tasks, Clock {
   heap = @heap
   answer: Answer = match @ticket {
     :served(block) => :served(block)
     :waiting(number, wake) => {
-      _ = wake.wait_until(timeout, () => Memory.is_answered(heap, number) catch _ { wrong_heap() })
+      Memory.begin_wait(heap, number, deadline_of_wait(timeout)) catch _ { wrong_heap() }
+      _ = wake.wait_until(timeout, () => Memory.is_answered(number))
       Memory.take_answer(number)
     }
   }
@@ -138,6 +145,7 @@ pub fn Request.wait(take self, timeout: Duration = forever) -> Lease fails NotSe
     }
     :pending => fail interruption() else NotServed.timed_out
     :canceled => fail NotServed.canceled
+    :timed_out => fail NotServed.timed_out
   }
 }
 
@@ -184,6 +192,16 @@ fn offset_in_heap(block: Block, at: Int, size: Int) -> Size fails OutOfBounds {
   block.offset + at
 }
 
+// Returns when a wait that begins now would expire, or none if it has no limit.
+fn deadline_of_wait(timeout: Duration) -> MonotonicTime? {
+  // A canceled task doesn't wait at all, and has to hear of the cancel.
+  if min(timeout, tasks.deadline_left()) >= forever or interruption() == :canceled { return none }
+
+  // The clock is read first, so that a pause here can't put this after the task's own deadline.
+  now = Clock.monotonic()
+  now + min(timeout, tasks.deadline_left())
+}
+
 // Says whether this task has been canceled or is past its deadline.
 fn interruption() -> NotServed? {
   reason = try tasks.cancel_reason()
@@ -208,7 +226,8 @@ fn wrong_heap() -> never {
   panic("a lease or a request was used under another heap's `with`")
 }
 
-internal fn Heap.request(edit self, size: Int) -> (Notify, Ticket) fails BadSize uses tasks {
+internal fn Heap.request(edit self, size: Int) -> (Notify, Ticket) fails BadSize uses tasks, Clock {
+  @expire()
   match @allocator.request(size) {
     :served(block) => (@identity, :served(block))
     :waiting(number) => {
@@ -219,16 +238,20 @@ internal fn Heap.request(edit self, size: Int) -> (Notify, Ticket) fails BadSize
   }
 }
 
-internal fn Heap.is_answered(self, heap: Notify, number: Int) -> Bool fails WrongHeap {
+internal fn Heap.begin_wait(edit self, heap: Notify, number: Int, deadline: MonotonicTime?)
+    fails WrongHeap uses tasks, Clock {
   claim fails == (heap != @identity)
 
   @check_identity(heap)
-  @sleepers[number].answer is not :pending
+  @expire()
+  if deadline is some(time) and not @is_answered(number) { @deadlines.set(number, time) }
 }
+
+internal fn Heap.is_answered(self, number: Int) -> Bool { @sleepers[number].answer is not :pending }
 
 // Ends a wait. A request that's still pending leaves the line under the same lock, so no cancel or
 // free can answer it once its thread has given up. The caller has to free any block that it gets.
-internal fn Heap.take_answer(edit self, number: Int) -> Answer uses tasks {
+internal fn Heap.take_answer(edit self, number: Int) -> Answer uses tasks, Clock {
   claim result == answer_to(old @sleepers, number)
   claim not @sleepers.has(number)
   claim result is :served(_) or @allocator.has_no_trace_of(number)
@@ -236,27 +259,30 @@ internal fn Heap.take_answer(edit self, number: Int) -> Answer uses tasks {
     if (old @allocator).is_live(block) { @allocator.is_live(block) }
   }
 
+  @expire()
   sleeper = @sleepers.swap_remove(number) else panic("an answer is only taken once")
   if sleeper.answer is :pending {
     served = @allocator.cancel(number) catch _ { panic("it's still in line") }
-    hand_over(edit @sleepers, served)
+    @deadlines.remove(number)
+    hand_over(edit @sleepers, edit @deadlines, served)
   }
 
   sleeper.answer
 }
 
-internal fn Heap.cancel(edit self, number: Int) -> Bool uses tasks {
+internal fn Heap.cancel(edit self, number: Int) -> Bool uses tasks, Clock {
   claim result == (old @allocator).is_waiting(number)
   claim if result { answer_to(@sleepers, number) == :canceled }
 
+  @expire()
   served = @allocator.cancel(number) catch _ { return false }
-  give_answer(edit @sleepers, number, :canceled)
-  hand_over(edit @sleepers, served)
+  give_answer(edit @sleepers, edit @deadlines, number, :canceled)
+  hand_over(edit @sleepers, edit @deadlines, served)
   true
 }
 
 // This and `release` do nothing the second time, since a cleanup that's interrupted runs again.
-internal fn Heap.withdraw(edit self, heap: Notify, number: Int) fails WrongHeap uses tasks {
+internal fn Heap.withdraw(edit self, heap: Notify, number: Int) fails WrongHeap uses tasks, Clock {
   claim fails == (heap != @identity)
   claim if succeeds { not @sleepers.has(number) }
 
@@ -274,7 +300,7 @@ internal fn Heap.withdraw(edit self, heap: Notify, number: Int) fails WrongHeap 
   if @take_answer(number) is :served(block) { @release(heap, block) }
 }
 
-internal fn Heap.release(edit self, heap: Notify, block: Block) fails WrongHeap uses tasks {
+internal fn Heap.release(edit self, heap: Notify, block: Block) fails WrongHeap uses tasks, Clock {
   claim fails == (heap != @identity)
   claim if succeeds { not @allocator.is_live(block) }
   claim every other: Block {
@@ -284,8 +310,9 @@ internal fn Heap.release(edit self, heap: Notify, block: Block) fails WrongHeap 
   claim every number: Int { @sleepers.has(number) == (old @sleepers).has(number) }
 
   @check_identity(heap)
+  @expire()
   served = @allocator.free(block) catch allocator.NotLive(_) { return }
-  hand_over(edit @sleepers, served)
+  hand_over(edit @sleepers, edit @deadlines, served)
 }
 
 internal fn Heap.write(edit self, heap: Notify, offset: Size, bytes: [u8]) fails WrongHeap {
@@ -306,20 +333,49 @@ internal fn Heap.read(self, heap: Notify, offset: Size, size: Size) -> List<u8> 
   copy @bytes[offset..offset + size]
 }
 
-internal fn Heap.snapshot(self) -> Snapshot { @allocator.snapshot() }
+internal fn Heap.snapshot(edit self) -> Snapshot uses tasks, Clock {
+  @expire()
+  @allocator.snapshot()
+}
+
+// This doesn't edit the heap, so it can run beside reads and other reports.
+internal fn Heap.snapshot_if_untimed(self) -> Snapshot? {
+  if @deadlines.is_empty() { @allocator.snapshot() } else { none }
+}
+
+// Ends the requests whose time has run out, and serves those that they held up. The former aren't
+// woken, since their own timers do that.
+fn Heap.expire(edit self) {
+  if @deadlines.is_empty() { return }
+
+  // The clock is read under the lock, so that a call that had to wait for the lock isn't behind.
+  overdue = @deadlines.take_overdue(Clock.monotonic())
+  if overdue.is_empty() { return }
+  served = @allocator.cancel_all(overdue)
+  for number in overdue { @sleepers[number].answer = :timed_out }
+  hand_over(edit @sleepers, edit @deadlines, served)
+}
 
 fn Heap.check_identity(self, heap: Notify) {
   if heap != @identity { fail WrongHeap {} }
 }
 
 // A block is placed before its thread wakes, so the thread never wakes to find the room gone.
-fn hand_over(edit sleepers: Map<Int, Sleeper>, served: [Block]) {
+fn hand_over(edit sleepers: Map<Int, Sleeper>, edit deadlines: Deadlines, served: [Block]) {
   claim has_answered(sleepers, old sleepers, served)
 
-  for block in served { give_answer(edit sleepers, block.number, :served(block)) }
+  for block in served {
+    give_answer(edit sleepers, edit deadlines, block.number, :served(block))
+  }
 }
 
-fn give_answer(edit sleepers: Map<Int, Sleeper>, number: Int, answer: Answer) {
+fn give_answer(
+  edit sleepers: Map<Int, Sleeper>,
+  edit deadlines: Deadlines,
+  number: Int,
+  answer: Answer,
+) {
+  deadlines.remove(number)
   edit sleeper = sleepers[number]
   sleeper.answer = answer
   sleeper.wake.wake_all()

@@ -245,7 +245,7 @@ test "nor can any other use of a lease or a request" with Memory = Heap.new(4) {
   }) fails tasks.StopReport { .. }
 
   // The drop would panic in any case, so that alone doesn't show that the call was refused.
-  expect Memory.read never returned _ and Memory.is_answered never returned _
+  expect Memory.read never returned _ and Memory.begin_wait never returned _
   expect report().waiters.map(each => (each.number, each.blocks)) == [(2, [lease.block])]
 }
 

@@ -1,6 +1,7 @@
 // Times the allocator by itself, and then the blocking heap on real threads.
 import cores
 import random
+import tasks
 import ../allocator { Allocator, Block }
 import ../fairheap { Heap, Memory }
 
@@ -87,6 +88,35 @@ fn threads(name: Str, count: Size, capacity: Size, rounds: Int) {
   }
 }
 
+// The waiters are all too large to be served, and have limits that don't run out.
+fn among_timed_waiters(count: Size) {
+  rounds = 1_000_000
+  with Memory = Heap.new(4096, patience: Size.largest()) {
+    _held = fairheap.allocate(1)
+    tasks.cancel_when(
+      () => {
+        while tasks.sleep(10ms) is :woke and fairheap.report().waiters.size < count {}
+        measure(
+          "allocate and drop, past {count} waiters with limits",
+          rounds,
+          () => for _ in 0..rounds { fairheap.allocate(1024).free() },
+        )
+      },
+      () => tasks.each_index(count, _ => fairheap.allocate(4096, 1h).free() catch _ {}),
+    )
+  }
+}
+
+fn reports(count: Size) {
+  rounds = 2000
+  with Memory = Heap.new(10_000) {
+    _held = List.filled_by(10_000, _ => fairheap.allocate(1))
+    measure("a report of 10,000 blocks, on each of {count} threads", rounds, () => {
+      cores.each(count, _ => for _ in 0..rounds { _ = fairheap.report() })
+    })
+  }
+}
+
 fn main() {
   for live_count in [100, 10_000, 1_000_000] { turnover(live_count) }
   for request_count in [64, 1000, 10_000] { crowd(request_count) }
@@ -95,4 +125,6 @@ fn main() {
   threads("1 thread", 1, 1 << 20, 2_000_000)
   threads("4 threads", 4, 1 << 20, 500_000)
   threads("4 threads with room for 1", 4, 2047, 50_000)
+  for count in [1, 10_000] { among_timed_waiters(count) }
+  for count in [1, 4] { reports(count) }
 }

@@ -111,3 +111,87 @@ test "a request that's served in time keeps its block, unless its task is past i
   expect end == if limit is :timeout | :earlier_timeout { :got(100) } else { :failed(:timed_out) }
   expect_nobody_waiting(used: 0)
 }
+
+test "a wait that begins late finds the expired claim gone" {
+  end = stall_claimant(:timeout, _first => {
+    behind = fairheap.request(10)
+    sim.block_core(500ms)
+    expect behind.wait(timeout: 0s).block.size == 10
+  })
+
+  expect end == :failed(:timed_out)
+}
+
+test "of several expired requests, none gets another's stretch" {
+  sim.set_max_delay(0ms)
+  _first = fairheap.allocate(60)
+  (_, ends) = tasks.all(
+    () => {
+      _ = tasks.sleep(10ms)
+      expect fairheap.report().waiters.map(waiter => waiter.size) == [100, 40]
+      sim.block_core(500ms)
+      expect_nobody_waiting(used: 60)
+    },
+    () => tasks.map_index(2, index => {
+      _ = tasks.sleep(1ms * index)
+      wait_50ms([100, 40][index])
+    }),
+  )
+
+  expect ends == [:failed(:timed_out), :failed(:timed_out)]
+}
+
+test "an expired request fails as timed out, though its task is canceled before it runs" {
+  sim.set_max_delay(0ms)
+  _first = fairheap.allocate(60)
+  end = tasks.cancel_when(
+    () => wait_50ms(100),
+    () => {
+      _ = tasks.sleep(1ms)
+      expect fairheap.report().waiters.size == 1
+      sim.block_core(500ms)
+    },
+  )
+  expect end == :failed(:timed_out)
+}
+
+test "a task that's already canceled hears of that, even with a timeout of 0s" {
+  _first = fairheap.allocate(60)
+  expect tasks.cancel_when(
+    () => {
+      expect tasks.sleep(1s) is :canceled
+      fairheap.allocate(100, timeout: 0s)
+    },
+    () => {},
+  ) fails :canceled
+}
+
+test "a timeout may be negative, or longer than forever" {
+  var held = List.filled_by(1, _ => fairheap.allocate(60))
+  expect fairheap.allocate(100, timeout: each(-1us, forever * -1_000_000)) fails :timed_out
+  (_, size) = tasks.all(
+    () => {
+      _ = tasks.sleep(1s)
+      held.clear()
+    },
+    () => fairheap.allocate(100, timeout: forever * 1_000_000).block.size,
+  )
+
+  expect size == 100
+}
+
+test "the clock isn't read once no waiter has a limit" {
+  _ = stall_claimant(:timeout, _first => match each("served", "canceled", "expired") {
+    "canceled" => _ = fairheap.cancel(2)
+    "expired" => sim.block_core(500ms)
+    else => {}
+  })
+
+  reads = Clock.monotonic.calls.size
+  first = fairheap.allocate(60)
+  waiter = fairheap.request(100)
+  expect not fairheap.cancel(2) and fairheap.report().waiters.size == 1
+  first.free()
+  waiter.wait().free()
+  expect Clock.monotonic.calls.size == reads
+}

@@ -1,0 +1,58 @@
+// A request expires while its core is busy, on real threads and the real clock. A report then has
+// to wake a thread that it held up, and the core stays busy until that thread has its block.
+import cores
+import fairheap { Heap, Memory, NotServed }
+import tasks
+
+const limit = 500ms
+
+locked port Progress = Flag { set, is_set }
+
+type Flag { value: Bool = false }
+
+fn Flag.set(edit self) { @value = true }
+
+fn Flag.is_set(self) -> Bool { @value }
+
+fn claim_in_vain(by_deadline: Bool) {
+  (timeout, deadline) = if by_deadline { (forever, limit) } else { (limit, forever) }
+  _ = tasks.limit_waits(deadline, () => fairheap.allocate(100, timeout)) catch :timed_out { return }
+  panic("an expired request was served")
+}
+
+fn hog_the_core() {
+  _ = tasks.sleep(1ms)  // The other task on this core begins its wait.
+  start = Clock.monotonic()
+  while Clock.monotonic() - start <= limit {}
+  if fairheap.report().waiters.any(waiter => waiter.size == 100) { panic("it's still listed") }
+  while not Progress.is_set() {
+    if Clock.monotonic() - start > 30s { panic("the thread behind the claim wasn't woken") }
+  }
+}
+
+fn wait_behind_the_claim() {
+  start = Clock.monotonic()
+  while fairheap.report().waiters.is_empty() and Clock.monotonic() - start < limit {
+    _ = tasks.sleep(1ms)
+  }
+
+  fairheap.allocate(10).free()
+  Progress.set()
+}
+
+fn main() {
+  for by_deadline in [false, true] {
+    with Memory = Heap.new(100, patience: 0), Progress = Flag {} {
+      first = fairheap.allocate(60)
+      cores.each(2, thread => if thread == 0 {
+        _ = tasks.all(() => claim_in_vain(by_deadline), hog_the_core)
+      } else {
+        wait_behind_the_claim()
+      })
+
+      if fairheap.report().used != first.block.size { panic("left behind: {fairheap.report()}") }
+    }
+  }
+
+  Console.print("ok")
+}
