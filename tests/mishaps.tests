@@ -1,0 +1,91 @@
+// Two threads send blocks and two receive them, in many orders, and any of them may meet a mishap.
+import cores
+import queue
+import sim
+import tasks
+import ../fairheap { Heap, Memory, Parcel }
+
+const capacity = 8
+
+locked port Inbox = queue.Queue<Parcel> { handle }
+
+fn inbox(take request: queue.Request<Parcel>) -> queue.Response<Parcel> { Inbox.handle(request) }
+
+// What became of each message, by its mark.
+locked port Marks = Tally { add_sent, add_received, sent, received }
+
+type Tally { sent_marks: List<u8> = [], received_marks: List<u8> = [] }
+
+fn Tally.add_sent(edit self, mark: u8) { @sent_marks.push(mark) }
+
+fn Tally.add_received(edit self, mark: u8) { @received_marks.push(mark) }
+
+fn Tally.sent(self) -> List<u8> { @sent_marks }
+
+fn Tally.received(self) -> List<u8> { @received_marks }
+
+type Mishap = nothing | queue_closes | deadline | task_canceled | unit_panics
+
+fn pause() { _ = tasks.sleep(1ms * Sim.below(3)) }
+
+fn send_two(thread: Int) {
+  for index in 0..2 {
+    mark = u8(10 * thread + index)
+    lease = fairheap.allocate(3, timeout: 5ms) catch _ { return }
+    lease.write(0, [mark, mark, mark])
+    pause()
+    if queue.put(inbox, lease.into_parcel()) { Marks.add_sent(mark) }
+  }
+}
+
+fn receive_one() {
+  :ok(parcel) = tasks.limit_waits(1ms * Sim.below(4), () => queue.pop(inbox)) else return
+  lease = parcel.into_lease()
+  mark = lease.read(0, 1)[0]
+  Marks.add_received(mark)
+
+  // If the queue had freed it too, a sender could now write over it.
+  pause()
+  expect lease.read(0, 3) == [mark, mark, mark]
+}
+
+fn work(thread: Int, mishap: Mishap) {
+  _ = tasks.isolated(() => match mishap {
+    :nothing => run(thread)
+    :queue_closes => _ = tasks.all(
+      () => run(thread),
+      () => {
+        pause()
+        queue.close(inbox)
+      },
+    )
+    :deadline => tasks.limit_waits(1ms * Sim.below(3), () => run(thread))
+    :task_canceled => tasks.cancel_when(() => run(thread), pause)
+    :unit_panics => _ = tasks.all(
+      () => run(thread),
+      () => {
+        pause()
+        panic("a bug in a worker")
+      },
+    )
+  }) catch tasks.StopReport(_) {
+    expect mishap is :unit_panics
+  }
+}
+
+fn run(thread: Int) {
+  if thread < 2 { send_two(thread) } else { receive_one() }
+}
+
+test "a block that's sent is received once or freed once" (mishaps: [Mishap; 4]) {
+  sim.allow_panics(mishaps.count(mishap => mishap is :unit_panics))
+  with Memory = Heap.new(capacity, patience: 0), Marks = Tally {} {
+    with Inbox = queue.Queue<Parcel>.new(8) {
+      simulate(only: [], () => cores.each(4, thread => work(thread, mishaps[thread])))
+    }
+
+    received = Marks.received()
+    expect Set.of(received).size == received.size and Set.of(Marks.sent()).has_all(Set.of(received))
+    expect fairheap.report().used == 0 and fairheap.allocate(capacity, timeout: 0s) succeeds
+  }
+}
