@@ -5,7 +5,6 @@
 - **What if other claims leave no stretch that's long enough?** Claims never overlap, and they're made in order of arrival. So that request waits for an older claim to end, and nobody behind it claims first, even if there's room for a shorter stretch. Otherwise small claims could starve it as small blocks did.
 - **What is a request without a claim waiting on?** The report gives the blocks in the stretch that it would claim now. If the claims leave it no stretch, the report gives the blocks that hold up those claims.
 - **What if a stretch never drains?** A claim doesn't move. Its request is served elsewhere if room appears, and otherwise waits until its deadline or a cancel. So one long-lived byte can starve a request that another stretch would have served, and a worker that waits while it holds a block can deadlock with a claim on that block. A stalled claim could move instead, but the spec promises the claimant that stretch.
-- **Must a dropped parcel free its block?** It doesn't, and a claim on that block never drains. Stet refuses a queue between threads whose items free their blocks when dropped, or can't be dropped. The package could have a queue of its own under the heap's lock, or do without parcels, which the spec doesn't ask for.
 - **Should `cancel` refuse another heap's number?** It can't tell, since a number is a plain Int. A handle that named its heap could, but would change `cancel` and the report for every caller.
 - **Is a stray wake allowed?** A free signals only the waiters that it serves, but Stet's runtime now and then wakes another, which goes back to sleep. A package has no control over that.
 
@@ -19,6 +18,7 @@
 7. The report shows exactly the blocks that each waiter is still waiting on.
 8. An allocator frees only its own live blocks. It refuses another's, even one with the same number, offset and size.
 9. No call made after a request has expired serves it, shows it, or keeps anyone out of its stretch. Once its wait has begun, a request expires at the earlier of its timeout and its task's deadline, whether or not its task gets to run.
+10. A block that's sent is received exactly once or freed exactly once, never both and never neither.
 
 ## Other rules
 - A stretch is exactly as long as its request. Of a block that crosses its edge, only the bytes inside count as its live bytes, but the claimant waits for the whole block.
@@ -28,4 +28,6 @@
 - `cancel` has no effect on a request that has been served, even if its thread hasn't woken yet. But a task that's canceled or past its own deadline gives such a block back, and fails.
 - A call ends all the overdue requests together, and serves those that they held up, before it does its own work. So a request that only an expired claim kept waiting still expires, if no call comes before its own time is up.
 - An expired request fails with `:timed_out`, even if its task has been canceled too by the time that it runs. Stet doesn't say when a task was canceled, so the heap can't tell which came first. A wait that begins in a canceled task fails with `:canceled`.
+- A task that's canceled or past its deadline can still send, but it receives nothing, even if a block is there or the queue has ended.
+- Closing a queue again does nothing. Which of several waiting receivers gets a block isn't specified.
 - A new block isn't cleared. It holds zeros, or what an earlier block left there.

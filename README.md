@@ -34,20 +34,52 @@ fn main() {
 | `report()` | Says which blocks each waiter is still waiting on, as data that also prints. |
 | `lease.write(at, bytes)`, `lease.read(at, size)` | Copy bytes in and out, under the heap's lock. |
 | `lease.free()` | Frees the block early. A drop does the same, even after a panic in a unit of work. |
-| `lease.into_parcel()`, `parcel.into_lease()` | Pass a block through a queue to another thread, as test/handoff.stet does. |
 
 Some things need care:
 - **Don't wait forever while you hold a lease.** A claimant may be waiting on that block, and keeping you from the only free room.
 - **Give long-lived blocks a heap of their own.** A claim doesn't move, so one that takes in such a block can leave its request starving.
-- **A parcel that's dropped leaks its block for good.** `queue.put` drops it if the queue is closed, or the task is canceled or past its deadline. So does a queue that's dropped with parcels still in it.
 - **Nothing happens between calls.** Once its wait has begun, a request expires at its timeout or its task's deadline, even if another task is computing on its core. Every request, free, cancel or report from then on finds it gone. But those that it held up are only served by the first such call, or when its own task runs, whichever is sooner.
-- **Each `with Memory` is one heap,** and calls go to the nearest. Using a lease under another heap's `with` panics. But a number doesn't say which heap it's from, so `cancel` there would cancel that heap's request of the same number.
+- **Each `with Memory` is one heap,** and calls go to the nearest. Using a lease or a queue under another heap's `with` panics. But a number doesn't say which heap it's from, so `cancel` there would cancel that heap's request of the same number.
 
 demo/main.stet shows a large job starve without claims, and then get served with them. Build it with `stet build demo/main.stet -o tmp/demo`, and run `tmp/demo`. It prints reports like this one:
 
     360 of 1000 bytes in use, 1 waiting
     #16 needs 700 bytes, overtaken 9 times, has claimed 300..1000
       waits on #22 at 360..420
+
+### Passing blocks between threads
+A `Queue` carries blocks from any number of senders to any number of receivers, without copying their bytes. They arrive in the order sent, each at one receiver. A heap can have several queues.
+
+```stet
+import cores
+import local/fairheap { Heap, Memory, Queue }
+
+fn main() {
+  with Memory = Heap.new(16) {
+    queue = Queue.new()
+    cores.each(2, thread => if thread == 0 {
+      for number in 0..5 {
+        lease = fairheap.allocate(6)  // This waits if the receiver is behind.
+        lease.write(0, "item {number}")
+        queue.send(lease)
+      }
+
+      queue.close()
+    } else {
+      while queue.receive() is some(lease) { Console.print(lease.read(0, 6).utf8_lossy()) }
+    })
+  }
+}
+```
+
+| Call | What it does |
+|-|-|
+| `Queue.new()` | Makes a queue, which tasks and threads then borrow. When its owner drops it, even by a panic in a unit of work, the blocks still in it are freed. |
+| `queue.send(lease)` | Adds the block, and never waits. If the queue is closed, it frees the block and fails with `QueueClosed`. |
+| `queue.receive(timeout)` | Waits for the oldest block, and returns its `Lease`, or none once the queue is closed and empty. It fails with `NotReceived` at the timeout, at the task's deadline or when the task is canceled, and then takes nothing. |
+| `queue.close()` | Refuses any more sends. Receivers still get what's left. |
+
+A queued block is live, and shows in reports. A claimant may be waiting on it, so a receiver that waits for memory shouldn't wait forever.
 
 ### Without threads
 The module `allocator` has the same rules with no lock, clock or bytes, for sharing out offsets from an event loop. Each `free` or `cancel` returns the blocks of the waiters that it has served. If the capacity and every size are multiples of some alignment, so is every offset. It needs the same grant, but only to give each allocator an identity, so that it can refuse another's blocks. An `Allocator` can't be copied.

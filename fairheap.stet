@@ -11,6 +11,8 @@
 
 pub module
 
+part queues
+
 import tasks { Notify }
 import ./allocator { Allocator, BadSize, Block }
 import ./internals/deadlines { Deadlines }
@@ -29,6 +31,8 @@ pub port type Heap {
   // When the waits that have a limit run out. A waiter's task may not get to run then, so whatever
   // uses the allocator calls `expire` first.
   deadlines: Deadlines = Deadlines.new(),
+  // Each queue's key is also what its receivers wait on.
+  queues: Map<Notify, Backlog> = Map(),
 }
   claim @allocator.nobody_fits()
   // A thread has its answer as soon as its request has left the line, and no sooner.
@@ -55,10 +59,6 @@ internal type Ticket = served(Block) | waiting(Int, Notify)
 
 // A live block, which is freed when this is dropped, even by a panic.
 pub unique type Lease { heap: Notify, pub readonly block: Block } cleanup release(heap, block)
-
-// A live block on its way to another thread. A Lease can't go in a locked queue, since dropping it
-// there would take the heap's lock inside the queue's. Careful: dropping this leaks the block.
-pub unique type Parcel { heap: Notify, block: Block }
 
 // A place in line. Dropping it withdraws the request, and frees its block if it had been served.
 pub unique type Request { heap: Notify, ticket: Ticket } cleanup withdraw(heap, ticket)
@@ -173,14 +173,6 @@ pub fn Lease.read(self, at: Int, size: Int) -> List<u8> fails OutOfBounds uses M
 // Frees the block now, and not at the end of the lease's scope.
 pub fn Lease.free(take self) uses Memory {}
 
-pub fn Lease.into_parcel(take self) -> Parcel {
-  parcel = Parcel { heap: @heap, block: @block }
-  @cancel_cleanup()
-  parcel
-}
-
-pub fn Parcel.into_lease(take self) -> Lease { Lease { heap: @heap, block: @block } }
-
 fn offset_in_heap(block: Block, at: Int, size: Int) -> Size fails OutOfBounds {
   claim succeeds == (at >= 0 and size >= 0 and at + size <= block.size)
   claim if succeeds { result == block.offset + at }
@@ -223,7 +215,7 @@ fn withdraw(heap: Notify, ticket: Ticket) {
 internal data WrongHeap {}
 
 fn wrong_heap() -> never {
-  panic("a lease or a request was used under another heap's `with`")
+  panic("a lease, a request or a queue was used under another heap's `with`")
 }
 
 internal fn Heap.request(edit self, size: Int) -> (Notify, Ticket) fails BadSize uses tasks, Clock {

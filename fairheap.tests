@@ -198,15 +198,6 @@ test "each lease reads back what it wrote" with Memory = Heap.new(8) {
   expect right.read(4, 0).is_empty()
 }
 
-test "a parcel keeps its block, until it's a lease again" with Memory = Heap.new(4) {
-  lease = allocate(4)
-  lease.write(0, "post")
-  parcel = lease.into_parcel()
-  expect report().used == 4
-  expect parcel.into_lease().read(0, 4) == "post".bytes
-  expect is_idle(Memory.sleepers)
-}
-
 test "a lease can't reach outside its block" with Memory = Heap.new(12) {
   leases = List.filled_by(3, _ => allocate(4))
   at = each(Int.min_value(), -1, 3, 4, Int.max_value())

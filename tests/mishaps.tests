@@ -1,15 +1,10 @@
 // Two threads send blocks and two receive them, in many orders, and any of them may meet a mishap.
 import cores
-import queue
 import sim
 import tasks
-import ../fairheap { Heap, Memory, Parcel }
+import ../fairheap { Heap, Memory, Queue }
 
 const capacity = 8
-
-locked port Inbox = queue.Queue<Parcel> { handle }
-
-fn inbox(take request: queue.Request<Parcel>) -> queue.Response<Parcel> { Inbox.handle(request) }
 
 // What became of each message, by its mark.
 locked port Marks = Tally { add_sent, add_received, sent, received }
@@ -28,19 +23,20 @@ type Mishap = nothing | queue_closes | deadline | task_canceled | unit_panics
 
 fn pause() { _ = tasks.sleep(1ms * Sim.below(3)) }
 
-fn send_two(thread: Int) {
+fn send_two(queue: Queue, thread: Int) {
   for index in 0..2 {
     mark = u8(10 * thread + index)
     lease = fairheap.allocate(3, timeout: 5ms) catch _ { return }
     lease.write(0, [mark, mark, mark])
     pause()
-    if queue.put(inbox, lease.into_parcel()) { Marks.add_sent(mark) }
+    queue.send(lease) catch _ { continue }
+    Marks.add_sent(mark)
   }
 }
 
-fn receive_one() {
-  :ok(parcel) = tasks.limit_waits(1ms * Sim.below(4), () => queue.pop(inbox)) else return
-  lease = parcel.into_lease()
+fn receive_one(queue: Queue) {
+  next = queue.receive(timeout: 1ms * Sim.below(4)) catch _ { return }
+  lease = next else return
   mark = lease.read(0, 1)[0]
   Marks.add_received(mark)
 
@@ -49,20 +45,20 @@ fn receive_one() {
   expect lease.read(0, 3) == [mark, mark, mark]
 }
 
-fn work(thread: Int, mishap: Mishap) {
+fn work(queue: Queue, thread: Int, mishap: Mishap) {
   _ = tasks.isolated(() => match mishap {
-    :nothing => run(thread)
+    :nothing => run(queue, thread)
     :queue_closes => _ = tasks.all(
-      () => run(thread),
+      () => run(queue, thread),
       () => {
         pause()
-        queue.close(inbox)
+        queue.close()
       },
     )
-    :deadline => tasks.limit_waits(1ms * Sim.below(3), () => run(thread))
-    :task_canceled => tasks.cancel_when(() => run(thread), pause)
+    :deadline => tasks.limit_waits(1ms * Sim.below(3), () => run(queue, thread))
+    :task_canceled => tasks.cancel_when(() => run(queue, thread), pause)
     :unit_panics => _ = tasks.all(
-      () => run(thread),
+      () => run(queue, thread),
       () => {
         pause()
         panic("a bug in a worker")
@@ -73,16 +69,16 @@ fn work(thread: Int, mishap: Mishap) {
   }
 }
 
-fn run(thread: Int) {
-  if thread < 2 { send_two(thread) } else { receive_one() }
+fn run(queue: Queue, thread: Int) {
+  if thread < 2 { send_two(queue, thread) } else { receive_one(queue) }
 }
 
 test "a block that's sent is received once or freed once" (mishaps: [Mishap; 4]) {
   sim.allow_panics(mishaps.count(mishap => mishap is :unit_panics))
   with Memory = Heap.new(capacity, patience: 0), Marks = Tally {} {
-    with Inbox = queue.Queue<Parcel>.new(8) {
-      simulate(only: [], () => cores.each(4, thread => work(thread, mishaps[thread])))
-    }
+    queue = Queue.new()
+    simulate(only: [], () => cores.each(4, thread => work(queue, thread, mishaps[thread])))
+    _ = take queue
 
     received = Marks.received()
     expect Set.of(received).size == received.size and Set.of(Marks.sent()).has_all(Set.of(received))

@@ -1,0 +1,131 @@
+// Queues that pass blocks between threads. Their blocks are kept in the heap, under its lock, so a
+// block always has one owner that will free it: a lease or a queue.
+part of fairheap
+
+// Any number of tasks and threads can borrow this, to send and to receive. When it's dropped, even
+// by a panic, the blocks still in it are freed.
+pub unique type Queue { heap: Notify, key: Notify } cleanup discard(heap, key)
+
+// The block wasn't sent, and has been freed.
+pub data QueueClosed {}
+
+pub QueueClosed is Shown {
+  fn text(self) -> Text { "the queue is closed" }
+}
+
+pub type NotReceived = timed_out | canceled
+
+pub NotReceived is Shown {
+  fn text(self) -> Text {
+    match self {
+      :timed_out => "the deadline passed before a block arrived"
+      :canceled => "the wait for a block was canceled"
+    }
+  }
+}
+
+// What the heap keeps of a queue. The oldest block is first.
+type Backlog { blocks: Deque<Block> = Deque(), is_closed: Bool = false }
+
+// Makes an empty queue for the nearest heap's blocks.
+pub fn Queue.new() -> Queue uses Memory {
+  (heap, key) = Memory.open_queue()
+  Queue { heap, key }
+}
+
+// Hands a block to the queue, or frees it if the queue is closed. It never waits, so it works in a
+// task that's canceled or past its deadline too.
+pub fn Queue.send(self, take lease: Lease) fails QueueClosed uses Memory {
+  if lease.heap != @heap { wrong_heap() }
+  was_added = Memory.enqueue(@heap, @key, lease.block) catch _ { wrong_heap() }
+  if not was_added { fail QueueClosed {} }
+
+  // Nothing may wait before this, or a stop could free a block that's in the queue.
+  lease.cancel_cleanup()
+}
+
+// Waits for the oldest block, or returns none once the queue is closed and empty. It gives up after
+// `timeout`, at the task's deadline or when the task is canceled, and then takes nothing. With a
+// timeout of 0s, it only takes a block that's there now.
+pub fn Queue.receive(self, timeout: Duration = forever) -> Lease? fails NotReceived
+    uses Memory, tasks, Clock {
+  deadline = Clock.monotonic() + timeout
+
+  // A cancel only arrives at a wait, and the receivers of a busy queue may never have to.
+  _ = tasks.may_wait()
+  loop {
+    is_ready = @key.wait_until(
+      deadline - Clock.monotonic(),
+      () => Memory.has_news(@heap, @key) catch _ { wrong_heap() },
+    )
+
+    if interruption() is some(why) {
+      fail if why is :canceled { NotReceived.canceled } else { NotReceived.timed_out }
+    }
+
+    if not is_ready { fail NotReceived.timed_out }
+
+    // Nothing may wait between here and the lease, or a stop could leave the block with no owner.
+    match Memory.dequeue(@key) {
+      :ok(block) => return Lease { heap: @heap, block }
+      :done => return none
+      :not_yet => {}  // Another receiver got there first.
+    }
+  }
+}
+
+// Refuses any more sends. Receivers get what's left, and then learn that the queue has ended.
+pub fn Queue.close(self) uses Memory {
+  Memory.close_queue(@heap, @key) catch _ { wrong_heap() }
+}
+
+fn discard(heap: Notify, key: Notify) {
+  Memory.discard_queue(heap, key) catch _ { wrong_heap() }
+}
+
+internal fn Heap.open_queue(edit self) -> (Notify, Notify) uses tasks {
+  key = Notify.new()
+  @queues[key] = Backlog {}
+  (@identity, key)
+}
+
+// Returns false if the queue is closed.
+internal fn Heap.enqueue(edit self, heap: Notify, key: Notify, block: Block) -> Bool fails WrongHeap
+    uses tasks {
+  @check_identity(heap)
+  edit backlog = @queues[key]
+  if backlog.is_closed { return false }
+
+  // Receivers only sleep on an empty queue. All are woken, since any one of them may give up.
+  if backlog.blocks.is_empty() { key.wake_all() }
+  backlog.blocks.push_back(block)
+  true
+}
+
+// Whether there's a block to receive, or the queue has been closed.
+internal fn Heap.has_news(self, heap: Notify, key: Notify) -> Bool fails WrongHeap {
+  @check_identity(heap)
+  backlog = @queues[key]
+  backlog.is_closed or not backlog.blocks.is_empty()
+}
+
+internal fn Heap.dequeue(edit self, key: Notify) -> tasks.Next<Block> {
+  edit backlog = @queues[key]
+  if backlog.blocks.pop_front() is some(block) { return :ok(block) }
+  if backlog.is_closed { :done } else { :not_yet }
+}
+
+internal fn Heap.close_queue(edit self, heap: Notify, key: Notify) fails WrongHeap uses tasks {
+  @check_identity(heap)
+  @queues[key].is_closed = true
+  key.wake_all()
+}
+
+// This does nothing the second time, since a cleanup that's interrupted runs again. No receiver is
+// left to wake, as each one borrows the queue.
+internal fn Heap.discard_queue(edit self, heap: Notify, key: Notify) fails WrongHeap
+    uses tasks, Clock {
+  @check_identity(heap)
+  backlog = @queues.swap_remove(key) else return
+  for block in backlog.blocks { @release(heap, block) }
+}
