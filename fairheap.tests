@@ -240,6 +240,38 @@ test "nor can any other use of a lease or a request" with Memory = Heap.new(4) {
   expect report().waiters.map(each => (each.number, each.blocks)) == [(2, [lease.block])]
 }
 
+type QueueMisuse = send | send_foreign_lease | receive | late_receive | close | drop
+
+test "nor can any use of a queue" with Memory = Heap.new(4) {
+  sim.allow_panics(3)  // A send is refused, and so are the drops of its queue and its lease.
+  queue = Queue.new()
+  queue.send(allocate(1))
+  lease = allocate(1)
+
+  heap = Notify.new()
+  misuse = each(QueueMisuse.all)
+  expect tasks.isolated(() => match misuse {
+    :send => Queue { heap, key: queue.key }.send(Lease { heap, block: lease.block })
+    :send_foreign_lease => queue.send(Lease { heap, block: lease.block })
+    :receive => _ = Queue { heap, key: queue.key }.receive(1s)
+    :late_receive => _ = tasks.limit_waits(0s, () => Queue { heap, key: queue.key }.receive())
+    :close => Queue { heap, key: queue.key }.close()
+    :drop => _ = Queue { heap, key: queue.key }
+  }) fails tasks.StopReport { .. }
+
+  expect Memory.has_news never returned _ and report().used == 2
+  expect Memory.queues[queue.key].blocks.size == 1 and not Memory.queues[queue.key].is_closed
+}
+
+test "a queue leaves no entry behind, and frees nothing more if its cleanup runs again"
+    with Memory = Heap.new(4) {
+  queue = Queue.new()
+  queue.send(allocate(4))
+  waiter = request(4)
+  for _ in 0..2 { discard(queue.heap, queue.key) }
+  expect waiter.wait(0s) succeeds and Memory.queues.is_empty()
+}
+
 test "a cleanup that runs again frees nothing more" with Memory = Heap.new(4) {
   first = allocate(4)
   second = request(4)

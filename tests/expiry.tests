@@ -112,6 +112,18 @@ test "a request that's served in time keeps its block, unless its task is past i
   expect_nobody_waiting(used: 0)
 }
 
+test "a block that a queue frees doesn't serve an expired request" {
+  is_closed = each(false, true)
+  end = stall_claimant(:timeout, first => {
+    queue = fairheap.Queue.new()
+    if is_closed { queue.close() }
+    sim.block_core(500ms)
+    queue.send(first) catch _ { expect is_closed }
+  })
+
+  expect end == :failed(:timed_out)
+}
+
 test "a wait that begins late finds the expired claim gone" {
   end = stall_claimant(:timeout, _first => {
     behind = fairheap.request(10)

@@ -1,7 +1,8 @@
 // Blocks on their way from one task to another.
 import sim
 import tasks
-import ../fairheap { Heap, Memory, NotReceived, Queue, QueueClosed }
+import ../allocator { Block }
+import ../fairheap { Heap, Lease, Memory, NotReceived, Queue, QueueClosed }
 
 with Memory = Heap.new(100, patience: 0)
 
@@ -143,4 +144,50 @@ test "each failure says what was wrong" {
   expect "{QueueClosed {}}" == "the queue is closed"
   expect "{NotReceived.timed_out}" == "the deadline passed before a block arrived"
   expect "{NotReceived.canceled}" == "the wait for a block was canceled"
+}
+
+type Pick = u8 where it < 3
+type Step = send(Pick, u8) | receive(Pick) | close(Pick) | replace(Pick) | free_received
+
+data PlainQueue { messages: List<(Block, u8)> = [], is_closed: Bool = false }
+
+test "several queues agree with plain lists" (steps: List<Step>) {
+  var queues = List.filled_by(3, _ => Queue.new()), plain = List.filled(3, PlainQueue {})
+  var received = List<Lease>()
+  for step in steps {
+    match step {
+      :send(pick, mark) => {
+        lease = fairheap.allocate(1 + Int(mark) % 20, timeout: 0s) catch :timed_out { continue }
+        lease.write(0, List.filled(lease.block.size, mark))
+        if plain[pick].is_closed {
+          expect queues[pick].send(lease) fails QueueClosed {}
+        } else {
+          plain[pick].messages.push((lease.block, mark))
+          queues[pick].send(lease)
+        }
+      }
+      :receive(pick) => if not plain[pick].messages.is_empty() {
+        (block, mark) = plain[pick].messages.remove(0)
+        lease = queues[pick].receive(timeout: 0s) else panic("a block is left")
+        expect lease.block == block and lease.read(0, block.size) == List.filled(block.size, mark)
+        received.push(lease)
+      } else if plain[pick].is_closed {
+        expect queues[pick].receive(timeout: 0s) is none
+      } else {
+        expect queues[pick].receive(timeout: 0s) fails :timed_out
+      }
+      :close(pick) => {
+        queues[pick].close()
+        plain[pick].is_closed = true
+      }
+      :replace(pick) => {
+        queues[pick] = Queue.new()
+        plain[pick] = PlainQueue {}
+      }
+      :free_received => received.clear()
+    }
+
+    queued = plain.sum(queue => queue.messages.sum(((block, _)) => block.size))
+    expect fairheap.report().used == queued + received.sum(lease => lease.block.size)
+  }
 }
