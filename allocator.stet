@@ -214,8 +214,44 @@ pub fn Allocator.cancel(edit self, number: Int) -> List<Block> fails NotWaiting 
 // Cancels several waiters at once. Taken one at a time, the end of one's claim could serve the
 // next, or let it claim.
 internal fn Allocator.cancel_all(edit self, numbers: [Int]) -> List<Block> {
+  claim @nobody_fits() and @next_number() == (old self).next_number()
+  claim every block: Block {
+    @is_live(block) == (result.has(block) or (old self).is_live(block))
+  }
+
+  // None of them is served, holds bytes or leaves a claim behind.
+  claim every number in numbers { @has_no_trace_of(number) }
+  claim every block in result {
+    (old self).size_wanted(block.number) == block.size and not @is_waiting(block.number)
+  }
+
+  claim every j in 0..result.size {
+    every i in 0..j { result[i].number != result[j].number }
+  }
+
+  claim every number: Int {
+    numbers.has(number) or has_number(result, number) or @keeps_waiting(old self, number)
+  }
+
+  // No new block is placed inside another's claimed stretch.
+  claim every index, block in result {
+    every claimant: Int {
+      if (old self).claim_of(claimant) is some(stretch) and not block.avoids(stretch) {
+        numbers.has(claimant) or any i in 0..index + 1 { result[i].number == claimant }
+      }
+    }
+  }
+
   var served = List<Block>()
-  for number in numbers {
+  for index, number in numbers {
+    invariant @last_number == old @last_number
+    invariant every block: Block { @is_live(block) == (old self).is_live(block) }
+    invariant every each in numbers[..index] { (old self).is_waiting(each) }
+    invariant every other: Int {
+      @line.wish_of(other)
+        == if numbers[..index].has(other) { none } else { (old @line).wish_of(other) }
+    }
+
     @dismiss(@line.find(number) else panic("each is in line"), was_served: false)
   }
 

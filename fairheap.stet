@@ -49,6 +49,14 @@ pub port type Heap {
       }
     }
   }
+  // Only a request that's in line has a deadline.
+  claim every number: Int {
+    @deadlines.of(number) is none or @allocator.is_waiting(number)
+  }
+  // It keeps that deadline for as long as it's there.
+  claim every method except [begin_wait] {
+    every number: Int { @keeps_deadline(old self, number) }
+  }
 
 // Each has its own `wake`, so that serving one disturbs no other.
 type Sleeper { wake: Notify, answer: Answer = :pending }
@@ -219,6 +227,8 @@ fn wrong_heap() -> never {
 }
 
 internal fn Heap.request(edit self, size: Int) -> (Notify, Ticket) fails BadSize uses tasks, Clock {
+  claim @has_expired(old self)
+
   @expire()
   match @allocator.request(size) {
     :served(block) => (@identity, :served(block))
@@ -233,6 +243,12 @@ internal fn Heap.request(edit self, size: Int) -> (Notify, Ticket) fails BadSize
 internal fn Heap.begin_wait(edit self, heap: Notify, number: Int, deadline: MonotonicTime?)
     fails WrongHeap uses tasks, Clock {
   claim fails == (heap != @identity)
+  claim if succeeds { @has_expired(old self) }
+  claim if succeeds and deadline is not none and @allocator.is_waiting(number) {
+    @deadlines.of(number) == deadline
+  }
+
+  claim every other: Int { other == number or @keeps_deadline(old self, other) }
 
   @check_identity(heap)
   @expire()
@@ -244,7 +260,22 @@ internal fn Heap.is_answered(self, number: Int) -> Bool { @sleepers[number].answ
 // Ends a wait. A request that's still pending leaves the line under the same lock, so no cancel or
 // free can answer it once its thread has given up. The caller has to free any block that it gets.
 internal fn Heap.take_answer(edit self, number: Int) -> Answer uses tasks, Clock {
+  claim @has_expired(old self)
+
+  // The answer is the one that it had, unless an expiry has just given it one.
   claim result == answer_to(old @sleepers, number)
+    or ((old @allocator).is_waiting(number)
+      and not (old @deadlines).is_empty()
+      and result is :timed_out | :served(_))
+  claim if result is :served(block) { block.number == number }
+  claim every block: Block {
+    if (old @allocator).is_waiting(number)
+        and @allocator.is_live(block)
+        and block.number == number {
+      result == :served(block)
+    }
+  }
+
   claim not @sleepers.has(number)
   claim result is :served(_) or @allocator.has_no_trace_of(number)
   claim every block: Block {
@@ -263,8 +294,11 @@ internal fn Heap.take_answer(edit self, number: Int) -> Answer uses tasks, Clock
 }
 
 internal fn Heap.cancel(edit self, number: Int) -> Bool uses tasks, Clock {
-  claim result == (old @allocator).is_waiting(number)
-  claim if result { answer_to(@sleepers, number) == :canceled }
+  claim @has_expired(old self)
+  claim not @allocator.is_waiting(number)
+  claim result
+    == ((old @allocator).is_waiting(number) and answer_to(@sleepers, number) == :canceled)
+  claim if (old @deadlines).is_empty() { result == (old @allocator).is_waiting(number) }
 
   @expire()
   served = @allocator.cancel(number) catch _ { return false }
@@ -294,12 +328,23 @@ internal fn Heap.withdraw(edit self, heap: Notify, number: Int) fails WrongHeap 
 
 internal fn Heap.release(edit self, heap: Notify, block: Block) fails WrongHeap uses tasks, Clock {
   claim fails == (heap != @identity)
-  claim if succeeds { not @allocator.is_live(block) }
+  claim if succeeds { not @allocator.is_live(block) and @has_expired(old self) }
   claim every other: Block {
     if other != block and (old @allocator).is_live(other) { @allocator.is_live(other) }
   }
 
   claim every number: Int { @sleepers.has(number) == (old @sleepers).has(number) }
+
+  // Only a waiter gets a block, and nobody joins the line.
+  claim every other: Block {
+    if @allocator.is_live(other) and not (old @allocator).is_live(other) {
+      (old @allocator).is_waiting(other.number)
+    }
+  }
+
+  claim every number: Int {
+    if @allocator.is_waiting(number) { (old @allocator).is_waiting(number) }
+  }
 
   @check_identity(heap)
   @expire()
@@ -326,25 +371,53 @@ internal fn Heap.read(self, heap: Notify, offset: Size, size: Size) -> List<u8> 
 }
 
 internal fn Heap.snapshot(edit self) -> Snapshot uses tasks, Clock {
+  claim @has_expired(old self)
+  claim every each in result.queued { @allocator.is_waiting(each.number) }
+
   @expire()
   @allocator.snapshot()
 }
 
 // This doesn't edit the heap, so it can run beside reads and other reports.
 internal fn Heap.snapshot_if_untimed(self) -> Snapshot? {
+  claim (result is not none) == @deadlines.is_empty()
+
   if @deadlines.is_empty() { @allocator.snapshot() } else { none }
 }
 
-// Ends the requests whose time has run out, and serves those that they held up. The former aren't
-// woken, since their own timers do that.
+// Ends the requests whose time has run out, and serves those that they held up.
 fn Heap.expire(edit self) {
+  claim @has_expired(old self)
+
+  // A waiter is timed out just if it's overdue. Any other stays in line, or is served.
+  claim every number: Int {
+    if (old @allocator).is_waiting(number) {
+      answer_to(@sleepers, number) is some(answer)
+        and answer is not :canceled
+        and (answer is :timed_out)
+          == any Clock.monotonic() returned now { (old @deadlines).is_overdue(number, now) }
+    } else {
+      answer_to(@sleepers, number) == answer_to(old @sleepers, number)
+    }
+  }
+
+  // It frees no block, and each new one is a waiter's answer.
+  claim every block: Block {
+    if (old @allocator).is_live(block) {
+      @allocator.is_live(block)
+    } else if @allocator.is_live(block) {
+      (old @allocator).is_waiting(block.number)
+        and answer_to(@sleepers, block.number) == :served(block)
+    }
+  }
+
   if @deadlines.is_empty() { return }
 
   // The clock is read under the lock, so that a call that had to wait for the lock isn't behind.
   overdue = @deadlines.take_overdue(Clock.monotonic())
   if overdue.is_empty() { return }
   served = @allocator.cancel_all(overdue)
-  for number in overdue { @sleepers[number].answer = :timed_out }
+  time_out(edit @sleepers, overdue)
   hand_over(edit @sleepers, edit @deadlines, served)
 }
 
@@ -355,10 +428,28 @@ fn Heap.check_identity(self, heap: Notify) {
 // A block is placed before its thread wakes, so the thread never wakes to find the room gone.
 fn hand_over(edit sleepers: Map<Int, Sleeper>, edit deadlines: Deadlines, served: [Block]) {
   claim has_answered(sleepers, old sleepers, served)
+  claim every number: Int {
+    deadlines.of(number)
+      == if any block in served { block.number == number } {
+        none
+      } else {
+        (old deadlines).of(number)
+      }
+  }
 
   for block in served {
     give_answer(edit sleepers, edit deadlines, block.number, :served(block))
   }
+}
+
+// These aren't woken, since their own timers do that.
+fn time_out(edit sleepers: Map<Int, Sleeper>, overdue: [Int]) {
+  claim every number: Int {
+    answer_to(sleepers, number)
+      == if overdue.has(number) { Answer.timed_out } else { answer_to(old sleepers, number) }
+  }
+
+  for number in overdue { sleepers[number].answer = :timed_out }
 }
 
 fn give_answer(
@@ -371,6 +462,21 @@ fn give_answer(
   edit sleeper = sleepers[number]
   sleeper.answer = answer
   sleeper.wake.wake_all()
+}
+
+// Whether this call has left no trace of the requests that were overdue when it read the clock. It
+// has to read it if any waiter had a deadline.
+spec fn Heap.has_expired(self, before: Heap) -> Bool {
+  before.deadlines.is_empty()
+    or any Clock.monotonic() returned now {
+      every number: Int {
+        if before.deadlines.is_overdue(number, now) { @allocator.has_no_trace_of(number) }
+      }
+    }
+}
+
+spec fn Heap.keeps_deadline(self, before: Heap, number: Int) -> Bool {
+  not @allocator.is_waiting(number) or @deadlines.of(number) == before.deadlines.of(number)
 }
 
 spec fn answer_to(sleepers: Map<Int, Sleeper>, number: Int) -> Answer? {
@@ -388,6 +494,7 @@ spec fn has_answered(
       before.has(number)
         and answer_to(sleepers, number) is some(:served(block))
         and block.number == number
+        and served.has(block)
     } else {
       answer_to(sleepers, number) == answer_to(before, number)
     }

@@ -127,5 +127,9 @@ internal fn Heap.discard_queue(edit self, heap: Notify, key: Notify) fails Wrong
     uses tasks, Clock {
   @check_identity(heap)
   backlog = @queues.swap_remove(key) else return
-  for block in backlog.blocks { @release(heap, block) }
+  for block in backlog.blocks {
+    invariant every number: Int { @keeps_deadline(old self, number) }
+
+    @release(heap, block)
+  }
 }

@@ -16,7 +16,13 @@ fn Flag.is_set(self) -> Bool { @value }
 
 fn claim_in_vain(by_deadline: Bool) {
   (timeout, deadline) = if by_deadline { (forever, limit) } else { (limit, forever) }
-  _ = tasks.limit_waits(deadline, () => fairheap.allocate(100, timeout)) catch :timed_out { return }
+  tasks.limit_waits(
+    deadline,
+    () => fairheap.allocate(100, timeout).free(),
+  ) catch NotServed.timed_out {
+    return
+  }
+
   panic("an expired request was served")
 }
 
@@ -32,8 +38,8 @@ fn hog_the_core() {
 
 fn wait_behind_the_claim() {
   start = Clock.monotonic()
-  while fairheap.report().waiters.is_empty() and Clock.monotonic() - start < limit {
-    _ = tasks.sleep(1ms)
+  while tasks.sleep(1ms) is :woke and Clock.monotonic() - start < limit {
+    if not fairheap.report().waiters.is_empty() { break }
   }
 
   fairheap.allocate(10).free()
