@@ -92,6 +92,15 @@ internal fn Heap.open_queue(edit self) -> (Notify, Notify) uses tasks {
 // Returns false if the queue is closed.
 internal fn Heap.enqueue(edit self, heap: Notify, key: Notify, block: Block) -> Bool fails WrongHeap
     uses tasks {
+  claim fails == (heap != @identity)
+  claim if succeeds {
+    result == not (old @queues)[key].is_closed
+      and @queued(key)
+        == if result { (old self).queued(key) + [block] } else { (old self).queued(key) }
+  }
+
+  claim @changes_only_queue(old self, key)
+
   @check_identity(heap)
   edit backlog = @queues[key]
   if backlog.is_closed { return false }
@@ -104,18 +113,36 @@ internal fn Heap.enqueue(edit self, heap: Notify, key: Notify, block: Block) -> 
 
 // Whether there's a block to receive, or the queue has been closed.
 internal fn Heap.has_news(self, heap: Notify, key: Notify) -> Bool fails WrongHeap {
+  claim fails == (heap != @identity)
+
   @check_identity(heap)
   backlog = @queues[key]
   backlog.is_closed or not backlog.blocks.is_empty()
 }
 
 internal fn Heap.dequeue(edit self, key: Notify) -> tasks.Next<Block> {
+  claim match result {
+    :ok(block) => (old self).queued(key) == [block] + @queued(key)
+    :done | :not_yet => (old self).queued(key).is_empty()
+      and @queued(key).is_empty()
+      and (result is :done) == @queues[key].is_closed
+  }
+
+  claim @changes_only_queue(old self, key)
+
   edit backlog = @queues[key]
   if backlog.blocks.pop_front() is some(block) { return :ok(block) }
   if backlog.is_closed { :done } else { :not_yet }
 }
 
 internal fn Heap.close_queue(edit self, heap: Notify, key: Notify) fails WrongHeap uses tasks {
+  claim fails == (heap != @identity)
+  claim if succeeds {
+    @queues[key].is_closed and @queued(key) == (old self).queued(key)
+  }
+
+  claim @changes_only_queue(old self, key)
+
   @check_identity(heap)
   @queues[key].is_closed = true
   key.wake_all()
@@ -125,11 +152,41 @@ internal fn Heap.close_queue(edit self, heap: Notify, key: Notify) fails WrongHe
 // left to wake, as each one borrows the queue.
 internal fn Heap.discard_queue(edit self, heap: Notify, key: Notify) fails WrongHeap
     uses tasks, Clock {
+  claim fails == (heap != @identity)
+  claim if succeeds { not @queues.has(key) }
+
+  // It frees the blocks in the queue, and no others.
+  claim every block: Block {
+    if succeeds and (old @allocator).is_live(block) {
+      @allocator.is_live(block) == not (old self).queued(key).has(block)
+    }
+  }
+
   @check_identity(heap)
   backlog = @queues.swap_remove(key) else return
-  for block in backlog.blocks {
+  for index, block in backlog.blocks {
+    invariant every other: Block {
+      if (old @allocator).is_live(other) {
+        @allocator.is_live(other) == not backlog.blocks.items()[..index].has(other)
+          and not @allocator.is_waiting(other.number)
+      }
+    }
+
     invariant every number: Int { @keeps_deadline(old self, number) }
 
     @release(heap, block)
+  }
+}
+
+// The blocks in a queue, oldest first.
+spec fn Heap.queued(self, key: Notify) -> [Block] {
+  backlog = @queues.get(key) else return []
+  backlog.blocks.items()
+}
+
+// Whether the other queues are as they were, and no block has been freed.
+spec fn Heap.changes_only_queue(self, before: Heap, key: Notify) -> Bool {
+  identical(@allocator, before.allocator) and every other: Notify {
+    other == key or identical(@queues.get(other), before.queues.get(other))
   }
 }
