@@ -3,7 +3,7 @@ import cores
 import random
 import tasks
 import ../allocator { Allocator, Block }
-import ../fairheap { Heap, Memory }
+import ../fairheap { Heap, Memory, Queue }
 
 // Prints the time that `work` takes for each of `count` things.
 fn measure<E>(name: Str, count: Int, work: fn() fails E) fails E {
@@ -117,6 +117,22 @@ fn reports(count: Size) {
   }
 }
 
+// The heap holds one block at a time, so the receivers are asleep whenever one is sent.
+fn handoffs(receiver_count: Size, rounds: Int) {
+  with Memory = Heap.new(1) {
+    queue = Queue.new()
+    measure("a block sent and received, with {receiver_count} receivers", rounds, () => {
+      _ = tasks.all(
+        () => {
+          for _ in 0..rounds { queue.send(fairheap.allocate(1)) }
+          queue.close()
+        },
+        () => tasks.each_index(receiver_count, _ => while queue.receive() is some(_lease) {}),
+      )
+    })
+  }
+}
+
 fn main() {
   for live_count in [100, 10_000, 1_000_000] { turnover(live_count) }
   for request_count in [64, 1000, 10_000] { crowd(request_count) }
@@ -127,4 +143,6 @@ fn main() {
   threads("4 threads with room for 1", 4, 2047, 50_000)
   for count in [1, 10_000] { among_timed_waiters(count) }
   for count in [1, 4] { reports(count) }
+  handoffs(1, 1_000_000)
+  handoffs(1000, 1000)
 }
