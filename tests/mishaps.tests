@@ -85,3 +85,21 @@ test "a block that's sent is received once or freed once" (mishaps: [Mishap; 4])
     expect fairheap.report().used == 0 and fairheap.allocate(capacity, timeout: 0s) succeeds
   }
 }
+
+test "a receiver that loses a race for a block waits out the rest of its time"
+    with Memory = Heap.new(capacity) {
+  sim.set_max_delay(0ms)
+  queue = Queue.new()
+  start = Clock.monotonic()
+  counts = simulate(only: [], () => cores.map([0, 1, 2], thread => if thread == 0 {
+    _ = tasks.sleep(1m)
+    queue.send(fairheap.allocate(1))
+    0
+  } else {
+    next = queue.receive(timeout: 2m) catch fairheap.NotReceived.timed_out { return 0 }
+    expect next is not none
+    1
+  }))
+
+  expect counts.sum() == 1 and 2m <= Clock.monotonic() - start < 3m
+}
