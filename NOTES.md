@@ -1,12 +1,7 @@
 # Notes
 
 ## Open questions about the spec
-- **How often is "often enough"?** It's the heap's `patience`, 32 unless its maker says otherwise. A request is overtaken each time that a later one gets a block while it waits. With 0, it claims as soon as it has to wait.
-- **What if other claims leave no stretch that's long enough?** Claims never overlap, and they're made in order of arrival. So that request waits for an older claim to end, and nobody behind it claims first, even if there's room for a shorter stretch. Otherwise small claims could starve it as small blocks did.
-- **What is a request without a claim waiting on?** The report gives the blocks in the stretch that it would claim now. If the claims leave it no stretch, the report gives the blocks that hold up those claims.
 - **What if a stretch never drains?** A claim doesn't move. Its request is served elsewhere if room appears, and otherwise waits until its deadline or a cancel. So one long-lived byte can starve a request that another stretch would have served, and a worker that waits while it holds a block can deadlock with a claim on that block. A stalled claim could move instead, but the spec promises the claimant that stretch.
-- **Should `cancel` refuse another heap's number?** It can't tell, since a number is a plain Int. A handle that named its heap could, but would change `cancel` and the report for every caller.
-- **Is a stray wake allowed?** A free signals only the waiters that it serves, but Stet's runtime now and then wakes another, which goes back to sleep. A package has no control over that.
 
 ## Rules that must always hold
 1. No two live blocks share a byte, and every block lies inside the heap.
@@ -14,13 +9,17 @@
 3. A request that has been overtaken often enough claims the stretch with the fewest live bytes that could hold it, once each older waiter has a claim and those claims leave it a stretch.
 4. A claimant is served as soon as its stretch is empty, unless it was served elsewhere sooner. Nobody waits while there's room that they may use.
 5. A canceled or expired request holds no bytes and leaves no claim behind. If `cancel` returns true, the wait fails with `:canceled`, even if its time runs out before its task next runs.
-6. A free wakes only the threads that it has served.
+6. A free signals only the threads that it has served. Stet's runtime may now and then wake another, which goes back to sleep.
 7. The report shows exactly the blocks that each waiter is still waiting on.
 8. An allocator frees only its own live blocks. It refuses another's, even one with the same number, offset and size.
 9. No call made after a request has expired serves it, shows it, or keeps anyone out of its stretch. Once its wait has begun, a request expires at the earlier of its timeout and its task's deadline, whether or not its task gets to run.
 10. A block that's sent is received exactly once or freed exactly once, never both and never neither.
 
 ## Other rules
+- "Often enough" is the heap's `patience`, 32 unless its maker says otherwise. A request is overtaken each time that a later one gets a block while it waits. With 0, it claims as soon as it has to wait.
+- Claims never overlap, and they're made in order of arrival. If the other claims leave a request no stretch that's long enough, it waits for one of them to end, and nobody behind it claims first, even if there's room for a shorter stretch. Otherwise small claims could starve it as small blocks did.
+- For a request without a claim, the report gives the blocks in the stretch that it would claim now. If the claims leave it no stretch, the report gives the blocks that hold up those claims.
+- A number that's given to `cancel` means the nearest heap's request of that number.
 - A stretch is exactly as long as its request. Of a block that crosses its edge, only the bytes inside count as its live bytes, but the claimant waits for the whole block.
 - "Elsewhere" may overlap the claimant's own stretch, though never another's.
 - Freed room goes first to the claimants whose stretches it empties, and then to the oldest waiter that fits.
