@@ -113,8 +113,8 @@ pub fn request(size: Int) -> Request fails BadSize uses Memory {
   Request { heap, ticket }
 }
 
-// Makes a request's wait fail with `:canceled`. Returns false, and changes nothing, if it isn't in
-// line, as when it has just been served or has expired.
+// Makes a request's wait fail with `:canceled`. Returns false if it isn't in line, as when it has
+// just been served or has expired.
 pub fn cancel(number: Int) -> Bool uses Memory { Memory.cancel(number) }
 
 // Says which blocks each waiter is still waiting on.
@@ -227,7 +227,7 @@ fn wrong_heap() -> never {
 }
 
 internal fn Heap.request(edit self, size: Int) -> (Notify, Ticket) fails BadSize uses tasks, Clock {
-  claim @has_expired(old self)
+  claim @has_ended_overdue(old self)
 
   @expire()
   match @allocator.request(size) {
@@ -243,7 +243,7 @@ internal fn Heap.request(edit self, size: Int) -> (Notify, Ticket) fails BadSize
 internal fn Heap.begin_wait(edit self, heap: Notify, number: Int, deadline: MonotonicTime?)
     fails WrongHeap uses tasks, Clock {
   claim fails == (heap != @identity)
-  claim if succeeds { @has_expired(old self) }
+  claim if succeeds { @has_ended_overdue(old self) }
   claim if succeeds and deadline is not none and @allocator.is_waiting(number) {
     @deadlines.of(number) == deadline
   }
@@ -260,7 +260,7 @@ internal fn Heap.is_answered(self, number: Int) -> Bool { @sleepers[number].answ
 // Ends a wait. A request that's still pending leaves the line under the same lock, so no cancel or
 // free can answer it once its thread has given up. The caller has to free any block that it gets.
 internal fn Heap.take_answer(edit self, number: Int) -> Answer uses tasks, Clock {
-  claim @has_expired(old self)
+  claim @has_ended_overdue(old self)
 
   // The answer is the one that it had, unless an expiry has just given it one.
   claim result == answer_to(old @sleepers, number)
@@ -294,7 +294,7 @@ internal fn Heap.take_answer(edit self, number: Int) -> Answer uses tasks, Clock
 }
 
 internal fn Heap.cancel(edit self, number: Int) -> Bool uses tasks, Clock {
-  claim @has_expired(old self)
+  claim @has_ended_overdue(old self)
   claim not @allocator.is_waiting(number)
   claim result
     == ((old @allocator).is_waiting(number) and answer_to(@sleepers, number) == :canceled)
@@ -328,7 +328,10 @@ internal fn Heap.withdraw(edit self, heap: Notify, number: Int) fails WrongHeap 
 
 internal fn Heap.release(edit self, heap: Notify, block: Block) fails WrongHeap uses tasks, Clock {
   claim fails == (heap != @identity)
-  claim if succeeds { not @allocator.is_live(block) and @has_expired(old self) }
+  claim if succeeds {
+    not @allocator.is_live(block) and @has_ended_overdue(old self)
+  }
+
   claim every other: Block {
     if other != block and (old @allocator).is_live(other) { @allocator.is_live(other) }
   }
@@ -371,7 +374,7 @@ internal fn Heap.read(self, heap: Notify, offset: Size, size: Size) -> List<u8> 
 }
 
 internal fn Heap.snapshot(edit self) -> Snapshot uses tasks, Clock {
-  claim @has_expired(old self)
+  claim @has_ended_overdue(old self)
   claim every each in result.queued { @allocator.is_waiting(each.number) }
 
   @expire()
@@ -387,7 +390,7 @@ internal fn Heap.snapshot_if_untimed(self) -> Snapshot? {
 
 // Ends the requests whose time has run out, and serves those that they held up.
 fn Heap.expire(edit self) {
-  claim @has_expired(old self)
+  claim @has_ended_overdue(old self)
 
   // A waiter is timed out just if it's overdue. Any other stays in line, or is served.
   claim every number: Int {
@@ -466,7 +469,7 @@ fn give_answer(
 
 // Whether this call has left no trace of the requests that were overdue when it read the clock. It
 // has to read it if any waiter had a deadline.
-spec fn Heap.has_expired(self, before: Heap) -> Bool {
+spec fn Heap.has_ended_overdue(self, before: Heap) -> Bool {
   before.deadlines.is_empty()
     or any Clock.monotonic() returned now {
       every number: Int {

@@ -94,12 +94,12 @@ internal fn Heap.enqueue(edit self, heap: Notify, key: Notify, block: Block) -> 
     uses tasks {
   claim fails == (heap != @identity)
   claim if succeeds {
-    result == not (old @queues)[key].is_closed
+    result == not (old self).is_closed(key)
       and @queued(key)
         == if result { (old self).queued(key) + [block] } else { (old self).queued(key) }
   }
 
-  claim @changes_only_queue(old self, key)
+  claim @changes_only_queue(old self, key) and @is_closed(key) == (old self).is_closed(key)
 
   @check_identity(heap)
   edit backlog = @queues[key]
@@ -125,10 +125,10 @@ internal fn Heap.dequeue(edit self, key: Notify) -> tasks.Next<Block> {
     :ok(block) => (old self).queued(key) == [block] + @queued(key)
     :done | :not_yet => (old self).queued(key).is_empty()
       and @queued(key).is_empty()
-      and (result is :done) == @queues[key].is_closed
+      and (result is :done) == @is_closed(key)
   }
 
-  claim @changes_only_queue(old self, key)
+  claim @changes_only_queue(old self, key) and @is_closed(key) == (old self).is_closed(key)
 
   edit backlog = @queues[key]
   if backlog.blocks.pop_front() is some(block) { return :ok(block) }
@@ -137,9 +137,7 @@ internal fn Heap.dequeue(edit self, key: Notify) -> tasks.Next<Block> {
 
 internal fn Heap.close_queue(edit self, heap: Notify, key: Notify) fails WrongHeap uses tasks {
   claim fails == (heap != @identity)
-  claim if succeeds {
-    @queues[key].is_closed and @queued(key) == (old self).queued(key)
-  }
+  claim if succeeds { @is_closed(key) and @queued(key) == (old self).queued(key) }
 
   claim @changes_only_queue(old self, key)
 
@@ -183,6 +181,8 @@ spec fn Heap.queued(self, key: Notify) -> [Block] {
   backlog = @queues.get(key) else return []
   backlog.blocks.items()
 }
+
+spec fn Heap.is_closed(self, key: Notify) -> Bool { @queues.get(key)?.is_closed == true }
 
 // Whether the other queues are as they were, and no block has been freed.
 spec fn Heap.changes_only_queue(self, before: Heap, key: Notify) -> Bool {
