@@ -82,7 +82,7 @@ fn main() {
 A queued block is live, and shows in reports. A claimant may be waiting on it, so a receiver that waits for memory shouldn't wait forever.
 
 ### Without threads
-The module `allocator` has the same rules with no lock, clock or bytes, for sharing out offsets from an event loop. Each `free` or `cancel` returns the blocks of the waiters that it has served. If the capacity and every size are multiples of some alignment, so is every offset. It needs the same grant, but only to give each allocator an identity, so that it can refuse another's blocks. An `Allocator` can't be copied.
+The module `allocator` has the same rules with no lock, clock or bytes, for sharing out offsets from an event loop. Each `free` or `cancel` returns the blocks of the waiters that it has served. If the capacity and every size are multiples of some alignment, so is every offset. It only needs `may use tasks`, and only to give each allocator an identity, so that it can refuse another's blocks. An `Allocator` can't be copied.
 
 ```stet
 import local/fairheap/allocator { Allocator }
@@ -102,6 +102,10 @@ A request or a free that makes or ends no claim takes constant time on average, 
 
 Waiters that arrive together run out of patience together, and one call then makes all of their claims. With 1,000 waiters, that call took 0.5 s among 10,000 holes, and 6 s among 100,000.
 
+The heap reads the clock on each call only while some waiter has a time limit. It keeps those limits in order, so a call looks at the overdue ones and not the rest.
+
+A block that's sent to an empty queue wakes all of that queue's waiting receivers, and those that don't get it go back to sleep.
+
 A report copies the list of live blocks under the lock. Outside it, it repeats the search for each waiter that has no claim, and gives each waiter its own list of blocks.
 
 bench/main.stet gave these times on a shared machine with four cores:
@@ -113,6 +117,8 @@ bench/main.stet gave these times on a shared machine with four cores:
 | A claim, among 1,000 or a million holes | 22 µs or 90 ms |
 | `allocate` and a drop, on one thread or on four at once | 0.09 or 0.2 µs |
 | The same, when four threads have room for only one | 3 to 7 µs |
+| `allocate` and a drop on one thread, past one or 10,000 waiters with time limits | 0.15 or 0.18 µs |
+| A block allocated, sent, received and freed, with one or 1,000 receivers waiting | 0.6 or 100 µs |
 
 ## What's proved
 These hold for an `Allocator` after any calls, and so for the one inside a `Heap`. The claims are in allocator.stet and proved.stet, except where another file is named.
@@ -124,15 +130,19 @@ These hold for an `Allocator` after any calls, and so for the one inside a `Heap
 - **A new claim has the fewest live bytes** of the stretches of its size outside the other claims, and the search gives up only if there's no such stretch (internals/space.stet).
 - **An allocator's report lists just the waiters,** each with its size and its claim. For one that has claimed a stretch or would claim one, it lists exactly the live blocks in that stretch.
 
-These hold for a `Heap`, and are in fairheap.stet.
-- A waiting thread's answer is set as soon as its request leaves the line, and no sooner. It's a block with that request's number, or else a cancel, and then the request holds nothing.
+These hold for a `Heap`, and are in fairheap.stet and queues.stet.
+- A waiting thread's answer is set as soon as its request leaves the line, and no sooner. It's a block with that request's number, or else a cancel or a timeout, and then the request holds nothing.
+- If any waiter has a deadline, a request, a free, a cancel or a report reads the clock, and so do the start and the end of a wait for room. Each request that was overdue at that reading then has no place in line, no block and no claim. A waiter keeps its deadline while it's in line, and the step that ends overdue requests times out no others.
 - Withdrawing a request gives up its place and its claim, or frees the block that it was answered with. A thread that takes any answer but a block gives up its place and its claim in the same step. No entry is kept for the request after either, or once its block has been taken.
 - A lease reads and writes only inside its own block, and a write changes no other byte. Releasing a block frees no other.
+- Adding a block to a queue puts it at the back, unless the queue is closed. Taking one removes the oldest, and the queue ends only when it's closed and empty. Neither of those, nor closing it, frees a block or changes another queue. Discarding a queue frees its blocks, and no others.
 
 The proofs are about calls that return, so they don't rule out a panic or a call that never ends. A few facts are checked on every call, and a bug would panic there and not misplace a block: that a waiter who is chosen does fit, that a hole is as large as its index says, and that a request claims only when no unclaimed hole would hold it.
 
 ## What's only tested
 - **Order.** Which waiter is served first, how often each has been overtaken, and when it claims. So that nobody starves is only tested. tests/model.tests compares all of that with a plain heap that has an owner for each byte.
 - **The rest of a report,** against the same model: its order, the bytes in use, which stretch a waiter would claim, and the blocks of one that's behind other claims.
-- **That each allocator and heap has its own identity,** by which it refuses another's blocks and leases, and a wait or a drop of another's waiting request. So is the alignment of offsets.
+- **That each allocator and heap has its own identity,** by which it refuses another's blocks, leases and queues, and a wait or a drop of another's waiting request. So is the alignment of offsets.
+- **Expiry.** That a wait gives the heap the right deadline, fails with `:timed_out` once it has expired, and that a call ends the overdue requests before it does its own work. tests/stalls.tests draws waiters whose core is stalled, and test/overdue.stet stalls a real one.
+- **That a sent block is received once or freed once.** The proofs cover each step under the lock, but not that `send`, `receive` and the drops take those steps, or that receivers wake and give up when they should. Those are tested against plain lists, in many simulated orders with closes, deadlines, cancels and panics, and on real threads.
 - **Waiting.** That a timeout, a deadline, a canceled task or a panic withdraws the request, that a wait fails with `:canceled` when `cancel` has returned true, that a lease's block is freed when it's dropped and no sooner, and that a free wakes just the waiters that it serves. These are tested in simulated time. Frees, deadlines and cancels also race each other, in many simulated orders and on real threads. Stet's runtime may wake a thread for another's signal, and that thread goes back to sleep. On real threads, each sleeper was woken by about one in 500 of the frees that served someone else.
