@@ -360,13 +360,13 @@ fn Allocator.try_claim(edit self, ahead_of: Position?) -> Bool {
   claim if (old self).nobody_fits() { @nobody_fits() }
   claim result or identical(self, old self)
 
-  position = @line.next_to_claim() else return false
+  position = @line.next_to_claim(@space.capacity) else return false
   if ahead_of is some(ready) and ready <= position { return false }
   if @line.overtaken(position) < @patience { return false }
 
   waiter = @line.at(position)
   stretch = @space.add_claim(waiter.number, waiter.size) else return false
-  @line.record_claim(stretch)
+  @line.set_claim(position, stretch)
   true
 }
 

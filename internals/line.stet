@@ -2,7 +2,8 @@
 //
 // One that leaves keeps its position until the line is compacted. A tree over the positions finds
 // the oldest waiter that fits a hole, and counts how often one was overtaken, in logarithmic time.
-// So a free doesn't look at the waiters that it can't help.
+// So a free doesn't look at the waiters that it can't help. A second tree finds whose turn it is to
+// claim, without looking at those that are shut out.
 import ./stretches { Stretch }
 import ./tree { Tree, vacant }
 
@@ -20,22 +21,33 @@ pub type Waiter {
 pub type Line {
   waiters: List<Waiter> = [],
   tree: Tree = Tree.new([]),
+  // This has just the waiters that have no claim.
+  unclaimed: Tree = Tree.new([]),
+  // The first position in that tree. It's kept, since nearly every call asks for it.
+  first_unclaimed: Position? = none,
   served_on_arrival: Int = 0,
-  // The waiters before this position have claims, and the rest don't. It's a waiter's position, or
-  // else the end of the line.
-  claim_turn: Position = 0,
 }
-  claim @claim_turn <= @waiters.size <= @tree.width()
+  claim @waiters.size <= @tree.width() == @unclaimed.width()
   claim every later in 0..@waiters.size {
     every earlier in 0..later { @waiters[earlier].number < @waiters[later].number }
   }
   claim every position in 0..@tree.width() {
     @tree.size_at(position) == vacant
-      or (position < @waiters.size
-        and @tree.size_at(position) == @waiters[position].size
-        and (@waiters[position].claimed is not none) == (position < @claim_turn))
+      or (position < @waiters.size and @tree.size_at(position) == @waiters[position].size)
   }
-  claim @claim_turn == @waiters.size or @tree.size_at(@claim_turn) != vacant
+  claim every position in 0..@tree.width() {
+    @unclaimed.size_at(position)
+      == if position < @waiters.size and @waiters[position].claimed is none {
+        @tree.size_at(position)
+      } else {
+        vacant
+      }
+  }
+  claim if @first_unclaimed is some(position) {
+    position < @waiters.size and @unclaimed.size_at(position) != vacant
+  } else {
+    every position in 0..@unclaimed.width() { @unclaimed.size_at(position) > Size.largest() }
+  }
 
 pub fn Line.new() -> Line {
   claim every number: Int {
@@ -60,8 +72,11 @@ pub fn Line.join(edit self, number: Int, size: Size) {
   claim @wish_of(number) == Wish { size, claimed: none } and @differs_only_in(old self, number)
 
   if @waiters.size == @tree.width() { @compact() }
+  position = @waiters.size
   @waiters.push(Waiter { number, size, overtaken_offset: -@served_on_arrival })
-  @tree.set(@waiters.size - 1, size)
+  @tree.set(position, size)
+  @unclaimed.set(position, size)
+  @first_unclaimed = @first_unclaimed else position
 }
 
 // Records that a new request was served without waiting, which overtakes everyone in line.
@@ -76,24 +91,42 @@ pub fn Line.leave(edit self, position: Position, was_served: Bool) {
   claim @wish_of(number) is none and @differs_only_in(old self, number)
 
   @tree.set(position, vacant, was_served)
-  @claim_turn = first_waiting(@tree, @claim_turn, @waiters.size)
+  if @waiters[position].claimed is none { vacate(edit @unclaimed, edit @first_unclaimed, position) }
 }
 
-// Returns the oldest waiter that has no claim. Nobody behind it has been overtaken more often.
-pub fn Line.next_to_claim(self) -> Position? {
-  claim if result is some(position) { @is_waiting(position) and @at(position).claimed is none }
+// Returns the oldest waiter that has no claim and needs at most `longest`. Nobody behind it has
+// been overtaken more often.
+pub fn Line.next_to_claim(self, longest: Size) -> Position? {
+  claim if result is some(position) {
+    @is_waiting(position) and @at(position).claimed is none and @at(position).size <= longest
+  }
 
-  if @claim_turn < @waiters.size { @claim_turn } else { none }
+  claim if result is none {
+    every number: Int {
+      if @wish_of(number) is some(wish) and wish.claimed is none { wish.size > longest }
+    }
+  }
+
+  first = try @first_unclaimed
+  if @waiters[first].size <= longest { first } else { @unclaimed.first_that_fits(longest) }
 }
 
-// Records the stretch that `next_to_claim` has claimed, and passes the turn on.
-pub fn Line.record_claim(edit self, stretch: Stretch) {
-  claim (old self).next_to_claim() is some(position)
-    and @wish_of(@at(position).number) == Wish { size: @at(position).size, claimed: stretch }
-    and @differs_only_in(old self, @at(position).number)
+// Records the stretch that a waiter has claimed, or with none that its claim has ended.
+pub fn Line.set_claim(edit self, position: Position, claimed: Stretch?) {
+  require @is_waiting(position)
 
-  @waiters[@claim_turn].claimed = stretch
-  @claim_turn = first_waiting(@tree, @claim_turn + 1, @waiters.size)
+  spec waiter = (old self).at(position)
+
+  claim @wish_of(waiter.number) == Wish { size: waiter.size, claimed }
+    and @differs_only_in(old self, waiter.number)
+
+  @waiters[position].claimed = claimed
+  if claimed is none {
+    @unclaimed.set(position, @waiters[position].size)
+    @first_unclaimed = min(position, @first_unclaimed else position)
+  } else {
+    vacate(edit @unclaimed, edit @first_unclaimed, position)
+  }
 }
 
 pub fn Line.at(self, position: Position) -> Waiter {
@@ -161,15 +194,15 @@ fn Line.compact(edit self) {
     overtaken_offset: @overtaken(position) - @served_on_arrival,
   })
 
-  @claim_turn = @waiters.partition_point(waiter => waiter.claimed is not none)
   @tree = Tree.new(@waiters.map(waiter => waiter.size))
+  @unclaimed = Tree.new(@waiters.map(each => if each.claimed is none { each.size } else { vacant }))
+  @first_unclaimed = @unclaimed.first_that_fits(Size.largest())
 }
 
-// Returns the first position from `start` that has a waiter, or else `end`.
-fn first_waiting(tree: Tree, start: Position, end: Position) -> Position {
-  var position = start
-  while position < end and tree.size_at(position) == vacant { position += 1 }
-  position
+// Takes a position out of a tree, and keeps track of the first one that's left.
+fn vacate(edit tree: Tree, edit first: Position?, position: Position) {
+  tree.set(position, vacant)
+  if first == position { first = tree.first_that_fits(Size.largest()) }
 }
 
 // What a waiter needs, and what it has claimed.

@@ -24,7 +24,7 @@ test "a steady turnover behind one old waiter needs no more memory" {
   expect line.tree.width() == tree.min_width and line.overtaken(0) == 1000
 }
 
-data PlainWaiter { number: Int, size: Size, overtaken: Int = 0 }
+data PlainWaiter { number: Int, size: Size, overtaken: Int = 0, has_claim: Bool = false }
 
 // The line grows and then shrinks, so it's compacted at several widths.
 test "it agrees with a plain list" (seed: u32) {
@@ -46,6 +46,18 @@ test "it agrees with a plain list" (seed: u32) {
       expect line.find(leaver) is none
     }
 
+    // Claims are made and ended anywhere in the line, and most often at its front.
+    if not plain.is_empty() {
+      edit waiter = plain[rng.below(1 + rng.below(plain.size))]
+      waiter.has_claim = rng.chance(0.7)
+      claimed = if waiter.has_claim { Stretch { start: 0, end: waiter.size } } else { none }
+      line.set_claim(line.find(waiter.number) else panic("it's waiting"), claimed)
+    }
+
+    longest = rng.below(60)
+    expect line.next_to_claim(longest).map(position => line.at(position).number)
+      == plain.first_where(waiter => not waiter.has_claim and waiter.size <= longest)?.number
+
     room = rng.below(20)
     oldest = line.oldest_that_fits(room).map(position => line.at(position).number)
     expect oldest == plain.first_where(waiter => waiter.size <= room)?.number
@@ -54,6 +66,7 @@ test "it agrees with a plain list" (seed: u32) {
       number: line.at(position).number,
       size: line.at(position).size,
       overtaken: line.overtaken(position),
+      has_claim: line.at(position).claimed is not none,
     })
   }
 }

@@ -14,8 +14,8 @@ pub type Tree { nodes: List<Node> }
   claim @nodes.size >= 2 and @nodes.size % 2 == 0
   claim every node in 1..@nodes.size / 2 { is_combined(@nodes, node) }
 
-// Puts waiters of these sizes first, and leaves room for at least as many again.
-pub fn Tree.new(sizes: [Size]) -> Tree {
+// Puts these sizes first, any of which may be `vacant`, and leaves room for at least as many again.
+pub fn Tree.new(sizes: [Int]) -> Tree {
   claim result.width() > sizes.size
   claim every position in 0..result.width() {
     result.size_at(position) == if position < sizes.size { sizes[position] } else { vacant }
