@@ -1,6 +1,8 @@
-// The claimed stretches, in order of address.
+// The claimed stretches, in order of address, and the lasting blocks that they keep off. A gap is a
+// stretch between claims, and a region is a part of a gap between lasting blocks.
 part proofs/claims
 
+import ./lasting { Lasting }
 import ./stretches { Stretch }
 
 // `hole` is one of the holes that overlap the stretch, if any does. The others are found from it.
@@ -12,22 +14,32 @@ pub data Opening { number: Int, hole: u32 }
 pub type Claims {
   pub readonly capacity: Size,
   pub readonly all: List<Claim> = [],
-  // The size of the largest gap. It's kept, since a request that finds no gap asks again and again.
-  pub readonly widest_gap: Size,
+  pub readonly lasting: Lasting,
+  // The size of the largest region. It's kept, since a request that finds none asks again and
+  // again.
+  pub readonly widest_region: Size,
 }
+  claim @lasting.capacity == @capacity
   claim every each in @all { each.number > 0 }
   // Each claim lies inside the heap, and no two share a byte.
   claim every each in @all { each.stretch.start < each.stretch.end <= @capacity }
   claim every later in 0..@all.size {
     every earlier in 0..later { @all[earlier].stretch.end <= @all[later].stretch.start }
   }
-  claim every index in 0..@all.size + 1 { gap_size(@all, @capacity, index) <= @widest_gap }
+  // No claimed stretch has a byte of a lasting block.
+  claim every each in @all { lasting.avoids_all(@lasting.all, each.stretch) }
+  claim every part: Stretch {
+    if @is_claimable(part) { part.size() <= @widest_region }
+  }
 
-pub fn Claims.new(capacity: Size) -> Claims { Claims { capacity, widest_gap: capacity } }
+pub fn Claims.new(capacity: Size) -> Claims {
+  Claims { capacity, lasting: Lasting.new(capacity), widest_region: capacity }
+}
 
-// Adds a claim, which must lie inside a gap.
+// Adds a claim, which must lie inside a region.
 pub fn Claims.add(edit self, number: Int, stretch: Stretch) {
   require number > 0
+  proved require @is_claimable(stretch)
 
   claim (old self).leaves_free(stretch.start, stretch.end)
   claim every hole: Stretch {
@@ -40,15 +52,34 @@ pub fn Claims.add(edit self, number: Int, stretch: Stretch) {
     @all.has(each) == ((old @all).has(each) or each == Claim { number, stretch })
   }
 
-  index = @first_past(stretch.start)
-  gap = gap_before(@all, @capacity, index)
-  if not gap.start <= stretch.start < stretch.end <= gap.end { panic("a claim lies inside a gap") }
-  @all.insert(index, Claim { number, stretch })
-  if gap.size() == @widest_gap { @widest_gap = widest_gap_between(@all, @capacity) }
+  was_widest = region_size(@all, @lasting, stretch.start) == @widest_region
+  @all.insert(@first_past(stretch.start), Claim { number, stretch })
+  if was_widest { @measure_regions() }
 }
 
-// Removes and returns the claims that lie wholly inside `bounds`.
+// Records a lasting block, which must lie inside a region.
+pub fn Claims.add_lasting(edit self, stretch: Stretch) {
+  proved require @leaves_free(stretch.start, stretch.end)
+  claim every each: Stretch {
+    @lasting.all.has(each) == ((old @lasting).all.has(each) or each == stretch)
+  }
+
+  @lasting.add(stretch)
+  @measure_regions()
+}
+
+pub fn Claims.remove_lasting(edit self, stretch: Stretch) {
+  claim every each: Stretch {
+    @lasting.all.has(each) == ((old @lasting).all.has(each) and each != stretch)
+  }
+
+  @lasting.remove(stretch)
+  @widest_region = max(@widest_region, region_size(@all, @lasting, stretch.start))
+}
+
+// Removes and returns the claims that lie wholly inside `bounds`, which has no lasting byte.
 pub fn Claims.remove_inside(edit self, bounds: Stretch) -> List<Claim> {
+  proved require lasting.avoids_all(@lasting.all, bounds)
   claim every number: Int, stretch: Stretch {
     @has(number, stretch) == ((old self).has(number, stretch) and not stretch.is_inside(bounds))
   }
@@ -94,7 +125,7 @@ pub fn Claims.remove_inside(edit self, bounds: Stretch) -> List<Claim> {
 
   removed = copy @all[first..last]
   @all.remove_range(first, last)
-  @widest_gap = max(@widest_gap, gap_before(@all, @capacity, first).size())
+  @widest_region = max(@widest_region, region_size(@all, @lasting, removed[0].stretch.start))
   removed
 }
 
@@ -129,6 +160,20 @@ pub fn Claims.gaps(self, min_size: Size = 0) -> List<Stretch> {
 
   if @capacity - start >= min_size { gaps.push(Stretch { start, end: @capacity }) }
   gaps
+}
+
+// Returns the regions that have at least `min_size` bytes. A new claim has to lie inside one.
+pub fn Claims.regions(self, min_size: Size) -> List<Stretch> {
+  claim stretches.is_in_order(result)
+  claim every region in result { @is_region(region) }
+  claim every part: Stretch {
+    if @is_claimable(part) and part.size() >= min_size {
+      any region in result { part.is_inside(region) }
+    }
+  }
+
+  gaps = @gaps(min_size)
+  if @lasting.all.is_empty() { gaps } else { @lasting.cut_from(gaps, min_size) }
 }
 
 // Returns the part of a hole that any request may use. There's at most one, since a claim that lies
@@ -204,20 +249,14 @@ fn gap_before(claims: [Claim], capacity: Size, index: Size) -> Stretch {
   }
 }
 
-fn widest_gap_between(claims: [Claim], capacity: Size) -> Size {
-  claim every index in 0..claims.size + 1 { gap_size(claims, capacity, index) <= result }
-
-  var widest = 0, start = 0
-  for index, each in claims {
-    invariant start == if index > 0 { claims[index - 1].stretch.end } else { 0 }
-    invariant every done in 0..index { gap_size(claims, capacity, done) <= widest }
-
-    widest = max(widest, each.stretch.start - start)
-    start = each.stretch.end
-  }
-
-  max(widest, capacity - start)
+// Returns the size of the region that has this byte, without looking at the others.
+fn region_size(claims: [Claim], blocks: Lasting, at: Size) -> Int {
+  gap = gap_before(claims, blocks.capacity, claims.partition_point(each => each.stretch.end <= at))
+  between_blocks = blocks.gap_at(at)
+  min(gap.end, between_blocks.end) - max(gap.start, between_blocks.start)
 }
+
+fn Claims.measure_regions(edit self) { @widest_region = stretches.longest(@regions(min_size: 1)) }
 
 pub spec fn Claims.has(self, number: Int, stretch: Stretch) -> Bool {
   any each in @all { each.number == number and each.stretch == stretch }
@@ -237,6 +276,17 @@ pub spec fn Claims.leaves_free(self, start: Int, end: Int) -> Bool {
 
 pub spec fn Claims.is_unclaimed(self, part: Stretch) -> Bool {
   part.start < part.end <= @capacity and @leaves_free(part.start, part.end)
+}
+
+// Whether a stretch has no claimed byte and no lasting one.
+pub spec fn Claims.is_claimable(self, part: Stretch) -> Bool {
+  @is_unclaimed(part) and lasting.avoids_all(@lasting.all, part)
+}
+
+pub spec fn Claims.is_region(self, region: Stretch) -> Bool {
+  any gap: Stretch {
+    @is_gap(gap) and lasting.is_part_of(gap, @lasting.all, region)
+  }
 }
 
 // Whether a stretch has no claimed byte, and reaches a claim or the heap's edge at both ends.

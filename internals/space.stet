@@ -121,16 +121,17 @@ pub fn Space.free(edit self, block: Block) -> List<Block> {
 }
 
 // Claims the stretch with the fewest live bytes for a request that doesn't fit, or returns none if
-// the other claims leave no stretch that long. It takes time in proportion to the holes and claims.
+// the other claims and the lasting blocks leave no stretch that long. Making a claim takes time in
+// proportion to the holes, claims and lasting blocks.
 pub fn Space.add_claim(edit self, number: Int, size: Size) -> Stretch? {
   require number > 0, size > @room()
   proved require @is_sound()
   claim @is_sound()
   claim if result is some(stretch) { stretch.size() == size } else { identical(self, old self) }
 
-  // No stretch outside the other claims has fewer live bytes.
+  // No stretch outside the other claims and the lasting blocks has fewer live bytes.
   claim every other: Stretch {
-    if other.size() == size and (old @claims).is_unclaimed(other) {
+    if other.size() == size and (old @claims).is_claimable(other) {
       result is some(chosen)
         and (old self).live_bytes(chosen.start, size) <= (old self).live_bytes(other.start, size)
     }
@@ -143,19 +144,13 @@ pub fn Space.add_claim(edit self, number: Int, size: Size) -> Stretch? {
 
   claim identical(@chain, old @chain)
 
-  if size > @claims.widest_gap {
-    prove every other: Stretch { other.size() != size or not @claims.is_unclaimed(other) } by {
-      claims.no_gap_is_wider(@claims, other)
-    }
-
-    return none
-  }
+  if size > @claims.widest_region { return none }
 
   ids = @listed_ids()
   holes = @listed_parts(ids)
   stretch =
-    stretches.emptiest(@claims.gaps(size), holes, size) else panic("the widest gap holds it")
-  prove @claims.is_unclaimed(stretch)
+    stretches.emptiest(@claims.regions(size), holes, size) else panic("the widest region holds it")
+  prove @claims.is_claimable(stretch)
   proof {
     lists_the_free_bytes(self, ids, holes)
     most_free_is_fewest_live(self, holes, stretch)

@@ -1,17 +1,6 @@
 // The lemmas about claimed stretches and the gaps between them.
 part of claims
 
-spec fn gap_size(claims: [Claim], capacity: Int, index: Int) -> Int {
-  (if 0 <= index < claims.size { claims[index].stretch.start } else { capacity })
-    - if 0 < index <= claims.size { claims[index - 1].stretch.end } else { 0 }
-}
-
-pub proof fn no_gap_is_wider(claims: Claims, part: Stretch) {
-  claim if claims.is_unclaimed(part) { part.size() <= claims.widest_gap }
-
-  prove gap_size(claims.all, claims.capacity, claims.first_past(part.start)) <= claims.widest_gap
-}
-
 pub proof fn room_is_an_opening(claims: Claims, own: Stretch, part: Stretch, hole: Stretch) {
   claim if part.is_inside(hole)
       and not claims.leaves_free(part.start, part.end)
