@@ -129,6 +129,20 @@ pub fn Claims.remove_inside(edit self, bounds: Stretch) -> List<Claim> {
   removed
 }
 
+// Returns the claims that have a byte of `bounds`.
+pub fn Claims.overlapping(self, bounds: Stretch) -> [Claim] {
+  claim every each: Claim {
+    result.has(each) == (@all.has(each) and not each.stretch.avoids(bounds))
+  }
+
+  claim every later in 0..result.size {
+    every earlier in 0..later { result[earlier].stretch.end <= result[later].stretch.start }
+  }
+
+  rest = @all[@first_past(bounds.start)..]
+  rest[..rest.partition_point(each => each.stretch.start < bounds.end)]
+}
+
 // Returns the stretches between the claims that have at least `min_size` bytes.
 pub fn Claims.gaps(self, min_size: Size = 0) -> List<Stretch> {
   claim stretches.is_in_order(result)

@@ -19,6 +19,8 @@ pub type Block {
 
 pub Block is Equal
 
+fn Block.stretch(self) -> Stretch { Stretch { start: @offset, end: @offset + @size } }
+
 // The live blocks, the stretches between claims, and their free parts, all in order of address.
 pub type Layout {
   pub readonly blocks: List<Block>,
@@ -98,6 +100,52 @@ pub fn Space.is_live(self, block: Block) -> Bool {
     and segment.end == block.offset + block.size
 }
 
+pub fn Space.is_lasting(self, block: Block) -> Bool {
+  @is_live(block) and @claims.lasting.has(block.stretch())
+}
+
+// Returns the largest size that the lasting blocks don't shut out.
+pub fn Space.longest_claimable(self) -> Size { @claims.lasting.widest_gap }
+
+// Makes an ordinary block lasting. That ends the claims that it reaches into, and their numbers are
+// returned.
+pub fn Space.make_lasting(edit self, block: Block) -> List<Int> {
+  proved require @is_sound() and @is_live(block) and not @is_lasting(block)
+  claim @is_sound() and identical(@chain, old @chain)
+  claim every other: Block {
+    @is_lasting(other) == (other == block or (old self).is_lasting(other))
+  }
+
+  claim every number: Int, stretch: Stretch {
+    @has_claim(number, stretch) == ((old self).has_claim(number, stretch) and block.avoids(stretch))
+  }
+
+  claim every number: Int {
+    result.has(number) == any stretch: Stretch {
+      (old self).has_claim(number, stretch) and not block.avoids(stretch)
+    }
+  }
+
+  bounds = block.stretch()
+  numbers = @claims.overlapping(bounds).map(each => each.number)
+
+  // Those inside the block have no holes to list anew, so they go at once. At most two are left.
+  _ = @claims.remove_inside(bounds)
+  while @claims.overlapping(bounds).first()?.stretch is some(stretch) { @remove_claim(stretch) }
+  @claims.add_lasting(bounds)
+  numbers
+}
+
+pub fn Space.make_ordinary(edit self, block: Block) {
+  proved require @is_sound() and @is_lasting(block)
+  claim @is_sound() and identical(@chain, old @chain) and @has_claims_of(old self)
+  claim every other: Block {
+    @is_lasting(other) == (other != block and (old self).is_lasting(other))
+  }
+
+  @claims.remove_lasting(block.stretch())
+}
+
 // Frees a block. Each claimed stretch that this empties becomes its claimant's block, and those
 // blocks are returned.
 pub fn Space.free(edit self, block: Block) -> List<Block> {
@@ -109,7 +157,11 @@ pub fn Space.free(edit self, block: Block) -> List<Block> {
   }
 
   claim @has_handed_over(old self, result)
+  claim every other: Block {
+    @is_lasting(other) == (other != block and (old self).is_lasting(other))
+  }
 
+  if @is_lasting(block) { @make_ordinary(block) }
   id = block.segment
   @used -= block.size
   @chain.set_number(id, hole_number)

@@ -75,6 +75,30 @@ test "one free can empty several claims, and leave part of another" {
   expect space.room() == 0 and space.used == 90
 }
 
+test "a block that's made lasting ends just the claims that it reaches into" {
+  var space = Space.new(100)
+  blocks = [space.place(1, 15), space.place(2, 50), space.place(3, 35)]
+  for number in 4..9 { _ = space.add_claim(number, 20) }
+  expect space.release(blocks[0]).is_empty() and space.room() == 0
+
+  expect space.make_lasting(blocks[1]) == [4, 5, 6, 7]
+  expect space.claims.all.map(each => each.number) == [8]
+  expect space.room() == 15 and space.longest_claimable() == 35
+  expect space.add_claim(9, 16) is none
+}
+
+test "a lasting block keeps claims off until it's freed or made ordinary" {
+  var space = Space.new(50)
+  blocks = [space.place(1, 10), space.place(2, 1), space.place(3, 9), space.place(4, 30)]
+  for index in [0, 2] { space.release(blocks[index]) }
+  _ = space.make_lasting(blocks[1])
+  expect space.is_lasting(blocks[1]) and space.add_claim(5, 40) is none
+  expect space.add_claim(6, 25) == Stretch { start: 11, end: 36 }
+
+  if each(false, true) { space.release(blocks[1]) } else { space.make_ordinary(blocks[1]) }
+  expect not space.is_lasting(blocks[1]) and space.longest_claimable() == 50
+}
+
 type Step = allocate(u8) | free(u8)
 
 test "blocks never overlap, and only a lack of room refuses one" (steps: List<Step>) {
