@@ -1,8 +1,9 @@
 // The heap's rules, with no threads, clock or bytes. Use it by itself to share out a range of
 // offsets from an event loop, such as a file's or a GPU buffer's.
 //
-// A request that doesn't fit waits in line. A later `free` or `cancel` returns its block, so the
-// caller knows exactly whom to wake. For a deadline, call `cancel` when the time is up.
+// A request that doesn't fit waits in line. A later `free`, `cancel` or `set_lasting` returns its
+// block, so the caller knows exactly whom to wake. For a deadline, call `cancel` when the time is
+// up.
 
 pub module
 
@@ -259,6 +260,37 @@ internal fn Allocator.cancel_all(edit self, numbers: [Int]) -> List<Block> {
   served
 }
 
+// Marks a block as lasting, so that claims keep off it, or as ordinary again. A claim that a
+// lasting block reaches into ends, and its request keeps its place in line. Returns the blocks of
+// the waiters that this has served.
+pub fn Allocator.set_lasting(edit self, block: Block, lasting: Bool) -> List<Block> fails NotLive {
+  claim fails == not (old self).is_live(block)
+  claim if fails or (old self).has_lasting(block) == lasting { identical(self, old self) }
+  claim if succeeds { @has_lasting(block) == lasting }
+
+  var served = List<Block>()
+  if @is_lasting(block) == lasting { return served }
+
+  if lasting {
+    ended = @space.make_lasting(block)
+    for number in ended { @line.set_claim(position_of(@line, number), none) }
+  } else {
+    @space.make_ordinary(block)
+  }
+
+  @settle(edit served)
+  served
+}
+
+// Says whether a live block is lasting.
+pub fn Allocator.is_lasting(self, block: Block) -> Bool fails NotLive {
+  claim fails == not @is_live(block)
+  claim if succeeds { result == @has_lasting(block) }
+
+  if not @space.is_live(block) { fail NotLive { number: block.number } }
+  @space.is_lasting(block)
+}
+
 // Returns how many bytes are in live blocks.
 pub fn Allocator.used(self) -> Size { @space.used }
 
@@ -354,13 +386,14 @@ fn Allocator.oldest_ready(self) -> Position? {
 }
 
 // Only the oldest waiter without a claim may make one. If those behind it could claim while it
-// finds no stretch, their claims could keep it from ever finding one.
+// finds no stretch, their claims could keep it from ever finding one. One that's shut out is passed
+// over, since no claim that ends could help it.
 fn Allocator.try_claim(edit self, ahead_of: Position?) -> Bool {
   claim @has_only_claimed(old self)
   claim if (old self).nobody_fits() { @nobody_fits() }
   claim result or identical(self, old self)
 
-  position = @line.next_to_claim(@space.capacity) else return false
+  position = @line.next_to_claim(@space.longest_claimable()) else return false
   if ahead_of is some(ready) and ready <= position { return false }
   if @line.overtaken(position) < @patience { return false }
 
@@ -403,6 +436,9 @@ fn position_of(line: Line, claimant: Int) -> Position {
 
 // Whether a block has been handed out by this allocator, and not freed since.
 pub spec fn Allocator.is_live(self, block: Block) -> Bool { @space.is_live(block) }
+
+// Whether a block is live and lasting.
+pub spec fn Allocator.has_lasting(self, block: Block) -> Bool { @space.is_lasting(block) }
 
 pub spec fn Allocator.capacity(self) -> Size { @space.capacity }
 

@@ -1,0 +1,95 @@
+// Lasting blocks in the allocator without threads.
+import ../allocator { Allocator, Block, NotLive, Stretch }
+import ./helpers { fill, numbers, served, waiting }
+
+fn span(start: Size, end: Size) -> Stretch { Stretch { start, end } }
+
+fn places(blocks: [Block]) -> List<(Int, Int)> { blocks.map(block => (block.number, block.offset)) }
+
+// Leaves #2 at 20..30, #4 at 45..75 and #5 at 75..100 in a heap of 100, and returns them.
+fn scatter(edit heap: Allocator) -> (Block, Block, Block) {
+  blocks = fill(edit heap, [20, 10, 15, 30, 25])
+  for index in [0, 2] { _ = heap.free(blocks[index]) }
+  (blocks[1], blocks[3], blocks[4])
+}
+
+test "a claim keeps off a lasting block, though that stretch has fewer live bytes" {
+  var heap = Allocator.new(100, patience: 0)
+  (second, fourth, _) = scatter(edit heap)
+  expect heap.set_lasting(second, true).is_empty() and heap.is_lasting(second)
+  expect waiting(edit heap, 45) == 6 and heap.claim_of(6) == span(30, 75)
+  expect heap.report().waiters[0].blocks == [fourth]
+  expect served(edit heap, 20).offset == 0
+  expect places(heap.free(fourth)) == [(6, 30)]
+}
+
+test "a mark moves the claim that it reaches into, and serves those that it kept waiting" {
+  var heap = Allocator.new(100, patience: 0)
+  (second, _, _) = scatter(edit heap)
+  expect waiting(edit heap, 45) == 6 and heap.claim_of(6) == span(0, 45)
+  expect waiting(edit heap, 20) == 7
+  expect places(heap.set_lasting(second, true)) == [(7, 0)]
+  expect heap.claim_of(6) == span(30, 75) and heap.report().waiters[0].overtaken == 1
+
+  expect heap.set_lasting(second, false).is_empty() and not heap.is_lasting(second)
+  expect heap.claim_of(6) == span(30, 75)
+}
+
+test "a request that loses its claim waits behind younger claims, and nobody claims ahead of it" {
+  var heap = Allocator.new(100, patience: 0)
+  blocks = fill(edit heap, [30, 10, 60])
+  line = [40, 30].map(size => waiting(edit heap, size))
+  _ = heap.set_lasting(blocks[1], true)
+  last = waiting(edit heap, 5)
+  expect line.map(number => heap.claim_of(number)) == [none, span(40, 70)]
+  expect heap.claim_of(last) is none
+
+  _ = heap.cancel(line[1])
+  expect heap.claim_of(line[0]) == span(40, 80) and heap.claim_of(last) is not none
+}
+
+test "a request that's shut out claims again as soon as it's left a stretch" {
+  var heap = Allocator.new(100, patience: 0)
+  first = served(edit heap, 10)
+  large = waiting(edit heap, 100)
+  _ = heap.set_lasting(first, true)
+  expect heap.claim_of(large) is none
+  second = served(edit heap, 10)
+
+  _ = if each(false, true) { heap.free(first) } else { heap.set_lasting(first, false) }
+  expect heap.claim_of(large) == span(0, 100)
+  _ = heap.free(first) catch NotLive(_) { [] }
+  expect numbers(heap.free(second)) == [large]
+}
+
+test "marking a block as what it already is changes nothing" {
+  var heap = Allocator.new(100, patience: 0)
+  (second, _, _) = scatter(edit heap)
+  lasting = each(false, true)
+  _ = heap.set_lasting(second, lasting)
+  for size in [45, 80, 21] { _ = waiting(edit heap, size) }
+  before = heap.report()
+  expect heap.set_lasting(second, lasting).is_empty() and heap.report() == before
+}
+
+test "a freed block can't be marked, and what takes its place is ordinary" {
+  var heap = Allocator.new(10)
+  first = served(edit heap, 10)
+  _ = heap.set_lasting(first, true)
+  _ = heap.free(first)
+  second = served(edit heap, 10)
+  expect heap.set_lasting(first, each(false, true)) fails NotLive { number: 1 }
+  expect heap.is_lasting(first) fails NotLive { number: 1 }
+  expect not heap.is_lasting(second)
+}
+
+test "nor can another allocator's, though it has a twin here" {
+  var first = Allocator.new(100), second = Allocator.new(100)
+  foreign = served(edit first, 60)
+  own = served(edit second, 60)
+  lasting = each(false, true)
+  _ = second.set_lasting(own, not lasting)
+  expect second.set_lasting(foreign, lasting) fails NotLive { number: 1 }
+  expect second.is_lasting(foreign) fails NotLive { number: 1 }
+  expect second.is_lasting(own) != lasting
+}
