@@ -9,32 +9,59 @@ pub type Stretch = stretches.Stretch
 
 pub type Block = space.Block
 
-// The waiters are listed oldest first.
-pub data Report { capacity: Size, used: Size, waiters: List<Waiter> }
+pub data Report {
+  capacity: Size,
+  used: Size,
+  // The oldest is first.
+  waiters: List<Waiter>,
+  // How many of the used bytes are in lasting blocks.
+  lasting: Size = 0,
+  // Those blocks, in order of address.
+  lasting_blocks: List<Block> = [],
+}
 
-// `blocks` are the live blocks that it's waiting on, in order of address.
-pub data Waiter { number: Int, size: Size, overtaken: Int, standing: Standing, blocks: List<Block> }
+pub data Waiter {
+  number: Int,
+  size: Size,
+  overtaken: Int,
+  standing: Standing,
+  // The live blocks that it's waiting on, in order of address.
+  blocks: List<Block>,
+  // Whether the lasting blocks alone leave it no stretch. This isn't a case of Standing, since a
+  // new case would break each program that matches on one.
+  is_shut_out: Bool = false,
+}
 
 // Says where a waiter's blocks are.
 // - `claimed`: in its own stretch, which no new block can enter.
 // - `would_claim`: in the stretch that it would choose now, which others may still use.
-// - `behind_claims`: in the others' claims, since those leave it no stretch.
+// - `behind_claims`: it has no stretch. They're in the others' claims, or if it's shut out, they're
+//   all the lasting blocks.
 pub type Standing = claimed(Stretch) | would_claim(Stretch) | behind_claims
+
+// Says whether a block was lasting when the report was made.
+pub fn Report.is_lasting(self, block: Block) -> Bool {
+  @lasting_blocks.get(@lasting_blocks.partition_point(each => each.offset < block.offset)) == block
+}
 
 pub Report is Shown {
   fn text(self) -> Text {
-    var text = "{@used} of {@capacity} bytes in use, {@waiters.size} waiting"
+    var text = "{@used} of {@capacity} bytes in use, "
+    if @lasting > 0 { text.add("{@lasting} of them lasting, ") }
+    text.add("{@waiters.size} waiting")
     for waiter in @waiters {
       text.add("\n#{waiter.number} needs {waiter.size.with_noun("byte", "bytes")}, ")
       text.add("overtaken {waiter.overtaken.with_noun("time", "times")}, ")
       text.add(match waiter.standing {
         :claimed(stretch) => "has claimed {stretch.start}..{stretch.end}"
         :would_claim(stretch) => "would claim {stretch.start}..{stretch.end}"
+        :behind_claims if waiter.is_shut_out => "is shut out"
         :behind_claims => "is behind other claims"
       })
 
       for block in waiter.blocks {
         text.add("\n  waits on #{block.number} at {block.offset}..{block.offset + block.size}")
+        if @is_lasting(block) { text.add(", which is lasting") }
       }
     }
 
@@ -52,25 +79,33 @@ internal fn Snapshot.report(self) -> Report {
   claim every index, waiter in result.waiters { @is_shown_by(@queued[index], waiter) }
 
   in_claims = @blocks_in_claims()
-  waiters = @queued.map(queued => @waiter_for(queued, in_claims))
-  Report { capacity: @capacity, used: @layout.blocks.sum(block => block.size), waiters }
+  lasting_blocks = @layout.lasting_blocks()
+  Report {
+    capacity: @capacity,
+    used: @layout.blocks.sum(block => block.size),
+    waiters: @queued.map(queued => @waiter_for(queued, in_claims, lasting_blocks)),
+    lasting: lasting_blocks.sum(block => block.size),
+    lasting_blocks,
+  }
 }
 
-fn Snapshot.waiter_for(self, queued: Queued, in_claims: [Block]) -> Waiter {
+fn Snapshot.waiter_for(self, queued: Queued, in_claims: [Block], lasting: [Block]) -> Waiter {
   claim @is_shown_by(queued, result)
 
-  standing = @standing_of(queued)
+  Queued { number, size, overtaken, .. } = queued
+  is_shut_out = size > @layout.lasting.widest_gap
+  standing = if is_shut_out { Standing.behind_claims } else { @standing_of(queued) }
   blocks = match standing {
     :claimed(stretch) | :would_claim(stretch) => copy blocks_in(@layout.blocks, stretch)
-    :behind_claims => copy in_claims
+    :behind_claims => if is_shut_out { copy lasting } else { copy in_claims }
   }
 
-  Waiter { number: queued.number, size: queued.size, overtaken: queued.overtaken, standing, blocks }
+  Waiter { number, size, overtaken, standing, blocks, is_shut_out }
 }
 
 fn Snapshot.standing_of(self, queued: Queued) -> Standing {
   if queued.claimed is some(stretch) { return :claimed(stretch) }
-  stretch = stretches.emptiest(@layout.gaps, @layout.holes, queued.size)
+  stretch = stretches.emptiest(@layout.regions, @layout.holes, queued.size)
   :would_claim(stretch else return :behind_claims)
 }
 

@@ -29,3 +29,26 @@ test "the text shows each waiter's standing and blocks" {
       waits on #2 at 30..60
     """
 }
+
+test "the text shows the lasting blocks, and who is shut out by them" {
+  var heap = Allocator.new(100, patience: 1)
+  blocks = fill(edit heap, [20, 10, 65, 5])
+  for index in [1, 3] { _ = heap.set_lasting(blocks[index], true) }
+  _ = heap.free(blocks[0])
+  for size in [66, 50] { _ = waiting(edit heap, size) }
+  _ = served(edit heap, 1)
+  for size in [21, 15] { _ = heap.request(size) }
+  _ = waiting(edit heap, 10)
+  expect "{heap.report()}" == """
+    96 of 100 bytes in use, 15 of them lasting, 4 waiting
+    #5 needs 66 bytes, overtaken 2 times, is shut out
+      waits on #2 at 20..30, which is lasting
+      waits on #4 at 95..100, which is lasting
+    #6 needs 50 bytes, overtaken 2 times, has claimed 30..80
+      waits on #3 at 30..95
+    #8 needs 21 bytes, overtaken 1 time, is behind other claims
+      waits on #3 at 30..95
+    #10 needs 10 bytes, overtaken 0 times, would claim 10..20
+      waits on #9 at 1..16
+    """
+}

@@ -6,6 +6,7 @@ import tasks { Notify }
 import ./bins { Bins }
 import ./chain { Chain, Segment, edge, hole_number }
 import ./claims { Claim, Claims, Opening }
+import ./lasting { Lasting }
 import ./stretches { Stretch }
 
 // Some bytes of the heap. Its number is that of the request that it was given to.
@@ -21,13 +22,21 @@ pub Block is Equal
 
 fn Block.stretch(self) -> Stretch { Stretch { start: @offset, end: @offset + @size } }
 
-// The live blocks, the stretches between claims, and their free parts, all in order of address.
+// The live blocks, the gaps between claims, the regions that lasting blocks leave of those, and
+// their free parts, all in order of address.
 pub type Layout {
   pub readonly blocks: List<Block>,
   pub readonly gaps: List<Stretch>,
+  pub readonly regions: List<Stretch>,
   pub readonly holes: List<Stretch>,
+  pub readonly lasting: Lasting,
 }
-  claim are_in_order(@blocks) and stretches.is_tidy(@gaps, @holes)
+  claim are_in_order(@blocks) and stretches.is_tidy(@regions, @holes)
+
+pub fn Layout.lasting_blocks(self) -> List<Block> {
+  if @lasting.all.is_empty() { return [] }
+  @blocks.filter(block => @lasting.has(block.stretch()))
+}
 
 pub type Space {
   // Tells this heap's blocks from any other's, since their numbers overlap. Nobody waits on it.
@@ -309,7 +318,13 @@ fn Space.blocks(self) -> List<Block> {
 pub fn Space.layout(self) -> Layout {
   claim every block: Block { result.blocks.has(block) == @is_live(block) }
 
-  Layout { blocks: @blocks(), gaps: @claims.gaps(), holes: @listed_parts(@listed_ids()) }
+  Layout {
+    blocks: @blocks(),
+    gaps: @claims.gaps(),
+    regions: @claims.regions(min_size: 1),
+    holes: @listed_parts(@listed_ids()),
+    lasting: @claims.lasting,
+  }
 }
 
 fn Space.block_at(self, id: u32) -> Block {

@@ -35,6 +35,24 @@ test "a mark moves the claim that it reaches into, and serves those that it kept
   expect heap.claim_of(6) == span(30, 75)
 }
 
+test "those behind a request that's shut out claim as if it weren't there" {
+  var heap = Allocator.new(100, patience: 0)
+  (second, fourth, _) = scatter(edit heap)
+  _ = heap.set_lasting(second, true)
+  expect waiting(edit heap, 80) == 6
+  report = heap.report()
+  expect (report.used, report.lasting) == (65, 10)
+  expect report.waiters is [waiter] and waiter.is_shut_out and waiter.blocks == [second]
+  expect report.is_lasting(second) and not report.is_lasting(fourth)
+  expect waiting(edit heap, 45) == 7 and heap.claim_of(7) == span(30, 75)
+
+  _ = heap.set_lasting(second, false)
+  expect heap.report().waiters.map(each => (each.standing, each.is_shut_out))
+    == [(:behind_claims, false), (:claimed(span(30, 75)), false)]
+  _ = heap.cancel(7)
+  expect heap.claim_of(6) == span(0, 80)
+}
+
 test "a request that loses its claim waits behind younger claims, and nobody claims ahead of it" {
   var heap = Allocator.new(100, patience: 0)
   blocks = fill(edit heap, [30, 10, 60])
