@@ -7,7 +7,7 @@
 
 pub module
 
-import ./internals/line { Line, Position, Wish }
+import ./internals/line { Line, Position }
 import ./internals/space { Space }
 import ./internals/stretches
 import ./report { Queued, Report, Snapshot }
@@ -84,8 +84,9 @@ pub fn Allocator.new(capacity: Size, patience: Size = default_patience) -> Alloc
   Allocator { patience, space: Space.new(capacity) }
 }
 
-// Asks for a block, and joins the line if there's no room for it.
-pub fn Allocator.request(edit self, size: Int) -> Outcome fails BadSize {
+// Asks for a block, and joins the line if there's no room for it. A lasting one goes at the highest
+// offset that it may use, unless it has claimed a stretch and that empties.
+pub fn Allocator.request(edit self, size: Int, lasting: Bool = false) -> Outcome fails BadSize {
   spec number = (old self).next_number()
 
   claim fails == not 1 <= size <= @capacity()
@@ -115,8 +116,8 @@ pub fn Allocator.request(edit self, size: Int) -> Outcome fails BadSize {
   if not 1 <= size <= @space.capacity { fail BadSize { size, capacity: @space.capacity } }
 
   @last_number += 1
-  placed = @space.allocate(@last_number, size)
-  if placed is not none { @line.count_overtake() } else { @line.join(@last_number, size) }
+  placed = @space.allocate(@last_number, size, lasting)
+  if placed is not none { @line.count_overtake() } else { @line.join(@last_number, size, lasting) }
 
   // No room has been freed, so nobody can be served, but some may now be due a claim.
   prove every room: Stretch {
@@ -169,7 +170,9 @@ pub fn Allocator.free(edit self, block: Block) -> List<Block> fails NotLive {
 
     invariant @line.is_older_than(@last_number + 1)
 
-    @line.leave(position_of(@line, each.number), was_served: true)
+    position = position_of(@line, each.number)
+    if @line.at(position).is_lasting { _ = @space.make_lasting(each) }
+    @line.leave(position, was_served: true)
   }
 
   prove every other: Block {
@@ -413,14 +416,14 @@ fn Allocator.serve(edit self, position: Position) -> Block {
 
   waiter = @line.at(position)
   @dismiss(position, was_served: true)
-  @space.allocate(waiter.number, waiter.size) else panic("only a waiter that fits is served")
+  @space.allocate(waiter.number, waiter.size, waiter.is_lasting)
+    else panic("only a waiter that fits is served")
 }
 
 fn Allocator.dismiss(edit self, position: Position, was_served: Bool) {
   spec number = (old @line).at(position).number
 
-  claim (old @line).wish_of(number)
-    == Wish { size: (old @line).at(position).size, claimed: (old @line).at(position).claimed }
+  claim (old @line).wish_of(number) == (old @line).at(position).wish()
   claim not @is_waiting(number) and @line.differs_only_in(old @line, number)
   claim every block: Block { @is_live(block) == (old self).is_live(block) }
 

@@ -13,6 +13,7 @@ pub type Position = Size
 pub type Waiter {
   pub readonly number: Int,
   pub readonly size: Size,
+  pub readonly is_lasting: Bool,
   pub readonly claimed: Stretch? = none,
   // Corrects the counts that `overtaken` adds up, which don't begin when this waiter joins.
   overtaken_offset: Int,
@@ -66,14 +67,15 @@ pub fn Line.is_empty(self) -> Bool {
 }
 
 // Adds a request, whose number must be higher than any before it.
-pub fn Line.join(edit self, number: Int, size: Size) {
+pub fn Line.join(edit self, number: Int, size: Size, is_lasting: Bool = false) {
   proved require @is_older_than(number)
   claim @is_older_than(number + 1)
-  claim @wish_of(number) == Wish { size, claimed: none } and @differs_only_in(old self, number)
+  claim @wish_of(number) == Wish { size, is_lasting, claimed: none }
+    and @differs_only_in(old self, number)
 
   if @waiters.size == @tree.width() { @compact() }
   position = @waiters.size
-  @waiters.push(Waiter { number, size, overtaken_offset: -@served_on_arrival })
+  @waiters.push(Waiter { number, size, is_lasting, overtaken_offset: -@served_on_arrival })
   @tree.set(position, size)
   @unclaimed.set(position, size)
   @first_unclaimed = @first_unclaimed else position
@@ -117,7 +119,7 @@ pub fn Line.set_claim(edit self, position: Position, claimed: Stretch?) {
 
   spec waiter = (old self).at(position)
 
-  claim @wish_of(waiter.number) == Wish { size: waiter.size, claimed }
+  claim @wish_of(waiter.number) == Wish { ..waiter.wish(), claimed }
     and @differs_only_in(old self, waiter.number)
 
   @waiters[position].claimed = claimed
@@ -206,13 +208,14 @@ fn vacate(edit tree: Tree, edit first: Position?, position: Position) {
 }
 
 // What a waiter needs, and what it has claimed.
-pub data Wish { size: Size, claimed: Stretch? }
+pub data Wish { size: Size, is_lasting: Bool, claimed: Stretch? }
+
+pub spec fn Waiter.wish(self) -> Wish {
+  Wish { size: @size, is_lasting: @is_lasting, claimed: @claimed }
+}
 
 // The wish of the request with this number, or none if it isn't in line.
-pub spec fn Line.wish_of(self, number: Int) -> Wish? {
-  waiter = @at(try @find(number))
-  Wish { size: waiter.size, claimed: waiter.claimed }
-}
+pub spec fn Line.wish_of(self, number: Int) -> Wish? { @at(try @find(number)).wish() }
 
 pub spec fn Line.differs_only_in(self, before: Line, number: Int) -> Bool {
   every other: Int { other == number or @wish_of(other) == before.wish_of(other) }

@@ -70,8 +70,9 @@ pub fn Space.new(capacity: Size) -> Space {
   space
 }
 
-// Places a block outside every claim, or returns none if there's no room for it.
-pub fn Space.allocate(edit self, number: Int, size: Size) -> Block? {
+// Places a block outside every claim, or returns none if there's no room for it. A lasting block
+// goes as high as it can, so that such blocks don't cut the heap up.
+pub fn Space.allocate(edit self, number: Int, size: Size, is_lasting: Bool = false) -> Block? {
   require number > 0, size > 0
   proved require @is_sound()
   claim @is_sound()
@@ -89,13 +90,26 @@ pub fn Space.allocate(edit self, number: Int, size: Size) -> Block? {
     @is_live(block) == ((old self).is_live(block) or result == block)
   }
 
-  id = try @bins.find(size)
-  Stretch { start, end } = @listed_part(id)
-  if end - start < size { panic("the bins know each hole's size") }
+  claim every block: Block {
+    @is_lasting(block) == ((old self).is_lasting(block) or (is_lasting and result == block))
+  }
+
+  var id = try @bins.find(size)
+  if is_lasting { id = @highest_hole(size) }
+  part = @listed_part(id)
+  if part.size() < size { panic("the bins know each hole's size") }
+  start = if is_lasting { part.end - size } else { part.start }
   @unlist_hole(id)
   block = @carve(id, number, Stretch { start, end: start + size })
   if block.segment != id { @list_hole(id) }
+  if is_lasting { @claims.add_lasting(block.stretch()) }
   block
+}
+
+// Returns the last hole with room for `size`. It takes time in proportion to the holes.
+fn Space.highest_hole(self, size: Size) -> u32 {
+  fitting = @bins.ids().filter(id => @bins.size_of(id) >= size)
+  fitting.max_by(id => @chain.segments[id].start) else panic("some hole has room")
 }
 
 // Returns the largest size that `allocate` would place.

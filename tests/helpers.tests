@@ -1,12 +1,12 @@
 import ../allocator { Allocator, Block }
 
-pub fn served(edit heap: Allocator, size: Int) -> Block {
-  :served(block) = heap.request(size) else panic("{size} bytes should fit at once")
+pub fn served(edit heap: Allocator, size: Int, lasting: Bool = false) -> Block {
+  :served(block) = heap.request(size, lasting) else panic("{size} bytes should fit at once")
   block
 }
 
-pub fn waiting(edit heap: Allocator, size: Int) -> Int {
-  :waiting(number) = heap.request(size) else panic("{size} bytes should have to wait")
+pub fn waiting(edit heap: Allocator, size: Int, lasting: Bool = false) -> Int {
+  :waiting(number) = heap.request(size, lasting) else panic("{size} bytes should have to wait")
   number
 }
 

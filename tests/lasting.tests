@@ -111,3 +111,43 @@ test "nor can another allocator's, though it has a twin here" {
   expect second.is_lasting(foreign) fails NotLive { number: 1 }
   expect second.is_lasting(own) != lasting
 }
+
+test "lasting blocks go as high as they can" {
+  var heap = Allocator.new(100, patience: 0)
+  blocks =
+    [(10, true), (30, false), (5, true)].map(((size, lasting)) => served(edit heap, size, lasting))
+  expect blocks.map(block => block.offset) == [90, 0, 85]
+  _ = heap.free(blocks[0])
+  expect heap.set_lasting(blocks[0], true) fails NotLive { number: 1 }
+  expect [4, 8].map(size => served(edit heap, size, lasting: true).offset) == [96, 77]
+  expect (heap.report().used, heap.report().lasting) == (47, 17)
+}
+
+test "a lasting block stays out of another's claim" {
+  var heap = Allocator.new(100, patience: 0)
+  (second, fourth, fifth) = scatter(edit heap)
+  _ = heap.set_lasting(second, true)
+  _ = heap.free(fifth)
+  expect waiting(edit heap, 45) == 6 and heap.claim_of(6) == span(55, 100)
+  expect served(edit heap, 10, lasting: true).offset == 35
+  expect places(heap.free(fourth)) == [(6, 55)]
+}
+
+test "a claimant of a lasting block gets its stretch if that empties, and else the highest room" {
+  var heap = Allocator.new(100, patience: 0)
+  blocks = fill(edit heap, [50, 50])
+  number = waiting(edit heap, 30, lasting: true)
+  expect heap.claim_of(number) == span(0, 30)
+  (index, offset) = each((0, 0), (1, 70))
+  expect heap.free(blocks[index]) is [block] and block.offset == offset and heap.is_lasting(block)
+}
+
+test "a lasting block that shuts a request out lets those behind it claim" {
+  var heap = Allocator.new(100, patience: 0)
+  blocks = fill(edit heap, [20, 10, 40, 5, 25])
+  for index in [0, 3] { _ = heap.free(blocks[index]) }
+  line = [30, 80, 10].map(size => waiting(edit heap, size))
+  expect line.map(number => heap.claim_of(number)) == [span(0, 30), none, none]
+  expect served(edit heap, 5, lasting: true).offset == 70
+  expect line.map(number => heap.claim_of(number) is not none) == [true, false, true]
+}
