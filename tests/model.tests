@@ -3,17 +3,25 @@
 // from the real allocator and checks it.
 import random
 import ../allocator { Allocator, Block, NotWaiting }
+import ../internals/stretches { Stretch }
 import ../report { Report }
 
 const nobody = 0
 
-data Waiter { number: Int, size: Size, overtaken: Int = 0, claim_start: Size? = none }
+data Waiter {
+  number: Int,
+  size: Size,
+  wants_lasting: Bool,
+  overtaken: Int = 0,
+  claim_start: Size? = none,
+}
 
 type Model {
   patience: Size,
   owners: List<Int>,
   claimants: List<Int>,
   waiters: List<Waiter> = [],
+  lasting: Set<Int> = Set(),
   last_number: Int = 0,
 }
 
@@ -29,37 +37,96 @@ fn Model.may_use(self, number: Int, at: Int) -> Bool {
   @owners[at] == nobody and (@claimants[at] == nobody or @claimants[at] == number)
 }
 
-fn Model.fits(self, waiter: Waiter) -> Bool {
+fn Model.is_lasting(self, at: Int) -> Bool { @lasting.has(@owners[at]) }
+
+// Returns the highest offset at which `size` bytes in a row are all chosen.
+fn Model.highest_run(self, size: Size, is_chosen: fn(Int) -> Bool) -> Int? {
   var run = 0
-  for at in 0..@owners.size {
-    run = if @may_use(waiter.number, at) { run + 1 } else { 0 }
-    if run == waiter.size { return true }
+  for at in reverse 0..@owners.size {
+    run = if is_chosen(at) { run + 1 } else { 0 }
+    if run == size { return at }
   }
 
-  false
+  none
+}
+
+fn Model.highest_room(self, waiter: Waiter) -> Int? {
+  @highest_run(waiter.size, at => @may_use(waiter.number, at))
+}
+
+fn Model.is_shut_out(self, size: Size) -> Bool {
+  @highest_run(size, at => not @is_lasting(at)) is none
 }
 
 fn Model.live_bytes(self, start: Int, size: Size) -> Int {
   @owners[start..start + size].count(owner => owner != nobody)
 }
 
-fn Model.is_unclaimed(self, start: Int, size: Size) -> Bool {
+fn Model.is_claimable(self, start: Int, size: Size) -> Bool {
   @claimants[start..start + size].all(claimant => claimant == nobody)
+    and not @owners[start..start + size].any(owner => @lasting.has(owner))
 }
 
 // Returns the fewest live bytes in any stretch that could be claimed.
 fn Model.fewest_live_bytes(self, size: Size) -> Int? {
   List
     .filled_by(@owners.size - size + 1, start => start)
-    .filter(start => @is_unclaimed(start, size))
+    .filter(start => @is_claimable(start, size))
     .map(start => @live_bytes(start, size))
     .min()
 }
 
-fn Model.dismiss(edit self, number: Int) {
-  @waiters.retain(waiter => waiter.number != number)
+fn Model.runs(self, is_chosen: fn(Int) -> Bool) -> List<Stretch> {
+  var runs = List<Stretch>()
+  for at in 0..@owners.size {
+    if not is_chosen(at) { continue }
+    if edit runs.last() is some(last) and last.end == at {
+      last.end = at + 1
+    } else {
+      runs.push(Stretch { start: at, end: at + 1 })
+    }
+  }
+
+  runs
+}
+
+// A waiter may claim, and be served in the same call once a younger claim has ended. The real
+// allocator then no longer says which stretch it chose, so this asks its search.
+fn Model.brief_claim(self, waiter: Waiter, served: [Block]) -> Stretch {
+  expect served.any(block => block.number == waiter.number)
+  regions = @runs(at => @is_claimable(at, 1))
+  holes = @runs(at => @may_use(nobody, at))
+  stretches.emptiest(regions, holes, waiter.size) else panic("there's a stretch")
+}
+
+fn Model.end_claim(edit self, number: Int) {
   for edit claimant in @claimants {
     if claimant == number { claimant = nobody }
+  }
+
+  if edit @waiters.first_where(waiter => waiter.number == number) is some(waiter) {
+    waiter.claim_start = none
+  }
+}
+
+fn Model.dismiss(edit self, number: Int) {
+  @end_claim(number)
+  @waiters.retain(waiter => waiter.number != number)
+}
+
+fn Model.free(edit self, block: Block) {
+  @owners[block.offset..block.offset + block.size].fill(nobody)
+  _ = @lasting.swap_remove(block.number)
+}
+
+fn Model.mark(edit self, block: Block, is_lasting: Bool) {
+  if is_lasting {
+    @lasting.add(block.number)
+    for at in block.offset..block.offset + block.size {
+      if @claimants[at] != nobody { @end_claim(@claimants[at]) }
+    }
+  } else {
+    _ = @lasting.swap_remove(block.number)
   }
 }
 
@@ -73,6 +140,7 @@ fn Model.serve(edit self, take waiter: Waiter, edit served: List<Block>) {
     @owners[at] = block.number
   }
 
+  if waiter.wants_lasting { @lasting.add(waiter.number) }
   @dismiss(waiter.number)
   for edit other in @waiters { other.overtaken += Int(other.number < waiter.number) }
 }
@@ -87,19 +155,21 @@ fn Model.advance(edit self, real: Allocator, edit served: List<Block>) -> Bool {
     }
   }
 
+  var is_turn_taken = false
   for index, waiter in copy @waiters {
-    if @fits(waiter) {
+    if @highest_room(waiter) is some(highest) {
+      expect not waiter.wants_lasting
+        or served.any(block => block.number == waiter.number and block.offset == highest)
       @serve(waiter, edit served)
       return true
     }
 
-    has_turn = @waiters.find_where(each => each.claim_start is none) == index
-    if has_turn
-        and waiter.overtaken >= @patience
-        and @fewest_live_bytes(waiter.size) is some(fewest) {
-      stretch = real.claim_of(waiter.number) else panic("request {waiter.number} should claim")
+    if waiter.claim_start is not none or is_turn_taken or @is_shut_out(waiter.size) { continue }
+    is_turn_taken = true
+    if waiter.overtaken >= @patience and @fewest_live_bytes(waiter.size) is some(fewest) {
+      stretch = real.claim_of(waiter.number) else @brief_claim(waiter, served)
       expect stretch.end - stretch.start == waiter.size
-      expect @is_unclaimed(stretch.start, waiter.size)
+      expect @is_claimable(stretch.start, waiter.size)
       expect @live_bytes(stretch.start, waiter.size) == fewest
       @claimants[stretch.start..stretch.end].fill(waiter.number)
       @waiters[index].claim_start = stretch.start
@@ -122,9 +192,14 @@ fn Model.blocks_where(self, is_chosen: fn(Int) -> Bool) -> List<Int> {
 
 fn Model.check_report(self, report: Report) {
   expect report.capacity == @owners.size and report.used == @live_bytes(0, @owners.size)
+  lasting = @blocks_where(at => @is_lasting(at))
+  expect report.lasting == @owners.count(owner => @lasting.has(owner))
+  expect report.lasting_blocks.map(block => block.number) == lasting
   expect report.waiters.size == @waiters.size
   for index, shown in report.waiters {
-    Waiter { number, size, overtaken, claim_start } = @waiters[index]
+    Waiter { number, size, overtaken, claim_start, .. } = @waiters[index]
+    expect shown.is_shut_out == @is_shut_out(size)
+    expect shown.blocks.all(block => report.is_lasting(block) == @lasting.has(block.number))
     expect (shown.number, shown.size, shown.overtaken) == (number, size, overtaken)
     blocks = match shown.standing {
       :claimed(stretch) => {
@@ -133,13 +208,13 @@ fn Model.check_report(self, report: Report) {
       }
       :would_claim(stretch) => {
         expect claim_start is none and stretch.end == stretch.start + size
-        expect @is_unclaimed(stretch.start, size)
+        expect @is_claimable(stretch.start, size)
         expect @live_bytes(stretch.start, size) == @fewest_live_bytes(size)
         @blocks_where(at => stretch.start <= at < stretch.end)
       }
       :behind_claims => {
         expect claim_start is none and @fewest_live_bytes(size) is none
-        @blocks_where(at => @claimants[at] != nobody)
+        if shown.is_shut_out { copy lasting } else { @blocks_where(at => @claimants[at] != nobody) }
       }
     }
 
@@ -160,7 +235,13 @@ fn Model.catch_up(edit self, real: Allocator, take served: List<Block>) {
 
 // A step's number picks among the live blocks or the waiters, or is a size. For `cancel_all`,
 // each of its bits picks a waiter.
-type Step = request(u16) | free(u16) | cancel(u16) | cancel_all(u16)
+type Step =
+  | request(u16)
+  | request_lasting(u16)
+  | mark(u16, Bool)
+  | free(u16)
+  | cancel(u16)
+  | cancel_all(u16)
 
 fn run(capacity: Size, patience: Size, steps: [Step]) {
   var real = Allocator.new(capacity, patience), model = Model.new(capacity, patience)
@@ -168,18 +249,24 @@ fn run(capacity: Size, patience: Size, steps: [Step]) {
   for index, step in steps {
     var served = List<Block>()
     match step {
-      :request(pick) => {
+      :request(pick) | :request_lasting(pick) => {
+        wants_lasting = step is :request_lasting(_)
         size = 1 + Int(pick) % capacity
         model.last_number += 1
-        model.waiters.push(Waiter { number: model.last_number, size })
-        match real.request(size) {
+        model.waiters.push(Waiter { number: model.last_number, size, wants_lasting })
+        match real.request(size, wants_lasting) {
           :served(block) => served.push(block)
           :waiting(number) => expect number == model.last_number
         }
       }
+      :mark(pick, is_lasting) => if not live.is_empty() {
+        block = live[Int(pick) % live.size]
+        model.mark(block, is_lasting)
+        served = real.set_lasting(block, is_lasting)
+      }
       :free(pick) => if not live.is_empty() {
         block = live.remove(Int(pick) % live.size)
-        model.owners[block.offset..block.offset + block.size].fill(nobody)
+        model.free(block)
         served = real.free(block)
       }
       :cancel(pick) => if not model.waiters.is_empty() {
@@ -199,6 +286,9 @@ fn run(capacity: Size, patience: Size, steps: [Step]) {
 
     live.extend(served)
     model.catch_up(real, served)
+    for block in live {
+      expect real.is_lasting(block) == model.lasting.has(block.number)
+    }
 
     // Checking a report is slow, so a larger heap's is checked less often.
     if index % capacity.ceil_div(16) == 0 { model.check_report(real.report()) }
@@ -206,7 +296,7 @@ fn run(capacity: Size, patience: Size, steps: [Step]) {
 
   // Whatever has happened, freeing the blocks serves everyone, and leaves the heap in one piece.
   while live.pop() is some(block) {
-    model.owners[block.offset..block.offset + block.size].fill(nobody)
+    model.free(block)
     served = real.free(block)
     live.extend(served)
     model.catch_up(real, served)
@@ -239,4 +329,32 @@ test "a busy heap follows the rules" (seed: u32, patience: u8) {
 test "so does one that's large enough for sizes to share a bin" (seed: u32, patience: u8) {
   set_time_limit(120s)
   run(400, Int(patience) % 6, busy_steps(seed, 400, 100))
+}
+
+// The same steps with marks among them, and with some of the requests for lasting blocks.
+fn lasting_steps(seed: u32, capacity: Size, count: Size) -> List<Step> {
+  var rng = random.new(seed +% 1), steps = List<Step>()
+  for step in busy_steps(seed, capacity, count) {
+    if rng.chance(0.3) { steps.push(:mark(u16(rng.below(1000)), rng.chance(0.4))) }
+    steps.push(
+      if step is :request(pick) and rng.chance(0.15) { :request_lasting(pick) } else { step }
+    )
+  }
+
+  steps
+}
+
+test "a busy heap with lasting blocks follows the rules" (seed: u32, patience: u8) {
+  set_time_limit(120s)
+  run(48, Int(patience) % 6, lasting_steps(seed, 48, 300))
+}
+
+test "and so does a larger one" (seed: u32, patience: u8) {
+  set_time_limit(120s)
+  run(400, Int(patience) % 6, lasting_steps(seed, 400, 100))
+}
+
+// Few seeds reach `brief_claim`, and this is one.
+test "a waiter can claim and be served in one call" {
+  run(48, 2, lasting_steps(858_443_117, 48, 300))
 }
