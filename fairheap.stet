@@ -102,14 +102,15 @@ pub fn Heap.new(capacity: Size, patience: Size = allocator.default_patience) -> 
 
 // Waits for a block of `size` bytes. It gives up after `timeout`, at the task's deadline, or when
 // the task or the request is canceled. With a timeout of 0s, it only takes room that's free now.
-pub fn allocate(size: Int, timeout: Duration = forever) -> Lease fails BadSize | NotServed
-    uses Memory, tasks, Clock {
-  request(size).wait(timeout)
+// Ask for a `lasting` block if it's here to stay, so that claims keep off it.
+pub fn allocate(size: Int, timeout: Duration = forever, lasting: Bool = false) -> Lease
+    fails BadSize | NotServed uses Memory, tasks, Clock {
+  request(size, lasting).wait(timeout)
 }
 
 // Gets in line without waiting yet, so that the caller can tell others the number to `cancel`.
-pub fn request(size: Int) -> Request fails BadSize uses Memory {
-  (heap, ticket) = Memory.request(size)
+pub fn request(size: Int, lasting: Bool = false) -> Request fails BadSize uses Memory {
+  (heap, ticket) = Memory.request(size, lasting)
   Request { heap, ticket }
 }
 
@@ -178,6 +179,16 @@ pub fn Lease.read(self, at: Int, size: Int) -> List<u8> fails OutOfBounds uses M
   Memory.read(@heap, offset, size) catch _ { wrong_heap() }
 }
 
+// Marks the block as lasting, so that claims keep off it, or as ordinary again. A claim that a
+// lasting block reaches into ends, and its request keeps its place in line. This never waits.
+pub fn Lease.set_lasting(self, lasting: Bool) uses Memory {
+  Memory.set_lasting(@heap, @block, lasting) catch _ { wrong_heap() }
+}
+
+pub fn Lease.is_lasting(self) -> Bool uses Memory {
+  Memory.is_lasting(@heap, @block) catch _ { wrong_heap() }
+}
+
 // Frees the block now, and not at the end of the lease's scope.
 pub fn Lease.free(take self) uses Memory {}
 
@@ -226,11 +237,12 @@ fn wrong_heap() -> never {
   panic("a lease, a request or a queue was used under another heap's `with`")
 }
 
-internal fn Heap.request(edit self, size: Int) -> (Notify, Ticket) fails BadSize uses tasks, Clock {
+internal fn Heap.request(edit self, size: Int, lasting: Bool) -> (Notify, Ticket) fails BadSize
+    uses tasks, Clock {
   claim @has_ended_overdue(old self)
 
   @expire()
-  match @allocator.request(size) {
+  match @allocator.request(size, lasting) {
     :served(block) => (@identity, :served(block))
     :waiting(number) => {
       wake = Notify.new()
@@ -353,6 +365,27 @@ internal fn Heap.release(edit self, heap: Notify, block: Block) fails WrongHeap 
   @expire()
   served = @allocator.free(block) catch allocator.NotLive(_) { return }
   hand_over(edit @sleepers, edit @deadlines, served)
+}
+
+internal fn Heap.set_lasting(edit self, heap: Notify, block: Block, lasting: Bool) fails WrongHeap
+    uses tasks, Clock {
+  claim fails == (heap != @identity)
+  claim if succeeds {
+    @allocator.has_lasting(block) == lasting and @has_ended_overdue(old self)
+  }
+
+  @check_identity(heap)
+  @expire()
+  served = @allocator.set_lasting(block, lasting) catch _ { panic("a lease's block is live") }
+  hand_over(edit @sleepers, edit @deadlines, served)
+}
+
+internal fn Heap.is_lasting(self, heap: Notify, block: Block) -> Bool fails WrongHeap {
+  claim fails == (heap != @identity)
+  claim if succeeds { result == @allocator.has_lasting(block) }
+
+  @check_identity(heap)
+  @allocator.is_lasting(block) catch _ { panic("a lease's block is live") }
 }
 
 internal fn Heap.write(edit self, heap: Notify, offset: Size, bytes: [u8]) fails WrongHeap {
