@@ -79,6 +79,26 @@ fn stampede(waiter_count: Size) {
   })
 }
 
+// The lasting blocks shut out a line of requests, and ordinary ones come and go past both.
+fn among_lasting(count: Size) {
+  rounds = 1_000_000
+  var heap = Allocator.new(2 * count, patience: 0)
+  for _ in 0..count { _ = heap.request(1, lasting: true) }
+  for _ in 0..count { _ = heap.request(count + 1) }
+  measure("request and free, past {count} lasting and shut out", rounds, () => {
+    for _ in 0..rounds { _ = heap.free(served(edit heap, 1)) }
+  })
+
+  measure(
+    "the same for a lasting block",
+    1000,
+    () => for _ in 0..1000 {
+      :served(block) = heap.request(1, lasting: true) else panic("half of the heap is free")
+      _ = heap.free(block)
+    },
+  )
+}
+
 fn threads(name: Str, count: Size, capacity: Size, rounds: Int) {
   with Memory = Heap.new(capacity) {
     measure("allocate and drop, {name}", count * rounds, () => cores.each(count, thread => {
@@ -138,6 +158,7 @@ fn main() {
   for request_count in [64, 1000, 10_000] { crowd(request_count) }
   for hole_count in [1000, 1_000_000] { fragmented(hole_count) }
   stampede(10_000)
+  for count in [100, 100_000] { among_lasting(count) }
   threads("1 thread", 1, 1 << 20, 2_000_000)
   threads("4 threads", 4, 1 << 20, 500_000)
   threads("4 threads with room for 1", 4, 2047, 50_000)

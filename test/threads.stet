@@ -1,5 +1,6 @@
 // Runs a crowded heap on real threads. Each worker fills its blocks with its own mark, and checks
-// that the mark is still there. Some wait forever, and the rest time out or are canceled.
+// that the mark is still there. Some wait forever, and the rest time out or are canceled. Two
+// of them have lasting blocks, which shut the large request out for a while.
 import cores
 import fairheap { Heap, Memory, NotServed }
 import random
@@ -12,10 +13,14 @@ const rounds = 20_000
 const large = capacity - 96
 
 fn use_block(mark: u8, size: Size, timeout: Duration) {
-  lease = fairheap.allocate(size, timeout)
+  lease = fairheap.allocate(size, timeout, lasting: mark == 3)
+  if mark == 4 { lease.set_lasting(true) }
   bytes = List.filled(size, mark)
   lease.write(0, bytes)
   if lease.read(0, size) != bytes { panic("two blocks share a byte") }
+  if lease.is_lasting() != (mark is 3 | 4) {
+    panic("a block is lasting only if its holder says so")
+  }
 }
 
 fn work(worker: Int) {
