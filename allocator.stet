@@ -391,7 +391,7 @@ fn Allocator.oldest_ready(self) -> Position? {
 // Only the oldest waiter without a claim may make one. If those behind it could claim while it
 // finds no stretch, their claims could keep it from ever finding one. One that's shut out is passed
 // over, since no claim that ends could help it.
-fn Allocator.try_claim(edit self, ahead_of: Position?) -> Bool {
+inline fn Allocator.try_claim(edit self, ahead_of: Position?) -> Bool {
   claim @has_only_claimed(old self)
   claim if (old self).nobody_fits() { @nobody_fits() }
   claim result or identical(self, old self)

@@ -69,6 +69,7 @@ pub fn Claims.add_lasting(edit self, stretch: Stretch) {
 }
 
 pub fn Claims.remove_lasting(edit self, stretch: Stretch) {
+  proved require @lasting.all.has(stretch)
   claim every each: Stretch {
     @lasting.all.has(each) == ((old @lasting).all.has(each) and each != stretch)
   }
@@ -270,7 +271,28 @@ fn region_size(claims: [Claim], blocks: Lasting, at: Size) -> Int {
   min(gap.end, between_blocks.end) - max(gap.start, between_blocks.start)
 }
 
-fn Claims.measure_regions(edit self) { @widest_region = stretches.longest(@regions(min_size: 1)) }
+fn Claims.measure_regions(edit self) {
+  @widest_region = if @lasting.all.is_empty() {
+    widest_gap_between(@all, @capacity)  // This is faster, as it makes no list.
+  } else {
+    stretches.longest(@regions(min_size: 1))
+  }
+}
+
+fn widest_gap_between(claims: [Claim], capacity: Size) -> Size {
+  claim every index in 0..claims.size + 1 { gap_size(claims, capacity, index) <= result }
+
+  var widest = 0, start = 0
+  for index, each in claims {
+    invariant start == if index > 0 { claims[index - 1].stretch.end } else { 0 }
+    invariant every done in 0..index { gap_size(claims, capacity, done) <= widest }
+
+    widest = max(widest, each.stretch.start - start)
+    start = each.stretch.end
+  }
+
+  max(widest, capacity - start)
+}
 
 pub spec fn Claims.has(self, number: Int, stretch: Stretch) -> Bool {
   any each in @all { each.number == number and each.stretch == stretch }

@@ -24,17 +24,17 @@ pub fn Lasting.add(edit self, stretch: Stretch) {
 }
 
 pub fn Lasting.remove(edit self, stretch: Stretch) {
-  require @has(stretch)
+  proved require @all.has(stretch)
   claim every each: Stretch { @all.has(each) == ((old @all).has(each) and each != stretch) }
 
   _ = @all.remove(first_past(@all, stretch.start))
   @widest_gap = widest_gap_between(@all, @capacity)
 }
 
-pub fn Lasting.has(self, stretch: Stretch) -> Bool {
+pub inline fn Lasting.has(self, stretch: Stretch) -> Bool {
   claim result == @all.has(stretch)
 
-  @all.get(first_past(@all, stretch.start)) == stretch
+  not @all.is_empty() and @all.get(first_past(@all, stretch.start)) == stretch
 }
 
 // Returns the stretch between the lasting blocks on either side of an offset.

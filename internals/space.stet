@@ -171,7 +171,7 @@ pub fn Space.make_ordinary(edit self, block: Block) {
 
 // Frees a block. Each claimed stretch that this empties becomes its claimant's block, and those
 // blocks are returned.
-pub fn Space.free(edit self, block: Block) -> List<Block> {
+pub inline fn Space.free(edit self, block: Block) -> List<Block> {
   require @is_live(block)
   proved require @is_sound()
   claim @is_sound()
@@ -184,7 +184,7 @@ pub fn Space.free(edit self, block: Block) -> List<Block> {
     @is_lasting(other) == (other != block and (old self).is_lasting(other))
   }
 
-  if @is_lasting(block) { @make_ordinary(block) }
+  if @claims.lasting.has(block.stretch()) { @make_ordinary(block) }
   id = block.segment
   @used -= block.size
   @chain.set_number(id, hole_number)

@@ -1,6 +1,11 @@
 // The lemmas about claimed stretches and the gaps between them.
 part of claims
 
+spec fn gap_size(claims: [Claim], capacity: Int, index: Int) -> Int {
+  (if 0 <= index < claims.size { claims[index].stretch.start } else { capacity })
+    - if 0 < index <= claims.size { claims[index - 1].stretch.end } else { 0 }
+}
+
 pub proof fn room_is_an_opening(claims: Claims, own: Stretch, part: Stretch, hole: Stretch) {
   claim if part.is_inside(hole)
       and not claims.leaves_free(part.start, part.end)
