@@ -57,6 +57,9 @@ pub unique type Allocator {
       stretch.size() == wish.size
     }
   }
+  claim every number: Int {
+    if @line.wish_of(number) is some(wish) { wish.size > 0 }
+  }
   // A waiter has no block, and nor has a request that's yet to be made.
   claim every block: Block {
     if @space.is_live(block) {
@@ -105,6 +108,13 @@ pub fn Allocator.request(edit self, size: Int, lasting: Bool = false) -> Outcome
   }
 
   claim every other: Int { other == number or @keeps_waiting(old self, other) }
+  claim if succeeds and result is :waiting(_) { @wants_lasting(number) == lasting }
+  claim every block: Block {
+    if succeeds {
+      @has_lasting(block)
+        == ((old self).has_lasting(block) or (lasting and result == :served(block)))
+    }
+  }
 
   // No new block is placed inside a claimed stretch.
   claim every claimant: Int {
@@ -149,6 +159,7 @@ pub fn Allocator.free(edit self, block: Block) -> List<Block> fails NotLive {
   }
 
   claim if succeeds { @has_served(old self, result, canceled: none) }
+  claim if succeeds { @keeps_marks(old self, result, but_for: block) }
 
   // No new block is placed inside a claimed stretch.
   claim if succeeds { (old self).claims_were_kept_by(result, canceled: none) }
@@ -162,6 +173,7 @@ pub fn Allocator.free(edit self, block: Block) -> List<Block> fails NotLive {
       and each.is_at(stretch)
   }
 
+  spec freed = @space
   for index, each in served {
     invariant every number: Int {
       @line.wish_of(number)
@@ -169,9 +181,16 @@ pub fn Allocator.free(edit self, block: Block) -> List<Block> fails NotLive {
     }
 
     invariant @line.is_older_than(@last_number + 1)
+    invariant @space.is_sound() and @space.has_claims_of(freed)
+    invariant every other: Block { @space.is_live(other) == freed.is_live(other) }
+    invariant every other: Block {
+      @space.is_lasting(other)
+        == (freed.is_lasting(other)
+          or (served[..index].has(other) and (old self).wants_lasting(other.number)))
+    }
 
     position = position_of(@line, each.number)
-    if @line.at(position).is_lasting { _ = @space.make_lasting(each) }
+    if @line.at(position).is_lasting { @space.add_lasting(each) }
     @line.leave(position, was_served: true)
   }
 
@@ -184,6 +203,7 @@ pub fn Allocator.free(edit self, block: Block) -> List<Block> fails NotLive {
   prove claims_agree(@space, @line)
   prove @has_served(old self, served, canceled: none)
   prove (old self).claims_were_kept_by(served, canceled: none)
+  prove @keeps_marks(old self, served, but_for: block)
   @settle(edit served)
   served
 }
@@ -200,6 +220,7 @@ pub fn Allocator.cancel(edit self, number: Int) -> List<Block> fails NotWaiting 
   }
 
   claim if succeeds { @has_served(old self, result, canceled: number) }
+  claim if succeeds { @keeps_marks(old self, result, but_for: none) }
 
   // No new block is placed inside a claimed stretch.
   claim if succeeds { (old self).claims_were_kept_by(result, canceled: number) }
@@ -222,6 +243,8 @@ internal fn Allocator.cancel_all(edit self, numbers: [Int]) -> List<Block> {
   claim every block: Block {
     @is_live(block) == (result.has(block) or (old self).is_live(block))
   }
+
+  claim @keeps_marks(old self, result, but_for: none)
 
   // None of them is served, holds bytes or leaves a claim behind.
   claim every number in numbers { @has_no_trace_of(number) }
@@ -250,6 +273,7 @@ internal fn Allocator.cancel_all(edit self, numbers: [Int]) -> List<Block> {
   for index, number in numbers {
     invariant @last_number == old @last_number
     invariant every block: Block { @is_live(block) == (old self).is_live(block) }
+    invariant every block: Block { @has_lasting(block) == (old self).has_lasting(block) }
     invariant every each in numbers[..index] { (old self).is_waiting(each) }
     invariant every other: Int {
       @line.wish_of(other)
@@ -269,18 +293,41 @@ internal fn Allocator.cancel_all(edit self, numbers: [Int]) -> List<Block> {
 pub fn Allocator.set_lasting(edit self, block: Block, lasting: Bool) -> List<Block> fails NotLive {
   claim fails == not (old self).is_live(block)
   claim if fails or (old self).has_lasting(block) == lasting { identical(self, old self) }
-  claim if succeeds { @has_lasting(block) == lasting }
+  claim @next_number() == (old self).next_number()
+  claim every other: Block {
+    if succeeds {
+      @is_live(other) == (result.has(other) or (old self).is_live(other))
+    }
+  }
+
+  claim if succeeds {
+    @has_lasting(block) == lasting and @keeps_marks(old self, result, but_for: block)
+  }
+
+  claim if succeeds { @has_given(old self, result) }
+
+  // The rest stay in line, and keep each claim that a lasting block doesn't now reach into.
+  claim every number: Int {
+    if succeeds and not has_number(result, number) {
+      if lasting and (old self).claim_reaches(number, block) {
+        @asks_the_same(old self, number)
+      } else {
+        @keeps_waiting(old self, number)
+      }
+    }
+  }
+
+  // No new block is placed inside a stretch that's still claimed.
+  claim every claimant: Int {
+    if succeeds and not (lasting and (old self).claim_reaches(claimant, block)) {
+      (old self).claim_was_kept_by(claimant, result)
+    }
+  }
 
   var served = List<Block>()
   if @is_lasting(block) == lasting { return served }
 
-  if lasting {
-    ended = @space.make_lasting(block)
-    for number in ended { @line.set_claim(position_of(@line, number), none) }
-  } else {
-    @space.make_ordinary(block)
-  }
-
+  if lasting { @make_lasting(block) } else { @space.make_ordinary(block) }
   @settle(edit served)
   served
 }
@@ -320,11 +367,30 @@ pub fn Allocator.report(self) -> Report {
     }
   }
 
+  claim every block: Block { result.lasting_blocks.has(block) == @has_lasting(block) }
+  claim every waiter in result.waiters {
+    waiter.is_shut_out == @is_shut_out(waiter.number)
+      and if waiter.is_shut_out { waiter.blocks == result.lasting_blocks }
+  }
+
+  prove every number: Int {
+    if @size_wanted(number) is some(size) {
+      @is_shut_out(number) == (@claim_of(number) is none and size > @space.longest_claimable())
+    }
+  } by {
+    if @size_wanted(number) is some(size) {
+      space.longer_is_shut_out(@space, size)
+      if @claim_of(number) is some(stretch) { space.no_claim_is_shut_out(@space, number, stretch) }
+    }
+  }
+
   @snapshot().report()
 }
 
 internal fn Allocator.snapshot(self) -> Snapshot {
   claim every block: Block { result.layout.blocks.has(block) == @is_live(block) }
+  claim every block: Block { result.layout.has_lasting(block) == @has_lasting(block) }
+  claim result.layout.lasting.widest_gap == @space.longest_claimable()
   claim every number: Int {
     @is_waiting(number) == result.queued.any(each => each.number == number)
   }
@@ -357,10 +423,12 @@ fn Allocator.settle(edit self, edit served: List<Block>) {
 
   claim @has_served(old self, served[count..], canceled: none)
     and (old self).claims_were_kept_by(served[count..], canceled: none)
+  claim @keeps_marks(old self, served[count..], but_for: none)
 
   while not @line.is_empty() {
     invariant @has_served(old self, served[count..], canceled: none)
     invariant (old self).claims_were_kept_by(served[count..], canceled: none)
+    invariant @keeps_marks(old self, served[count..], but_for: none)
 
     ready = @oldest_ready()
     if @try_claim(ahead_of: ready) { continue }
@@ -413,11 +481,42 @@ fn Allocator.serve(edit self, position: Position) -> Block {
 
   claim @has_served(old self, [result], canceled: none)
     and (old self).claims_were_kept_by([result], canceled: none)
+  claim @keeps_marks(old self, [result], but_for: none)
 
   waiter = @line.at(position)
   @dismiss(position, was_served: true)
   @space.allocate(waiter.number, waiter.size, waiter.is_lasting)
     else panic("only a waiter that fits is served")
+}
+
+fn Allocator.make_lasting(edit self, block: Block) {
+  proved require @is_live(block) and not @has_lasting(block)
+  claim every other: Block { @is_live(other) == (old self).is_live(other) }
+  claim every other: Block {
+    @has_lasting(other) == (other == block or (old self).has_lasting(other))
+  }
+
+  claim every number: Int {
+    @asks_the_same(old self, number)
+      and @claim_of(number)
+        == if (old self).claim_reaches(number, block) { none } else { (old self).claim_of(number) }
+  }
+
+  ended = @space.make_lasting(block)
+  prove every number: Int { ended.has(number) == (old self).claim_reaches(number, block) }
+  for index, number in ended {
+    invariant @line.is_older_than(@last_number + 1)
+    invariant every other: Int {
+      @line.wish_of(other)
+        == if ended[..index].has(other) and (old @line).wish_of(other) is some(wish) {
+          line.Wish { ..wish, claimed: none }
+        } else {
+          (old @line).wish_of(other)
+        }
+    }
+
+    @line.set_claim(position_of(@line, number), none)
+  }
 }
 
 fn Allocator.dismiss(edit self, position: Position, was_served: Bool) {
@@ -426,6 +525,7 @@ fn Allocator.dismiss(edit self, position: Position, was_served: Bool) {
   claim (old @line).wish_of(number) == (old @line).at(position).wish()
   claim not @is_waiting(number) and @line.differs_only_in(old @line, number)
   claim every block: Block { @is_live(block) == (old self).is_live(block) }
+  claim every block: Block { @has_lasting(block) == (old self).has_lasting(block) }
 
   if @line.at(position).claimed is some(stretch) { @space.remove_claim(stretch) }
   @line.leave(position, was_served)
@@ -453,9 +553,62 @@ pub spec fn Allocator.size_wanted(self, number: Int) -> Size? { @line.wish_of(nu
 
 pub spec fn Allocator.is_waiting(self, number: Int) -> Bool { @size_wanted(number) is not none }
 
+pub spec fn Allocator.wants_lasting(self, number: Int) -> Bool {
+  @line.wish_of(number)?.is_lasting == true
+}
+
+// Whether a request is in line, and the lasting blocks alone leave no stretch as long as it.
+pub spec fn Allocator.is_shut_out(self, number: Int) -> Bool {
+  @size_wanted(number) is some(size) and @space.shuts_out(size)
+}
+
+pub spec fn Allocator.claim_reaches(self, number: Int, block: Block) -> Bool {
+  @claim_of(number) is some(stretch) and not block.avoids(stretch)
+}
+
+// Whether a request is in line just if it was before, for the same size and kind of block.
+pub spec fn Allocator.asks_the_same(self, before: Allocator, number: Int) -> Bool {
+  @size_wanted(number) == before.size_wanted(number)
+    and @wants_lasting(number) == before.wants_lasting(number)
+}
+
+// Whether the lasting blocks are those that were, and those served to a request that asked for one.
+pub spec fn Allocator.keeps_marks(
+  self,
+  before: Allocator,
+  served: [Block],
+  but_for: Block?,
+) -> Bool {
+  every block: Block {
+    block == but_for
+      or @has_lasting(block)
+        == (before.has_lasting(block) or (served.has(block) and before.wants_lasting(block.number)))
+  }
+}
+
+// Whether each block went to a different waiter, has the size that it asked for and took it out of
+// line.
+pub spec fn Allocator.has_given(self, before: Allocator, served: [Block]) -> Bool {
+  (every block in served {
+    before.size_wanted(block.number) == block.size and not @is_waiting(block.number)
+  })
+    and every j in 0..served.size {
+      every i in 0..j { served[i].number != served[j].number }
+    }
+}
+
+// Whether none of the blocks is in a request's claim, unless it got that one or an earlier one.
+pub spec fn Allocator.claim_was_kept_by(self, claimant: Int, served: [Block]) -> Bool {
+  every index, block in served {
+    if @claim_reaches(claimant, block) {
+      any i in 0..index + 1 { served[i].number == claimant }
+    }
+  }
+}
+
 // Whether a request is in line just if it was before, and has kept any claim that it had.
 pub spec fn Allocator.keeps_waiting(self, before: Allocator, number: Int) -> Bool {
-  @size_wanted(number) == before.size_wanted(number)
+  @asks_the_same(before, number)
     and (before.claim_of(number) is none or @claim_of(number) == before.claim_of(number))
 }
 
@@ -518,5 +671,6 @@ spec fn claims_agree(space: Space, line: Line) -> Bool {
 spec fn Allocator.has_only_claimed(self, before: Allocator) -> Bool {
   @last_number == before.last_number
     and (every block: Block { @is_live(block) == before.is_live(block) })
+    and (every block: Block { @has_lasting(block) == before.has_lasting(block) })
     and every number: Int { @keeps_waiting(before, number) }
 }

@@ -23,3 +23,16 @@ pub proof fn a_claimant_waits_on_a_block(heap: Allocator, number: Int) {
 
   if heap.claim_of(number) is some(stretch) { space.no_claim_is_empty(heap.space, number, stretch) }
 }
+
+pub proof fn no_claim_has_a_lasting_byte(heap: Allocator, number: Int, block: Block) {
+  require heap.has_lasting(block)
+
+  claim not heap.claim_reaches(number, block)
+}
+
+// So it keeps nobody from room, since only a claim or a live block can.
+pub proof fn a_request_that_is_shut_out_has_no_claim(heap: Allocator, number: Int) {
+  require heap.is_shut_out(number)
+
+  claim heap.claim_of(number) is none
+}

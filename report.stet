@@ -75,8 +75,15 @@ internal data Queued { number: Int, size: Size, overtaken: Int, claimed: Stretch
 internal data Snapshot { capacity: Size, layout: space.Layout, queued: List<Queued> }
 
 internal fn Snapshot.report(self) -> Report {
+  claim every block: Block {
+    result.lasting_blocks.has(block) == @layout.has_lasting(block)
+  }
+
   claim result.waiters.size == @queued.size
   claim every index, waiter in result.waiters { @is_shown_by(@queued[index], waiter) }
+  claim every waiter in result.waiters {
+    if waiter.is_shut_out { waiter.blocks == result.lasting_blocks }
+  }
 
   in_claims = @blocks_in_claims()
   lasting_blocks = @layout.lasting_blocks()
@@ -91,9 +98,10 @@ internal fn Snapshot.report(self) -> Report {
 
 fn Snapshot.waiter_for(self, queued: Queued, in_claims: [Block], lasting: [Block]) -> Waiter {
   claim @is_shown_by(queued, result)
+  claim if result.is_shut_out { result.blocks == lasting }
 
   Queued { number, size, overtaken, .. } = queued
-  is_shut_out = size > @layout.lasting.widest_gap
+  is_shut_out = queued.claimed is none and size > @layout.lasting.widest_gap
   standing = if is_shut_out { Standing.behind_claims } else { @standing_of(queued) }
   blocks = match standing {
     :claimed(stretch) | :would_claim(stretch) => copy blocks_in(@layout.blocks, stretch)
@@ -140,6 +148,7 @@ spec fn Snapshot.is_shown_by(self, queued: Queued, waiter: Waiter) -> Bool {
   waiter.number == queued.number
     and waiter.size == queued.size
     and waiter.claimed() == queued.claimed
+    and waiter.is_shut_out == (queued.claimed is none and queued.size > @layout.lasting.widest_gap)
     and if waiter.standing is :claimed(stretch) | :would_claim(stretch) {
       every block: Block {
         waiter.blocks.has(block) == (@layout.blocks.has(block) and not block.avoids(stretch))

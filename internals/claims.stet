@@ -27,10 +27,8 @@ pub type Claims {
     every earlier in 0..later { @all[earlier].stretch.end <= @all[later].stretch.start }
   }
   // No claimed stretch has a byte of a lasting block.
-  claim every each in @all { lasting.avoids_all(@lasting.all, each.stretch) }
-  claim every part: Stretch {
-    if @is_claimable(part) { part.size() <= @widest_region }
-  }
+  claim keep_off(@all, @lasting.all)
+  claim bounds_each_region(@all, @lasting, @widest_region)
 
 pub fn Claims.new(capacity: Size) -> Claims {
   Claims { capacity, lasting: Lasting.new(capacity), widest_region: capacity }
@@ -41,7 +39,6 @@ pub fn Claims.add(edit self, number: Int, stretch: Stretch) {
   require number > 0
   proved require @is_claimable(stretch)
 
-  claim (old self).leaves_free(stretch.start, stretch.end)
   claim every hole: Stretch {
     if hole.avoids(stretch) { @has_opening(hole) == (old self).has_opening(hole) }
   } by {
@@ -78,9 +75,8 @@ pub fn Claims.remove_lasting(edit self, stretch: Stretch) {
   @widest_region = max(@widest_region, region_size(@all, @lasting, stretch.start))
 }
 
-// Removes and returns the claims that lie wholly inside `bounds`, which has no lasting byte.
+// Removes and returns the claims that lie wholly inside `bounds`.
 pub fn Claims.remove_inside(edit self, bounds: Stretch) -> List<Claim> {
-  proved require lasting.avoids_all(@lasting.all, bounds)
   claim every number: Int, stretch: Stretch {
     @has(number, stretch) == ((old self).has(number, stretch) and not stretch.is_inside(bounds))
   }
@@ -126,7 +122,15 @@ pub fn Claims.remove_inside(edit self, bounds: Stretch) -> List<Claim> {
 
   removed = copy @all[first..last]
   @all.remove_range(first, last)
-  @widest_region = max(@widest_region, region_size(@all, @lasting, removed[0].stretch.start))
+  for index, each in removed {
+    invariant @widest_region >= old @widest_region
+    invariant every done in removed[..index] {
+      region_size(@all, @lasting, done.stretch.start) <= @widest_region
+    }
+
+    @widest_region = max(@widest_region, region_size(@all, @lasting, each.stretch.start))
+  }
+
   removed
 }
 
@@ -142,6 +146,16 @@ pub fn Claims.overlapping(self, bounds: Stretch) -> [Claim] {
 
   rest = @all[@first_past(bounds.start)..]
   rest[..rest.partition_point(each => each.stretch.start < bounds.end)]
+}
+
+// Returns whose those are.
+pub fn Claims.claimants_of(self, bounds: Stretch) -> List<Int> {
+  claim every number: Int {
+    result.has(number)
+      == any each in @all { each.number == number and not each.stretch.avoids(bounds) }
+  }
+
+  @overlapping(bounds).map(each => each.number)
 }
 
 // Returns the stretches between the claims that have at least `min_size` bytes.
@@ -272,6 +286,12 @@ fn region_size(claims: [Claim], blocks: Lasting, at: Size) -> Int {
 }
 
 fn Claims.measure_regions(edit self) {
+  prove every part: Stretch {
+    if @is_claimable(part) {
+      part.size() <= gap_size(@all, @capacity, @first_past(part.start))
+    }
+  }
+
   @widest_region = if @lasting.all.is_empty() {
     widest_gap_between(@all, @capacity)  // This is faster, as it makes no list.
   } else {

@@ -11,7 +11,11 @@ pub type Lasting {
   claim stretches.is_in_order(@all)
   claim is_widest_gap(@all, @capacity, @widest_gap)
 
-pub fn Lasting.new(capacity: Size) -> Lasting { Lasting { capacity, widest_gap: capacity } }
+pub fn Lasting.new(capacity: Size) -> Lasting {
+  claim result.capacity == capacity and result.all.is_empty()
+
+  Lasting { capacity, widest_gap: widest_gap_between([], capacity) }
+}
 
 // Adds a block's stretch. This and `remove` take time in proportion to the lasting blocks.
 pub fn Lasting.add(edit self, stretch: Stretch) {
@@ -121,10 +125,24 @@ pub spec fn has_each_part(
 }
 
 spec fn is_widest_gap(taken: [Stretch], capacity: Int, widest: Int) -> Bool {
+  opaque
   (every part: Stretch {
     if part.end <= capacity and avoids_all(taken, part) { part.size() <= widest }
   })
-    and any part: Stretch {
+    and (widest == 0 or any part: Stretch {
       part.end <= capacity and avoids_all(taken, part) and part.size() == widest
+    })
+}
+
+pub proof fn fits_up_to_widest(blocks: Lasting, size: Size) {
+  require size > 0
+  claim (size <= blocks.widest_gap) == any room: Stretch {
+    room.size() == size and room.end <= blocks.capacity and avoids_all(blocks.all, room)
+  }
+
+  prove every part: Stretch {
+    if part.end <= blocks.capacity and avoids_all(blocks.all, part) and size <= part.size() {
+      avoids_all(blocks.all, Stretch { start: part.start, end: part.start + size })
     }
+  }
 }

@@ -34,6 +34,8 @@ pub type Layout {
   claim are_in_order(@blocks) and stretches.is_tidy(@regions, @holes)
 
 pub fn Layout.lasting_blocks(self) -> List<Block> {
+  claim every block: Block { result.has(block) == @has_lasting(block) }
+
   if @lasting.all.is_empty() { return [] }
   @blocks.filter(block => @lasting.has(block.stretch()))
 }
@@ -94,20 +96,51 @@ pub fn Space.allocate(edit self, number: Int, size: Size, is_lasting: Bool = fal
     @is_lasting(block) == ((old self).is_lasting(block) or (is_lasting and result == block))
   }
 
+  // No free stretch outside the claims is higher than a lasting block.
+  claim every room: Stretch {
+    if is_lasting and result is some(block) and room.size() == size and (old self).is_open(room) {
+      room.start <= block.offset
+    }
+  }
+
   var id = try @bins.find(size)
   if is_lasting { id = @highest_hole(size) }
   part = @listed_part(id)
   if part.size() < size { panic("the bins know each hole's size") }
   start = if is_lasting { part.end - size } else { part.start }
+  prove every room: Stretch {
+    if is_lasting and room.size() == size and @is_open(room) { room.start <= start }
+  } by {
+    if is_lasting and room.size() == size and @is_open(room) {
+      empty_stretch_is_in_a_hole(self, room)
+      prove every other: u32 {
+        if @chain.has_hole(other) and room.is_inside(@chain.bounds(other)) { room.start <= start }
+      } by {
+        if @chain.has_hole(other) and room.is_inside(@chain.bounds(other)) {
+          prove @is_up_to_date(other) and @is_unclaimed_part(room, other)
+          prove @bins.size_of(other) >= size
+        }
+      }
+    }
+  }
+
   @unlist_hole(id)
   block = @carve(id, number, Stretch { start, end: start + size })
   if block.segment != id { @list_hole(id) }
-  if is_lasting { @claims.add_lasting(block.stretch()) }
+  proof lasting_blocks_stay(self, old self)
+  if is_lasting { @add_lasting(block) }
   block
 }
 
 // Returns the last hole with room for `size`. It takes time in proportion to the holes.
 fn Space.highest_hole(self, size: Size) -> u32 {
+  claim @bins.size_of(result) >= max(size, 1)
+  claim every id: u32 {
+    if @bins.size_of(id) >= max(size, 1) {
+      @chain.segments[id].start <= @chain.segments[result].start
+    }
+  }
+
   fitting = @bins.ids().filter(id => @bins.size_of(id) >= size)
   fitting.max_by(id => @chain.segments[id].start) else panic("some hole has room")
 }
@@ -150,13 +183,66 @@ pub fn Space.make_lasting(edit self, block: Block) -> List<Int> {
   }
 
   bounds = block.stretch()
-  numbers = @claims.overlapping(bounds).map(each => each.number)
+  numbers = @claims.claimants_of(bounds)
 
   // Those inside the block have no holes to list anew, so they go at once. At most two are left.
-  _ = @claims.remove_inside(bounds)
-  while @claims.overlapping(bounds).first()?.stretch is some(stretch) { @remove_claim(stretch) }
-  @claims.add_lasting(bounds)
+  @remove_claims_inside(block)
+  while @claims.overlapping(bounds).first()?.stretch is some(stretch) {
+    invariant @is_sound() and identical(@chain, old @chain)
+    invariant identical(@claims.lasting, old @claims.lasting)
+    invariant every number: Int, other: Stretch {
+      if @has_claim(number, other) {
+        (old self).has_claim(number, other)
+      } else {
+        not (old self).has_claim(number, other) or not block.avoids(other)
+      }
+    }
+
+    @remove_claim(stretch)
+  }
+
+  @add_lasting(block)
   numbers
+}
+
+fn Space.remove_claims_inside(edit self, block: Block) {
+  proved require @is_sound() and @is_live(block)
+  claim @is_sound() and identical(@chain, old @chain)
+  claim every number: Int, stretch: Stretch {
+    @has_claim(number, stretch)
+      == ((old self).has_claim(number, stretch) and not stretch.is_inside(block.stretch()))
+  }
+
+  _ = @claims.remove_inside(block.stretch())
+  prove every id: u32 {
+    if @chain.has_hole(id) { @is_up_to_date(id) }
+  } by {
+    if @chain.has_hole(id) {
+      prove (old self).is_up_to_date(id) and @chain.bounds(id).avoids(block.stretch())
+      prove every part: Stretch {
+        if @is_unclaimed_part(part, id) { (old self).is_unclaimed_part(part, id) }
+      }
+    }
+  }
+}
+
+// Makes a block lasting that reaches into no claim, as a new one doesn't.
+pub fn Space.add_lasting(edit self, block: Block) {
+  proved require @is_sound() and @is_live(block)
+  proved require every number: Int, stretch: Stretch {
+    if @has_claim(number, stretch) { block.avoids(stretch) }
+  }
+
+  claim @is_sound() and identical(@chain, old @chain) and @has_claims_of(old self)
+  claim every other: Block {
+    @is_lasting(other) == (other == block or (old self).is_lasting(other))
+  }
+
+  prove every each in @claims.all { block.avoids(each.stretch) } by {
+    prove @has_claim(each.number, each.stretch)
+  }
+
+  @claims.add_lasting(block.stretch())
 }
 
 pub fn Space.make_ordinary(edit self, block: Block) {
@@ -185,6 +271,19 @@ pub inline fn Space.free(edit self, block: Block) -> List<Block> {
   }
 
   if @claims.lasting.has(block.stretch()) { @make_ordinary(block) }
+  @free_ordinary(block)
+}
+
+inline fn Space.free_ordinary(edit self, block: Block) -> List<Block> {
+  proved require @is_sound() and @is_live(block) and not @is_lasting(block)
+  claim @is_sound()
+  claim every other: Block {
+    @is_live(other) == (result.has(other) or (other != block and (old self).is_live(other)))
+  }
+
+  claim @has_handed_over(old self, result)
+  claim every other: Block { @is_lasting(other) == (old self).is_lasting(other) }
+
   id = block.segment
   @used -= block.size
   @chain.set_number(id, hole_number)
@@ -192,6 +291,7 @@ pub inline fn Space.free(edit self, block: Block) -> List<Block> {
   @merge(id, @chain.segments[id].next)
   served = if @has_claims() { @hand_over(id) } else { List<Block>() }
   if @chain.is_hole(id) { @list_hole(id) }
+  proof lasting_blocks_stay(self, old self)
   served
 }
 
@@ -330,7 +430,10 @@ fn Space.blocks(self) -> List<Block> {
 }
 
 pub fn Space.layout(self) -> Layout {
+  proved require @is_sound()
   claim every block: Block { result.blocks.has(block) == @is_live(block) }
+  claim every block: Block { result.has_lasting(block) == @is_lasting(block) }
+  claim result.lasting.widest_gap == @longest_claimable()
 
   Layout {
     blocks: @blocks(),
@@ -471,8 +574,18 @@ fn Space.carve(edit self, id: u32, number: Int, part: Stretch) -> Block {
 
   Segment { start, end, .. } = @chain.segments[id]
   if start < part.start { @list_hole(@chain.split_front(id, part.start)) }
+  prove @is_up_to_date_but_for(id)
+  spec listed = self
   segment = if part.end < end { @chain.split_front(id, part.end) } else { id }
   @chain.set_number(segment, number)
+  prove every other: u32 {
+    if other != id and @chain.has_hole(other) { @is_up_to_date(other) }
+  } by {
+    if other != id and @chain.has_hole(other) {
+      prove listed.is_up_to_date(other) and @chain.bounds(other) == listed.chain.bounds(other)
+    }
+  }
+
   @used += part.size()
   @block_at(segment)
 }
@@ -507,6 +620,10 @@ pub spec fn Block.avoids(self, stretch: Stretch) -> Bool {
   @offset + @size <= stretch.start or stretch.end <= @offset
 }
 
+pub spec fn Layout.has_lasting(self, block: Block) -> Bool {
+  @blocks.has(block) and any stretch in @lasting.all { block.is_at(stretch) }
+}
+
 pub spec fn are_in_order(blocks: [Block]) -> Bool {
   every j in 0..blocks.size {
     every i in 0..j { blocks[i].offset + blocks[i].size <= blocks[j].offset }
@@ -527,6 +644,20 @@ pub spec fn Space.has_claims_of(self, other: Space) -> Bool {
 pub spec fn Space.is_empty(self, stretch: Stretch) -> Bool {
   stretch.start < stretch.end <= @capacity and every block: Block {
     if @is_live(block) { block.avoids(stretch) }
+  }
+}
+
+// Whether a stretch is empty, and nobody has a claim on any of it.
+pub spec fn Space.is_open(self, room: Stretch) -> Bool {
+  @is_empty(room) and @claims.is_unclaimed(room)
+}
+
+// Whether the lasting blocks alone leave no stretch of this size.
+pub spec fn Space.shuts_out(self, size: Int) -> Bool {
+  every room: Stretch {
+    if room.size() == size and room.end <= @capacity {
+      any block: Block { @is_lasting(block) and not block.avoids(room) }
+    }
   }
 }
 

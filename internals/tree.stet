@@ -16,13 +16,12 @@ pub type Tree { nodes: List<Node> }
 
 // Puts these sizes first, any of which may be `vacant`, and leaves room for at least as many again.
 pub fn Tree.new(sizes: [Int]) -> Tree {
-  claim result.width() > sizes.size
+  claim result.width() == width_for(sizes.size) > sizes.size
   claim every position in 0..result.width() {
     result.size_at(position) == if position < sizes.size { sizes[position] } else { vacant }
   }
 
-  var width = min_width
-  while width < 2 * sizes.size { width *= 2 }
+  width = width_for(sizes.size)
   var nodes = List.filled(2 * width, Node {})
   for position, size in sizes { nodes[width + position].smallest = size }
   spec leaves = nodes[width..]
@@ -95,6 +94,14 @@ pub fn Tree.served_behind(self, position: Size) -> Int {
   }
 
   total
+}
+
+fn width_for(count: Size) -> Int {
+  claim result > count
+
+  var width = min_width
+  while width < 2 * count { width *= 2 }
+  width
 }
 
 fn combine(left: Node, right: Node) -> Node {

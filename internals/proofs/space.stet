@@ -2,7 +2,16 @@
 part of space
 
 // This holds between calls.
-pub spec fn Space.is_sound(self) -> Bool { @holes_are_apart(edge) and @is_up_to_date_but_for(edge) }
+pub spec fn Space.is_sound(self) -> Bool {
+  @holes_are_apart(edge) and @is_up_to_date_but_for(edge) and @lasting_are_live()
+}
+
+spec fn Space.lasting_are_live(self) -> Bool {
+  opaque
+  every stretch in @claims.lasting.all {
+    any block: Block { @is_live(block) and block.is_at(stretch) }
+  }
+}
 
 // This holds while one hole is being changed, before it's listed anew.
 spec fn Space.is_up_to_date_but_for(self, changing: u32) -> Bool {
@@ -108,6 +117,44 @@ pub proof fn no_claim_is_empty(space: Space, number: Int, stretch: Stretch) {
   claim any block: Block { space.is_live(block) and not block.avoids(stretch) }
 
   if space.is_empty(stretch) { empty_stretch_is_in_a_hole(space, stretch) }
+}
+
+// No other block can take a lasting one's stretch while it's live.
+proof fn lasting_blocks_stay(space: Space, before: Space) {
+  require before.lasting_are_live(), space.claims.lasting.all == before.claims.lasting.all
+  require every block: Block {
+    if before.is_lasting(block) { space.is_live(block) }
+  }
+
+  claim space.lasting_are_live()
+  claim every block: Block { space.is_lasting(block) == before.is_lasting(block) }
+}
+
+// A stretch has a byte of a lasting block just if the list of their stretches says so.
+pub proof fn lasting_are_listed(space: Space, room: Stretch) {
+  require space.is_sound()
+  claim lasting.avoids_all(space.claims.lasting.all, room) == every block: Block {
+    if space.is_lasting(block) { block.avoids(room) }
+  }
+}
+
+pub proof fn longer_is_shut_out(space: Space, size: Size) {
+  require space.is_sound(), size > 0
+  claim space.shuts_out(size) == (size > space.longest_claimable())
+
+  lasting.fits_up_to_widest(space.claims.lasting, size)
+  prove every room: Stretch {
+    lasting.avoids_all(space.claims.lasting.all, room) == every block: Block {
+      if space.is_lasting(block) { block.avoids(room) }
+    }
+  } by {
+    lasting_are_listed(space, room)
+  }
+}
+
+pub proof fn no_claim_is_shut_out(space: Space, number: Int, stretch: Stretch) {
+  require space.has_claim(number, stretch)
+  claim not space.shuts_out(stretch.size())
 }
 
 // Wherever a request could go, `room` or `oldest_opening` knows of it. `own` is that request's
