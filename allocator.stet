@@ -378,10 +378,7 @@ pub fn Allocator.report(self) -> Report {
       @is_shut_out(number) == (@claim_of(number) is none and size > @space.longest_claimable())
     }
   } by {
-    if @size_wanted(number) is some(size) {
-      space.longer_is_shut_out(@space, size)
-      if @claim_of(number) is some(stretch) { space.no_claim_is_shut_out(@space, number, stretch) }
-    }
+    if @size_wanted(number) is some(size) { space.longer_is_shut_out(@space, size) }
   }
 
   @snapshot().report()
@@ -505,7 +502,6 @@ fn Allocator.make_lasting(edit self, block: Block) {
   ended = @space.make_lasting(block)
   prove every number: Int { ended.has(number) == (old self).claim_reaches(number, block) }
   for index, number in ended {
-    invariant @line.is_older_than(@last_number + 1)
     invariant every other: Int {
       @line.wish_of(other)
         == if ended[..index].has(other) and (old @line).wish_of(other) is some(wish) {

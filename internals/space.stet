@@ -113,14 +113,6 @@ pub fn Space.allocate(edit self, number: Int, size: Size, is_lasting: Bool = fal
   } by {
     if is_lasting and room.size() == size and @is_open(room) {
       empty_stretch_is_in_a_hole(self, room)
-      prove every other: u32 {
-        if @chain.has_hole(other) and room.is_inside(@chain.bounds(other)) { room.start <= start }
-      } by {
-        if @chain.has_hole(other) and room.is_inside(@chain.bounds(other)) {
-          prove @is_up_to_date(other) and @is_unclaimed_part(room, other)
-          prove @bins.size_of(other) >= size
-        }
-      }
     }
   }
 
@@ -528,9 +520,6 @@ fn Space.hand_over(edit self, id: u32) -> List<Block> {
   } by {
     if other != id and @chain.has_hole(other) {
       prove (old self).is_up_to_date(other) and @chain.bounds(other).avoids(@chain.bounds(id))
-      prove every part: Stretch {
-        if @is_unclaimed_part(part, other) { (old self).is_unclaimed_part(part, other) }
-      }
     }
   }
 
@@ -575,15 +564,10 @@ fn Space.carve(edit self, id: u32, number: Int, part: Stretch) -> Block {
   Segment { start, end, .. } = @chain.segments[id]
   if start < part.start { @list_hole(@chain.split_front(id, part.start)) }
   prove @is_up_to_date_but_for(id)
-  spec listed = self
   segment = if part.end < end { @chain.split_front(id, part.end) } else { id }
   @chain.set_number(segment, number)
   prove every other: u32 {
     if other != id and @chain.has_hole(other) { @is_up_to_date(other) }
-  } by {
-    if other != id and @chain.has_hole(other) {
-      prove listed.is_up_to_date(other) and @chain.bounds(other) == listed.chain.bounds(other)
-    }
   }
 
   @used += part.size()

@@ -130,31 +130,11 @@ proof fn lasting_blocks_stay(space: Space, before: Space) {
   claim every block: Block { space.is_lasting(block) == before.is_lasting(block) }
 }
 
-// A stretch has a byte of a lasting block just if the list of their stretches says so.
-pub proof fn lasting_are_listed(space: Space, room: Stretch) {
-  require space.is_sound()
-  claim lasting.avoids_all(space.claims.lasting.all, room) == every block: Block {
-    if space.is_lasting(block) { block.avoids(room) }
-  }
-}
-
 pub proof fn longer_is_shut_out(space: Space, size: Size) {
   require space.is_sound(), size > 0
   claim space.shuts_out(size) == (size > space.longest_claimable())
 
   lasting.fits_up_to_widest(space.claims.lasting, size)
-  prove every room: Stretch {
-    lasting.avoids_all(space.claims.lasting.all, room) == every block: Block {
-      if space.is_lasting(block) { block.avoids(room) }
-    }
-  } by {
-    lasting_are_listed(space, room)
-  }
-}
-
-pub proof fn no_claim_is_shut_out(space: Space, number: Int, stretch: Stretch) {
-  require space.has_claim(number, stretch)
-  claim not space.shuts_out(stretch.size())
 }
 
 // Wherever a request could go, `room` or `oldest_opening` knows of it. `own` is that request's
