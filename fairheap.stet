@@ -374,6 +374,8 @@ internal fn Heap.set_lasting(edit self, heap: Notify, block: Block, lasting: Boo
     @allocator.has_lasting(block) == lasting and @has_ended_overdue(old self)
   }
 
+  claim @bytes == old @bytes
+
   @check_identity(heap)
   @expire()
   served = @allocator.set_lasting(block, lasting) catch _ { panic("a lease's block is live") }
