@@ -2,7 +2,7 @@
 
 A blocking heap for threads that share a fixed buffer. A request that doesn't fit waits for space, with a deadline if it likes, and can be canceled.
 
-Small requests can't starve a large one, so long as every block is freed in time. Once a waiter has been overtaken often enough, it claims the stretch with the fewest live bytes that could hold it. Nothing new is placed there, so the stretch drains while smaller requests continue elsewhere. The claimant is served as soon as the stretch is empty, or sooner if room appears somewhere else.
+Small requests can't starve a large one, so long as every block is freed in time, or is marked as lasting and leaves it room. Once a waiter has been overtaken often enough, it claims the stretch with the fewest live bytes that could hold it. Nothing new is placed there, so the stretch drains while smaller requests continue elsewhere. The claimant is served as soon as the stretch is empty, or sooner if room appears somewhere else.
 
 ## Using it
 Add the package with `stet add PATH_TO_THIS_FOLDER local/fairheap`, and grant it `may use tasks, Clock` below its entry in package.stet. Your first `stet prove` or release checks some of this package's proofs again, which takes up to a minute.
@@ -28,17 +28,18 @@ fn main() {
 | Call | What it does |
 |-|-|
 | `Heap.new(capacity, patience)` | Makes a heap. A waiter claims after it's been overtaken `patience` times, which is 32 by default. |
-| `allocate(size, timeout)` | Waits for a block, and returns a `Lease`. It fails with `NotServed` at the timeout, at the task's deadline or on a cancel, and with `BadSize` if no wait could help. |
-| `request(size)`, then `.wait(timeout)` | The same in two steps, so that you can pass `.number()` to another thread first. |
+| `allocate(size, timeout, lasting)` | Waits for a block, and returns a `Lease`. It fails with `NotServed` at the timeout, at the task's deadline or on a cancel, and with `BadSize` if no wait could help. |
+| `request(size, lasting)`, then `.wait(timeout)` | The same in two steps, so that you can pass `.number()` to another thread first. |
 | `cancel(number)` | Cancels a waiting request, from any thread. If it returns true, that wait fails with `:canceled`. It returns false for one that has been served or has expired. |
 | `report()` | Says which blocks each waiter is still waiting on, as data that also prints. |
 | `lease.write(at, bytes)`, `lease.read(at, size)` | Copy bytes in and out, under the heap's lock. |
+| `lease.set_lasting(lasting)`, `lease.is_lasting()` | Mark the block as lasting or as ordinary again, and ask which it is. A mark never waits. |
 | `lease.free()` | Frees the block early. A drop does the same, even after a panic in a unit of work. |
 
 Some things need care:
-- **Don't wait forever while you hold a lease.** A claimant may be waiting on that block, and keeping you from the only free room.
-- **Give long-lived blocks a heap of their own.** A claim doesn't move, so one that takes in such a block can leave its request starving.
-- **Nothing happens between calls.** Once its wait has begun, a request expires at its timeout or its task's deadline, even if another task is computing on its core. Every request, free, cancel or report from then on finds it gone. But those that it held up are only served by the first such call, or when its own task runs, whichever is sooner.
+- **Don't wait forever while you hold a lease.** A claimant may be waiting on that block, and keeping you from the only free room. Mark the block as lasting first.
+- **Say which blocks are here to stay.** The heap doesn't guess, so a block that's neither marked nor freed still stalls a claim, and can leave its request starving.
+- **Nothing happens between calls.** Once its wait has begun, a request expires at its timeout or its task's deadline, even if another task is computing on its core. Every request, free, mark, cancel or report from then on finds it gone. But those that it held up are only served by the first such call, or when its own task runs, whichever is sooner.
 - **Each `with Memory` is one heap,** and calls go to the nearest. Using a lease or a queue under another heap's `with` panics. But a number doesn't say which heap it's from, so `cancel` there would cancel that heap's request of the same number.
 
 demo/main.stet shows a large job starve without claims, and then get served with them. Build it with `stet build demo/main.stet -o tmp/demo`, and run `tmp/demo`. It prints reports like this one:
@@ -46,6 +47,42 @@ demo/main.stet shows a large job starve without claims, and then get served with
     360 of 1000 bytes in use, 1 waiting
     #16 needs 700 bytes, overtaken 9 times, has claimed 300..1000
       waits on #22 at 360..420
+
+### Lasting blocks
+A claim that's laid over a table or a connection's buffer would never drain. So ask for such a block as *lasting*, or mark one that you already hold, and claims keep off it.
+
+```stet
+import local/fairheap { Heap, Memory }
+
+fn main() {
+  with Memory = Heap.new(100, patience: 0) {
+    _table = fairheap.allocate(10, lasting: true)  // This goes at the top, at 90..100.
+    buffer = fairheap.allocate(20)
+    job = fairheap.request(80)  // It claims 10..90, and waits on the buffer.
+
+    buffer.set_lasting(true)  // That ends the claim, so the next request needn't wait.
+    fairheap.allocate(50).free()
+    Console.print("{fairheap.report()}")
+
+    buffer.free()
+    Console.print("The job got {job.wait().block.size} bytes.")
+  }
+}
+```
+
+    30 of 100 bytes in use, 30 of them lasting, 1 waiting
+    #3 needs 80 bytes, overtaken 1 time, is shut out
+      waits on #2 at 0..20, which is lasting
+      waits on #1 at 90..100, which is lasting
+    The job got 80 bytes.
+
+- A block that's asked for as lasting goes at the highest offset that it may use, so that such blocks don't cut the heap up. But a claimant whose stretch has emptied gets that stretch. A mark never moves a block.
+- Marking a block as lasting ends each claim that it reaches into. Those requests keep their place in line, their deadline and their count of overtakes, and claim again in their turn. Making a block ordinary ends no claim.
+- A request is *shut out* if the lasting blocks alone leave no stretch as long as it. It goes on waiting with no claim, and those behind it claim as if it weren't there.
+- A lasting block is read, written, sent and freed as any other, and stays lasting through a queue.
+- A report has the bytes in lasting blocks as `lasting`, and `report.is_lasting(block)` says which blocks they are. A waiter that's shut out has `is_shut_out`, and its `blocks` are all the lasting ones. Test that before its `standing`, which is `behind_claims` for any waiter that has no stretch.
+
+**Lasting blocks can shut a request out forever,** so give a large request a time limit. **Marking again and again can keep moving its claim,** and starve it too.
 
 ### Passing blocks between threads
 A `Queue` carries blocks from any number of senders to any number of receivers, without copying their bytes. They arrive in the order sent, each at one receiver. A heap can have several queues.
@@ -82,7 +119,7 @@ fn main() {
 A queued block is live, and shows in reports. A claimant may be waiting on it, so a receiver that waits for memory shouldn't wait forever.
 
 ### Without threads
-The module `allocator` has the same rules with no lock, clock or bytes, for sharing out offsets from an event loop. Each `free` or `cancel` returns the blocks of the waiters that it has served. If the capacity and every size are multiples of some alignment, so is every offset. It only needs `may use tasks`, and only to give each allocator an identity, so that it can refuse another's blocks. An `Allocator` can't be copied.
+The module `allocator` has the same rules with no lock, clock or bytes, for sharing out offsets from an event loop. Each `free`, `cancel` or `set_lasting(block, lasting)` returns the blocks of the waiters that it has served. `request(size, lasting: true)` asks for a lasting block. `set_lasting` and `is_lasting(block)` fail with `NotLive` where `free` would. If the capacity and every size are multiples of some alignment, so is every offset. It only needs `may use tasks`, and only to give each allocator an identity, so that it can refuse another's blocks. An `Allocator` can't be copied.
 
 ```stet
 import local/fairheap/allocator { Allocator }
@@ -98,7 +135,9 @@ fn main() {
 ```
 
 ## Speed
-A request or a free that makes or ends no claim takes constant time on average, and logarithmic time in the waiters and claims if there are any. Making a claim is the slow step, as it looks at every hole and claim while it holds the lock. Ending one passes over the blocks in its stretch, and moves the later claims down their list. If a heap is so full that most requests claim, raise its patience.
+A request or a free that makes or ends no claim takes constant time on average, and logarithmic time in the waiters, claims and lasting blocks if there are any. Making a claim is the slow step, as it looks at every hole, claim and lasting block while it holds the lock. Ending one passes over the blocks in its stretch, and moves the later claims down their list. If a heap is so full that most requests claim, raise its patience.
+
+Placing, marking or freeing a lasting block can take as long as making a claim, so they suit blocks that are few or that stay. Other calls pass over neither the lasting blocks nor the requests that they shut out, unless they make a claim or a report.
 
 Waiters that arrive together run out of patience together, and one call then makes all of their claims. With 1,000 waiters, that call took 0.5 s among 10,000 holes, and 6 s among 100,000.
 
@@ -115,6 +154,8 @@ bench/main.stet gave these times on a shared machine with four cores:
 | A free and a request, among 100, 10,000 or a million live blocks | 0.13, 0.17 or 0.7 µs |
 | The same in a full heap, with 64, 1,000 or 10,000 requests, about half of them waiting | 0.7, 3 or 16 µs |
 | A claim, among 1,000 or a million holes | 22 µs or 90 ms |
+| A request and a free, past 100 or 100,000 lasting blocks and as many requests that are shut out | 0.09 or 0.13 µs |
+| The same for a lasting block | 1.3 or 750 µs |
 | `allocate` and a drop, on one thread or on four at once | 0.09 or 0.2 µs |
 | The same, when four threads have room for only one | 3 to 7 µs |
 | `allocate` and a drop on one thread, past one or 10,000 waiters with time limits | 0.15 or 0.18 µs |
@@ -123,26 +164,30 @@ bench/main.stet gave these times on a shared machine with four cores:
 ## What's proved
 These hold for an `Allocator` after any calls, and so for the one inside a `Heap`. The claims are in allocator.stet and proved.stet, except where another file is named.
 - **Blocks.** No two live blocks share a byte, and each lies inside the heap. A block has the size that was asked for, and stays live until it's freed. `free` refuses just the blocks that aren't live, and a call that fails changes nothing.
-- **No new block is placed inside a claimed stretch.** A block from `request`, `free` or `cancel` overlaps a stretch that was claimed when the call began only if it's that claimant's own, or the claimant was canceled or served earlier in the call. internals/space.stet proves the same of each placement, against the claims at that moment. Claims never overlap each other.
-- **A claimant is served as soon as its stretch is empty.** It keeps its claim until it's served or canceled, and between calls every claimed stretch has a byte of a live block.
+- **No new block is placed inside a claimed stretch.** A block from `request`, `free`, `cancel` or `set_lasting` overlaps a stretch that was claimed when the call began only if it's that claimant's own, or earlier in the call the claimant was canceled or served, or lost its claim to the mark. internals/space.stet proves the same of each placement, against the claims at that moment. Claims never overlap each other.
+- **A claimant is served as soon as its stretch is empty.** It keeps its claim until it's served or canceled, or a block in its stretch is marked as lasting. Between calls every claimed stretch has a byte of a live block.
 - **Nobody waits while there's room** that's free and in nobody else's claim. A waiter stays in line until a call returns its block, or it's canceled.
 - **A canceled request holds no bytes and leaves no claim,** then or after any later call.
-- **A new claim has the fewest live bytes** of the stretches of its size outside the other claims, and the search gives up only if there's no such stretch (internals/space.stet).
-- **An allocator's report lists just the waiters,** each with its size and its claim. For one that has claimed a stretch or would claim one, it lists exactly the live blocks in that stretch.
+- **A new claim has the fewest live bytes** of the stretches of its size outside the other claims and the lasting blocks, and the search gives up only if there's no such stretch (internals/space.stet).
+- **No claimed stretch has a byte of a lasting block.** So a request that's shut out has no claim, and keeps nobody from room.
+- **A block is lasting just if it was asked for as one or marked as one,** and hasn't been made ordinary since. A mark frees and moves no block, and a waiter stays in line unless the mark serves it. It refuses just the blocks that aren't live, and changes nothing if the block is already what it's marked as.
+- **A lasting block that's placed outside the claims goes as high as it can** (internals/space.stet).
+- **An allocator's report lists just the waiters,** each with its size and its claim. For one that has claimed a stretch or would claim one, it lists exactly the live blocks in that stretch. It has exactly the lasting blocks, says just who is shut out, and lists all of those blocks for each.
 
 These hold for a `Heap`, and are in fairheap.stet and queues.stet.
 - A waiting thread's answer is set as soon as its request leaves the line, and no sooner. It's a block with that request's number, or else a cancel or a timeout, and then the request holds nothing.
-- If any waiter has a deadline, a request, a free, a cancel or a report reads the clock, and so do the start and the end of a wait for room. Each request that was overdue at that reading then has no place in line, no block and no claim. A waiter keeps its deadline while it's in line, and the step that ends overdue requests times out no others.
+- If any waiter has a deadline, a request, a free, a mark, a cancel or a report reads the clock, and so do the start and the end of a wait for room. Each request that was overdue at that reading then has no place in line, no block and no claim. A waiter keeps its deadline while it's in line, and the step that ends overdue requests times out no others.
 - Withdrawing a request gives up its place and its claim, or frees the block that it was answered with. A thread that takes any answer but a block gives up its place and its claim in the same step. No entry is kept for the request after either, or once its block has been taken.
-- A lease reads and writes only inside its own block, and a write changes no other byte. Releasing a block frees no other.
+- A lease reads and writes only inside its own block, and a write changes no other byte. A mark changes none. Releasing a block frees no other.
 - Adding a block to a queue puts it at the back, unless the queue is closed. Taking one removes the oldest, and the queue ends only when it's closed and empty. Neither of those, nor closing it, frees a block or changes another queue. Discarding a queue frees its blocks, and no others.
 
-The proofs are about calls that return, so they don't rule out a panic or a call that never ends. A few facts are checked on every call, and a bug would panic there and not misplace a block: that a waiter who is chosen does fit, that a hole is as large as its index says, and that a request claims only when no unclaimed hole would hold it.
+The proofs are about calls that return, so they don't rule out a panic or a call that never ends. A few facts are checked on every call, and a bug would panic there and not misplace a block: that a waiter who is chosen does fit, that a hole is as large as its index says, that a stretch is found when the size that's kept says there's one, and that a request claims only when no unclaimed hole would hold it.
 
 ## What's only tested
-- **Order.** Which waiter is served first, how often each has been overtaken, and when it claims. So that nobody starves is only tested. tests/model.tests compares all of that with a plain heap that has an owner for each byte.
-- **The rest of a report,** against the same model: its order, the bytes in use, which stretch a waiter would claim, and the blocks of one that's behind other claims.
+- **Order.** Which waiter is served first, how often each has been overtaken, and when it claims. So it's only tested that nobody starves, that a request that's shut out keeps nobody from a claim, that one that loses its claim keeps its place and its overtakes, and when a lasting block gets its claimed stretch and not the highest room. tests/model.tests compares all of that with a plain heap that has an owner for each byte. tests/workload.tests serves a large job past blocks that stay, in 60 drawn runs.
+- **The rest of a report,** against the same model: its order, the bytes in use and in lasting blocks, `is_lasting`, which stretch a waiter would claim, and the blocks of one that's behind other claims.
 - **That each allocator and heap has its own identity,** by which it refuses another's blocks, leases and queues, and a wait or a drop of another's waiting request. So is the alignment of offsets.
+- **That `allocate`, `request` and a lease pass `lasting` on,** and that a block stays lasting through a queue.
 - **Expiry.** That a wait gives the heap the right deadline, fails with `:timed_out` once it has expired, and that a call ends the overdue requests before it does its own work. tests/stalls.tests draws waiters whose core is stalled, and test/overdue.stet stalls a real one.
 - **That a sent block is received once or freed once.** The proofs cover each step under the lock, but not that `send`, `receive` and the drops take those steps, or that receivers wake and give up when they should. Those are tested against plain lists, in many simulated orders with closes, deadlines, cancels and panics, and on real threads.
 - **Waiting.** That a timeout, a deadline, a canceled task or a panic withdraws the request, that a wait fails with `:canceled` when `cancel` has returned true, that a lease's block is freed when it's dropped and no sooner, and that a free wakes just the waiters that it serves. These are tested in simulated time. Frees, deadlines and cancels also race each other, in many simulated orders and on real threads. Stet's runtime may wake a thread for another's signal, and that thread goes back to sleep. On real threads, each sleeper was woken by about one in 500 of the frees that served someone else.
