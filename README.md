@@ -5,7 +5,7 @@ A blocking heap for threads that share a fixed buffer. A request that doesn't fi
 Small requests can't starve a large one, so long as every block is freed in time, or is marked as lasting and leaves it room. Once a waiter has been overtaken often enough, it claims the stretch with the fewest live bytes that could hold it. Nothing new is placed there, so the stretch drains while smaller requests continue elsewhere. The claimant is served as soon as the stretch is empty, or sooner if room appears somewhere else.
 
 ## Using it
-Add the package with `stet add PATH_TO_THIS_FOLDER local/fairheap`, and grant it `may use tasks, Clock` below its entry in package.stet. Your first `stet prove` or release checks some of this package's proofs again, which takes up to a minute.
+Add the package with `stet add PATH_TO_THIS_FOLDER local/fairheap`, and grant it `may use tasks, Clock` below its entry in package.stet. Your first `stet prove` or release checks some of this package's proofs again, which takes a minute or two.
 
 ```stet
 import cores

@@ -110,13 +110,12 @@ pub fn Bins.largest(self) -> Size {
   heap[0].size
 }
 
-// Returns the size that an id is listed with, or 0 if it isn't listed.
-pub fn Bins.size_of(self, id: u32) -> Int {
-  if @places.get(id) is some(place) and place.bin != 0 {
-    @heaps[place.bin][place.index].size
-  } else {
-    0
-  }
+// Says whether a hole that's listed has at least `size` bytes.
+pub fn Bins.has_room(self, id: u32, size: Size) -> Bool {
+  claim result == (@size_of(id) >= size)
+
+  place = @places[id]
+  @heaps[place.bin][place.index].size >= size
 }
 
 // Returns the id of every hole, in no particular order.
@@ -192,6 +191,15 @@ inline fn sift(edit heap: [Entry], edit places: [Place], from: Size, entry: Entr
 inline fn store(edit heap: [Entry], edit places: [Place], at: Int, entry: Entry) {
   heap[at] = entry
   places[entry.id].index = u32(at)
+}
+
+// The size that an id is listed with, or 0 if it isn't listed.
+pub spec fn Bins.size_of(self, id: u32) -> Int {
+  if @places.get(id) is some(place) and place.bin != 0 {
+    @heaps[place.bin][place.index].size
+  } else {
+    0
+  }
 }
 
 pub spec fn has_no_repeats(ids: [u32]) -> Bool {

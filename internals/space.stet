@@ -133,7 +133,7 @@ fn Space.highest_hole(self, size: Size) -> u32 {
     }
   }
 
-  fitting = @bins.ids().filter(id => @bins.size_of(id) >= size)
+  fitting = @bins.ids().filter(id => @bins.has_room(id, size))
   fitting.max_by(id => @chain.segments[id].start) else panic("some hole has room")
 }
 
