@@ -247,6 +247,28 @@ pub fn Space.make_ordinary(edit self, block: Block) {
   @claims.remove_lasting(block.stretch())
 }
 
+// Lengthens a block to `size`, or returns none unless all the bytes that it needs are free and
+// unclaimed.
+pub fn Space.grow(edit self, block: Block, size: Size) -> Block? {
+  require @is_live(block), size > block.size
+  proved require @is_sound()
+
+  hole = @chain.segments[block.segment].next
+  if not @chain.is_hole(hole) { return none }
+  part = try @claims.unclaimed_part(@chain.bounds(hole))
+  if part.start > block.offset + block.size or part.end < block.offset + size { return none }
+
+  was_lasting = @is_lasting(block)
+  if was_lasting { @make_ordinary(block) }
+  @unlist_hole(hole)
+  added = @carve(hole, block.number, Stretch { start: part.start, end: block.offset + size })
+  if added.segment != hole { @list_hole(hole) }
+  @chain.absorb(block.segment, added.segment)
+  grown = @block_at(block.segment)
+  if was_lasting { @add_lasting(grown) }
+  grown
+}
+
 // Frees a block. Each claimed stretch that this empties becomes its claimant's block, and those
 // blocks are returned.
 pub inline fn Space.free(edit self, block: Block) -> List<Block> {

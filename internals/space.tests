@@ -99,6 +99,30 @@ test "a lasting block keeps claims off until it's freed or made ordinary" {
   expect not space.is_lasting(blocks[1]) and space.longest_claimable() == 50
 }
 
+test "a block grows into part or all of the hole after it, and no further" {
+  var space = Space.new(40)
+  blocks = [space.place(1, 10), space.place(2, 20), space.place(3, 10)]
+  expect space.grow(blocks[0], 11) is none and space.grow(blocks[2], 11) is none
+  space.release(blocks[1])
+  expect space.grow(blocks[0], 31) is none and space.is_live(blocks[0])
+
+  size = each(11, 29, 30)
+  grown = space.grow(blocks[0], size) else panic("there's room")
+  expect grown == Block { ..blocks[0], size } and not space.is_live(blocks[0])
+  expect space.used == size + 10 and space.room() == 30 - size
+  space.release(grown)
+  expect space.room() == 30
+}
+
+test "a lasting block that grows keeps claims off its new bytes" {
+  var space = Space.new(50)
+  block = space.place(1, 10)
+  _ = space.make_lasting(block)
+  grown = space.grow(block, 30) else panic("there's room")
+  expect space.is_lasting(grown) and space.longest_claimable() == 20
+  expect space.add_claim(2, 21) is none
+}
+
 type Step = allocate(u8) | free(u8)
 
 test "blocks never overlap, and only a lack of room refuses one" (steps: List<Step>) {
