@@ -109,6 +109,20 @@ pub fn Chain.split_front(edit self, id: u32, at: Size) -> u32 {
   front_id
 }
 
+// Moves a segment's bytes from `at` on to a new one with the same number, and returns that.
+pub fn Chain.split_back(edit self, id: u32, at: Size) -> u32 {
+  proved require @has(id) and @segments[id].start < at < @segments[id].end
+
+  Segment { end, number, next, .. } = @segments[id]
+  back = Segment { start: at, end, number, previous: id, next }
+  back_id = @spare_ids.pop() else u32(@segments.size)
+  if back_id == @segments.size { @segments.push(back) } else { @segments[back_id] = back }
+  @segments[id].end = at
+  @segments[id].next = back_id
+  @segments[next].previous = back_id
+  back_id
+}
+
 // Gives a segment all the bytes of one of its neighbors, which leaves the chain.
 pub fn Chain.absorb(edit self, id: u32, neighbor: u32) {
   proved require @has(id) and @has(neighbor)

@@ -269,6 +269,20 @@ pub fn Space.grow(edit self, block: Block, size: Size) -> Block? {
   grown
 }
 
+// Shortens a block to `size`, and returns it and the rest of its bytes. Those are an ordinary block
+// with the same number, for the caller to free.
+pub fn Space.split(edit self, block: Block, size: Size) -> (Block, Block) {
+  require @is_live(block), 0 < size < block.size
+  proved require @is_sound()
+
+  was_lasting = @is_lasting(block)
+  if was_lasting { @make_ordinary(block) }
+  rest = @chain.split_back(block.segment, block.offset + size)
+  kept = @block_at(block.segment)
+  if was_lasting { @add_lasting(kept) }
+  (kept, @block_at(rest))
+}
+
 // Frees a block. Each claimed stretch that this empties becomes its claimant's block, and those
 // blocks are returned.
 pub inline fn Space.free(edit self, block: Block) -> List<Block> {

@@ -123,6 +123,30 @@ test "a lasting block that grows keeps claims off its new bytes" {
   expect space.add_claim(2, 21) is none
 }
 
+test "the bytes that are split off a block are ordinary, and are freed by themselves" {
+  var space = Space.new(30)
+  block = space.place(1, 20)
+  is_lasting = each(false, true)
+  if is_lasting { _ = space.make_lasting(block) }
+
+  (kept, rest) = space.split(block, 5)
+  expect kept == Block { ..block, size: 5 } and not space.is_live(block)
+  expect space.is_lasting(kept) == is_lasting and not space.is_lasting(rest)
+  space.release(rest)
+  expect space.is_live(kept) and space.used == 5 and space.room() == 25
+}
+
+test "a block that keeps changing size needs no more segments" {
+  var space = Space.new(100), block = space.place(1, 1)
+  for size in 2..=100 {
+    (kept, rest) = space.split(space.grow(block, size) else panic("there's room"), 1)
+    space.release(rest)
+    block = kept
+  }
+
+  expect space.chain.segments.size == 4
+}
+
 type Step = allocate(u8) | free(u8)
 
 test "blocks never overlap, and only a lack of room refuses one" (steps: List<Step>) {
