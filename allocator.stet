@@ -1,9 +1,9 @@
 // The heap's rules, with no threads, clock or bytes. Use it by itself to share out a range of
 // offsets from an event loop, such as a file's or a GPU buffer's.
 //
-// A request that doesn't fit waits in line. A later `free`, `cancel` or `set_lasting` returns its
-// block, so the caller knows exactly whom to wake. For a deadline, call `cancel` when the time is
-// up.
+// A request that doesn't fit waits in line. A later `free`, `cancel`, `resize` or `set_lasting`
+// returns its block, so the caller knows exactly whom to wake. For a deadline, call `cancel` when
+// the time is up.
 
 pub module
 
@@ -20,10 +20,16 @@ pub type Stretch = stretches.Stretch
 // A request's number is also its block's. Numbers count up from 1, and are never used again.
 pub type Outcome = served(Block) | waiting(Int)
 
+// The block that its holder goes on with, and the blocks of the waiters that the resize has served.
+pub data Resized { block: Block, served: List<Block> }
+
 // No wait could help such a request.
 pub data BadSize { size: Int, capacity: Size }
 
-// The block has been freed already, or isn't this allocator's.
+// The block can't grow to `size` now, since the bytes after it aren't all free and unclaimed.
+pub data NoRoom { number: Int, size: Size }
+
+// The block has been freed already, has another size now, or isn't this allocator's.
 pub data NotLive { number: Int }
 
 // The request has been served or canceled already, or was never made.
@@ -31,6 +37,10 @@ pub data NotWaiting { number: Int }
 
 pub BadSize is Shown {
   fn text(self) -> Text { "asked for {@size} bytes, but a block has 1 to {@capacity}" }
+}
+
+pub NoRoom is Shown {
+  fn text(self) -> Text { "block {@number} has no room to grow to {@size} bytes" }
 }
 
 pub NotLive is Shown {
@@ -206,6 +216,16 @@ pub fn Allocator.free(edit self, block: Block) -> List<Block> fails NotLive {
   prove @keeps_marks(old self, served, but_for: block)
   @settle(edit served)
   served
+}
+
+// Moves a block's end, and never waits. To grow, the block takes the free, unclaimed bytes right
+// after it, which overtakes every waiter. The bytes that it loses by shrinking are freed.
+pub fn Allocator.resize(edit self, block: Block, size: Int) -> Resized
+    fails NotLive | BadSize | NoRoom {
+  if not @space.is_live(block) { fail NotLive { number: block.number } }
+  if not 1 <= size <= @space.capacity { fail BadSize { size, capacity: @space.capacity } }
+  if size == block.size { return Resized { block, served: [] } }
+  if size < block.size { @shrink(block, size) } else { @grow(block, size) }
 }
 
 // Takes a request out of line and ends its claim. Returns the blocks of the waiters that this has
@@ -486,6 +506,22 @@ fn Allocator.serve(edit self, position: Position) -> Block {
     else panic("only a waiter that fits is served")
 }
 
+fn Allocator.shrink(edit self, block: Block, size: Size) -> Resized {
+  (kept, rest) = @space.split(block, size)
+  served = @free(rest) catch _ { panic("the rest is live") }
+  Resized { block: kept, served }
+}
+
+fn Allocator.grow(edit self, block: Block, size: Size) -> Resized fails NoRoom {
+  grown = @space.grow(block, size) else fail NoRoom { number: block.number, size }
+  @line.count_overtake()
+
+  // A waiter may now be out of patience, or have its turn since an older one is shut out.
+  var served = List<Block>()
+  @settle(edit served)
+  Resized { block: grown, served }
+}
+
 fn Allocator.make_lasting(edit self, block: Block) {
   proved require @is_live(block) and not @has_lasting(block)
   claim every other: Block { @is_live(other) == (old self).is_live(other) }
@@ -533,7 +569,7 @@ fn position_of(line: Line, claimant: Int) -> Position {
 
 // The claims above are written in these terms.
 
-// Whether a block has been handed out by this allocator, and not freed since.
+// Whether a block has been handed out by this allocator, hasn't been freed and has this size.
 pub spec fn Allocator.is_live(self, block: Block) -> Bool { @space.is_live(block) }
 
 // Whether a block is live and lasting.

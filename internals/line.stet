@@ -81,7 +81,7 @@ pub fn Line.join(edit self, number: Int, size: Size, is_lasting: Bool = false) {
   @first_unclaimed = @first_unclaimed else position
 }
 
-// Records that a new request was served without waiting, which overtakes everyone in line.
+// Records that a request was served at once or a block grew, which overtakes everyone in line.
 pub fn Line.count_overtake(edit self) { @served_on_arrival += 1 }
 
 // Takes a waiter out of line. One that was served has overtaken those ahead of it.
