@@ -2,7 +2,7 @@
 // served and who claims, and when. The rules leave some choice of where, so it takes each place
 // from the real allocator and checks it.
 import random
-import ../allocator { Allocator, Block, NotWaiting }
+import ../allocator { Allocator, Block, NoRoom, NotLive, NotWaiting }
 import ../internals/stretches { Stretch }
 import ../report { Report }
 
@@ -130,6 +130,24 @@ fn Model.mark(edit self, block: Block, is_lasting: Bool) {
   }
 }
 
+// Returns false if there's no room.
+fn Model.resize(edit self, block: Block, size: Size) -> Bool {
+  old_end = block.offset + block.size
+  new_end = block.offset + size
+  if size <= block.size {
+    @owners[new_end..old_end].fill(nobody)
+    return true
+  }
+
+  for at in old_end..new_end {
+    if at == @owners.size or not @may_use(block.number, at) { return false }
+  }
+
+  @owners[old_end..new_end].fill(block.number)
+  for edit waiter in @waiters { waiter.overtaken += 1 }
+  true
+}
+
 fn Model.serve(edit self, take waiter: Waiter, edit served: List<Block>) {
   index = served.find_where(block => block.number == waiter.number)
     else panic("request {waiter.number} should have been served")
@@ -234,11 +252,12 @@ fn Model.catch_up(edit self, real: Allocator, take served: List<Block>) {
 }
 
 // A step's number picks among the live blocks or the waiters, or is a size. For `cancel_all`,
-// each of its bits picks a waiter.
+// each of its bits picks a waiter. A resize's second number is how far the size changes.
 type Step =
   | request(u16)
   | request_lasting(u16)
   | mark(u16, Bool)
+  | resize(u16, i8)
   | free(u16)
   | cancel(u16)
   | cancel_all(u16)
@@ -263,6 +282,20 @@ fn run(capacity: Size, patience: Size, steps: [Step]) {
         block = live[Int(pick) % live.size]
         model.mark(block, is_lasting)
         served = real.set_lasting(block, is_lasting)
+      }
+      :resize(pick, change) => if not live.is_empty() {
+        edit block = live[Int(pick) % live.size]
+        size = 1 + (block.size - 1 + change).floor_mod(capacity)
+        if model.resize(block, size) {
+          result = real.resize(block, size)
+          expect (result.block.number, result.block.offset, result.block.size)
+            == (block.number, block.offset, size)
+          expect size == block.size or real.free(block) fails NotLive { .. }
+          block = result.block
+          served = result.served
+        } else {
+          expect real.resize(block, size) fails NoRoom { .. }
+        }
       }
       :free(pick) => if not live.is_empty() {
         block = live.remove(Int(pick) % live.size)
@@ -352,6 +385,31 @@ test "a busy heap with lasting blocks follows the rules" (seed: u32, patience: u
 test "and so does a larger one" (seed: u32, patience: u8) {
   set_time_limit(120s)
   run(400, Int(patience) % 6, lasting_steps(seed, 400, 100))
+}
+
+// The same steps with resizes among them, most of them by a few bytes.
+fn resizing_steps(seed: u32, capacity: Size, count: Size) -> List<Step> {
+  var rng = random.new(seed +% 2), steps = List<Step>()
+  for step in lasting_steps(seed, capacity, count) {
+    if rng.chance(0.6) {
+      most = capacity / if rng.chance(0.2) { 4 } else { 16 }
+      steps.push(:resize(u16(rng.below(1000)), i8(rng.below(2 * most + 1) - most)))
+    }
+
+    steps.push(step)
+  }
+
+  steps
+}
+
+test "a busy heap whose blocks change size follows the rules" (seed: u32, patience: u8) {
+  set_time_limit(120s)
+  run(48, Int(patience) % 6, resizing_steps(seed, 48, 200))
+}
+
+test "as does a larger one" (seed: u32, patience: u8) {
+  set_time_limit(120s)
+  run(400, Int(patience) % 6, resizing_steps(seed, 400, 70))
 }
 
 // Few seeds reach `brief_claim`, and this is one.
