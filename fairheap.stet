@@ -14,7 +14,7 @@ pub module
 part queues
 
 import tasks { Notify }
-import ./allocator { Allocator, BadSize, Block }
+import ./allocator { Allocator, BadSize, Block, NoRoom }
 import ./internals/deadlines { Deadlines }
 import ./report { Report, Snapshot }
 
@@ -177,6 +177,17 @@ pub fn Lease.read(self, at: Int, size: Int) -> List<u8> fails OutOfBounds uses M
 
   offset = offset_in_heap(@block, at, size)
   Memory.read(@heap, offset, size) catch _ { wrong_heap() }
+}
+
+// Moves the block's end, and never waits. To grow, the block takes the free, unclaimed bytes right
+// after it, which aren't cleared. If this fails, the lease is as it was.
+pub fn Lease.resize(edit self, size: Int) fails BadSize | NoRoom uses Memory {
+  heap = @heap
+  block = Memory.resize(heap, @block, size) catch WrongHeap(_) { wrong_heap() }
+
+  // A cleanup's block is fixed, so this takes a new lease. Nothing may wait before it has, or a
+  // stop could leave the block with no owner.
+  replace(edit self, Lease { heap, block }).cancel_cleanup()
 }
 
 // Marks the block as lasting, so that claims keep off it, or as ordinary again. A claim that a
@@ -365,6 +376,18 @@ internal fn Heap.release(edit self, heap: Notify, block: Block) fails WrongHeap 
   @expire()
   served = @allocator.free(block) catch allocator.NotLive(_) { return }
   hand_over(edit @sleepers, edit @deadlines, served)
+}
+
+internal fn Heap.resize(edit self, heap: Notify, block: Block, size: Int) -> Block
+    fails WrongHeap | BadSize | NoRoom uses tasks, Clock {
+  @check_identity(heap)
+  @expire()
+  resized = @allocator.resize(block, size) catch allocator.NotLive(_) {
+    panic("a lease's block is live")
+  }
+
+  hand_over(edit @sleepers, edit @deadlines, resized.served)
+  resized.block
 }
 
 internal fn Heap.set_lasting(edit self, heap: Notify, block: Block, lasting: Bool) fails WrongHeap

@@ -217,7 +217,7 @@ test "a lease can't touch another heap" with Memory = Heap.new(4) {
   }
 }
 
-type Misuse = read | mark | ask | free | wait | late_wait | drop_request
+type Misuse = read | resize | mark | ask | free | wait | late_wait | drop_request
 
 test "nor can any other use of a lease or a request" with Memory = Heap.new(4) {
   sim.allow_panics(2)
@@ -229,6 +229,10 @@ test "nor can any other use of a lease or a request" with Memory = Heap.new(4) {
   misuse = each(Misuse.all)
   expect tasks.isolated(() => match misuse {
     :read => _ = Lease { heap, block: lease.block }.read(0, 4)
+    :resize => {
+      var foreign = Lease { heap, block: lease.block }
+      foreign.resize(2)
+    }
     :mark => Lease { heap, block: lease.block }.set_lasting(true)
     :ask => _ = Lease { heap, block: lease.block }.is_lasting()
     :free => Lease { heap, block: lease.block }.free()
@@ -239,6 +243,7 @@ test "nor can any other use of a lease or a request" with Memory = Heap.new(4) {
 
   // The drop would panic in any case, so that alone doesn't show that the call was refused.
   expect Memory.read never returned _ and Memory.begin_wait never returned _
+  expect Memory.resize never returned _
   expect Memory.set_lasting never returned _ and Memory.is_lasting never returned _
   expect report().waiters.map(each => (each.number, each.blocks)) == [(2, [lease.block])]
 }
