@@ -1,9 +1,10 @@
 // Runs a crowded heap on real threads. Each worker fills its blocks with its own mark, and checks
 // that the mark is still there. Some wait forever, and the rest time out or are canceled. Two
-// of them have lasting blocks, which shut the large request out for a while.
+// of them have lasting blocks, which shut the large request out for a while. Two resize theirs.
 import cores
-import fairheap { Heap, Memory, NotServed }
+import fairheap { Heap, Lease, Memory, NotServed }
 import random
+import ../allocator { NoRoom }
 
 const capacity = 4096
 const workers = 8
@@ -13,14 +14,25 @@ const rounds = 20_000
 const large = capacity - 96
 
 fn use_block(mark: u8, size: Size, timeout: Duration) {
-  lease = fairheap.allocate(size, timeout, lasting: mark == 3)
+  var lease = fairheap.allocate(size, timeout, lasting: mark == 3)
   if mark == 4 { lease.set_lasting(true) }
   bytes = List.filled(size, mark)
   lease.write(0, bytes)
   if lease.read(0, size) != bytes { panic("two blocks share a byte") }
+  if mark is 4 | 5 {
+    for new_size in [2 * size, size.ceil_div(2)] { resize_block(edit lease, mark, new_size) }
+  }
+
   if lease.is_lasting() != (mark is 3 | 4) {
     panic("a block is lasting only if its holder says so")
   }
+}
+
+fn resize_block(edit lease: Lease, mark: u8, size: Size) {
+  kept = min(size, lease.block.size)
+  lease.resize(size) catch NoRoom(_) {}
+  lease.write(kept, List.filled(lease.block.size - kept, mark))
+  if lease.read(0, lease.block.size).any(byte => byte != mark) { panic("a resize lost a byte") }
 }
 
 fn work(worker: Int) {

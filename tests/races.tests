@@ -2,6 +2,7 @@
 import cores
 import sim
 import tasks
+import ../allocator { NoRoom }
 import ../fairheap { Heap, Memory, NotServed }
 
 const capacity = 12
@@ -24,6 +25,37 @@ test "with no deadlines, every thread is served" {
     _ = simulate(only: [], () => cores.map([3, 12, 5, 8], size => {
       for _ in 0..2 { use_block(u8(size), size, forever) }
       size
+    }))
+
+    expect_nothing_left()
+  }
+}
+
+// Fills a block, resizes it twice, and expects it to keep its place and its bytes.
+fn resize_block(mark: u8) {
+  var lease = fairheap.allocate(3)
+  offset = lease.block.offset
+  for _ in 0..2 {
+    before = lease.block.size
+    lease.write(0, List.filled(before, mark))
+    _ = tasks.sleep(1ms * Sim.below(3))
+    var size = 1 + Sim.below(8)
+    lease.resize(size) catch NoRoom(_) {
+      expect size > before
+      size = before
+    }
+
+    expect (lease.block.offset, lease.block.size) == (offset, size)
+    expect lease.read(0, min(size, before)).all(byte => byte == mark)
+  }
+}
+
+test "threads that resize at the same time keep their bytes, and the waiters are served" {
+  with Memory = Heap.new(capacity, patience: each(0, 2)) {
+    simulate(only: [], () => cores.each(4, thread => match thread {
+      0 => use_block(0, capacity, forever)
+      1 => use_block(1, 5, timeout: 1ms) catch :timed_out {}
+      else => resize_block(u8(thread))
     }))
 
     expect_nothing_left()

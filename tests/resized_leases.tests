@@ -109,6 +109,26 @@ test "a panic frees a lease that has been resized" {
   expect used() == 10
 }
 
+shared port Table = Holder { grow }
+
+type Holder { lease: Lease }
+
+fn Holder.grow(edit self) fails BadSize | NoRoom { @lease.resize(20) }
+
+test "a panic doesn't free a shared lease that its work has resized" {
+  sim.allow_panics(1)
+  with Table = Holder { lease: fairheap.allocate(10) } {
+    expect tasks.isolated(() => {
+      Table.grow()
+      if used() == 20 { panic("a bug in a worker") }
+    }) fails tasks.StopReport { .. }
+
+    expect used() == 20
+  }
+
+  expect used() == 0
+}
+
 test "a task that's past its deadline can still resize" {
   var lease = fairheap.allocate(10)
   tasks.limit_waits(0s, () => lease.resize(20))

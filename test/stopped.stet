@@ -1,0 +1,23 @@
+// Stops a worker, by a limit on its processor time, wherever it is in a run of resizes. Its block
+// has to be freed at whatever size it had.
+import fairheap { Heap, Memory }
+import tasks
+
+fn keep_resizing() {
+  var lease = fairheap.allocate(1)
+  loop {
+    for size in 1..=100 { lease.resize(size) }
+  }
+}
+
+fn main() {
+  with Memory = Heap.new(100) {
+    for _ in 0..50 {
+      limits = tasks.Limits { cpu: :total(2ms) }
+      tasks.isolated(limits, keep_resizing) catch tasks.StopReport(_) {}
+      if fairheap.report().used != 0 { panic("left behind: {fairheap.report()}") }
+    }
+  }
+
+  Console.print("ok")
+}
