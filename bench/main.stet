@@ -13,8 +13,8 @@ fn measure<E>(name: Str, count: Int, work: fn() fails E) fails E {
   Console.print("{name.pad_end(60)}{nanos.to_fixed(0).pad_start(12)} ns")
 }
 
-fn served(edit heap: Allocator, size: Int) -> Block {
-  :served(block) = heap.request(size) else panic("the heap is large enough")
+fn served(edit heap: Allocator, size: Int, lasting: Bool = false) -> Block {
+  :served(block) = heap.request(size, lasting) else panic("the heap is large enough")
   block
 }
 
@@ -46,6 +46,20 @@ fn crowd(request_count: Size) {
       if heap.request(1 + rng.below(2048)) is :served(block) { live.push(block) }
     }
   })
+}
+
+fn resizes(live_count: Size, lasting: Bool, rounds: Int) {
+  var rng = random.new(4), heap = Allocator.new(live_count * 2048)
+  live = List.filled_by(live_count, _ => served(edit heap, 2048, lasting))
+  kind = if lasting { "lasting" } else { "live" }
+  measure(
+    "shrink and grow, {live_count} {kind} blocks",
+    rounds,
+    () => for _ in 0..rounds {
+      shrunk = heap.resize(live[rng.below(live_count)], 1 + rng.below(2047))
+      _ = heap.resize(shrunk.block, 2048)
+    },
+  )
 }
 
 fn fragmented(hole_count: Size) {
@@ -156,6 +170,8 @@ fn handoffs(receiver_count: Size, rounds: Int) {
 fn main() {
   for live_count in [100, 10_000, 1_000_000] { turnover(live_count) }
   for request_count in [64, 1000, 10_000] { crowd(request_count) }
+  for live_count in [100, 1_000_000] { resizes(live_count, lasting: false, rounds: 5_000_000) }
+  for live_count in [100, 100_000] { resizes(live_count, lasting: true, rounds: 1000) }
   for hole_count in [1000, 1_000_000] { fragmented(hole_count) }
   stampede(10_000)
   for count in [100, 100_000] { among_lasting(count) }
