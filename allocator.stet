@@ -222,6 +222,29 @@ pub fn Allocator.free(edit self, block: Block) -> List<Block> fails NotLive {
 // after it, which overtakes every waiter. The bytes that it loses by shrinking are freed.
 pub fn Allocator.resize(edit self, block: Block, size: Int) -> Resized
     fails NotLive | BadSize | NoRoom {
+  claim if not (old self).is_live(block) {
+    fails NotLive
+  } else if not 1 <= size <= @capacity() {
+    fails BadSize
+  } else if size > block.size and not (old self).has_room_to_grow(block, size) {
+    fails NoRoom
+  } else {
+    succeeds
+  }
+
+  claim if fails or size == block.size { identical(self, old self) }
+  claim if succeeds { result.block.is_resized(block, size) }
+  claim if succeeds { @has_resized(old self, block, result) }
+
+  // No block grows into a claimed stretch.
+  claim every claimant: Int, at: Int {
+    if succeeds
+        and (old self).claim_of(claimant) is some(stretch)
+        and stretch.start <= at < stretch.end {
+      not block.offset + block.size <= at < result.block.offset + result.block.size
+    }
+  }
+
   if not @space.is_live(block) { fail NotLive { number: block.number } }
   if not 1 <= size <= @space.capacity { fail BadSize { size, capacity: @space.capacity } }
   if size == block.size { return Resized { block, served: [] } }
@@ -507,12 +530,23 @@ fn Allocator.serve(edit self, position: Position) -> Block {
 }
 
 fn Allocator.shrink(edit self, block: Block, size: Size) -> Resized {
+  proved require @is_live(block) and 0 < size < block.size
+  claim result.block.is_resized(block, size) and @has_resized(old self, block, result)
+  claim if (old self).nobody_fits() { @nobody_fits() }
+
   (kept, rest) = @space.split(block, size)
   served = @free(rest) catch _ { panic("the rest is live") }
   Resized { block: kept, served }
 }
 
 fn Allocator.grow(edit self, block: Block, size: Size) -> Resized fails NoRoom {
+  proved require @is_live(block) and size > block.size
+  claim succeeds == (old self).has_room_to_grow(block, size)
+  claim if fails { identical(self, old self) } else { @nobody_fits() }
+  claim if succeeds {
+    result.block.is_resized(block, size) and @has_resized(old self, block, result)
+  }
+
   grown = @space.grow(block, size) else fail NoRoom { number: block.number, size }
   @line.count_overtake()
 
@@ -596,6 +630,33 @@ pub spec fn Allocator.is_shut_out(self, number: Int) -> Bool {
 
 pub spec fn Allocator.claim_reaches(self, number: Int, block: Block) -> Bool {
   @claim_of(number) is some(stretch) and not block.avoids(stretch)
+}
+
+// Whether the bytes that a block would add are all in the heap, and in no block or claim.
+pub spec fn Allocator.has_room_to_grow(self, block: Block, size: Int) -> Bool {
+  @space.has_room_to_grow(block, size)
+}
+
+// Whether the resized block has taken the place of `block`, and is lasting just if that was. No
+// other block has changed, and waiters were only served as a free would serve them.
+pub spec fn Allocator.has_resized(self, before: Allocator, block: Block, resized: Resized) -> Bool {
+  (every other: Block {
+    @is_live(other)
+      == (other == resized.block
+        or resized.served.has(other)
+        or (other != block and before.is_live(other)))
+  })
+    and (every other: Block {
+      @has_lasting(other)
+        == if other == resized.block {
+          before.has_lasting(block)
+        } else {
+          (other != block and before.has_lasting(other))
+            or (resized.served.has(other) and before.wants_lasting(other.number))
+        }
+    })
+    and @has_served(before, resized.served, canceled: none)
+    and before.claims_were_kept_by(resized.served, canceled: none)
 }
 
 // Whether a request is in line just if it was before, for the same size and kind of block.

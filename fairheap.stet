@@ -182,6 +182,13 @@ pub fn Lease.read(self, at: Int, size: Int) -> List<u8> fails OutOfBounds uses M
 // Moves the block's end, and never waits. To grow, the block takes the free, unclaimed bytes right
 // after it, which aren't cleared. If this fails, the lease is as it was.
 pub fn Lease.resize(edit self, size: Int) fails BadSize | NoRoom uses Memory {
+  claim before Memory.resize(_, asked, wanted) { asked == old @block and wanted == size }
+  claim if fails {
+    @block == old @block
+  } else {
+    any Memory.resize(_, _, _) returned resized { @block == resized }
+  }
+
   heap = @heap
   block = Memory.resize(heap, @block, size) catch WrongHeap(_) { wrong_heap() }
 
@@ -380,6 +387,19 @@ internal fn Heap.release(edit self, heap: Notify, block: Block) fails WrongHeap 
 
 internal fn Heap.resize(edit self, heap: Notify, block: Block, size: Int) -> Block
     fails WrongHeap | BadSize | NoRoom uses tasks, Clock {
+  claim (fails WrongHeap) == (heap != @identity)
+  claim if heap == @identity { @has_ended_overdue(old self) }
+  claim if succeeds {
+    result.is_resized(block, size) and @allocator.is_live(result)
+  }
+
+  claim @bytes == old @bytes
+
+  // Every other block stays as it is, and so does this one if it's refused.
+  claim every other: Block {
+    if (fails or other != block) and (old @allocator).is_live(other) { @allocator.is_live(other) }
+  }
+
   @check_identity(heap)
   @expire()
   resized = @allocator.resize(block, size) catch allocator.NotLive(_) {

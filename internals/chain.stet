@@ -112,6 +112,11 @@ pub fn Chain.split_front(edit self, id: u32, at: Size) -> u32 {
 // Moves a segment's bytes from `at` on to a new one with the same number, and returns that.
 pub fn Chain.split_back(edit self, id: u32, at: Size) -> u32 {
   proved require @has(id) and @segments[id].start < at < @segments[id].end
+  claim @capacity == old @capacity
+  claim not (old self).has(result) and result != edge
+  claim @holds(id, (old @segments)[id].number, (old @segments)[id].start, at)
+  claim @holds(result, (old @segments)[id].number, at, (old @segments)[id].end)
+  claim @differs_only_in(old self, id, result)
 
   Segment { end, number, next, .. } = @segments[id]
   back = Segment { start: at, end, number, previous: id, next }

@@ -252,21 +252,90 @@ pub fn Space.make_ordinary(edit self, block: Block) {
 pub fn Space.grow(edit self, block: Block, size: Size) -> Block? {
   require @is_live(block), size > block.size
   proved require @is_sound()
+  claim @is_sound() and @has_claims_of(old self)
+  claim (result is not none) == (old self).has_room_to_grow(block, size)
+  claim if result is some(grown) {
+    grown.is_resized(block, size)
+  } else {
+    identical(self, old self)
+  }
 
-  hole = @chain.segments[block.segment].next
-  if not @chain.is_hole(hole) { return none }
-  part = try @claims.unclaimed_part(@chain.bounds(hole))
-  if part.start > block.offset + block.size or part.end < block.offset + size { return none }
+  claim every other: Block {
+    if result is some(grown) {
+      @is_live(other) == (other == grown or (other != block and (old self).is_live(other)))
+    }
+  }
+
+  claim if result is some(grown) { @passes_mark_on(old self, block, grown) }
+
+  if size - block.size > @room_after(block) { return none }
 
   was_lasting = @is_lasting(block)
+  prove every number: Int, stretch: Stretch {
+    if was_lasting and @has_claim(number, stretch) {
+      stretch.end <= block.offset or block.offset + size <= stretch.start
+    }
+  } by {
+    if was_lasting and @has_claim(number, stretch) { prove block.avoids(stretch) }
+  }
+
   if was_lasting { @make_ordinary(block) }
-  @unlist_hole(hole)
-  added = @carve(hole, block.number, Stretch { start: part.start, end: block.offset + size })
-  if added.segment != hole { @list_hole(hole) }
-  @chain.absorb(block.segment, added.segment)
-  grown = @block_at(block.segment)
+  grown = @grow_ordinary(block, size)
   if was_lasting { @add_lasting(grown) }
   grown
+}
+
+// Returns how many bytes right after a block are free and unclaimed.
+fn Space.room_after(self, block: Block) -> Size {
+  proved require @is_sound() and @is_live(block)
+  claim every size: Int {
+    if size > block.size {
+      @has_room_to_grow(block, size) == (size - block.size <= result)
+    }
+  } by {
+    if size > block.size and @has_room_to_grow(block, size) {
+      room_to_grow_is_in_next_hole(self, block, Stretch {
+        start: block.offset + block.size,
+        end: block.offset + size,
+      })
+    }
+  }
+
+  hole = @chain.segments[block.segment].next
+  if not @chain.is_hole(hole) { return 0 }
+  part = @claims.unclaimed_part(@chain.bounds(hole)) else return 0
+  if part.start == block.offset + block.size { part.size() } else { 0 }
+}
+
+// Places a block on the bytes that are needed, and joins the two.
+fn Space.grow_ordinary(edit self, block: Block, size: Size) -> Block {
+  proved require @is_sound() and @is_live(block) and not @is_lasting(block)
+  proved require size > block.size and @has_room_to_grow(block, size)
+  claim @is_sound() and @has_claims_of(old self) and result.is_resized(block, size)
+  claim every other: Block {
+    @is_live(other) == (other == result or (other != block and (old self).is_live(other)))
+  }
+
+  claim every other: Block { @is_lasting(other) == (old self).is_lasting(other) }
+
+  hole = @chain.segments[block.segment].next
+  part = Stretch { start: block.offset + block.size, end: block.offset + size }
+  proof room_to_grow_is_in_next_hole(self, block, part)
+  @unlist_hole(hole)
+  added = @carve(hole, block.number, part)
+  if added.segment != hole { @list_hole(hole) }
+  prove @holes_are_apart(edge) and @is_up_to_date_but_for(edge)
+  prove @is_live(block) and @is_live(added)
+  spec placed = self
+  @chain.absorb(block.segment, added.segment)
+  prove every id: u32 {
+    if @chain.has_hole(id) { @is_up_to_date(id) }
+  } by {
+    if @chain.has_hole(id) { prove placed.is_up_to_date(id) }
+  }
+
+  proof lasting_blocks_stay(self, old self)
+  @block_at(block.segment)
 }
 
 // Shortens a block to `size`, and returns it and the rest of its bytes. Those are an ordinary block
@@ -274,6 +343,15 @@ pub fn Space.grow(edit self, block: Block, size: Size) -> Block? {
 pub fn Space.split(edit self, block: Block, size: Size) -> (Block, Block) {
   require @is_live(block), 0 < size < block.size
   proved require @is_sound()
+  claim @is_sound() and @has_claims_of(old self)
+  claim result.0.is_resized(block, size) and @passes_mark_on(old self, block, result.0)
+  claim result.1.number == block.number
+    and result.1.offset == block.offset + size
+    and result.1.size == block.size - size
+  claim every other: Block {
+    @is_live(other)
+      == (other == result.0 or other == result.1 or (other != block and (old self).is_live(other)))
+  }
 
   was_lasting = @is_lasting(block)
   if was_lasting { @make_ordinary(block) }
@@ -640,6 +718,15 @@ pub spec fn Block.avoids(self, stretch: Stretch) -> Bool {
   @offset + @size <= stretch.start or stretch.end <= @offset
 }
 
+// Whether this is that block, in the same place, with `size` bytes.
+pub spec fn Block.is_resized(self, before: Block, size: Int) -> Bool {
+  @size == size
+    and @number == before.number
+    and @offset == before.offset
+    and @heap == before.heap
+    and @segment == before.segment
+}
+
 pub spec fn Layout.has_lasting(self, block: Block) -> Bool {
   @blocks.has(block) and any stretch in @lasting.all { block.is_at(stretch) }
 }
@@ -670,6 +757,31 @@ pub spec fn Space.is_empty(self, stretch: Stretch) -> Bool {
 // Whether a stretch is empty, and nobody has a claim on any of it.
 pub spec fn Space.is_open(self, room: Stretch) -> Bool {
   @is_empty(room) and @claims.is_unclaimed(room)
+}
+
+// Whether the bytes that a block would add are all in the heap, and in no block or claim.
+pub spec fn Space.has_room_to_grow(self, block: Block, size: Int) -> Bool {
+  start = block.offset + block.size
+  end = block.offset + size
+  end <= @capacity
+    and (every other: Block {
+      if @is_live(other) { other.offset + other.size <= start or end <= other.offset }
+    })
+    and every number: Int, stretch: Stretch {
+      if @has_claim(number, stretch) { stretch.end <= start or end <= stretch.start }
+    }
+}
+
+// Whether the lasting blocks are those that were, with `resized` in place of `block`.
+pub spec fn Space.passes_mark_on(self, before: Space, block: Block, resized: Block) -> Bool {
+  every other: Block {
+    @is_lasting(other)
+      == if other == resized {
+        before.is_lasting(block)
+      } else {
+        other != block and before.is_lasting(other)
+      }
+  }
 }
 
 // Whether the lasting blocks alone leave no stretch of this size.

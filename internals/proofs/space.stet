@@ -183,6 +183,21 @@ proof fn empty_stretch_is_in_a_hole(space: Space, stretch: Stretch) {
   }
 }
 
+proof fn room_to_grow_is_in_next_hole(space: Space, block: Block, part: Stretch) {
+  require space.is_sound(), space.is_live(block)
+  require block.offset + block.size == part.start < part.end
+  require space.has_room_to_grow(block, part.end - block.offset)
+
+  spec next = space.chain.segments[block.segment].next
+
+  claim space.chain.has_hole(next) and space.is_unclaimed_part(part, next)
+
+  empty_stretch_is_in_a_hole(space, part)
+  prove every each in space.claims.all { part.avoids(each.stretch) } by {
+    prove space.has_claim(each.number, each.stretch)
+  }
+}
+
 // Whether these are the ids in the bins, and each one's unclaimed part.
 spec fn Space.is_listing(self, ids: [u32], holes: [Stretch]) -> Bool {
   holes.size == ids.size
