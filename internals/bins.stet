@@ -167,6 +167,7 @@ inline fn sift(edit heap: [Entry], edit places: [Place], from: Size, entry: Entr
 
   var at = from
   while at > 0 and heap[(at - 1) / 2].size < entry.size {
+    // Only the place that the entry has reached may be wrong.
     invariant is_indexed_but_for(heap, places, at, entry) and is_in_order_but_for(heap, at)
 
     parent = (at - 1) / 2

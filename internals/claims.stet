@@ -177,6 +177,8 @@ pub fn Claims.gaps(self, min_size: Size = 0) -> List<Stretch> {
     }
 
     invariant start == if index > 0 { @all[index - 1].stretch.end } else { 0 }
+
+    // The gaps so far all lie before the next one.
     invariant stretches.is_in_order(gaps)
       and every gap in gaps { gap.end <= start and @is_gap(gap) }
 
@@ -242,6 +244,7 @@ pub fn Claims.note_hole(edit self, id: u32, hole: Stretch, edit openings: List<O
 
   var index = @first_past(hole.start)
   while index < @all.size and @all[index].stretch.start < hole.end {
+    // No claim moves, and the next one ends past the hole's start.
     invariant @is_like(old self) and (index == @all.size or hole.start < @all[index].stretch.end)
     invariant every i, each in @all {
       each.hole == if i >= index or each.stretch.avoids(hole) { (old @all)[i].hole } else { id }

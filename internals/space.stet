@@ -326,12 +326,9 @@ fn Space.grow_ordinary(edit self, block: Block, size: Size) -> Block {
   if added.segment != hole { @list_hole(hole) }
   prove @holes_are_apart(edge) and @is_up_to_date_but_for(edge)
   prove @is_live(block) and @is_live(added)
-  spec placed = self
   @chain.absorb(block.segment, added.segment)
   prove every id: u32 {
     if @chain.has_hole(id) { @is_up_to_date(id) }
-  } by {
-    if @chain.has_hole(id) { prove placed.is_up_to_date(id) }
   }
 
   proof lasting_blocks_stay(self, old self)

@@ -41,6 +41,7 @@ pub fn emptiest(regions: [Stretch], holes: [Stretch], size: Size) -> Stretch? {
 
   var best: Choice? = none, first = 0
   for index, region in regions {
+    // The holes that have been passed don't reach into this region.
     invariant every i in 0..first { index > 0 and holes[i].end <= regions[index - 1].end }
     invariant (best is none) == every done in regions[..index] { done.end - done.start < size }
     invariant if best is some(kept) {

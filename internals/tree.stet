@@ -63,6 +63,7 @@ pub fn Tree.set(edit self, position: Size, size: Int, was_served: Bool = false) 
   @nodes[node] = Node { smallest: size, served: Int(was_served) }
   spec leaves = @nodes[width..]
   while node > 1 {
+    // The way up changes no leaf.
     invariant 1 <= node < 2 * width and @nodes[width..] == leaves
     invariant every other in 1..width { other == node / 2 or is_combined(@nodes, other) }
 
