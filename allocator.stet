@@ -535,6 +535,15 @@ fn Allocator.shrink(edit self, block: Block, size: Size) -> Resized {
   claim if (old self).nobody_fits() { @nobody_fits() }
 
   (kept, rest) = @space.split(block, size)
+
+  // The two blocks have just the bytes that the one had.
+  prove every number: Int, room: Stretch {
+    if @space.may_use(number, room) { (old @space).may_use(number, room) }
+  } by {
+    if @space.may_use(number, room) { prove kept.avoids(room) and rest.avoids(room) }
+  }
+
+  prove if (old self).nobody_fits() { @nobody_fits() }
   served = @free(rest) catch _ { panic("the rest is live") }
   Resized { block: kept, served }
 }

@@ -271,12 +271,11 @@ pub fn Space.grow(edit self, block: Block, size: Size) -> Block? {
   if size - block.size > @room_after(block) { return none }
 
   was_lasting = @is_lasting(block)
+  proof claims_keep_off_lasting(self, block)
   prove every number: Int, stretch: Stretch {
     if was_lasting and @has_claim(number, stretch) {
       stretch.end <= block.offset or block.offset + size <= stretch.start
     }
-  } by {
-    if was_lasting and @has_claim(number, stretch) { prove block.avoids(stretch) }
   }
 
   if was_lasting { @make_ordinary(block) }
@@ -341,21 +340,27 @@ pub fn Space.split(edit self, block: Block, size: Size) -> (Block, Block) {
   require @is_live(block), 0 < size < block.size
   proved require @is_sound()
   claim @is_sound() and @has_claims_of(old self)
-  claim result.0.is_resized(block, size) and @passes_mark_on(old self, block, result.0)
-  claim result.1.number == block.number
-    and result.1.offset == block.offset + size
-    and result.1.size == block.size - size
-  claim every other: Block {
-    @is_live(other)
-      == (other == result.0 or other == result.1 or (other != block and (old self).is_live(other)))
-  }
+  claim result.0.is_resized(block, size) and @has_split(old self, block, result.0, result.1)
+  claim @passes_mark_on(old self, block, result.0)
 
   was_lasting = @is_lasting(block)
+  proof claims_keep_off_lasting(self, block)
   if was_lasting { @make_ordinary(block) }
-  rest = @chain.split_back(block.segment, block.offset + size)
-  kept = @block_at(block.segment)
+  (kept, rest) = @split_ordinary(block, size)
   if was_lasting { @add_lasting(kept) }
-  (kept, @block_at(rest))
+  (kept, rest)
+}
+
+fn Space.split_ordinary(edit self, block: Block, size: Size) -> (Block, Block) {
+  proved require @is_sound() and @is_live(block) and not @is_lasting(block)
+  proved require 0 < size < block.size
+  claim @is_sound() and @has_claims_of(old self)
+  claim result.0.is_resized(block, size) and @has_split(old self, block, result.0, result.1)
+  claim every other: Block { @is_lasting(other) == (old self).is_lasting(other) }
+
+  rest = @chain.split_back(block.segment, block.offset + size)
+  proof lasting_blocks_stay(self, old self)
+  (@block_at(block.segment), @block_at(rest))
 }
 
 // Frees a block. Each claimed stretch that this empties becomes its claimant's block, and those
@@ -766,6 +771,17 @@ pub spec fn Space.has_room_to_grow(self, block: Block, size: Int) -> Bool {
     })
     and every number: Int, stretch: Stretch {
       if @has_claim(number, stretch) { stretch.end <= start or end <= stretch.start }
+    }
+}
+
+// Whether `kept` and `rest` have taken the place of `block`, and no other block has changed.
+pub spec fn Space.has_split(self, before: Space, block: Block, kept: Block, rest: Block) -> Bool {
+  rest.number == block.number
+    and rest.offset == block.offset + kept.size
+    and rest.size == block.size - kept.size
+    and every other: Block {
+      @is_live(other)
+        == (other == kept or other == rest or (other != block and before.is_live(other)))
     }
 }
 

@@ -130,6 +130,12 @@ proof fn lasting_blocks_stay(space: Space, before: Space) {
   claim every block: Block { space.is_lasting(block) == before.is_lasting(block) }
 }
 
+proof fn claims_keep_off_lasting(space: Space, block: Block) {
+  claim every number: Int, stretch: Stretch {
+    if space.is_lasting(block) and space.has_claim(number, stretch) { block.avoids(stretch) }
+  }
+}
+
 pub proof fn longer_is_shut_out(space: Space, size: Size) {
   require space.is_sound(), size > 0
   claim space.shuts_out(size) == (size > space.longest_claimable())
