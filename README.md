@@ -33,13 +33,14 @@ fn main() {
 | `cancel(number)` | Cancels a waiting request, from any thread. If it returns true, that wait fails with `:canceled`. It returns false for one that has been served or has expired. |
 | `report()` | Says which blocks each waiter is still waiting on, as data that also prints. |
 | `lease.write(at, bytes)`, `lease.read(at, size)` | Copy bytes in and out, under the heap's lock. |
+| `lease.resize(size)` | Changes the block's size where it lies, and never waits. It fails with `NoRoom` if the block can't grow that far now, and with `BadSize` as a request does. |
 | `lease.set_lasting(lasting)`, `lease.is_lasting()` | Mark the block as lasting or as ordinary again, and ask which it is. A mark never waits. |
 | `lease.free()` | Frees the block early. A drop does the same, even after a panic in a unit of work. |
 
 Some things need care:
 - **Don't wait forever while you hold a lease.** A claimant may be waiting on that block, and keeping you from the only free room. Mark the block as lasting first.
 - **Say which blocks are here to stay.** The heap doesn't guess, so a block that's neither marked nor freed still stalls a claim, and can leave its request starving.
-- **Nothing happens between calls.** Once its wait has begun, a request expires at its timeout or its task's deadline, even if another task is computing on its core. Every request, free, mark, cancel or report from then on finds it gone. But those that it held up are only served by the first such call, or when its own task runs, whichever is sooner.
+- **Nothing happens between calls.** Once its wait has begun, a request expires at its timeout or its task's deadline, even if another task is computing on its core. Every request, free, resize, mark, cancel or report from then on finds it gone. But those that it held up are only served by the first such call, or when its own task runs, whichever is sooner.
 - **Each `with Memory` is one heap,** and calls go to the nearest. Using a lease or a queue under another heap's `with` panics. But a number doesn't say which heap it's from, so `cancel` there would cancel that heap's request of the same number.
 
 demo/main.stet shows a large job starve without claims, and then get served with them. Build it with `stet build demo/main.stet -o tmp/demo`, and run `tmp/demo`. It prints reports like this one:
@@ -47,6 +48,38 @@ demo/main.stet shows a large job starve without claims, and then get served with
     360 of 1000 bytes in use, 1 waiting
     #16 needs 700 bytes, overtaken 9 times, has claimed 300..1000
       waits on #22 at 360..420
+
+### Resizing a block
+A holder that learns what it needs can give back the rest, or take a little more without a copy.
+
+```stet
+import local/fairheap { Heap, Memory }
+import local/fairheap/allocator { NoRoom }
+
+fn main() {
+  with Memory = Heap.new(100) {
+    var lease = fairheap.allocate(80)
+    job = fairheap.request(50)  // This has to wait.
+    lease.write(0, "hello")
+
+    lease.resize(5)  // That frees 5..80, so the job gets 5..55.
+    lease.resize(6) catch NoRoom(why) { Console.print("{why}") }
+    job.wait().free()
+
+    lease.resize(6)
+    lease.write(5, "!")
+    Console.print(lease.read(0, lease.block.size).utf8_lossy())
+  }
+}
+```
+
+    block 1 has no room to grow to 6 bytes
+    hello!
+
+- The block keeps its number, its offset and its bytes, and stays lasting or ordinary. Only its end moves. Added bytes aren't cleared.
+- To grow, it needs all of the bytes right after it to be free, and in nobody's claim. So **don't count on growing back** after a shrink, even if those bytes are still free. A resize that's refused leaves the block as it was.
+- Growing counts as one overtake of each waiter, and a lasting block that grows can shut one out. Shrinking, a resize to the same size, or one that's refused counts as none.
+- Shrinking never lacks room. It frees the bytes that it cuts off, and serves the waiters that then fit.
 
 ### Lasting blocks
 A claim that's laid over a table or a connection's buffer would never drain. So ask for such a block as *lasting*, or mark one that you already hold, and claims keep off it.
@@ -119,7 +152,7 @@ fn main() {
 A queued block is live, and shows in reports. A claimant may be waiting on it, so a receiver that waits for memory shouldn't wait forever.
 
 ### Without threads
-The module `allocator` has the same rules with no lock, clock or bytes, for sharing out offsets from an event loop. Each `free`, `cancel` or `set_lasting(block, lasting)` returns the blocks of the waiters that it has served. `request(size, lasting: true)` asks for a lasting block. `set_lasting` and `is_lasting(block)` fail with `NotLive` where `free` would. If the capacity and every size are multiples of some alignment, so is every offset. It only needs `may use tasks`, and only to give each allocator an identity, so that it can refuse another's blocks. An `Allocator` can't be copied.
+The module `allocator` has the same rules with no lock, clock or bytes, for sharing out offsets from an event loop. Each `free`, `cancel` or `set_lasting(block, lasting)` returns the blocks of the waiters that it has served. `request(size, lasting: true)` asks for a lasting block. `resize(block, size)` returns the resized `block`, and the waiters' blocks as `served`. Go on with that block, since one whose size is out of date isn't live. `resize`, `set_lasting` and `is_lasting(block)` fail with `NotLive` where `free` would. If the capacity and every size are multiples of some alignment, so is every offset. It only needs `may use tasks`, and only to give each allocator an identity, so that it can refuse another's blocks. An `Allocator` can't be copied.
 
 ```stet
 import local/fairheap/allocator { Allocator }
@@ -128,16 +161,17 @@ fn main() {
   var heap = Allocator.new(100)
   :served(first) = heap.request(60) else panic("the heap is empty")
   :waiting(number) = heap.request(50) else panic("only 40 bytes are free")
-  for block in heap.free(first) {
+  resized = heap.resize(first, 55)
+  for block in resized.served + heap.free(resized.block) {
     Console.print("request {number} now has {block.size} bytes at {block.offset}")
   }
 }
 ```
 
 ## Speed
-A request or a free that makes or ends no claim takes constant time on average, and logarithmic time in the waiters, claims and lasting blocks if there are any. Making a claim is the slow step, as it looks at every hole, claim and lasting block while it holds the lock. Ending one passes over the blocks in its stretch, and moves the later claims down their list. If a heap is so full that most requests claim, raise its patience.
+A request, a free or a resize that makes or ends no claim takes constant time on average, and logarithmic time in the waiters, claims and lasting blocks if there are any. Making a claim is the slow step, as it looks at every hole, claim and lasting block while it holds the lock. Ending one passes over the blocks in its stretch, and moves the later claims down their list. If a heap is so full that most requests claim, raise its patience.
 
-Placing, marking or freeing a lasting block can take as long as making a claim, so they suit blocks that are few or that stay. Other calls pass over neither the lasting blocks nor the requests that they shut out, unless they make a claim or a report.
+Placing, marking, resizing or freeing a lasting block can take as long as making a claim, so they suit blocks that are few or that stay. Other calls pass over neither the lasting blocks nor the requests that they shut out, unless they make a claim or a report.
 
 Waiters that arrive together run out of patience together, and one call then makes all of their claims. With 1,000 waiters, that call took 0.5 s among 10,000 holes, and 6 s among 100,000.
 
@@ -153,6 +187,8 @@ bench/main.stet gave these times on a shared machine with four cores:
 |-|-|
 | A free and a request, among 100, 10,000 or a million live blocks | 0.13, 0.17 or 0.7 µs |
 | The same in a full heap, with 64, 1,000 or 10,000 requests, about half of them waiting | 0.7, 3 or 16 µs |
+| Shrinking a block and growing it back, among 100 or a million live blocks | 0.1 or 0.5 µs |
+| The same for a lasting block, among 100 or 100,000 of those | 1.7 or 1,400 µs |
 | A claim, among 1,000 or a million holes | 22 µs or 90 ms |
 | A request and a free, past 100 or 100,000 lasting blocks and as many requests that are shut out | 0.09 or 0.13 µs |
 | The same for a lasting block | 1.3 or 750 µs |
@@ -163,8 +199,10 @@ bench/main.stet gave these times on a shared machine with four cores:
 
 ## What's proved
 These hold for an `Allocator` after any calls, and so for the one inside a `Heap`. The claims are in allocator.stet and proved.stet, except where another file is named.
-- **Blocks.** No two live blocks share a byte, and each lies inside the heap. A block has the size that was asked for, and stays live until it's freed. `free` refuses just the blocks that aren't live, and a call that fails changes nothing.
-- **No new block is placed inside a claimed stretch.** A block from `request`, `free`, `cancel` or `set_lasting` overlaps a stretch that was claimed when the call began only if it's that claimant's own, or earlier in the call the claimant was canceled or served, or lost its claim to the mark. internals/space.stet proves the same of each placement, against the claims at that moment. Claims never overlap each other.
+- **Blocks.** No two live blocks share a byte, and each lies inside the heap. A block has the size that was asked for, and stays live until it's freed or resized. `free` refuses just the blocks that aren't live, and a call that fails changes nothing.
+- **No new block is placed inside a claimed stretch.** A new block from `request`, `free`, `cancel`, `resize` or `set_lasting` overlaps a stretch that was claimed when the call began only if it's that claimant's own, or earlier in the call the claimant was canceled or served, or lost its claim to the mark. internals/space.stet proves the same of each placement, against the claims at that moment. Claims never overlap each other.
+- **A resize moves only the block's end.** The resized block takes the old one's place, with its number and offset and the size that was asked for, and is lasting just if that was. Every other block stays as it is. To the same size, it changes nothing.
+- **No block grows into a claimed stretch.** A resize is refused just if the block isn't live, the size is bad, or a byte that it would add is outside the heap, in a block or in a claim. It says which of the three, and changes nothing. So shrinking never lacks room.
 - **A claimant is served as soon as its stretch is empty.** It keeps its claim until it's served or canceled, or a block in its stretch is marked as lasting. Between calls every claimed stretch has a byte of a live block.
 - **Nobody waits while there's room** that's free and in nobody else's claim. A waiter stays in line until a call returns its block, or it's canceled.
 - **A canceled request holds no bytes and leaves no claim,** then or after any later call.
@@ -176,18 +214,19 @@ These hold for an `Allocator` after any calls, and so for the one inside a `Heap
 
 These hold for a `Heap`, and are in fairheap.stet and queues.stet.
 - A waiting thread's answer is set as soon as its request leaves the line, and no sooner. It's a block with that request's number, or else a cancel or a timeout, and then the request holds nothing.
-- If any waiter has a deadline, a request, a free, a mark, a cancel or a report reads the clock, and so do the start and the end of a wait for room. Each request that was overdue at that reading then has no place in line, no block and no claim. A waiter keeps its deadline while it's in line, and the step that ends overdue requests times out no others.
+- If any waiter has a deadline, a request, a free, a resize, a mark, a cancel or a report reads the clock, and so do the start and the end of a wait for room. Each request that was overdue at that reading then has no place in line, no block and no claim. A waiter keeps its deadline while it's in line, and the step that ends overdue requests times out no others.
 - Withdrawing a request gives up its place and its claim, or frees the block that it was answered with. A thread that takes any answer but a block gives up its place and its claim in the same step. No entry is kept for the request after either, or once its block has been taken.
-- A lease reads and writes only inside its own block, and a write changes no other byte. A mark changes none. Releasing a block frees no other.
+- A lease reads and writes only inside its own block, and a write changes no other byte. A mark or a resize changes none. Releasing a block frees no other, and nor does resizing one. If a resize is refused, the lease has the same block, and that's still live.
 - Adding a block to a queue puts it at the back, unless the queue is closed. Taking one removes the oldest, and the queue ends only when it's closed and empty. Neither of those, nor closing it, frees a block or changes another queue. Discarding a queue frees its blocks, and no others.
 
 The proofs are about calls that return, so they don't rule out a panic or a call that never ends. A few facts are checked on every call, and a bug would panic there and not misplace a block: that a waiter who is chosen does fit, that a hole is as large as its index says, that a stretch is found when the size that's kept says there's one, and that a request claims only when no unclaimed hole would hold it.
 
 ## What's only tested
-- **Order.** Which waiter is served first, how often each has been overtaken, and when it claims. So it's only tested that nobody starves, that a request that's shut out keeps nobody from a claim, that one that loses its claim keeps its place and its overtakes, and when a lasting block gets its claimed stretch and not the highest room. tests/model.tests compares all of that with a plain heap that has an owner for each byte. tests/workload.tests serves a large job past blocks that stay, in 60 drawn runs.
+- **Order.** Which waiter is served first, how often each has been overtaken by requests and by blocks that grow, and when it claims. So it's only tested that nobody starves, that a request that's shut out keeps nobody from a claim, that one that loses its claim keeps its place and its overtakes, and when a lasting block gets its claimed stretch and not the highest room. tests/model.tests compares all of that with a plain heap that has an owner for each byte. tests/workload.tests serves a large job past blocks that stay, in 60 drawn runs.
 - **The rest of a report,** against the same model: its order, the bytes in use and in lasting blocks, `is_lasting`, which stretch a waiter would claim, and the blocks of one that's behind other claims.
 - **That each allocator and heap has its own identity,** by which it refuses another's blocks, leases and queues, and a wait or a drop of another's waiting request. So is the alignment of offsets.
 - **That `allocate`, `request` and a lease pass `lasting` on,** and that a block stays lasting through a queue.
+- **That a resized lease is freed at its new size,** by a drop, a queue or a panic. test/stopped.stet stops a worker in the middle of its resizes.
 - **Expiry.** That a wait gives the heap the right deadline, fails with `:timed_out` once it has expired, and that a call ends the overdue requests before it does its own work. tests/stalls.tests draws waiters whose core is stalled, and test/overdue.stet stalls a real one.
 - **That a sent block is received once or freed once.** The proofs cover each step under the lock, but not that `send`, `receive` and the drops take those steps, or that receivers wake and give up when they should. Those are tested against plain lists, in many simulated orders with closes, deadlines, cancels and panics, and on real threads.
-- **Waiting.** That a timeout, a deadline, a canceled task or a panic withdraws the request, that a wait fails with `:canceled` when `cancel` has returned true, that a lease's block is freed when it's dropped and no sooner, and that a free wakes just the waiters that it serves. These are tested in simulated time. Frees, deadlines and cancels also race each other, in many simulated orders and on real threads. Stet's runtime may wake a thread for another's signal, and that thread goes back to sleep. On real threads, each sleeper was woken by about one in 500 of the frees that served someone else.
+- **Waiting.** That a timeout, a deadline, a canceled task or a panic withdraws the request, that a wait fails with `:canceled` when `cancel` has returned true, that a lease's block is freed when it's dropped and no sooner, that a shrink wakes a waiter that it serves, and that a free wakes just the waiters that it serves. These are tested in simulated time. Frees, resizes, deadlines and cancels also race each other, in many simulated orders and on real threads. Stet's runtime may wake a thread for another's signal, and that thread goes back to sleep. On real threads, each sleeper was woken by about one in 500 of the frees that served someone else.
