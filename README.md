@@ -198,34 +198,38 @@ bench/main.stet gave these times on a shared machine with four cores:
 | A block allocated, sent, received and freed, with one or 1,000 receivers waiting | 0.6 or 100 µs |
 
 ## What's proved
-These hold for an `Allocator` after any calls, and so for the one inside a `Heap`. The claims are in allocator.stet and proved.stet, except where another file is named.
-- **Blocks.** No two live blocks share a byte, and each lies inside the heap. A block has the size that was asked for, and stays live until it's freed or resized. `free` refuses just the blocks that aren't live, and a call that fails changes nothing.
-- **No new block is placed inside a claimed stretch.** A new block from `request`, `free`, `cancel`, `resize` or `set_lasting` overlaps a stretch that was claimed when the call began only if it's that claimant's own, or earlier in the call the claimant was canceled or served, or lost its claim to the mark. internals/space.stet proves the same of each placement, against the claims at that moment. Claims never overlap each other.
-- **A resize moves only the block's end.** The resized block takes the old one's place, with its number and offset and the size that was asked for, and is lasting just if that was. Every other block stays as it is. To the same size, it changes nothing.
-- **No block grows into a claimed stretch.** A resize is refused just if the block isn't live, the size is bad, or a byte that it would add is outside the heap, in a block or in a claim. It says which of the three, and changes nothing. So shrinking never lacks room.
-- **A claimant is served as soon as its stretch is empty.** It keeps its claim until it's served or canceled, or a block in its stretch is marked as lasting. Between calls every claimed stretch has a byte of a live block.
+### Who gets which bytes
+These hold for an `Allocator` after any calls, including the one inside a `Heap`. The claims are in allocator.stet, proved.stet and internals/space.stet.
+- **No two live blocks share a byte,** and each lies inside the heap. A block has the size that was asked for, and stays live until it's freed or resized. `free` refuses just the blocks that aren't live, and a call that fails changes nothing.
+- **No new block is placed inside another request's claim,** for as long as that claim lasts. Claims never overlap each other.
+- **A resize moves only the block's end.** The block gets the size that was asked for, keeps its number and offset, and stays lasting or ordinary. Every other block stays as it is. A resize to the same size changes nothing.
+- **No block grows into a claim.** A resize is refused for just three reasons, and says which: the block isn't live, the size is bad, or a byte that it would add is outside the heap, in a block or in a claim. So shrinking never lacks room.
+- **A claimant is served as soon as its stretch is empty.** It keeps its claim until it's served or canceled, or a block in its stretch is marked as lasting.
 - **Nobody waits while there's room** that's free and in nobody else's claim. A waiter stays in line until a call returns its block, or it's canceled.
-- **A canceled request holds no bytes and leaves no claim,** then or after any later call.
-- **A new claim has the fewest live bytes** of the stretches of its size outside the other claims and the lasting blocks, and the search gives up only if there's no such stretch (internals/space.stet).
-- **No claimed stretch has a byte of a lasting block.** So a request that's shut out has no claim, and keeps nobody from room.
-- **A block is lasting just if it was asked for as one or marked as one,** and hasn't been made ordinary since. A mark frees and moves no block, and a waiter stays in line unless the mark serves it. It refuses just the blocks that aren't live, and changes nothing if the block is already what it's marked as.
-- **A lasting block that's placed outside the claims goes as high as it can** (internals/space.stet).
-- **An allocator's report lists just the waiters,** each with its size and its claim. For one that has claimed a stretch or would claim one, it lists exactly the live blocks in that stretch. It has exactly the lasting blocks, says just who is shut out, and lists all of those blocks for each.
+- **After `cancel`, a request holds no bytes and leaves no claim,** then or after any later call. Canceling a *task* is different: its request stays in line, with any claim, until that task next runs.
+- **A new claim has the fewest live bytes** of any stretch of its size outside the other claims and the lasting blocks. The search gives up only if there's no such stretch.
+- **No claim has a byte of a lasting block.** So a request that's shut out has no claim, and keeps nobody from room.
+- **A block is lasting just if it was asked for as one or marked as one,** and hasn't been made ordinary since. A mark frees and moves no block, and a waiter stays in line unless the mark serves it. A mark is refused just if the block isn't live, and changes nothing if the block is already that kind.
+- **The search for a lasting block's place finds the highest room** outside the claims.
+- **`Allocator.report` lists just the waiters,** each with its size and its claim. For one that has claimed a stretch or would claim one, it lists exactly the live blocks in that stretch. It also gives exactly the lasting blocks, says just who is shut out, and lists all of those blocks for each of them.
 
-These hold for a `Heap`, and are in fairheap.stet and queues.stet.
-- A waiting thread's answer is set as soon as its request leaves the line, and no sooner. It's a block with that request's number, or else a cancel or a timeout, and then the request holds nothing.
-- If any waiter has a deadline, a request, a free, a resize, a mark, a cancel or a report reads the clock, and so do the start and the end of a wait for room. Each request that was overdue at that reading then has no place in line, no block and no claim. A waiter keeps its deadline while it's in line, and the step that ends overdue requests times out no others.
-- Withdrawing a request gives up its place and its claim, or frees the block that it was answered with. A thread that takes any answer but a block gives up its place and its claim in the same step. No entry is kept for the request after either, or once its block has been taken.
-- A lease reads and writes only inside its own block, and a write changes no other byte. A mark or a resize changes none. Releasing a block frees no other, and nor does resizing one. If a resize is refused, the lease has the same block, and that's still live.
-- Adding a block to a queue puts it at the back, unless the queue is closed. Taking one removes the oldest, and the queue ends only when it's closed and empty. Neither of those, nor closing it, frees a block or changes another queue. Discarding a queue frees its blocks, and no others.
+### The blocking heap
+For a `Heap`, the proofs cover the steps that it takes under its lock, and a lease's bounds. **That `allocate`, `report` and its other calls give you what the allocator decided is only tested.** The claims are in fairheap.stet and queues.stet.
+- **A waiter has its answer as soon as it leaves the line,** and no sooner. The answer is a block with its own number, or else a cancel or a timeout, and then it holds nothing.
+- **Overdue requests are ended.** Each request, free, resize, mark, cancel or report, and the start and end of each wait for room, reads the clock if any waiter has a deadline. Whoever is overdue then is left with no place in line, no block and no claim. Nobody else is timed out with them, and a waiter keeps its deadline while it's in line.
+- **A request that's withdrawn leaves nothing behind.** It gives up its place and its claim, or frees the block that it was served. A wait that ends without a block gives up its place and its claim too. The heap keeps no record of a request once its wait has ended.
+- **A lease reads and writes only inside its own block.** A write changes no other byte, and a mark or a resize changes none.
+- **Freeing or resizing a block frees no other.** If a resize is refused, the lease has the same block, and that's still live.
+- **A queue keeps its order.** A block goes in at the back, unless the queue is closed, and the oldest comes out first. The queue ends only when it's closed and empty. Adding, taking and closing free no block, and change no other queue. Discarding a queue frees its blocks, and no others.
 
-The proofs are about calls that return, so they don't rule out a panic or a call that never ends. A few facts are checked on every call, and a bug would panic there and not misplace a block: that a waiter who is chosen does fit, that a hole is as large as its index says, that a stretch is found when the size that's kept says there's one, and that a request claims only when no unclaimed hole would hold it.
+The proofs are about calls that return, so they don't rule out a panic or a call that never ends. A few facts are checked on every call instead, where a bug would panic and not misplace a block: that a waiter who's chosen does fit, that the recorded sizes of the holes and of the longest stretch left to claim aren't too large, and that a request claims only when no unclaimed hole would hold it.
 
 ## What's only tested
 - **Order.** Which waiter is served first, how often each has been overtaken by requests and by blocks that grow, and when it claims. So it's only tested that nobody starves, that a request that's shut out keeps nobody from a claim, that one that loses its claim keeps its place and its overtakes, and when a lasting block gets its claimed stretch and not the highest room. tests/model.tests compares all of that with a plain heap that has an owner for each byte. tests/workload.tests serves a large job past blocks that stay, in 60 drawn runs.
 - **The rest of a report,** against the same model: its order, the bytes in use and in lasting blocks, `is_lasting`, which stretch a waiter would claim, and the blocks of one that's behind other claims.
 - **That each allocator and heap has its own identity,** by which it refuses another's blocks, leases and queues, and a wait or a drop of another's waiting request. So is the alignment of offsets.
-- **That `allocate`, `request` and a lease pass `lasting` on,** and that a block stays lasting through a queue.
+- **That a `Heap`'s calls pass on what you ask, and what the allocator answers.** So it's only tested that a lease has the size and kind that you asked for, that its resize is refused only when the allocator's is, that `cancel` reaches the request that you name, and that `fairheap.report()` shows what `Allocator.report` would.
+- **That a lease reads back what it wrote,** at the same place, whatever other blocks come and go. So is that a block stays lasting through a queue.
 - **That a resized lease is freed at its new size,** by a drop, a queue or a panic. test/stopped.stet stops a worker in the middle of its resizes.
 - **Expiry.** That a wait gives the heap the right deadline, fails with `:timed_out` once it has expired, and that a call ends the overdue requests before it does its own work. tests/stalls.tests draws waiters whose core is stalled, and test/overdue.stet stalls a real one.
 - **That a sent block is received once or freed once.** The proofs cover each step under the lock, but not that `send`, `receive` and the drops take those steps, or that receivers wake and give up when they should. Those are tested against plain lists, in many simulated orders with closes, deadlines, cancels and panics, and on real threads.
