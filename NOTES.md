@@ -19,6 +19,7 @@ None.
 13. A claim ends only when its request is served, is canceled or expires, or a block in its stretch is marked as lasting.
 14. A resize never moves a block, and changes none of the bytes that it keeps, nor any of another block's.
 15. A resize that's refused leaves the block as it was, and still its holder's.
+16. A canceled task stops getting blocks within a few milliseconds, whether or not it ever has to wait for room. Its request fails with `:canceled`, and leaves no bytes or claim behind. The calls that never wait still work in it.
 
 ## Other rules
 - "Often enough" is the heap's `patience`, 32 unless its maker says otherwise. A request is overtaken each time that a later one gets a block while it waits, and each time that a block grows. With 0, it claims as soon as it has to wait.
@@ -38,6 +39,7 @@ None.
 - Freed room goes first to the claimants whose stretches it empties, and then to the oldest waiter that fits.
 - A request for less than a byte, or for more than the whole heap, is refused at once.
 - `cancel` has no effect on a request that has been served, even if its thread hasn't woken yet. But a task that's canceled or past its own deadline gives such a block back, and fails.
+- A request gets its block or its place in line before any other task runs. The others on its core may then run before it returns, even if there was room, and they see that block as live.
 - A call ends all the overdue requests together, and serves those that they held up, before it does its own work. A mark or a resize does so too, even if it leaves its block as it was. Those that it serves may take the bytes that a block would have grown into. A request that only an expired claim kept waiting still expires, if no call comes before its own time is up.
 - An expired request fails with `:timed_out`, even if its task has been canceled too by the time that it runs. Stet doesn't say when a task was canceled, so the heap can't tell which came first. A wait that begins in a canceled task fails with `:canceled`.
 - A task that's canceled or past its deadline can still send, but it receives nothing, even if a block is there or the queue has ended.

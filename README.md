@@ -41,6 +41,7 @@ Some things need care:
 - **Don't wait forever while you hold a lease.** A claimant may be waiting on that block, and keeping you from the only free room. Mark the block as lasting first.
 - **Say which blocks are here to stay.** The heap doesn't guess, so a block that's neither marked nor freed still stalls a claim, and can leave its request starving.
 - **Nothing happens between calls.** Once its wait has begun, a request expires at its timeout or its task's deadline, even if another task is computing on its core. Every request, free, resize, mark, cancel or report from then on finds it gone. But those that it held up are only served by the first such call, or when its own task runs, whichever is sooner.
+- **`allocate` and `wait` count as waits, even when there's room.** They let the core's other tasks run every few milliseconds, so a busy worker hears its cancel, and its request fails with `:canceled`. The calls that never wait still work in a canceled task. In a test's simulated time, Stet doesn't switch tasks there, so give such a worker a `tasks.yield_now()`.
 - **Each `with Memory` is one heap,** and calls go to the nearest. Using a lease or a queue under another heap's `with` panics. But a number doesn't say which heap it's from, so `cancel` there would cancel that heap's request of the same number.
 
 demo/main.stet shows a large job starve without claims, and then get served with them. Build it with `stet build demo/main.stet -o tmp/demo`, and run `tmp/demo`. It prints reports like this one:
@@ -233,4 +234,5 @@ The proofs are about calls that return, so they don't rule out a panic or a call
 - **That a resized lease is freed at its new size,** by a drop, a queue or a panic. test/stopped.stet stops a worker in the middle of its resizes.
 - **Expiry.** That a wait gives the heap the right deadline, fails with `:timed_out` once it has expired, and that a call ends the overdue requests before it does its own work. tests/stalls.tests draws waiters whose core is stalled, and test/overdue.stet stalls a real one.
 - **That a sent block is received once or freed once.** The proofs cover each step under the lock, but not that `send`, `receive` and the drops take those steps, or that receivers wake and give up when they should. Those are tested against plain lists, in many simulated orders with closes, deadlines, cancels and panics, and on real threads.
+- **That a worker that never has to sleep hears its cancel.** test/busy.stet tries each way of asking, on real threads.
 - **Waiting.** That a timeout, a deadline, a canceled task or a panic withdraws the request, that a wait fails with `:canceled` when `cancel` has returned true, that a lease's block is freed when it's dropped and no sooner, that a shrink wakes a waiter that it serves, and that a free wakes just the waiters that it serves. These are tested in simulated time. Frees, resizes, deadlines and cancels also race each other, in many simulated orders and on real threads. Stet's runtime may wake a thread for another's signal, and that thread goes back to sleep. On real threads, each sleeper was woken by about one in 500 of the frees that served someone else.

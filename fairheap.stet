@@ -149,8 +149,11 @@ pub fn Request.wait(take self, timeout: Duration = forever) -> Lease fails NotSe
   match answer {
     :served(block) => {
       lease = Lease { heap, block }
-      if interruption() is some(why) { fail why }  // This gives back a block that came too late.
-      lease
+
+      // A cancel only arrives at a wait, and a worker that keeps finding room never has to. If
+      // other tasks ran any sooner, they could put off the request's place in line or its deadline.
+      if tasks.may_wait() { return lease }
+      fail interruption() else NotServed.timed_out  // This gives back a block that came too late.
     }
     :pending => fail interruption() else NotServed.timed_out
     :canceled => fail NotServed.canceled
