@@ -52,3 +52,12 @@ test "the text shows the lasting blocks, and who is shut out by them" {
       waits on #9 at 1..16
     """
 }
+
+test "the text has no commas in a large size or count" {
+  var heap = Allocator.new(100_000, patience: 2000)
+  _ = served(edit heap, 60_000)
+  _ = waiting(edit heap, 50_000)
+  for _ in 0..1500 { _ = heap.free(served(edit heap, 1)) }
+  expect "{heap.report()}".lines()[1]
+    == "#2 needs 50000 bytes, overtaken 1500 times, would claim 50000..100000"
+}
