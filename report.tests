@@ -61,3 +61,24 @@ test "the text has no commas in a large size or count" {
   expect "{heap.report()}".lines()[1]
     == "#2 needs 50000 bytes, overtaken 1500 times, would claim 50000..100000"
 }
+
+// Returns each run of digits, in order.
+fn numbers_in(text: Str) -> List<Int> {
+  text.bytes.split_where(byte => not byte.is_digit()).filter_map(digits => digits.to_int())
+}
+
+test "each number in the text is one run of digits, however large" (
+  capacity: Size,
+  used: Size,
+  lasting: Size,
+  number: Size,
+  size: Size,
+  overtaken: Size,
+  stretch: Stretch,
+) {
+  standing = each(Standing.claimed(stretch), :would_claim(stretch))
+  waiter = Waiter { number, size, overtaken, standing, blocks: [] }
+  report = Report { capacity, used, lasting: max(lasting, 1), waiters: [waiter] }
+  expect numbers_in("{report}")
+    == [used, capacity, report.lasting, 1, number, size, overtaken, stretch.start, stretch.end]
+}
