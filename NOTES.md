@@ -27,6 +27,7 @@ None.
 - A request whose claim is ended by a mark keeps its place in line, its deadline and its count of overtakes. Younger claims stay where they are, so it may have to wait behind them. So may one that's no longer shut out.
 - For a request without a claim, the report gives the blocks in the stretch that it would claim now. If the claims leave it no stretch, the report gives the blocks that hold up those claims, and no lasting block. If it's shut out, the report gives every lasting block.
 - A request that's shut out has `is_shut_out` in the report, and its `standing` is `behind_claims`, as for any other that has no stretch. A fourth case of `Standing` would break each program that matches on the three.
+- A printed report writes every number without commas.
 - A number that's given to `cancel` means the nearest heap's request of that number.
 - A stretch is exactly as long as its request. Of a block that crosses its edge, only the bytes inside count as its live bytes, but the claimant waits for the whole block.
 - "Elsewhere" may overlap the claimant's own stretch, though never another's.

@@ -50,8 +50,8 @@ pub Report is Shown {
     if @lasting > 0 { text.add("{@lasting} of them lasting, ") }
     text.add("{@waiters.size} waiting")
     for waiter in @waiters {
-      text.add("\n#{waiter.number} needs {waiter.size.with_noun("byte", "bytes")}, ")
-      text.add("overtaken {waiter.overtaken.with_noun("time", "times")}, ")
+      text.add("\n#{waiter.number} needs {counted(waiter.size, "byte")}, ")
+      text.add("overtaken {counted(waiter.overtaken, "time")}, ")
       text.add(match waiter.standing {
         :claimed(stretch) => "has claimed {stretch.start}..{stretch.end}"
         :would_claim(stretch) => "would claim {stretch.start}..{stretch.end}"
@@ -67,6 +67,11 @@ pub Report is Shown {
 
     text
   }
+}
+
+// Unlike `with_noun`, this puts no commas in the number.
+fn counted(count: Int, noun: Str) -> Text {
+  if count == 1 { "1 {noun}" } else { "{count} {noun}s" }
 }
 
 internal data Queued { number: Int, size: Size, overtaken: Int, claimed: Stretch? }
