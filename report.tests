@@ -82,3 +82,34 @@ test "each number in the text is one run of digits, however large" (
   expect numbers_in("{report}")
     == [used, capacity, report.lasting, 1, number, size, overtaken, stretch.start, stretch.end]
 }
+
+// Returns the report on `count` blocks, a job that has claimed the whole heap, and two behind it.
+fn behind_one_claim(count: Size) -> Report {
+  var heap = Allocator.new(128 * count, patience: 0)
+  _ = fill(edit heap, List.filled(count, 64))
+  for size in [128 * count, 64, 64] { _ = waiting(edit heap, size) }
+  heap.report()
+}
+
+test "a list of more than ten blocks is printed once" {
+  report = behind_one_claim(11)
+  text = "{report}"
+  lines = text.lines()
+  expect lines.size == 17
+  expect lines[1] == "#12 needs 1408 bytes, overtaken 0 times, has claimed 0..1408"
+  for index in 0..11 {
+    expect lines[2 + index] == "  waits on #{index + 1} at {64 * index}..{64 * index + 64}"
+  }
+
+  expect lines[13..].join("\n") == """
+    #13 needs 64 bytes, overtaken 0 times, is behind other claims
+      waits on the same blocks as #12
+    #14 needs 64 bytes, overtaken 0 times, is behind other claims
+      waits on the same blocks as #12
+    """
+  expect numbers(report.waiters[2].blocks) == List.filled_by(11, index => index + 1)
+}
+
+test "a list of ten is printed for each waiter" {
+  expect "{behind_one_claim(10)}".lines().size == 34
+}
