@@ -208,12 +208,29 @@ fn Model.blocks_where(self, is_chosen: fn(Int) -> Bool) -> List<Int> {
   numbers
 }
 
+// Returns what's printed under a waiter that waits on `blocks`. `older` has each older waiter's.
+fn Model.lines_for(self, blocks: List<Int>, older: [List<Int>]) -> List<Text> {
+  if blocks.size > 10 and older.find(blocks) is some(index) {
+    return ["  waits on the same blocks as #{@waiters[index].number}"]
+  }
+
+  blocks.map(number => {
+    start = @owners.find(number) else panic("the block is live")
+    end = start + @owners.count(owner => owner == number)
+    kind = if @lasting.has(number) { ", which is lasting" } else { "" }
+    "  waits on #{number} at {start}..{end}{kind}"
+  })
+}
+
 fn Model.check_report(self, report: Report) {
   expect report.capacity == @owners.size and report.used == @live_bytes(0, @owners.size)
   lasting = @blocks_where(at => @is_lasting(at))
   expect report.lasting == @owners.count(owner => @lasting.has(owner))
   expect report.lasting_blocks.map(block => block.number) == lasting
   expect report.waiters.size == @waiters.size
+  text = "{report}"
+  printed = text.split_text("\n#").list()
+  var lists = List<List<Int>>()
   for index, shown in report.waiters {
     Waiter { number, size, overtaken, claim_start, .. } = @waiters[index]
     expect shown.is_shut_out == @is_shut_out(size)
@@ -238,6 +255,8 @@ fn Model.check_report(self, report: Report) {
 
     // Nobody waits on nothing.
     expect shown.blocks.map(block => block.number) == blocks and not blocks.is_empty()
+    expect printed[1 + index].lines()[1..].join("\n") == @lines_for(blocks, lists).join("\n")
+    lists.push(blocks)
   }
 }
 
@@ -410,6 +429,33 @@ test "a busy heap whose blocks change size follows the rules" (seed: u32, patien
 test "as does a larger one" (seed: u32, patience: u8) {
   set_time_limit(120s)
   run(400, Int(patience) % 6, resizing_steps(seed, 400, 70))
+}
+
+// Tiny blocks and then a line of large requests, so that the lists in a report are long, and are
+// often the same or nearly so.
+fn crowding_steps(seed: u32, capacity: Size) -> List<Step> {
+  var rng = random.new(seed)
+  lasting_share = rng.choice([0.0, 0.03, 0.4]) else panic("there are three")
+  var steps = List.filled_by(capacity - 4, _ => Step.request(0))
+  for pick in 0..capacity - 4 {
+    if rng.chance(lasting_share) { steps.push(:mark(u16(pick), true)) }
+  }
+
+  for _ in 0..24 {
+    steps.push(match rng.below(8) {
+      0 => :free(u16(rng.below(1000)))
+      1 => :cancel(u16(rng.below(1000)))
+      2 => :request(u16(rng.below(capacity)))
+      else => :request(u16(9 + rng.below(7)))
+    })
+  }
+
+  steps
+}
+
+test "a crowded heap's report follows the rules" (seed: u32, patience: u8) {
+  set_time_limit(120s)
+  run(48, Int(patience) % 3, crowding_steps(seed, 48))
 }
 
 // Few seeds reach `brief_claim`, and this is one.
