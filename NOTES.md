@@ -10,7 +10,7 @@ None.
 4. A claimant is served as soon as its stretch is empty, unless it was served elsewhere sooner. Nobody waits while there's room that they may use.
 5. A canceled or expired request holds no bytes and leaves no claim behind. If `cancel` returns true, the wait fails with `:canceled`, even if its time runs out before its task next runs.
 6. A free signals only the threads that it has served. Stet's runtime may now and then wake another, which goes back to sleep.
-7. The report shows exactly the blocks that each waiter is still waiting on.
+7. The report shows exactly the blocks that each waiter is still waiting on. Its memory grows with the blocks plus the waiters, and never with their product.
 8. An allocator frees only its own live blocks. It refuses another's, even one with the same number, offset and size. It refuses a block whose size is out of date as it does a freed one.
 9. No call made after a request has expired serves it, shows it, or keeps anyone out of its stretch. Once its wait has begun, a request expires at the earlier of its timeout and its task's deadline, whether or not its task gets to run.
 10. A block that's sent is received exactly once or freed exactly once, never both and never neither.

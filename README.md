@@ -31,7 +31,7 @@ fn main() {
 | `allocate(size, timeout, lasting)` | Waits for a block, and returns a `Lease`. It fails with `NotServed` at the timeout, at the task's deadline or on a cancel, and with `BadSize` if no wait could help. |
 | `request(size, lasting)`, then `.wait(timeout)` | The same in two steps, so that you can pass `.number()` to another thread first. |
 | `cancel(number)` | Cancels a waiting request, from any thread. If it returns true, that wait fails with `:canceled`. It returns false for one that has been served or has expired. |
-| `report()` | Says which blocks each waiter is still waiting on, as data that also prints. |
+| `report()` | Says which blocks each waiter is still waiting on, as data that also prints. See [Reports](#reports). |
 | `lease.write(at, bytes)`, `lease.read(at, size)` | Copy bytes in and out, under the heap's lock. |
 | `lease.resize(size)` | Changes the block's size where it lies, and never waits. It fails with `NoRoom` if the block can't grow that far now, and with `BadSize` as a request does. |
 | `lease.set_lasting(lasting)`, `lease.is_lasting()` | Mark the block as lasting or as ordinary again, and ask which it is. A mark never waits. |
@@ -49,6 +49,35 @@ demo/main.stet shows a large job starve without claims, and then get served with
     360 of 1000 bytes in use, 1 waiting
     #16 needs 700 bytes, overtaken 9 times, has claimed 300..1000
       waits on #22 at 360..420
+
+### Reports
+A report lists its `waiters`, oldest first. `report.blocks_of(waiter)` gives the blocks that one of them is waiting on, in order of address, without copying them. So a report's memory grows with the blocks plus the waiters.
+
+```stet
+import local/fairheap { Heap, Memory }
+
+fn main() {
+  with Memory = Heap.new(100, patience: 0) {
+    _held = [30, 70].map(size => fairheap.allocate(size))
+    _jobs = [40, 50].map(size => fairheap.request(size))
+
+    report = fairheap.report()
+    for waiter in report.waiters {
+      Console.print("{waiter.number} waits on {report.blocks_of(waiter).map(block => block.number)}")
+    }
+  }
+}
+```
+
+    3 waits on [1, 2]
+    4 waits on [2]
+
+In print, a waiter that waits on more than ten blocks, and on exactly the same ones as an older waiter, gets one line in their place. It names the oldest such waiter:
+
+    #13 needs 64 bytes, overtaken 0 times, is behind other claims
+      waits on the same blocks as #12
+
+Every other list is printed in full. So **the text can still grow with the blocks times the waiters,** if they wait on long lists that differ, even by one block. To watch such a heap, print what you need from the data.
 
 ### Resizing a block
 A holder that learns what it needs can give back the rest, or take a little more without a copy.
@@ -114,7 +143,7 @@ fn main() {
 - Marking a block as lasting ends each claim that it reaches into. Those requests keep their place in line, their deadline and their count of overtakes, and claim again in their turn. Making a block ordinary ends no claim.
 - A request is *shut out* if the lasting blocks alone leave no stretch as long as it. It goes on waiting with no claim, and those behind it claim as if it weren't there.
 - A lasting block is read, written, sent and freed as any other, and stays lasting through a queue.
-- A report has the bytes in lasting blocks as `lasting`, and `report.is_lasting(block)` says which blocks they are. A waiter that's shut out has `is_shut_out`, and its `blocks` are all the lasting ones. Test that before its `standing`, which is `behind_claims` for any waiter that has no stretch.
+- A report has the bytes in lasting blocks as `lasting`, and `report.is_lasting(block)` says which blocks they are. A waiter that's shut out has `is_shut_out`, and its blocks are all the lasting ones. Test that before its `standing`, which is `behind_claims` for any waiter that has no stretch.
 
 **Lasting blocks can shut a request out forever,** so give a large request a time limit. **Marking again and again can keep moving its claim,** and starve it too.
 
@@ -180,7 +209,7 @@ The heap reads the clock on each call only while some waiter has a time limit. I
 
 A block that's sent to an empty queue wakes all of that queue's waiting receivers, and those that don't get it go back to sleep.
 
-A report copies the list of live blocks under the lock. Outside it, it repeats the search for each waiter that has no claim, and gives each waiter its own list of blocks.
+A report copies the list of live blocks under the lock. Outside it, it repeats the search for each waiter that has no claim.
 
 bench/main.stet gave these times on a shared machine with four cores:
 
@@ -227,7 +256,7 @@ The proofs are about calls that return, so they don't rule out a panic or a call
 
 ## What's only tested
 - **Order.** Which waiter is served first, how often each has been overtaken by requests and by blocks that grow, and when it claims. So it's only tested that nobody starves, that a request that's shut out keeps nobody from a claim, that one that loses its claim keeps its place and its overtakes, and when a lasting block gets its claimed stretch and not the highest room. tests/model.tests compares all of that with a plain heap that has an owner for each byte. tests/workload.tests serves a large job past blocks that stay, in 60 drawn runs.
-- **The rest of a report,** against the same model: its order, the bytes in use and in lasting blocks, `is_lasting`, which stretch a waiter would claim, and the blocks of one that's behind other claims.
+- **The rest of a report,** against the same model: its order, the bytes in use and in lasting blocks, `is_lasting`, which stretch a waiter would claim, the blocks of one that's behind other claims, and which lists are printed in full. test/reports.stet checks its memory.
 - **That each allocator and heap has its own identity,** by which it refuses another's blocks, leases and queues, and a wait or a drop of another's waiting request. So is the alignment of offsets.
 - **That a `Heap`'s calls pass on what you ask, and what the allocator answers.** So it's only tested that a lease has the size and kind that you asked for, that its resize is refused only when the allocator's is, that `cancel` reaches the request that you name, and that `fairheap.report()` shows what `Allocator.report` would.
 - **That a lease reads back what it wrote,** at the same place, whatever other blocks come and go. So is that a block stays lasting through a queue.

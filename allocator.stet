@@ -405,7 +405,7 @@ pub fn Allocator.report(self) -> Report {
   claim every waiter in result.waiters {
     if waiter.standing is :claimed(stretch) | :would_claim(stretch) {
       every block: Block {
-        waiter.blocks.has(block) == (@is_live(block) and not block.avoids(stretch))
+        result.blocks_of(waiter).has(block) == (@is_live(block) and not block.avoids(stretch))
       }
     }
   }
@@ -413,7 +413,7 @@ pub fn Allocator.report(self) -> Report {
   claim every block: Block { result.lasting_blocks.has(block) == @has_lasting(block) }
   claim every waiter in result.waiters {
     waiter.is_shut_out == @is_shut_out(waiter.number)
-      and if waiter.is_shut_out { waiter.blocks == result.lasting_blocks }
+      and if waiter.is_shut_out { result.blocks_of(waiter) == result.lasting_blocks }
   }
 
   prove every number: Int {

@@ -1,4 +1,5 @@
 import sim
+import ./tests/helpers { awaited }
 
 // Long enough for the other tasks to run until they're all waiting.
 fn pause() { _ = tasks.sleep(1ms) }
@@ -13,7 +14,7 @@ test "a waiter gets its block when a lease is dropped" with Memory = Heap.new(10
     () => {
       lease = allocate(60)
       _ = tasks.sleep(1s)
-      expect report().waiters.map(waiter => waiter.blocks) == [[lease.block]]
+      expect awaited(report()) == [[lease.block]]
     },
     () => {
       pause()
@@ -245,7 +246,7 @@ test "nor can any other use of a lease or a request" with Memory = Heap.new(4) {
   expect Memory.read never returned _ and Memory.begin_wait never returned _
   expect Memory.resize never returned _
   expect Memory.set_lasting never returned _ and Memory.is_lasting never returned _
-  expect report().waiters.map(each => (each.number, each.blocks)) == [(2, [lease.block])]
+  expect report().waiters.map(each => each.number) == [2] and awaited(report()) == [[lease.block]]
 }
 
 type QueueMisuse = send | send_foreign_lease | receive | late_receive | close | drop

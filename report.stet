@@ -9,6 +9,10 @@ pub type Stretch = stretches.Stretch
 
 pub type Block = space.Block
 
+// A longer list is only printed for the oldest waiter that has it.
+const longest_repeated_list = 10
+
+// The waiters share its lists of blocks, so its size grows with their sum and not their product.
 pub data Report {
   capacity: Size,
   used: Size,
@@ -18,15 +22,17 @@ pub data Report {
   lasting: Size = 0,
   // Those blocks, in order of address.
   lasting_blocks: List<Block> = [],
+  // Every live block, and those that have a byte in a claim, also in order of address.
+  live_blocks: List<Block> = [],
+  blocks_in_claims: List<Block> = [],
 }
 
+// `Report.blocks_of` gives the blocks that it's waiting on.
 pub data Waiter {
   number: Int,
   size: Size,
   overtaken: Int,
   standing: Standing,
-  // The live blocks that it's waiting on, in order of address.
-  blocks: List<Block>,
   // Whether the lasting blocks alone leave it no stretch. This isn't a case of Standing, since a
   // new case would break each program that matches on one.
   is_shut_out: Bool = false,
@@ -39,6 +45,14 @@ pub data Waiter {
 //   all the lasting blocks.
 pub type Standing = claimed(Stretch) | would_claim(Stretch) | behind_claims
 
+// Returns the live blocks that one of this report's waiters is waiting on, in order of address.
+pub fn Report.blocks_of(self, waiter: Waiter) -> [Block] {
+  match waiter.standing {
+    :claimed(stretch) | :would_claim(stretch) => blocks_in(@live_blocks, stretch)
+    :behind_claims => if waiter.is_shut_out { @lasting_blocks } else { @blocks_in_claims }
+  }
+}
+
 // Says whether a block was lasting when the report was made.
 pub fn Report.is_lasting(self, block: Block) -> Bool {
   @lasting_blocks.get(@lasting_blocks.partition_point(each => each.offset < block.offset)) == block
@@ -49,6 +63,7 @@ pub Report is Shown {
     var text = "{@used} of {@capacity} bytes in use, "
     if @lasting > 0 { text.add("{@lasting} of them lasting, ") }
     text.add("{@waiters.size} waiting")
+    var oldest_with = Map<ListKey, Int>()
     for waiter in @waiters {
       text.add("\n#{waiter.number} needs {counted(waiter.size, "byte")}, ")
       text.add("overtaken {counted(waiter.overtaken, "time")}, ")
@@ -59,7 +74,16 @@ pub Report is Shown {
         :behind_claims => "is behind other claims"
       })
 
-      for block in waiter.blocks {
+      blocks = @blocks_of(waiter)
+      if blocks.size > longest_repeated_list {
+        oldest = oldest_with.get_or_insert(key_of(blocks), waiter.number)
+        if oldest != waiter.number {
+          text.add("\n  waits on the same blocks as #{oldest}")
+          continue
+        }
+      }
+
+      for block in blocks {
         text.add("\n  waits on #{block.number} at {block.offset}..{block.offset + block.size}")
         if @is_lasting(block) { text.add(", which is lasting") }
       }
@@ -67,6 +91,15 @@ pub Report is Shown {
 
     text
   }
+}
+
+// This is enough to tell a report's lists apart. A stretch's list has every live block between its
+// ends, so another with those ends is shorter or the same. That leaves the lasting blocks and those
+// in claims, which have none in common.
+data ListKey { first: Int, last: Int, size: Size }
+
+fn key_of(blocks: [Block]) -> ListKey {
+  ListKey { first: blocks[0].number, last: blocks[blocks.size - 1].number, size: blocks.size }
 }
 
 // Unlike `with_noun`, this puts no commas in the number.
@@ -79,41 +112,48 @@ internal data Queued { number: Int, size: Size, overtaken: Int, claimed: Stretch
 // All that a report is made from. It's quick to take, so the rest can be done without the lock.
 internal data Snapshot { capacity: Size, layout: space.Layout, queued: List<Queued> }
 
-internal fn Snapshot.report(self) -> Report {
+internal fn Snapshot.report(take self) -> Report {
   claim every block: Block {
-    result.lasting_blocks.has(block) == @layout.has_lasting(block)
+    result.lasting_blocks.has(block) == (old @layout).has_lasting(block)
   }
 
-  claim result.waiters.size == @queued.size
-  claim every index, waiter in result.waiters { @is_shown_by(@queued[index], waiter) }
+  claim result.waiters.size == (old @queued).size
+  claim every index, waiter in result.waiters {
+    (old self).is_shown_by((old @queued)[index], waiter)
+  }
+
   claim every waiter in result.waiters {
-    if waiter.is_shut_out { waiter.blocks == result.lasting_blocks }
+    if waiter.standing is :claimed(stretch) | :would_claim(stretch) {
+      every block: Block {
+        result.blocks_of(waiter).has(block)
+          == ((old @layout).blocks.has(block) and not block.avoids(stretch))
+      }
+    }
   }
 
-  in_claims = @blocks_in_claims()
+  claim every waiter in result.waiters {
+    if waiter.is_shut_out { result.blocks_of(waiter) == result.lasting_blocks }
+  }
+
   lasting_blocks = @layout.lasting_blocks()
   Report {
     capacity: @capacity,
     used: @layout.blocks.sum(block => block.size),
-    waiters: @queued.map(queued => @waiter_for(queued, in_claims, lasting_blocks)),
+    waiters: @queued.map(queued => @waiter_for(queued)),
     lasting: lasting_blocks.sum(block => block.size),
     lasting_blocks,
+    blocks_in_claims: @blocks_in_claims(),
+    live_blocks: @layout.blocks,
   }
 }
 
-fn Snapshot.waiter_for(self, queued: Queued, in_claims: [Block], lasting: [Block]) -> Waiter {
+fn Snapshot.waiter_for(self, queued: Queued) -> Waiter {
   claim @is_shown_by(queued, result)
-  claim if result.is_shut_out { result.blocks == lasting }
 
   Queued { number, size, overtaken, .. } = queued
   is_shut_out = queued.claimed is none and size > @layout.lasting.widest_gap
   standing = if is_shut_out { Standing.behind_claims } else { @standing_of(queued) }
-  blocks = match standing {
-    :claimed(stretch) | :would_claim(stretch) => copy blocks_in(@layout.blocks, stretch)
-    :behind_claims => if is_shut_out { copy lasting } else { copy in_claims }
-  }
-
-  Waiter { number, size, overtaken, standing, blocks, is_shut_out }
+  Waiter { number, size, overtaken, standing, is_shut_out }
 }
 
 fn Snapshot.standing_of(self, queued: Queued) -> Standing {
@@ -136,9 +176,10 @@ fn Snapshot.blocks_in_claims(self) -> List<Block> {
 
 // Returns the blocks that have a byte in the stretch.
 fn blocks_in(blocks: [Block], stretch: Stretch) -> [Block] {
-  proved require space.are_in_order(blocks)
   claim every block: Block {
-    result.has(block) == (blocks.has(block) and not block.avoids(stretch))
+    if space.are_in_order(blocks) {
+      result.has(block) == (blocks.has(block) and not block.avoids(stretch))
+    }
   }
 
   rest = blocks[blocks.partition_point(block => block.offset + block.size <= stretch.start)..]
@@ -154,9 +195,5 @@ spec fn Snapshot.is_shown_by(self, queued: Queued, waiter: Waiter) -> Bool {
     and waiter.size == queued.size
     and waiter.claimed() == queued.claimed
     and waiter.is_shut_out == (queued.claimed is none and queued.size > @layout.lasting.widest_gap)
-    and if waiter.standing is :claimed(stretch) | :would_claim(stretch) {
-      every block: Block {
-        waiter.blocks.has(block) == (@layout.blocks.has(block) and not block.avoids(stretch))
-      }
-    }
+    and if waiter.is_shut_out { waiter.standing is :behind_claims }
 }

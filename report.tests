@@ -1,13 +1,13 @@
 import ./allocator { Allocator }
-import ./tests/helpers { fill, numbers, served, waiting }
+import ./tests/helpers { awaited, fill, numbers, served, waiting }
 
 test "a claimant's list shrinks as its stretch drains" {
   var heap = Allocator.new(40, patience: 0)
   blocks = fill(edit heap, [10, 10, 10, 10])
   _ = waiting(edit heap, 25)
-  expect heap.report().waiters[0].blocks == blocks[..3]
+  expect awaited(heap.report()) == [blocks[..3]]
   _ = heap.free(blocks[1])
-  expect numbers(heap.report().waiters[0].blocks) == [1, 3]
+  expect awaited(heap.report()).map(each => numbers(each)) == [[1, 3]]
 }
 
 test "the text shows each waiter's standing and blocks" {
@@ -77,7 +77,7 @@ test "each number in the text is one run of digits, however large" (
   stretch: Stretch,
 ) {
   standing = each(Standing.claimed(stretch), :would_claim(stretch))
-  waiter = Waiter { number, size, overtaken, standing, blocks: [] }
+  waiter = Waiter { number, size, overtaken, standing }
   report = Report { capacity, used, lasting: max(lasting, 1), waiters: [waiter] }
   expect numbers_in("{report}")
     == [used, capacity, report.lasting, 1, number, size, overtaken, stretch.start, stretch.end]
@@ -107,7 +107,7 @@ test "a list of more than ten blocks is printed once" {
     #14 needs 64 bytes, overtaken 0 times, is behind other claims
       waits on the same blocks as #12
     """
-  expect numbers(report.waiters[2].blocks) == List.filled_by(11, index => index + 1)
+  expect numbers(report.blocks_of(report.waiters[2])) == List.filled_by(11, index => index + 1)
 }
 
 test "a list of ten is printed for each waiter" {

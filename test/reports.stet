@@ -53,7 +53,6 @@ fn main() {
     with Memory = Heap.new(capacity, patience: seed % 2) { drawn_crowd(seed) }
   }
 
-
   with Memory = Heap.new(capacity, patience: 0) { behind_one_claim() }
   with Memory = Heap.new(capacity, patience: 0) { shut_out() }
   Console.print("ok")

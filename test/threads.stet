@@ -35,16 +35,24 @@ fn resize_block(edit lease: Lease, mark: u8, size: Size) {
   if lease.read(0, lease.block.size).any(byte => byte != mark) { panic("a resize lost a byte") }
 }
 
+fn cancel_small_waiters() {
+  report = fairheap.report()
+  for waiter in report.waiters {
+    if report.blocks_of(waiter).is_empty() {
+      panic("request {waiter.number} is waiting on nothing")
+    }
+
+    if waiter.size != large { _ = fairheap.cancel(waiter.number) }
+  }
+}
+
 fn work(worker: Int) {
   var rng = random.new(worker)
   mark = u8(worker)
   for _ in 0..rounds {
     match worker {
       0 => use_block(mark, large, forever)
-      1 => for waiter in fairheap.report().waiters {
-        if waiter.blocks.is_empty() { panic("request {waiter.number} is waiting on nothing") }
-        if waiter.size != large { _ = fairheap.cancel(waiter.number) }
-      }
+      1 => cancel_small_waiters()
       2 | 3 => use_block(mark, 1 + rng.below(3000), 1us * rng.below(50)) catch NotServed(_) {}
       else => use_block(mark, 1 + rng.below(1000), forever) catch NotServed.canceled {}
     }

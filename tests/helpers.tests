@@ -1,4 +1,5 @@
 import ../allocator { Allocator, Block }
+import ../report { Report }
 
 pub fn served(edit heap: Allocator, size: Int, lasting: Bool = false) -> Block {
   :served(block) = heap.request(size, lasting) else panic("{size} bytes should fit at once")
@@ -16,3 +17,8 @@ pub fn fill(edit heap: Allocator, sizes: [Int]) -> List<Block> {
 }
 
 pub fn numbers(blocks: [Block]) -> List<Int> { blocks.map(block => block.number) }
+
+// Returns the blocks that each waiter is waiting on.
+pub fn awaited(report: Report) -> List<List<Block>> {
+  report.waiters.map(waiter => copy report.blocks_of(waiter))
+}

@@ -1,6 +1,6 @@
 // Lasting blocks in the allocator without threads.
 import ../allocator { Allocator, Block, NotLive, Stretch }
-import ./helpers { fill, numbers, served, waiting }
+import ./helpers { awaited, fill, numbers, served, waiting }
 
 fn span(start: Size, end: Size) -> Stretch { Stretch { start, end } }
 
@@ -18,7 +18,7 @@ test "a claim keeps off a lasting block, though that stretch has fewer live byte
   (second, fourth, _) = scatter(edit heap)
   expect heap.set_lasting(second, true).is_empty() and heap.is_lasting(second)
   expect waiting(edit heap, 45) == 6 and heap.claim_of(6) == span(30, 75)
-  expect heap.report().waiters[0].blocks == [fourth]
+  expect awaited(heap.report()) == [[fourth]]
   expect served(edit heap, 20).offset == 0
   expect places(heap.free(fourth)) == [(6, 30)]
 }
@@ -42,7 +42,7 @@ test "those behind a request that's shut out claim as if it weren't there" {
   expect waiting(edit heap, 80) == 6
   report = heap.report()
   expect (report.used, report.lasting) == (65, 10)
-  expect report.waiters is [waiter] and waiter.is_shut_out and waiter.blocks == [second]
+  expect report.waiters is [waiter] and waiter.is_shut_out and report.blocks_of(waiter) == [second]
   expect report.is_lasting(second) and not report.is_lasting(fourth)
   expect waiting(edit heap, 45) == 7 and heap.claim_of(7) == span(30, 75)
 

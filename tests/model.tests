@@ -234,7 +234,8 @@ fn Model.check_report(self, report: Report) {
   for index, shown in report.waiters {
     Waiter { number, size, overtaken, claim_start, .. } = @waiters[index]
     expect shown.is_shut_out == @is_shut_out(size)
-    expect shown.blocks.all(block => report.is_lasting(block) == @lasting.has(block.number))
+    awaited = report.blocks_of(shown)
+    expect awaited.all(block => report.is_lasting(block) == @lasting.has(block.number))
     expect (shown.number, shown.size, shown.overtaken) == (number, size, overtaken)
     blocks = match shown.standing {
       :claimed(stretch) => {
@@ -254,7 +255,7 @@ fn Model.check_report(self, report: Report) {
     }
 
     // Nobody waits on nothing.
-    expect shown.blocks.map(block => block.number) == blocks and not blocks.is_empty()
+    expect awaited.map(block => block.number) == blocks and not blocks.is_empty()
     expect printed[1 + index].lines()[1..].join("\n") == @lines_for(blocks, lists).join("\n")
     lists.push(blocks)
   }

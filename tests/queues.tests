@@ -3,6 +3,7 @@ import sim
 import tasks
 import ../allocator { Block }
 import ../fairheap { Heap, Lease, Memory, NotReceived, Queue, QueueClosed }
+import ./helpers { awaited }
 
 with Memory = Heap.new(100, patience: 0)
 
@@ -49,8 +50,7 @@ test "an owner that lets go of its queue frees what's left, even by a panic" {
       send_sizes(queue, [20, 30])
       expect queue.receive() is some(lease) and lease.read(0, 5) == "first".bytes
       _ = tasks.sleep(2s)
-      expect fairheap.report().waiters.map(waiter => waiter.blocks.map(block => block.size))
-        == [[20, 30]]
+      expect awaited(fairheap.report()).map(blocks => blocks.map(block => block.size)) == [[20, 30]]
       if panics { panic("a bug in the owner") }
       false
     }) catch tasks.StopReport(_) {

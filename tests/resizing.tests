@@ -1,6 +1,6 @@
 // Resizing a block in the allocator without threads.
 import ../allocator { Allocator, BadSize, Block, NoRoom, NotLive, Stretch }
-import ./helpers { fill, served, waiting }
+import ./helpers { awaited, fill, served, waiting }
 
 fn span(start: Size, end: Size) -> Stretch { Stretch { start, end } }
 
@@ -105,7 +105,7 @@ test "a block that keeps growing makes a waiter claim, and then can't grow into 
   // Nor can it take back what it gives up.
   block = resized(edit heap, block, 55)
   expect heap.resize(block, 56) fails NoRoom { .. }
-  expect heap.report().waiters[0].blocks == [block]
+  expect awaited(heap.report()) == [[block]]
   expect heap.resize(block, 30).served.map(place) == [(large, 50, 100)]
 }
 
