@@ -430,7 +430,7 @@ pub fn Allocator.report(self) -> Report {
 internal fn Allocator.snapshot(self) -> Snapshot {
   claim every block: Block { result.layout.blocks.has(block) == @is_live(block) }
   claim every block: Block { result.layout.has_lasting(block) == @has_lasting(block) }
-  claim result.layout.lasting.widest_gap == @space.longest_claimable()
+  claim result.layout.lasting.widest_gap() == @space.longest_claimable()
   claim every number: Int {
     @is_waiting(number) == result.queued.any(each => each.number == number)
   }

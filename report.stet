@@ -151,7 +151,7 @@ fn Snapshot.waiter_for(self, queued: Queued) -> Waiter {
   claim @is_shown_by(queued, result)
 
   Queued { number, size, overtaken, .. } = queued
-  is_shut_out = queued.claimed is none and size > @layout.lasting.widest_gap
+  is_shut_out = queued.claimed is none and size > @layout.lasting.widest_gap()
   standing = if is_shut_out { Standing.behind_claims } else { @standing_of(queued) }
   Waiter { number, size, overtaken, standing, is_shut_out }
 }
@@ -164,12 +164,7 @@ fn Snapshot.standing_of(self, queued: Queued) -> Standing {
 
 fn Snapshot.blocks_in_claims(self) -> List<Block> {
   var blocks = List<Block>()
-  gaps = @layout.gaps
-  for index in 1..gaps.size {
-    claimed = Stretch { start: gaps[index - 1].end, end: gaps[index].start }
-    blocks.extend(blocks_in(@layout.blocks, claimed))
-  }
-
+  for claimed in @layout.claimed { blocks.extend(blocks_in(@layout.blocks, claimed)) }
   blocks.dedup()  // A block can reach into several claims.
   blocks
 }
@@ -194,6 +189,7 @@ spec fn Snapshot.is_shown_by(self, queued: Queued, waiter: Waiter) -> Bool {
   waiter.number == queued.number
     and waiter.size == queued.size
     and waiter.claimed() == queued.claimed
-    and waiter.is_shut_out == (queued.claimed is none and queued.size > @layout.lasting.widest_gap)
+    and waiter.is_shut_out
+      == (queued.claimed is none and queued.size > @layout.lasting.widest_gap())
     and if waiter.is_shut_out { waiter.standing is :behind_claims }
 }

@@ -1,7 +1,8 @@
-// The claimed stretches, in order of address, and the lasting blocks that they keep off. A gap is a
-// stretch between claims, and a region is a part of a gap between lasting blocks.
+// The claimed stretches, in order of address, and the lasting blocks that they keep off. A region
+// is a gap that those leave between them.
 part proofs/claims
 
+import ./gaps { Gaps }
 import ./lasting { Lasting }
 import ./stretches { Stretch }
 
@@ -15,9 +16,7 @@ pub type Claims {
   pub readonly capacity: Size,
   pub readonly all: List<Claim> = [],
   pub readonly lasting: Lasting,
-  // The size of the largest region. It's kept, since a request that finds none asks again and
-  // again.
-  pub readonly widest_region: Size,
+  claimable: Gaps,
 }
   claim @lasting.capacity == @capacity
   claim every each in @all { each.number > 0 }
@@ -28,10 +27,9 @@ pub type Claims {
   }
   // No claimed stretch has a byte of a lasting block.
   claim keep_off(@all, @lasting.all)
-  claim bounds_each_region(@all, @lasting, @widest_region)
 
 pub fn Claims.new(capacity: Size) -> Claims {
-  Claims { capacity, lasting: Lasting.new(capacity), widest_region: capacity }
+  Claims { capacity, lasting: Lasting.new(capacity), claimable: Gaps.new(capacity) }
 }
 
 // Adds a claim, which must lie inside a region.
@@ -49,9 +47,8 @@ pub fn Claims.add(edit self, number: Int, stretch: Stretch) {
     @all.has(each) == ((old @all).has(each) or each == Claim { number, stretch })
   }
 
-  was_widest = region_size(@all, @lasting, stretch.start) == @widest_region
   @all.insert(@first_past(stretch.start), Claim { number, stretch })
-  if was_widest { @measure_regions() }
+  @claimable.cut(stretch)
 }
 
 // Records a lasting block, which must lie inside a region.
@@ -62,7 +59,7 @@ pub fn Claims.add_lasting(edit self, stretch: Stretch) {
   }
 
   @lasting.add(stretch)
-  @measure_regions()
+  @claimable.cut(stretch)
 }
 
 pub fn Claims.remove_lasting(edit self, stretch: Stretch) {
@@ -72,7 +69,7 @@ pub fn Claims.remove_lasting(edit self, stretch: Stretch) {
   }
 
   @lasting.remove(stretch)
-  @widest_region = max(@widest_region, region_size(@all, @lasting, stretch.start))
+  @claimable.restore(stretch)
 }
 
 // Removes and returns the claims that lie wholly inside `bounds`.
@@ -122,15 +119,7 @@ pub fn Claims.remove_inside(edit self, bounds: Stretch) -> List<Claim> {
 
   removed = copy @all[first..last]
   @all.remove_range(first, last)
-  for index, each in removed {
-    invariant @widest_region >= old @widest_region
-    invariant every done in removed[..index] {
-      region_size(@all, @lasting, done.stretch.start) <= @widest_region
-    }
-
-    @widest_region = max(@widest_region, region_size(@all, @lasting, each.stretch.start))
-  }
-
+  for each in removed { @claimable.restore(each.stretch) }
   removed
 }
 
@@ -158,40 +147,7 @@ pub fn Claims.claimants_of(self, bounds: Stretch) -> List<Int> {
   @overlapping(bounds).map(each => each.number)
 }
 
-// Returns the stretches between the claims that have at least `min_size` bytes.
-pub fn Claims.gaps(self, min_size: Size = 0) -> List<Stretch> {
-  claim stretches.is_in_order(result)
-  claim every gap in result { @is_gap(gap) }
-  claim every part: Stretch {
-    if @is_unclaimed(part) and part.size() >= min_size {
-      any gap in result { part.is_inside(gap) }
-    }
-  }
-
-  var gaps = List<Stretch>(), start: Size = 0
-  for index, each in @all {
-    invariant every part: Stretch {
-      if @is_unclaimed(part) and part.size() >= min_size and part.start < start {
-        any gap in gaps { part.is_inside(gap) }
-      }
-    }
-
-    invariant start == if index > 0 { @all[index - 1].stretch.end } else { 0 }
-
-    // The gaps so far all lie before the next one.
-    invariant stretches.is_in_order(gaps)
-      and every gap in gaps { gap.end <= start and @is_gap(gap) }
-
-    if each.stretch.start - start >= min_size {
-      gaps.push(Stretch { start, end: each.stretch.start })
-    }
-
-    start = each.stretch.end
-  }
-
-  if @capacity - start >= min_size { gaps.push(Stretch { start, end: @capacity }) }
-  gaps
-}
+pub fn Claims.widest_region(self) -> Size { @claimable.widest }
 
 // Returns the regions that have at least `min_size` bytes. A new claim has to lie inside one.
 pub fn Claims.regions(self, min_size: Size) -> List<Stretch> {
@@ -203,8 +159,7 @@ pub fn Claims.regions(self, min_size: Size) -> List<Stretch> {
     }
   }
 
-  gaps = @gaps(min_size)
-  if @lasting.all.is_empty() { gaps } else { @lasting.cut_from(gaps, min_size) }
+  @claimable.list(min_size)
 }
 
 // Returns the part of a hole that any request may use. There's at most one, since a claim that lies
@@ -281,42 +236,6 @@ fn gap_before(claims: [Claim], capacity: Size, index: Size) -> Stretch {
   }
 }
 
-// Returns the size of the region that has this byte, without looking at the others.
-fn region_size(claims: [Claim], blocks: Lasting, at: Size) -> Int {
-  gap = gap_before(claims, blocks.capacity, claims.partition_point(each => each.stretch.end <= at))
-  between_blocks = blocks.gap_at(at)
-  min(gap.end, between_blocks.end) - max(gap.start, between_blocks.start)
-}
-
-fn Claims.measure_regions(edit self) {
-  prove every part: Stretch {
-    if @is_claimable(part) {
-      part.size() <= gap_size(@all, @capacity, @first_past(part.start))
-    }
-  }
-
-  @widest_region = if @lasting.all.is_empty() {
-    widest_gap_between(@all, @capacity)  // This is faster, as it makes no list.
-  } else {
-    stretches.longest(@regions(min_size: 1))
-  }
-}
-
-fn widest_gap_between(claims: [Claim], capacity: Size) -> Size {
-  claim every index in 0..claims.size + 1 { gap_size(claims, capacity, index) <= result }
-
-  var widest = 0, start = 0
-  for index, each in claims {
-    invariant start == if index > 0 { claims[index - 1].stretch.end } else { 0 }
-    invariant every done in 0..index { gap_size(claims, capacity, done) <= widest }
-
-    widest = max(widest, each.stretch.start - start)
-    start = each.stretch.end
-  }
-
-  max(widest, capacity - start)
-}
-
 pub spec fn Claims.has(self, number: Int, stretch: Stretch) -> Bool {
   any each in @all { each.number == number and each.stretch == stretch }
 }
@@ -342,18 +261,11 @@ pub spec fn Claims.is_claimable(self, part: Stretch) -> Bool {
   @is_unclaimed(part) and lasting.avoids_all(@lasting.all, part)
 }
 
+// Whether a stretch could be claimed, and takes in each other such stretch that it overlaps.
 pub spec fn Claims.is_region(self, region: Stretch) -> Bool {
-  any gap: Stretch {
-    @is_gap(gap) and lasting.is_part_of(gap, @lasting.all, region)
+  @is_claimable(region) and every part: Stretch {
+    if @is_claimable(part) { part.is_inside(region) or part.avoids(region) }
   }
-}
-
-// Whether a stretch has no claimed byte, and reaches a claim or the heap's edge at both ends.
-pub spec fn Claims.is_gap(self, gap: Stretch) -> Bool {
-  gap.end <= @capacity
-    and @leaves_free(gap.start, gap.end)
-    and (gap.start == 0 or any each in @all { each.stretch.end == gap.start })
-    and (gap.end == @capacity or any each in @all { each.stretch.start == gap.end })
 }
 
 pub spec fn Claims.has_none_inside(self, bounds: Stretch) -> Bool {

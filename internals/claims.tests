@@ -8,14 +8,14 @@ fn three_claims() -> Claims {
   claims
 }
 
-test "the gaps follow the claims" {
+test "the regions follow the claims" {
   var claims = three_claims()
-  expect claims.gaps() == [span(0, 10), span(30, 50), span(70, 70), span(75, 100)]
-  expect claims.gaps(20) == [span(30, 50), span(75, 100)]
-  expect claims.widest_region == 25
+  expect claims.regions(1) == [span(0, 10), span(30, 50), span(75, 100)]
+  expect claims.regions(20) == [span(30, 50), span(75, 100)]
+  expect claims.widest_region() == 25
   expect claims.remove_inside(span(11, 69)).is_empty()
   expect claims.remove_inside(span(20, 75)).map(each => each.number) == [1, 3]
-  expect claims.widest_region == 70
+  expect claims.widest_region() == 70
 }
 
 test "lasting blocks cut the gaps into regions" {
@@ -23,13 +23,13 @@ test "lasting blocks cut the gaps into regions" {
   for block in [span(80, 85), span(30, 32), span(90, 91)] { claims.add_lasting(block) }
   expect claims.regions(1) == [span(0, 10), span(32, 50), span(75, 80), span(85, 90), span(91, 100)]
   expect claims.regions(10) == [span(0, 10), span(32, 50)]
-  expect claims.widest_region == 18 and claims.lasting.widest_gap == 48
+  expect claims.widest_region() == 18 and claims.lasting.widest_gap() == 48
   expect claims.lasting.has(span(80, 85)) and not claims.lasting.has(span(80, 84))
 
   _ = claims.remove_inside(span(50, 75))
-  expect claims.widest_region == 48
+  expect claims.widest_region() == 48
   claims.remove_lasting(span(80, 85))
-  expect claims.widest_region == 58 and claims.lasting.widest_gap == 58
+  expect claims.widest_region() == 58 and claims.lasting.widest_gap() == 58
 }
 
 type Mark = unmarked | claimed | lasting
@@ -54,8 +54,8 @@ test "the widest region and the widest gap are always exact" (picks: List<(u8, B
     }
 
     marks[cell] = if marks[cell] is :unmarked { mark } else { :unmarked }
-    expect claims.widest_region == 3 * longest_run(marks, each => each is not :unmarked)
-    expect claims.lasting.widest_gap == 3 * longest_run(marks, each => each is :lasting)
+    expect claims.widest_region() == 3 * longest_run(marks, each => each is not :unmarked)
+    expect claims.lasting.widest_gap() == 3 * longest_run(marks, each => each is :lasting)
   }
 }
 

@@ -22,11 +22,11 @@ pub Block is Equal
 
 fn Block.stretch(self) -> Stretch { Stretch { start: @offset, end: @offset + @size } }
 
-// The live blocks, the gaps between claims, the regions that lasting blocks leave of those, and
+// The live blocks, the claimed stretches, the regions that those and the lasting blocks leave, and
 // their free parts, all in order of address.
 pub type Layout {
   pub readonly blocks: List<Block>,
-  pub readonly gaps: List<Stretch>,
+  pub readonly claimed: List<Stretch>,
   pub readonly regions: List<Stretch>,
   pub readonly holes: List<Stretch>,
   pub readonly lasting: Lasting,
@@ -153,7 +153,7 @@ pub fn Space.is_lasting(self, block: Block) -> Bool {
 }
 
 // Returns the largest size that the lasting blocks don't shut out.
-pub fn Space.longest_claimable(self) -> Size { @claims.lasting.widest_gap }
+pub fn Space.longest_claimable(self) -> Size { @claims.lasting.widest_gap() }
 
 // Makes an ordinary block lasting. That ends the claims that it reaches into, and their numbers are
 // returned.
@@ -427,7 +427,7 @@ pub fn Space.add_claim(edit self, number: Int, size: Size) -> Stretch? {
 
   claim identical(@chain, old @chain)
 
-  if size > @claims.widest_region { return none }
+  if size > @claims.widest_region() { return none }
 
   ids = @listed_ids()
   holes = @listed_parts(ids)
@@ -541,11 +541,11 @@ pub fn Space.layout(self) -> Layout {
   proved require @is_sound()
   claim every block: Block { result.blocks.has(block) == @is_live(block) }
   claim every block: Block { result.has_lasting(block) == @is_lasting(block) }
-  claim result.lasting.widest_gap == @longest_claimable()
+  claim result.lasting.widest_gap() == @longest_claimable()
 
   Layout {
     blocks: @blocks(),
-    gaps: @claims.gaps(),
+    claimed: @claims.all.map(each => each.stretch),
     regions: @claims.regions(min_size: 1),
     holes: @listed_parts(@listed_ids()),
     lasting: @claims.lasting,

@@ -14,16 +14,6 @@ pub fn Stretch.overlap(self, other: Stretch) -> Stretch? {
   if start < end { Stretch { start, end } } else { none }
 }
 
-// Returns the size of the longest stretch, or 0 if there are none.
-pub fn longest(stretches: [Stretch]) -> Size {
-  claim every each in stretches { each.size() <= result }
-  claim result == 0 or any each in stretches { each.size() == result }
-
-  var most: Size = 0
-  for each in stretches { most = max(most, each.size()) }
-  most
-}
-
 // Returns the stretch of `size` bytes that lies inside one of the regions and has the most free
 // bytes, or none if no region is that long.
 pub fn emptiest(regions: [Stretch], holes: [Stretch], size: Size) -> Stretch? {
