@@ -27,6 +27,7 @@ pub type Claims {
   }
   // No claimed stretch has a byte of a lasting block.
   claim keep_off(@all, @lasting.all)
+  claim leave_just(@all, @lasting, @claimable)
 
 pub fn Claims.new(capacity: Size) -> Claims {
   Claims { capacity, lasting: Lasting.new(capacity), claimable: Gaps.new(capacity) }
@@ -119,7 +120,14 @@ pub fn Claims.remove_inside(edit self, bounds: Stretch) -> List<Claim> {
 
   removed = copy @all[first..last]
   @all.remove_range(first, last)
-  for each in removed { @claimable.restore(each.stretch) }
+  for index, each in removed {
+    invariant every at: Int {
+      @claimable.has_byte(at) == ((old @claimable).has_byte(at) or takes_byte(removed[..index], at))
+    }
+
+    @claimable.restore(each.stretch)
+  }
+
   removed
 }
 
@@ -147,7 +155,16 @@ pub fn Claims.claimants_of(self, bounds: Stretch) -> List<Int> {
   @overlapping(bounds).map(each => each.number)
 }
 
-pub fn Claims.widest_region(self) -> Size { @claimable.widest }
+pub fn Claims.widest_region(self) -> Size {
+  claim every part: Stretch {
+    if @is_claimable(part) { part.size() <= result }
+  } by {
+    gaps.widest_is_longest_covered(@claimable)
+    claimable_is_covered(self, part)
+  }
+
+  @claimable.widest
+}
 
 // Returns the regions that have at least `min_size` bytes. A new claim has to lie inside one.
 pub fn Claims.regions(self, min_size: Size) -> List<Stretch> {
@@ -157,6 +174,10 @@ pub fn Claims.regions(self, min_size: Size) -> List<Stretch> {
     if @is_claimable(part) and part.size() >= min_size {
       any region in result { part.is_inside(region) }
     }
+  }
+
+  prove every part: Stretch { @is_claimable(part) == @claimable.covers(part) } by {
+    claimable_is_covered(self, part)
   }
 
   @claimable.list(min_size)

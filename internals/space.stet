@@ -487,6 +487,13 @@ pub fn Space.remove_claim(edit self, stretch: Stretch) {
 
   prove every id: u32 {
     if @chain.has_hole(id) and not @hole_overlaps(id, removed.stretch) { @is_up_to_date(id) }
+  } by {
+    if @chain.has_hole(id) and not @hole_overlaps(id, removed.stretch) {
+      prove (old self).is_up_to_date(id) and @chain.bounds(id).avoids(removed.stretch)
+      prove every part: Stretch {
+        if @is_unclaimed_part(part, id) { (old self).is_unclaimed_part(part, id) }
+      }
+    }
   }
 
   var id = removed.hole else return

@@ -151,6 +151,8 @@ pub spec fn Stretch.avoids(self, other: Stretch) -> Bool {
   @end <= other.start or other.end <= @start
 }
 
+pub spec fn Stretch.has_byte(self, at: Int) -> Bool { @start <= at < @end }
+
 spec fn respects_edges(holes: [Stretch], regions: [Stretch]) -> Bool {
   every hole in holes {
     every region in regions {

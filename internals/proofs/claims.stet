@@ -6,6 +6,37 @@ spec fn keep_off(claims: [Claim], blocks: Set<Stretch>) -> Bool {
   every each in claims { lasting.avoids_all(blocks, each.stretch) }
 }
 
+spec fn takes_byte(claims: [Claim], at: Int) -> Bool {
+  any each in claims { each.stretch.has_byte(at) }
+}
+
+// Whether the gaps have just the bytes of the heap that are neither claimed nor lasting.
+spec fn leave_just(claims: [Claim], blocks: Lasting, left: Gaps) -> Bool {
+  opaque
+  every at: Int {
+    left.has_byte(at)
+      == (0 <= at < blocks.capacity
+        and not takes_byte(claims, at)
+        and not lasting.takes_byte(blocks.all, at))
+  }
+}
+
+proof fn claimable_is_covered(claims: Claims, part: Stretch) {
+  claim claims.is_claimable(part) == claims.claimable.covers(part)
+
+  if claims.claimable.covers(part) {
+    prove claims.claimable.has_byte(part.end - 1)
+    prove every each in claims.all { part.avoids(each.stretch) } by {
+      prove part.avoids(each.stretch)
+        or claims.claimable.has_byte(max(each.stretch.start, part.start))
+    }
+
+    prove every each in claims.lasting.all { part.avoids(each) } by {
+      prove part.avoids(each) or claims.claimable.has_byte(max(each.start, part.start))
+    }
+  }
+}
+
 pub proof fn room_is_an_opening(claims: Claims, own: Stretch, part: Stretch, hole: Stretch) {
   claim if part.is_inside(hole)
       and not claims.leaves_free(part.start, part.end)

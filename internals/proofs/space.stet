@@ -121,7 +121,7 @@ pub proof fn no_claim_is_empty(space: Space, number: Int, stretch: Stretch) {
 
 // No other block can take a lasting one's stretch while it's live.
 proof fn lasting_blocks_stay(space: Space, before: Space) {
-  require before.lasting_are_live(), space.claims.lasting.all == before.claims.lasting.all
+  require before.lasting_are_live(), identical(space.claims.lasting.all, before.claims.lasting.all)
   require every block: Block {
     if before.is_lasting(block) { space.is_live(block) }
   }
