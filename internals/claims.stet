@@ -160,7 +160,6 @@ pub fn Claims.widest_region(self) -> Size {
     if @is_claimable(part) { part.size() <= result }
   } by {
     gaps.widest_is_longest_covered(@claimable)
-    claimable_is_covered(self, part)
   }
 
   @claimable.widest

@@ -175,7 +175,6 @@ proof fn covered_is_in_one_gap(gaps: Gaps, part: Stretch) {
   require gaps.covers(part)
   claim any gap: Stretch { gaps.has(gap) and part.is_inside(gap) }
 
-  prove gaps.has_byte(part.start)
   prove every gap: Stretch {
     if gaps.has(gap) { not gaps.has_byte(gap.end) }
   }

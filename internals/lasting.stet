@@ -82,7 +82,6 @@ pub proof fn fits_up_to_widest(blocks: Lasting, size: Size) {
       == (part.start < part.end <= blocks.capacity and avoids_all(blocks.all, part))
   } by {
     if blocks.gaps.covers(part) {
-      prove blocks.gaps.has_byte(part.end - 1)
       prove every each in blocks.all { part.avoids(each) } by {
         prove part.avoids(each) or blocks.gaps.has_byte(max(each.start, part.start))
       }

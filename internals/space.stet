@@ -211,9 +211,6 @@ fn Space.remove_claims_inside(edit self, block: Block) {
   } by {
     if @chain.has_hole(id) {
       prove (old self).is_up_to_date(id) and @chain.bounds(id).avoids(block.stretch())
-      prove every part: Stretch {
-        if @is_unclaimed_part(part, id) { (old self).is_unclaimed_part(part, id) }
-      }
     }
   }
 }
@@ -272,11 +269,6 @@ pub fn Space.grow(edit self, block: Block, size: Size) -> Block? {
 
   was_lasting = @is_lasting(block)
   proof claims_keep_off_lasting(self, block)
-  prove every number: Int, stretch: Stretch {
-    if was_lasting and @has_claim(number, stretch) {
-      stretch.end <= block.offset or block.offset + size <= stretch.start
-    }
-  }
 
   if was_lasting { @make_ordinary(block) }
   grown = @grow_ordinary(block, size)

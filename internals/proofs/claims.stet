@@ -25,7 +25,6 @@ proof fn claimable_is_covered(claims: Claims, part: Stretch) {
   claim claims.is_claimable(part) == claims.claimable.covers(part)
 
   if claims.claimable.covers(part) {
-    prove claims.claimable.has_byte(part.end - 1)
     prove every each in claims.all { part.avoids(each.stretch) } by {
       prove part.avoids(each.stretch)
         or claims.claimable.has_byte(max(each.stretch.start, part.start))
