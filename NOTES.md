@@ -20,6 +20,7 @@ None.
 14. A resize never moves a block, and changes none of the bytes that it keeps, nor any of another block's.
 15. A resize that's refused leaves the block as it was, and still its holder's.
 16. A canceled task stops getting blocks within a few milliseconds, whether or not it ever has to wait for room. Its request fails with `:canceled`, and leaves no bytes or claim behind. The calls that never wait still work in it.
+17. Placing, marking, resizing or freeing a lasting block takes no time in proportion to the other lasting blocks, unless the call makes a claim.
 
 ## Other rules
 - "Often enough" is the heap's `patience`, 32 unless its maker says otherwise. A request is overtaken each time that a later one gets a block while it waits, and each time that a block grows. With 0, it claims as soon as it has to wait.

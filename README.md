@@ -199,9 +199,9 @@ fn main() {
 ```
 
 ## Speed
-A request, a free or a resize that makes or ends no claim takes constant time on average, and logarithmic time in the waiters, claims and lasting blocks if there are any. Making a claim is the slow step, as it looks at every hole, claim and lasting block while it holds the lock. Ending one passes over the blocks in its stretch, and moves the later claims down their list. If a heap is so full that most requests claim, raise its patience.
+A request, a free or a resize that makes or ends no claim takes constant time on average, and logarithmic time in the waiters, claims and lasting blocks if there are any. Making a claim is the slow step, as it looks at every hole, and at every gap between claims and lasting blocks, while it holds the lock. Ending one passes over the blocks in its stretch, and moves the later claims down their list. If a heap is so full that most requests claim, raise its patience.
 
-Placing, marking, resizing or freeing a lasting block can take as long as making a claim, so they suit blocks that are few or that stay. Other calls pass over neither the lasting blocks nor the requests that they shut out, unless they make a claim or a report.
+That goes for lasting blocks too, and for marks, except that placing a lasting block looks at every hole. No call passes over the lasting blocks or the requests that they shut out, unless it makes a claim or a report.
 
 Waiters that arrive together run out of patience together, and one call then makes all of their claims. With 1,000 waiters, that call took 0.5 s among 10,000 holes, and 6 s among 100,000.
 
@@ -218,12 +218,12 @@ bench/main.stet gave these times on a shared machine with four cores:
 | A free and a request, among 100, 10,000 or a million live blocks | 0.13, 0.17 or 0.7 µs |
 | The same in a full heap, with 64, 1,000 or 10,000 requests, about half of them waiting | 0.7, 3 or 16 µs |
 | Shrinking a block and growing it back, among 100 or a million live blocks | 0.1 or 0.5 µs |
-| The same for a lasting block, among 100 or 100,000 of those | 1.7 or 1,400 µs |
+| The same for a lasting block, among 100 or 100,000 of those | 0.5 or 0.9 µs |
 | A claim, among 1,000 or a million holes | 22 µs or 90 ms |
-| A request and a free, past 100 or 100,000 lasting blocks and as many requests that are shut out | 0.09 or 0.13 µs |
-| The same for a lasting block | 1.3 or 750 µs |
-| `allocate` and a drop, on one thread or on four at once | 0.09 or 0.2 µs |
-| The same, when four threads have room for only one | 3 to 7 µs |
+| A request and a free, past 100 or 100,000 lasting blocks and as many requests that are shut out | 0.06 or 0.1 µs |
+| The same for a lasting block | 0.3 or 0.4 µs |
+| `allocate` and a drop, on one thread or on four at once | 0.12 or 0.3 µs |
+| The same, when four threads have room for only one | 3 to 10 µs |
 | `allocate` and a drop on one thread, past one or 10,000 waiters with time limits | 0.15 or 0.18 µs |
 | A block allocated, sent, received and freed, with one or 1,000 receivers waiting | 0.6 or 100 µs |
 
@@ -252,7 +252,7 @@ For a `Heap`, the proofs cover the steps that it takes under its lock, and a lea
 - **Freeing or resizing a block frees no other.** If a resize is refused, the lease has the same block, and that's still live.
 - **A queue keeps its order.** A block goes in at the back, unless the queue is closed, and the oldest comes out first. The queue ends only when it's closed and empty. Adding, taking and closing free no block, and change no other queue. Discarding a queue frees its blocks, and no others.
 
-The proofs are about calls that return, so they don't rule out a panic or a call that never ends. A few facts are checked on every call instead, where a bug would panic and not misplace a block: that a waiter who's chosen does fit, that the recorded sizes of the holes and of the longest stretch left to claim aren't too large, and that a request claims only when no unclaimed hole would hold it.
+The proofs are about calls that return, so they don't rule out a panic or a call that never ends. A few facts are checked on every call instead, where a bug would panic and not misplace a block: that a waiter who's chosen does fit, that the recorded sizes of the holes and of the longest stretch left to claim aren't too large, that a new lasting block overlaps no other, and that a request claims only when no unclaimed hole would hold it.
 
 ## What's only tested
 - **Order.** Which waiter is served first, how often each has been overtaken by requests and by blocks that grow, and when it claims. So it's only tested that nobody starves, that a request that's shut out keeps nobody from a claim, that one that loses its claim keeps its place and its overtakes, and when a lasting block gets its claimed stretch and not the highest room. tests/model.tests compares all of that with a plain heap that has an owner for each byte. tests/workload.tests serves a large job past blocks that stay, in 60 drawn runs.

@@ -105,8 +105,8 @@ fn among_lasting(count: Size) {
 
   measure(
     "the same for a lasting block",
-    1000,
-    () => for _ in 0..1000 {
+    rounds,
+    () => for _ in 0..rounds {
       :served(block) = heap.request(1, lasting: true) else panic("half of the heap is free")
       _ = heap.free(block)
     },
@@ -171,7 +171,7 @@ fn main() {
   for live_count in [100, 10_000, 1_000_000] { turnover(live_count) }
   for request_count in [64, 1000, 10_000] { crowd(request_count) }
   for live_count in [100, 1_000_000] { resizes(live_count, lasting: false, rounds: 5_000_000) }
-  for live_count in [100, 100_000] { resizes(live_count, lasting: true, rounds: 1000) }
+  for live_count in [100, 100_000] { resizes(live_count, lasting: true, rounds: 500_000) }
   for hole_count in [1000, 1_000_000] { fragmented(hole_count) }
   stampede(10_000)
   for count in [100, 100_000] { among_lasting(count) }
