@@ -2,7 +2,7 @@
 
 A blocking heap for threads that share a fixed buffer. A request that doesn't fit waits for space, with a deadline if it likes, and can be canceled.
 
-Small requests can't starve a large one, so long as every block is freed in time, or is marked as lasting and leaves it room. Once a waiter has been overtaken often enough, it claims the stretch with the fewest live bytes that could hold it. Nothing new is placed there, so the stretch drains while smaller requests continue elsewhere. The claimant is served as soon as the stretch is empty, or sooner if room appears somewhere else.
+Small requests can't starve a large one, so long as every ordinary block is freed in time, the [lasting blocks](#lasting-blocks) leave a stretch as long as it at every moment, and marks don't keep ending claims. Once a waiter has been overtaken often enough, it claims the stretch with the fewest live bytes that could hold it. Nothing new is placed there, so the stretch drains while smaller requests continue elsewhere. The claimant is served as soon as the stretch is empty, or sooner if room appears somewhere else.
 
 ## Using it
 Add the package with `stet add PATH_TO_THIS_FOLDER local/fairheap`, and grant it `may use tasks, Clock` below its entry in package.stet. Your first `stet prove` or release checks some of this package's proofs again, which takes a minute or two.
@@ -113,6 +113,8 @@ fn main() {
 
 ### Lasting blocks
 A claim that's laid over a table or a connection's buffer would never drain. So ask for such a block as *lasting*, or mark one that you already hold, and claims keep off it.
+
+But **lasting blocks that come and go can starve a large request, even if each is freed promptly.** The heap can't know whether one will go, so a request that they shut out claims nothing, and can't hold back new ones. In a heap of 100, a request for 95 waits for as long as each lasting block of 10 is asked for before the last is freed. Connections' buffers overlap like that. So leave room for your largest request beside the lasting blocks, wherever they may lie, and keep a block ordinary if it will soon be freed.
 
 ```stet
 import local/fairheap { Heap, Memory }
@@ -255,7 +257,7 @@ For a `Heap`, the proofs cover the steps that it takes under its lock, and a lea
 The proofs are about calls that return, so they don't rule out a panic or a call that never ends. A few facts are checked on every call instead, where a bug would panic and not misplace a block: that a waiter who's chosen does fit, that the recorded sizes of the holes and of the longest stretch left to claim aren't too large, that a new lasting block overlaps no other, and that a request claims only when no unclaimed hole would hold it.
 
 ## What's only tested
-- **Order.** Which waiter is served first, how often each has been overtaken by requests and by blocks that grow, and when it claims. So it's only tested that nobody starves, that a request that's shut out keeps nobody from a claim, that one that loses its claim keeps its place and its overtakes, and when a lasting block gets its claimed stretch and not the highest room. tests/model.tests compares all of that with a plain heap that has an owner for each byte. tests/workload.tests serves a large job past blocks that stay, in 60 drawn runs.
+- **Order.** Which waiter is served first, how often each has been overtaken by requests and by blocks that grow, and when it claims. So it's only tested that nobody starves on the terms at the top of this page, that a request that's shut out keeps nobody from a claim, that one that loses its claim keeps its place and its overtakes, and when a lasting block gets its claimed stretch and not the highest room. tests/model.tests compares all of that with a plain heap that has an owner for each byte. tests/workload.tests serves a large job past blocks that stay, in 60 drawn runs.
 - **The rest of a report,** against the same model: its order, the bytes in use and in lasting blocks, `is_lasting`, which stretch a waiter would claim, the blocks of one that's behind other claims, and which lists are printed in full. test/reports.stet checks its memory.
 - **That each allocator and heap has its own identity,** by which it refuses another's blocks, leases and queues, and a wait or a drop of another's waiting request. So is the alignment of offsets.
 - **That a `Heap`'s calls pass on what you ask, and what the allocator answers.** So it's only tested that a lease has the size and kind that you asked for, that its resize is refused only when the allocator's is, that `cancel` reaches the request that you name, and that `fairheap.report()` shows what `Allocator.report` would.

@@ -1,4 +1,4 @@
-// A blocking heap where threads wait for space, and small requests can't starve a large one.
+// A blocking heap where threads wait for space, and a large request claims a stretch that drains.
 //
 //     with Memory = fairheap.Heap.new(1 << 20) {
 //       cores.each(4, _ => {

@@ -1,4 +1,5 @@
 // Lasting blocks in the allocator without threads.
+import random
 import ../allocator { Allocator, Block, NotLive, Stretch }
 import ./helpers { awaited, fill, numbers, served, waiting }
 
@@ -150,4 +151,38 @@ test "a lasting block that shuts a request out lets those behind it claim" {
   expect line.map(number => heap.claim_of(number)) == [span(0, 30), none, none]
   expect served(edit heap, 5, lasting: true).offset == 70
   expect line.map(number => heap.claim_of(number) is not none) == [true, false, true]
+}
+
+test "lasting blocks that overlap in time keep a request shut out, though each is freed" {
+  var heap = Allocator.new(100, patience: 32), held = served(edit heap, 10, lasting: true)
+  _ = waiting(edit heap, 95)
+  for _ in 0..1000 {
+    next = served(edit heap, 10, lasting: true)
+    expect heap.free(held).is_empty()
+    held = next
+  }
+
+  expect "{heap.report()}".lines()[1] == "#2 needs 95 bytes, overtaken 1000 times, is shut out"
+  expect heap.free(held) is [block] and (block.number, block.offset, block.size) == (2, 0, 95)
+}
+
+// The heap is kept full of blocks of 10, and at most two are lasting. Wherever those lie, they
+// leave 60 bytes in a row.
+test "they can't starve a request that they always leave a stretch" (seed: u32, patience: u8) {
+  var heap = Allocator.new(200, Int(patience) % 40), rng = random.new(seed)
+  var live = fill(edit heap, List.filled(20, 10))
+  large = waiting(edit heap, 60)
+  for _ in 0..100 {
+    lasting_count = live.count(block => heap.is_lasting(block))
+    live.append(heap.free(live.remove(0)))
+    if numbers(live).has(large) { break }
+
+    // A request that has to wait is withdrawn, so that no third lasting block comes later.
+    match heap.request(10, lasting: lasting_count < 2 and rng.chance(0.3)) {
+      :served(block) => live.push(block)
+      :waiting(number) => live.append(heap.cancel(number))
+    }
+  }
+
+  expect numbers(live).has(large)
 }
