@@ -38,9 +38,10 @@ fn main() {
 | `lease.free()` | Frees the block early. A drop does the same, even after a panic in a unit of work. |
 
 Some things need care:
-- **Don't wait forever while you hold a lease.** A claimant may be waiting on that block, and keeping you from the only free room. Mark the block as lasting first.
+- **Don't wait forever while you hold a lease.** A claimant may be waiting on that block, and keeping you from the only free room. Mark the block as lasting first. Workers that take two blocks for one job can deadlock like this, in a heap that's nearly empty.
 - **Say which blocks are here to stay.** The heap doesn't guess, so a block that's neither marked nor freed still stalls a claim, and can leave its request starving.
-- **Nothing happens between calls.** Once its wait has begun, a request expires at its timeout or its task's deadline, even if another task is computing on its core. Every request, free, resize, mark, cancel or report from then on finds it gone. But those that it held up are only served by the first such call, or when its own task runs, whichever is sooner.
+- **Nothing happens between calls.** Once its wait has begun, a request expires at its timeout or its task's deadline, even if another task is computing on its core. Every request, free, resize, mark, cancel or report from then on finds it gone. But those that it held up are only served by the first such call, or when its own task runs, whichever is sooner. Until then, one of them can time out beside free room.
+- **A canceled task's request keeps its place, and any claim or block, until that task next runs.** `cancel(number)` takes effect at once.
 - **`allocate` and `wait` count as waits, even when there's room.** They let the core's other tasks run every few milliseconds, so a busy worker hears its cancel, and its request fails with `:canceled`. The calls that never wait still work in a canceled task. In a test's simulated time, Stet doesn't switch tasks there, so give such a worker a `tasks.yield_now()`.
 - **Each `with Memory` is one heap,** and calls go to the nearest. Using a lease or a queue under another heap's `with` panics. But a number doesn't say which heap it's from, so `cancel` there would cancel that heap's request of the same number.
 
@@ -184,7 +185,7 @@ fn main() {
 A queued block is live, and shows in reports. A claimant may be waiting on it, so a receiver that waits for memory shouldn't wait forever.
 
 ### Without threads
-The module `allocator` has the same rules with no lock, clock or bytes, for sharing out offsets from an event loop. Each `free`, `cancel` or `set_lasting(block, lasting)` returns the blocks of the waiters that it has served. `request(size, lasting: true)` asks for a lasting block. `resize(block, size)` returns the resized `block`, and the waiters' blocks as `served`. Go on with that block, since one whose size is out of date isn't live. `resize`, `set_lasting` and `is_lasting(block)` fail with `NotLive` where `free` would. If the capacity and every size are multiples of some alignment, so is every offset. It only needs `may use tasks`, and only to give each allocator an identity, so that it can refuse another's blocks. An `Allocator` can't be copied.
+The module `allocator` has the same rules with no lock, clock or bytes, for sharing out offsets from an event loop. Each `free`, `cancel` or `set_lasting(block, lasting)` returns the blocks of the waiters that it has served. `request(size, lasting: true)` asks for a lasting block. `resize(block, size)` returns the resized `block`, and the waiters' blocks as `served`. Go on with that block, since one whose size is out of date isn't live. But an old copy is good again if the block returns to that size, and can then free it. `resize`, `set_lasting` and `is_lasting(block)` fail with `NotLive` where `free` would. If the capacity and every size are multiples of some alignment, so is every offset. It only needs `may use tasks`, and only to give each allocator an identity, so that it can refuse another's blocks. An `Allocator` can't be copied.
 
 ```stet
 import local/fairheap/allocator { Allocator }
@@ -205,7 +206,7 @@ A request, a free or a resize that makes or ends no claim takes constant time on
 
 That goes for lasting blocks too, and for marks, except that placing a lasting block looks at every hole. No call passes over the lasting blocks or the requests that they shut out, unless it makes a claim or a report.
 
-Waiters that arrive together run out of patience together, and one call then makes all of their claims. With 1,000 waiters, that call took 0.5 s among 10,000 holes, and 6 s among 100,000.
+Waiters that arrive together run out of patience together, and one call then makes all of their claims. With 1,000 waiters, that call took 0.5 s among 10,000 holes, and 6 s among 100,000. No other thread can use the heap meanwhile.
 
 The heap reads the clock on each call only while some waiter has a time limit. It keeps those limits in order, so a call looks at the overdue ones and not the rest.
 
