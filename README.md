@@ -64,7 +64,8 @@ fn main() {
 
     report = fairheap.report()
     for waiter in report.waiters {
-      Console.print("{waiter.number} waits on {report.blocks_of(waiter).map(block => block.number)}")
+      numbers = report.blocks_of(waiter).map(block => block.number)
+      Console.print("{waiter.number} waits on {numbers}")
     }
   }
 }
