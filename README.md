@@ -259,13 +259,13 @@ For a `Heap`, the proofs cover the steps that it takes under its lock, and a lea
 The proofs are about calls that return, so they don't rule out a panic or a call that never ends. A few facts are checked on every call instead, where a bug would panic and not misplace a block: that a waiter who's chosen does fit, that the recorded sizes of the holes and of the longest stretch left to claim aren't too large, that a new lasting block overlaps no other, and that a request claims only when no unclaimed hole would hold it.
 
 ## What's only tested
-- **Order.** Which waiter is served first, how often each has been overtaken by requests and by blocks that grow, and when it claims. So it's only tested that nobody starves on the terms at the top of this page, that a request that's shut out keeps nobody from a claim, that one that loses its claim keeps its place and its overtakes, and when a lasting block gets its claimed stretch and not the highest room. tests/model.tests compares all of that with a plain heap that has an owner for each byte. tests/workload.tests serves a large job past blocks that stay, in 60 drawn runs.
+- **Order.** Which waiter is served first, how often each has been overtaken by requests and by blocks that grow, and when it claims. So it's only tested that nobody starves on the terms at the top of this page, that a request that's shut out keeps nobody from a claim, that one that loses its claim keeps its place and its overtakes, and when a lasting block gets its claimed stretch and not the highest room. tests/allocator/model.tests compares all of that with a plain heap that has an owner for each byte. tests/allocator/workload.tests serves a large job past blocks that stay, in 60 drawn runs.
 - **The rest of a report,** against the same model: its order, the bytes in use and in lasting blocks, `is_lasting`, which stretch a waiter would claim, the blocks of one that's behind other claims, and which lists are printed in full. test/reports.stet checks its memory.
 - **That each allocator and heap has its own identity,** by which it refuses another's blocks, leases and queues, and a wait or a drop of another's waiting request. So is the alignment of offsets.
 - **That a `Heap`'s calls pass on what you ask, and what the allocator answers.** So it's only tested that a lease has the size and kind that you asked for, that its resize is refused only when the allocator's is, that `cancel` reaches the request that you name, and that `fairheap.report()` shows what `Allocator.report` would.
 - **That a lease reads back what it wrote,** at the same place, whatever other blocks come and go. So is that a block stays lasting through a queue.
 - **That a resized lease is freed at its new size,** by a drop, a queue or a panic. test/stopped.stet stops a worker in the middle of its resizes.
-- **Expiry.** That a wait gives the heap the right deadline, fails with `:timed_out` once it has expired, and that a call ends the overdue requests before it does its own work. tests/stalls.tests draws waiters whose core is stalled, and test/overdue.stet stalls a real one.
+- **Expiry.** That a wait gives the heap the right deadline, fails with `:timed_out` once it has expired, and that a call ends the overdue requests before it does its own work. tests/heap/expiry_model.tests draws waiters whose core is stalled, and test/overdue.stet stalls a real one.
 - **That a sent block is received once or freed once.** The proofs cover each step under the lock, but not that `send`, `receive` and the drops take those steps, or that receivers wake and give up when they should. Those are tested against plain lists, in many simulated orders with closes, deadlines, cancels and panics, and on real threads.
 - **That a worker that never has to sleep hears its cancel.** test/busy.stet tries each way of asking, on real threads.
 - **Waiting.** That a timeout, a deadline, a canceled task or a panic withdraws the request, that a wait fails with `:canceled` when `cancel` has returned true, that a lease's block is freed when it's dropped and no sooner, that a shrink wakes a waiter that it serves, and that a free wakes just the waiters that it serves. These are tested in simulated time. Frees, resizes, deadlines and cancels also race each other, in many simulated orders and on real threads. Stet's runtime may wake a thread for another's signal, and that thread goes back to sleep. On real threads, each sleeper was woken by about one in 500 of the frees that served someone else.

@@ -140,6 +140,27 @@ test "a canceled task gives back a block that it was served" with Memory = Heap.
   expect is_idle(Memory.sleepers)
 }
 
+// test/busy.stet cancels tasks that never sleep, since `tasks.may_wait` lets no other task run in
+// simulated time.
+test "the calls that never wait still work in a canceled task" with Memory = Heap.new(100) {
+  queue = Queue.new()
+  tasks.cancel_when(
+    () => {
+      var lease = allocate(10)
+      expect tasks.sleep(2s) is :canceled
+      lease.write(0, "job")
+      lease.resize(20)
+      lease.set_lasting(true)
+      queue.send(lease)
+      expect allocate(10) fails :canceled
+      expect (report().used, report().lasting) == (20, 20) and report().waiters.is_empty()
+    },
+    () => { _ = tasks.sleep(1s) },
+  )
+
+  expect queue.receive()?.read(0, 3) == "job".bytes
+}
+
 test "a panic frees its work's leases, and withdraws its requests"
     with Memory = Heap.new(100, patience: 0) {
   sim.allow_panics(1)
@@ -208,7 +229,7 @@ test "a lease can't reach outside its block" with Memory = Heap.new(12) {
   expect leases.all(lease => lease.read(0, 4) == [0, 0, 0, 0])
 }
 
-test "a lease can't touch another heap" with Memory = Heap.new(4) {
+test "a lease can't write in another heap" with Memory = Heap.new(4) {
   sim.allow_panics(1)
   outer = allocate(4)
   with Memory = Heap.new(4) {
@@ -220,7 +241,7 @@ test "a lease can't touch another heap" with Memory = Heap.new(4) {
 
 type Misuse = read | resize | mark | ask | free | wait | late_wait | drop_request
 
-test "nor can any other use of a lease or a request" with Memory = Heap.new(4) {
+test "every use of a lease or a request is refused under another heap" with Memory = Heap.new(4) {
   sim.allow_panics(2)
   lease = allocate(4)
   waiter = request(4)
@@ -251,7 +272,7 @@ test "nor can any other use of a lease or a request" with Memory = Heap.new(4) {
 
 type QueueMisuse = send | send_foreign_lease | receive | late_receive | close | drop
 
-test "nor can any use of a queue" with Memory = Heap.new(4) {
+test "every use of a queue is refused under another heap" with Memory = Heap.new(4) {
   sim.allow_panics(3)  // A send is refused, and so are the drops of its queue and its lease.
   queue = Queue.new()
   queue.send(allocate(1))
@@ -299,7 +320,7 @@ test "a request has its block's number, even if it never waited" with Memory = H
   for index, each in take requests { expect each.wait().block.number == index + 1 }
 }
 
-test "each failure says what was wrong" {
+test "the failures of a wait and of a lease say what was wrong" {
   expect "{NotServed.timed_out}" == "the deadline passed before there was room"
   expect "{NotServed.canceled}" == "the request for memory was canceled"
   expect "{OutOfBounds { at: 3, size: 2, block_size: 4 }}"

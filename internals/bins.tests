@@ -22,7 +22,7 @@ fn draw_size(edit rng: random.Rng) -> Size {
   if rng.chance(0.5) { 4096 + rng.below(600) } else { 1 + rng.below(1 << rng.below(57)) }
 }
 
-test "it agrees with a plain list of sizes" (seed: u32) {
+test "the bins agree with a plain list of sizes" (seed: u32) {
   var rng = random.new(seed), bins = Bins.new(), sizes = List.filled(60, 0)
   for _ in 0..300 {
     id = rng.below(sizes.size)

@@ -27,7 +27,7 @@ test "a steady turnover behind one old waiter needs no more memory" {
 data PlainWaiter { number: Int, size: Size, overtaken: Int = 0, has_claim: Bool = false }
 
 // The line grows and then shrinks, so it's compacted at several widths.
-test "it agrees with a plain list" (seed: u32) {
+test "the line agrees with a plain list of waiters" (seed: u32) {
   var rng = random.new(seed), line = Line.new(), plain = List<PlainWaiter>()
   for number in 1..400 {
     if rng.chance(0.1) {

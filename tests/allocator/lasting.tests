@@ -1,7 +1,7 @@
 // Lasting blocks in the allocator without threads.
 import random
-import ../allocator { Allocator, Block, NotLive, Stretch }
-import ./helpers { awaited, fill, numbers, served, waiting }
+import /allocator { Allocator, Block, NotLive, Stretch }
+import ../helpers { awaited, fill, numbers, served, waiting }
 
 fn span(start: Size, end: Size) -> Stretch { Stretch { start, end } }
 
@@ -102,7 +102,7 @@ test "a freed block can't be marked, and what takes its place is ordinary" {
   expect not heap.is_lasting(second)
 }
 
-test "nor can another allocator's, though it has a twin here" {
+test "another allocator's block can't be marked, though it has a twin here" {
   var first = Allocator.new(100), second = Allocator.new(100)
   foreign = served(edit first, 60)
   own = served(edit second, 60)
@@ -168,7 +168,10 @@ test "lasting blocks that overlap in time keep a request shut out, though each i
 
 // The heap is kept full of blocks of 10, and at most two are lasting. Wherever those lie, they
 // leave 60 bytes in a row.
-test "they can't starve a request that they always leave a stretch" (seed: u32, patience: u8) {
+test "lasting blocks can't starve a request that they always leave a stretch" (
+  seed: u32,
+  patience: u8,
+) {
   var heap = Allocator.new(200, Int(patience) % 40), rng = random.new(seed)
   var live = fill(edit heap, List.filled(20, 10))
   large = waiting(edit heap, 60)

@@ -2,9 +2,9 @@
 // served and who claims, and when. The rules leave some choice of where, so it takes each place
 // from the real allocator and checks it.
 import random
-import ../allocator { Allocator, Block, NoRoom, NotLive, NotWaiting }
-import ../internals/stretches { Stretch }
-import ../report { Report }
+import /allocator { Allocator, Block, NoRoom, NotLive, NotWaiting }
+import /internals/stretches { Stretch }
+import /report { Report }
 
 const nobody = 0
 
@@ -379,7 +379,10 @@ test "a busy heap follows the rules" (seed: u32, patience: u8) {
   run(48, Int(patience) % 6, busy_steps(seed, 48, 300))
 }
 
-test "so does one that's large enough for sizes to share a bin" (seed: u32, patience: u8) {
+test "a heap that's large enough for sizes to share a bin follows the rules" (
+  seed: u32,
+  patience: u8,
+) {
   set_time_limit(120s)
   run(400, Int(patience) % 6, busy_steps(seed, 400, 100))
 }
@@ -402,7 +405,7 @@ test "a busy heap with lasting blocks follows the rules" (seed: u32, patience: u
   run(48, Int(patience) % 6, lasting_steps(seed, 48, 300))
 }
 
-test "and so does a larger one" (seed: u32, patience: u8) {
+test "a large heap with lasting blocks follows the rules" (seed: u32, patience: u8) {
   set_time_limit(120s)
   run(400, Int(patience) % 6, lasting_steps(seed, 400, 100))
 }
@@ -427,7 +430,7 @@ test "a busy heap whose blocks change size follows the rules" (seed: u32, patien
   run(48, Int(patience) % 6, resizing_steps(seed, 48, 200))
 }
 
-test "as does a larger one" (seed: u32, patience: u8) {
+test "a large heap whose blocks change size follows the rules" (seed: u32, patience: u8) {
   set_time_limit(120s)
   run(400, Int(patience) % 6, resizing_steps(seed, 400, 70))
 }

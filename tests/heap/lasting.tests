@@ -2,8 +2,8 @@
 import cores
 import sim
 import tasks
-import ../fairheap { Heap, Lease, Memory, NotServed, Queue }
-import ../report { Standing, Stretch }
+import /fairheap { Heap, Lease, Memory, NotServed, Queue }
+import /report { Standing, Stretch }
 
 with Memory = Heap.new(100, patience: 0)
 

@@ -1,9 +1,9 @@
 // Blocks on their way from one task to another.
 import sim
 import tasks
-import ../allocator { Block }
-import ../fairheap { Heap, Lease, Memory, NotReceived, Queue, QueueClosed }
-import ./helpers { awaited }
+import /allocator { Block }
+import /fairheap { Heap, Lease, Memory, NotReceived, Queue, QueueClosed }
+import ../helpers { awaited }
 
 with Memory = Heap.new(100, patience: 0)
 
@@ -100,7 +100,7 @@ test "a task that's past its deadline can send, but takes nothing" {
   expect receive_size(queue, timeout: 0s) == 10
 }
 
-test "so can a task that's canceled" {
+test "a task that's canceled can send, but takes nothing" {
   queue = Queue.new()
   expect tasks.cancel_when(
     () => {
@@ -140,7 +140,7 @@ test "a block goes to another receiver, if one is canceled just as it's sent" {
   expect first == none and second == 10
 }
 
-test "each failure says what was wrong" {
+test "a queue's failures say what was wrong" {
   expect "{QueueClosed {}}" == "the queue is closed"
   expect "{NotReceived.timed_out}" == "the deadline passed before a block arrived"
   expect "{NotReceived.canceled}" == "the wait for a block was canceled"

@@ -1,6 +1,6 @@
 // Resizing a block in the allocator without threads.
-import ../allocator { Allocator, BadSize, Block, NoRoom, NotLive, Stretch }
-import ./helpers { awaited, fill, served, waiting }
+import /allocator { Allocator, BadSize, Block, NoRoom, NotLive, Stretch }
+import ../helpers { awaited, fill, served, waiting }
 
 fn span(start: Size, end: Size) -> Stretch { Stretch { start, end } }
 
@@ -24,7 +24,7 @@ test "a block grows where it lies" {
   expect place(served(edit heap, 5)) == (2, 30, 35)
 }
 
-test "it gets all the bytes that it needs, or none" {
+test "a block that grows gets all the bytes that it needs, or none" {
   var heap = Allocator.new(100)
   blocks = fill(edit heap, [10, 10, 10])
   _ = heap.free(blocks[1])
@@ -68,7 +68,7 @@ test "a bad size is refused, and so is a block whose size is out of date" {
   expect heap.free(whole).is_empty() and heap.used() == 0
 }
 
-test "a lasting block stays lasting" {
+test "a lasting block stays lasting when it's resized" {
   var heap = Allocator.new(100), block = served(edit heap, 10, lasting: true)
   expect place(block) == (1, 90, 100) and heap.resize(block, 11) fails NoRoom { .. }
   for size in [4, 10] {
@@ -78,7 +78,7 @@ test "a lasting block stays lasting" {
   }
 }
 
-test "a freed block is refused, and so is another heap's" {
+test "a freed block can't be resized, and nor can another allocator's" {
   var heap = Allocator.new(100), other = Allocator.new(100)
   block = served(edit heap, 10)
   size = each(5, 10, 20)

@@ -2,8 +2,8 @@
 // A ledger says what has become of each request, by the clock alone, and the heap has to agree.
 import sim
 import tasks
-import ../fairheap { Heap, Memory, NotServed, Request }
-import ../report { Report }
+import /fairheap { Heap, Memory, NotServed, Request }
+import /report { Report }
 
 const capacity = 8
 

@@ -1,5 +1,5 @@
-import ../allocator { Allocator, Block, Stretch }
-import ./helpers { fill, numbers, served, waiting }
+import /allocator { Allocator, Block, Stretch }
+import ../helpers { fill, numbers, served, waiting }
 
 test "a request claims the emptiest stretch once its patience runs out" {
   var heap = Allocator.new(100, patience: 2)

@@ -1,6 +1,6 @@
 // Workers keep a heap busy while a few blocks come to stay, and then a large job needs room.
 import random
-import ../allocator { Allocator, Block }
+import /allocator { Allocator, Block }
 
 const kib = 1024
 const capacity = 1024 * kib
@@ -60,7 +60,7 @@ test "a large job is served in every run, if the blocks that stay are lasting" {
   for seed in 0..run_count { expect serves_job(seed, job_size, lasting: true) }
 }
 
-test "it starves in some runs if they aren't" {
+test "a large job starves in some runs, if the blocks that stay are ordinary" {
   expect List
     .filled_by(run_count, seed => serves_job(seed, capacity / 4, lasting: false))
     .has(false)

@@ -2,7 +2,7 @@
 import cores
 import sim
 import tasks
-import ../fairheap { Heap, Memory, Queue }
+import /fairheap { Heap, Memory, Queue }
 
 const capacity = 8
 

@@ -1,8 +1,8 @@
 // Resizing a block in the blocking heap.
 import sim
 import tasks
-import ../allocator { BadSize, NoRoom }
-import ../fairheap { Heap, Lease, Memory, OutOfBounds, Queue }
+import /allocator { BadSize, NoRoom }
+import /fairheap { Heap, Lease, Memory, OutOfBounds, Queue }
 
 with Memory = Heap.new(100)
 
@@ -73,7 +73,7 @@ test "a lease is refused a bad size, and frees whatever size it has" {
   expect used() == 0
 }
 
-test "a lasting lease stays lasting" {
+test "a lasting lease stays lasting when it's resized" {
   var lease = fairheap.allocate(10, lasting: true)
   expect place(lease) == (1, 90, 100) and lease.resize(11) fails NoRoom { .. }
   for size in [4, 10] {

@@ -1,5 +1,5 @@
-import ../allocator { Allocator, BadSize, NotLive, NotWaiting }
-import ./helpers { fill, numbers, served, waiting }
+import /allocator { Allocator, BadSize, NotLive, NotWaiting }
+import ../helpers { fill, numbers, served, waiting }
 
 test "a free serves the oldest waiters that fit, and nobody else" {
   var heap = Allocator.new(100)
@@ -50,7 +50,7 @@ test "a block from another allocator is refused, though it has a twin here" {
   expect first.free(foreign) succeeds and second.free(own) succeeds
 }
 
-test "each failure says what was wrong" {
+test "an allocator's failures say what was wrong" {
   expect "{BadSize { size: 0, capacity: 9 }}" == "asked for 0 bytes, but a block has 1 to 9"
   expect "{NotLive { number: 3 }}" == "block 3 isn't live"
   expect "{NotWaiting { number: 3 }}" == "request 3 isn't waiting"

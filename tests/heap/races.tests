@@ -2,8 +2,8 @@
 import cores
 import sim
 import tasks
-import ../allocator { NoRoom }
-import ../fairheap { Heap, Memory, NotServed }
+import /allocator { NoRoom }
+import /fairheap { Heap, Memory, NotServed }
 
 const capacity = 12
 

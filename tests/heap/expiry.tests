@@ -1,7 +1,7 @@
 // A request's time runs out while another task holds its core, so its own task can't withdraw it.
 import sim
 import tasks
-import ../fairheap { Heap, Lease, Memory, NotServed }
+import /fairheap { Heap, Lease, Memory, NotServed }
 
 with Memory = Heap.new(100, patience: 0)
 
