@@ -1,15 +1,18 @@
 import sim
-import ./tests/helpers { awaited }
+import ./tests/helpers { awaited, expect_nothing_left }
+
+with Memory = Heap.new(100)
 
 // Long enough for the other tasks to run until they're all waiting.
 fn pause() { _ = tasks.sleep(1ms) }
 
-// Whether nothing is live, nobody is in line, and no request has left an entry behind.
-fn is_idle(sleepers: Map<Int, Sleeper>) -> Bool {
-  report().used == 0 and report().waiters.is_empty() and sleepers.is_empty()
+// This file can see inside the heap, so it also checks that no request has left an entry there.
+fn expect_no_entry_left() {
+  expect Memory.sleepers.is_empty()
+  expect_nothing_left()
 }
 
-test "a waiter gets its block when a lease is dropped" with Memory = Heap.new(100) {
+test "a waiter gets its block when a lease is dropped" {
   (_, size) = tasks.all(
     () => {
       lease = allocate(60)
@@ -22,10 +25,11 @@ test "a waiter gets its block when a lease is dropped" with Memory = Heap.new(10
     },
   )
 
-  expect size == 50 and is_idle(Memory.sleepers)
+  expect size == 50
+  expect_no_entry_left()
 }
 
-test "a size that could never be served fails at once" with Memory = Heap.new(100) {
+test "a size that could never be served fails at once" {
   expect allocate(each(-1, 0, 101)) fails BadSize { .. }
 }
 
@@ -78,7 +82,7 @@ test "a claimant that gives up leaves its stretch to the others"
   )
 
   lease.free()
-  expect is_idle(Memory.sleepers)
+  expect_no_entry_left()
 }
 
 test "a request that's dropped leaves nothing, whether or not it was served"
@@ -90,10 +94,10 @@ test "a request that's dropped leaves nothing, whether or not it was served"
   _ = take served_at_once
   expect report().used == 100 and report().waiters.is_empty()
   _ = take served_later
-  expect is_idle(Memory.sleepers)
+  expect_no_entry_left()
 }
 
-test "a cancel counts if it comes before the block does" with Memory = Heap.new(100) {
+test "a cancel counts if it comes before the block does" {
   lease = allocate(100)
   early = request(100)
   late = request(100)
@@ -103,10 +107,10 @@ test "a cancel counts if it comes before the block does" with Memory = Heap.new(
   expect not cancel(number)
   expect early.wait() fails :canceled
   expect late.wait().block.number == number
-  expect is_idle(Memory.sleepers)
+  expect_no_entry_left()
 }
 
-test "a cancel still counts once the task's deadline has passed" with Memory = Heap.new(100) {
+test "a cancel still counts once the task's deadline has passed" {
   lease = allocate(100)
   expect tasks.limit_waits(1s, () => {
     waiter = request(100)
@@ -116,15 +120,15 @@ test "a cancel still counts once the task's deadline has passed" with Memory = H
   }) fails :canceled
 
   lease.free()
-  expect is_idle(Memory.sleepers)
+  expect_no_entry_left()
 }
 
-test "a task that's already past its deadline takes nothing" with Memory = Heap.new(100) {
+test "a task that's already past its deadline takes nothing" {
   expect tasks.limit_waits(0s, () => allocate(1)) fails :timed_out
-  expect is_idle(Memory.sleepers)
+  expect_no_entry_left()
 }
 
-test "a canceled task gives back a block that it was served" with Memory = Heap.new(100) {
+test "a canceled task gives back a block that it was served" {
   had_to_wait = each(false, true)
   expect tasks.cancel_when(
     () => {
@@ -137,12 +141,12 @@ test "a canceled task gives back a block that it was served" with Memory = Heap.
     () => { _ = tasks.sleep(1s) },
   ) fails :canceled
 
-  expect is_idle(Memory.sleepers)
+  expect_no_entry_left()
 }
 
 // test/busy.stet cancels tasks that never sleep, since `tasks.may_wait` lets no other task run in
 // simulated time.
-test "the calls that never wait still work in a canceled task" with Memory = Heap.new(100) {
+test "the calls that never wait still work in a canceled task" {
   queue = Queue.new()
   tasks.cancel_when(
     () => {
@@ -180,10 +184,11 @@ test "a panic frees its work's leases, and withdraws its requests"
     -1
   }
 
-  expect outcome == -1 and is_idle(Memory.sleepers)
+  expect outcome == -1
+  expect_no_entry_left()
 }
 
-test "a free wakes only the waiters that it serves" with Memory = Heap.new(100) {
+test "a free wakes only the waiters that it serves" {
   first = allocate(30)
   rest = allocate(70)
   var held: List<Lease> = [rest, first]
@@ -207,7 +212,7 @@ test "a free wakes only the waiters that it serves" with Memory = Heap.new(100) 
     }),
   )
 
-  expect is_idle(Memory.sleepers)
+  expect_no_entry_left()
 }
 
 test "each lease reads back what it wrote" with Memory = Heap.new(8) {
@@ -311,7 +316,7 @@ test "a cleanup that runs again frees nothing more" with Memory = Heap.new(4) {
   lease = third.wait(0s)
   expect report().used == 4
   lease.free()
-  expect is_idle(Memory.sleepers)
+  expect_no_entry_left()
 }
 
 test "a request has its block's number, even if it never waited" with Memory = Heap.new(4) {

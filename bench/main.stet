@@ -4,6 +4,7 @@ import random
 import tasks
 import ../allocator { Allocator, Block }
 import ../fairheap { Heap, Memory, Queue }
+import ../tests/helpers { served }
 
 // Prints the time that `work` takes for each of `count` things.
 fn measure<E>(name: Str, count: Int, work: fn() fails E) fails E {
@@ -11,11 +12,6 @@ fn measure<E>(name: Str, count: Int, work: fn() fails E) fails E {
   work()
   nanos = (Clock.monotonic() - start).float_seconds() * 1e9 / F64(count)
   Console.print("{name.pad_end(60)}{nanos.to_fixed(0).pad_start(12)} ns")
-}
-
-fn served(edit heap: Allocator, size: Int, lasting: Bool = false) -> Block {
-  :served(block) = heap.request(size, lasting) else panic("the heap is large enough")
-  block
 }
 
 fn turnover(live_count: Size) {
@@ -106,10 +102,7 @@ fn among_lasting(count: Size) {
   measure(
     "the same for a lasting block",
     rounds,
-    () => for _ in 0..rounds {
-      :served(block) = heap.request(1, lasting: true) else panic("half of the heap is free")
-      _ = heap.free(block)
-    },
+    () => for _ in 0..rounds { _ = heap.free(served(edit heap, 1, lasting: true)) },
   )
 }
 

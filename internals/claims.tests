@@ -1,4 +1,4 @@
-fn span(start: Size, end: Size) -> Stretch { Stretch { start, end } }
+import ../tests/helpers { span }
 
 fn three_claims() -> Claims {
   var claims = Claims.new(100)

@@ -1,4 +1,4 @@
-fn span(start: Size, end: Size) -> Stretch { Stretch { start, end } }
+import ../tests/helpers { span }
 
 test "a stretch that's put back joins the gaps that it touches" {
   var gaps = Gaps.new(100)

@@ -3,6 +3,7 @@
 import cores
 import fairheap { Heap, Memory, NotServed }
 import tasks
+import ../tests/helpers { expect_nothing_left }
 
 type Way = one_step | two_steps | served_before_its_wait | polling_a_full_heap
 
@@ -65,8 +66,7 @@ fn main() {
           job = Job { way, timeout, work }
           cancel_by_failing(job)
           cancel_from_its_core(job)
-          report = fairheap.report()
-          if report.used != 0 or not report.waiters.is_empty() { panic("left behind: {report}") }
+          expect_nothing_left()
         }
       }
     }

@@ -2,7 +2,8 @@
 // show.
 import random
 import unix { Process }
-import ../allocator { Allocator, Block }
+import ../allocator { Allocator }
+import ../tests/helpers { served }
 
 type Call = mark | resize | free_and_place
 
@@ -23,11 +24,6 @@ fn processor_time<E>(work: fn() fails E) -> Duration fails E {
 fn used_so_far() -> Duration {
   :ok(user, system, _) = Process.resource_usage() else panic("the system didn't give the time")
   1us * (user + system)
-}
-
-fn served(edit heap: Allocator, size: Int, lasting: Bool = false) -> Block {
-  :served(block) = heap.request(size, lasting) else panic("{size} bytes should fit at once")
-  block
 }
 
 fn fill_and_empty(is_shuffled: Bool) {

@@ -2,6 +2,7 @@
 // step whose time grew with the line or the queue would show.
 import fairheap { Heap, Memory, NotServed, Queue }
 import tasks
+import ../tests/helpers { expect_nothing_left }
 
 const waiter_count = 10_000
 const block_count = 1_000_000
@@ -30,7 +31,7 @@ fn expire_a_crowd() {
       start = Clock.monotonic()
       while Clock.monotonic() - start <= timeout {}
       held.clear()
-      if fairheap.report().used != 0 { panic("an expired request holds bytes") }
+      expect_nothing_left()
     },
     () => tasks.each_index(waiter_count, _ => wait_in_vain()),
   )

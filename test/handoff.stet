@@ -3,6 +3,7 @@
 import cores
 import fairheap { Heap, Memory, Queue }
 import tasks
+import ../tests/helpers { expect_nothing_left }
 
 const message_count = 10_000
 
@@ -73,7 +74,7 @@ fn main() {
 
     if not Progress.has_each_once() { panic("a message was lost, or arrived twice") }
     tasks.cancel_when(receive_until_canceled, () => { _ = tasks.sleep(10ms) })
-    if fairheap.report().used != 0 { panic("left behind: {fairheap.report()}") }
+    expect_nothing_left()
   }
 
   Console.print("ok")

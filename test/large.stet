@@ -2,6 +2,7 @@
 // with the size of the heap or the line would show.
 import random
 import ../allocator { Allocator, Block }
+import ../tests/helpers { waiting }
 
 const block_count = 1_000_000
 const block_size = 64
@@ -17,7 +18,7 @@ fn main() {
   while heap.request(block_size) is :served(block) { blocks.push(block) }
 
   // The loop left a small request in line. The large one is overtaken by those behind it.
-  :waiting(large) = heap.request(capacity / 2) else panic("the heap is full")
+  large = waiting(edit heap, capacity / 2)
   for _ in 0..waiter_count { _ = heap.request(block_size) }
 
   // Those that are served before the claim may lie in its stretch, so they're freed in turn too.

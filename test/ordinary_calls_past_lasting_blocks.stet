@@ -1,6 +1,7 @@
 // Serves requests and ends claims past many lasting blocks and many requests that they shut out, so
 // that any such step whose time grew with either would show.
-import ../allocator { Allocator, Block }
+import ../allocator { Allocator }
+import ../tests/helpers { served, waiting }
 
 const lasting_count = 30_000
 const shut_out_count = 300_000
@@ -9,16 +10,6 @@ const rounds = 2_000_000
 // The ordinary blocks lie in this many bytes at the bottom. Above them, every other byte is
 // lasting.
 const open_size = 10_000
-
-fn served(edit heap: Allocator, size: Int) -> Block {
-  :served(block) = heap.request(size) else panic("{size} bytes should fit at once")
-  block
-}
-
-fn waiting(edit heap: Allocator, size: Int) -> Int {
-  :waiting(number) = heap.request(size) else panic("{size} bytes should have to wait")
-  number
-}
 
 fn main() {
   var heap = Allocator.new(open_size + 2 * lasting_count, patience: 0)

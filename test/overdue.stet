@@ -3,6 +3,7 @@
 import cores
 import fairheap { Heap, Memory, NotServed }
 import tasks
+import ../tests/helpers { expect_nobody_waiting }
 
 const limit = 500ms
 
@@ -56,7 +57,7 @@ fn main() {
         wait_behind_the_claim()
       })
 
-      if fairheap.report().used != first.block.size { panic("left behind: {fairheap.report()}") }
+      expect_nobody_waiting(used: first.block.size)
     }
   }
 

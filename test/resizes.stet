@@ -1,17 +1,13 @@
 // Resizes each of a million blocks past many lasting blocks, claims and waiters, so that a resize
 // whose time grew with any of those would show.
-import ../allocator { Allocator, Block }
+import ../allocator { Allocator }
+import ../tests/helpers { served }
 
 const block_count = 1_000_000
 const block_size = 64
 const lasting_count = 10_000
 const claim_count = 1000
 const waiter_count = 100_000
-
-fn served(edit heap: Allocator, size: Int, lasting: Bool = false) -> Block {
-  :served(block) = heap.request(size, lasting) else panic("{size} bytes should fit at once")
-  block
-}
 
 fn main() {
   claimed_size = claim_count * block_size

@@ -2,6 +2,7 @@
 // has to be freed at whatever size it had.
 import fairheap { Heap, Memory }
 import tasks
+import ../tests/helpers { expect_nothing_left }
 
 fn keep_resizing() {
   var lease = fairheap.allocate(1)
@@ -15,7 +16,7 @@ fn main() {
     for _ in 0..50 {
       limits = tasks.Limits { cpu: :total(2ms) }
       tasks.isolated(limits, keep_resizing) catch tasks.StopReport(_) {}
-      if fairheap.report().used != 0 { panic("left behind: {fairheap.report()}") }
+      expect_nothing_left()
     }
   }
 

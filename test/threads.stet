@@ -5,6 +5,7 @@ import cores
 import fairheap { Heap, Lease, Memory, NotServed }
 import random
 import ../allocator { NoRoom }
+import ../tests/helpers { expect_nothing_left }
 
 const capacity = 4096
 const workers = 8
@@ -63,9 +64,7 @@ fn main() {
   for patience in [0, 4, 32] {
     with Memory = Heap.new(capacity, patience) {
       cores.each(workers, work)
-      report = fairheap.report()
-      if report.used != 0 or not report.waiters.is_empty() { panic("left behind: {report}") }
-      fairheap.allocate(capacity, timeout: 0s).free()
+      expect_nothing_left()
     }
   }
 

@@ -1,9 +1,7 @@
 // Lasting blocks in the allocator without threads.
 import random
-import /allocator { Allocator, Block, NotLive, Stretch }
-import ../helpers { awaited, fill, numbers, served, waiting }
-
-fn span(start: Size, end: Size) -> Stretch { Stretch { start, end } }
+import /allocator { Allocator, Block, NotLive }
+import ../helpers { awaited, fill, numbers, served, span, waiting }
 
 fn places(blocks: [Block]) -> List<(Int, Int)> { blocks.map(block => (block.number, block.offset)) }
 

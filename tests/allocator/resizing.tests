@@ -1,12 +1,6 @@
 // Resizing a block in the allocator without threads.
-import /allocator { Allocator, BadSize, Block, NoRoom, NotLive, Stretch }
-import ../helpers { awaited, fill, served, waiting }
-
-fn span(start: Size, end: Size) -> Stretch { Stretch { start, end } }
-
-fn place(block: Block) -> (Int, Int, Int) {
-  (block.number, block.offset, block.offset + block.size)
-}
+import /allocator { Allocator, BadSize, Block, NoRoom, NotLive }
+import ../helpers { awaited, fill, place, served, span, waiting }
 
 fn overtakes(heap: Allocator) -> List<Int> { heap.report().waiters.map(each => each.overtaken) }
 

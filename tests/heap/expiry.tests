@@ -2,6 +2,7 @@
 import sim
 import tasks
 import /fairheap { Heap, Lease, Memory, NotServed }
+import ../helpers { expect_nobody_waiting }
 
 with Memory = Heap.new(100, patience: 0)
 
@@ -40,11 +41,6 @@ fn stall_claimant<E>(limit: Limit, calls: fn(take Lease) fails E) -> End {
     },
     () => wait_50ms(100, limit),
   ).1
-}
-
-fn expect_nobody_waiting(used: Size) {
-  report = fairheap.report()
-  expect report.used == used and report.waiters.is_empty()
 }
 
 test "an expired claim keeps no request out" {

@@ -4,6 +4,7 @@ import sim
 import tasks
 import /fairheap { Heap, Memory, NotServed, Request }
 import /report { Report }
+import ../helpers { expect_nothing_left }
 
 const capacity = 8
 
@@ -164,6 +165,6 @@ test "no call serves an expired request, shows it or keeps its claim" (
       () => tasks.each_index(plans.size, index => wait_by(plans[index])),
     )
 
-    expect fairheap.allocate(capacity, timeout: 0s) succeeds
+    expect_nothing_left()
   }
 }

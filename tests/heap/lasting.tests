@@ -3,11 +3,12 @@ import cores
 import sim
 import tasks
 import /fairheap { Heap, Lease, Memory, NotServed, Queue }
-import /report { Standing, Stretch }
+import /report { Standing }
+import ../helpers { expect_nothing_left, span }
 
 with Memory = Heap.new(100, patience: 0)
 
-fn claimed(start: Size, end: Size) -> Standing { :claimed(Stretch { start, end }) }
+fn claimed(start: Size, end: Size) -> Standing { :claimed(span(start, end)) }
 
 fn standings() -> List<Standing> { fairheap.report().waiters.map(waiter => waiter.standing) }
 
@@ -151,5 +152,6 @@ test "threads that mark and wait at the same time are all served" {
     thread
   }))
 
-  expect used_and_lasting() == (0, 0) and standings().is_empty()
+  expect used_and_lasting() == (0, 0)
+  expect_nothing_left()
 }

@@ -3,6 +3,7 @@ import cores
 import sim
 import tasks
 import /fairheap { Heap, Memory, Queue }
+import ../helpers { expect_nothing_left }
 
 const capacity = 8
 
@@ -82,7 +83,7 @@ test "a block that's sent is received once or freed once" (mishaps: [Mishap; 4])
 
     received = Marks.received()
     expect Set.of(received).size == received.size and Set.of(Marks.sent()).has_all(Set.of(received))
-    expect fairheap.report().used == 0 and fairheap.allocate(capacity, timeout: 0s) succeeds
+    expect_nothing_left()
   }
 }
 

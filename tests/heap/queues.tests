@@ -3,7 +3,7 @@ import sim
 import tasks
 import /allocator { Block }
 import /fairheap { Heap, Lease, Memory, NotReceived, Queue, QueueClosed }
-import ../helpers { awaited }
+import ../helpers { awaited, expect_nothing_left }
 
 with Memory = Heap.new(100, patience: 0)
 
@@ -21,8 +21,7 @@ test "a send to a closed queue fails, and frees the block" {
   queue = Queue.new()
   queue.close()
   expect queue.send(fairheap.allocate(10)) fails QueueClosed {}
-  expect fairheap.report().used == 0
-  expect fairheap.allocate(100, timeout: 0s) succeeds
+  expect_nothing_left()
 }
 
 test "a queue keeps its block, until it's a lease again" {

@@ -4,6 +4,7 @@ import sim
 import tasks
 import /allocator { NoRoom }
 import /fairheap { Heap, Memory, NotServed }
+import ../helpers { expect_nothing_left }
 
 const capacity = 12
 
@@ -13,11 +14,6 @@ fn use_block(mark: u8, size: Size, timeout: Duration) {
   lease.write(0, List.filled(size, mark))
   _ = tasks.sleep(1ms * Sim.below(3))
   expect lease.read(0, size) == List.filled(size, mark)
-}
-
-fn expect_nothing_left() {
-  expect fairheap.report().used == 0 and fairheap.report().waiters.is_empty()
-  expect fairheap.allocate(capacity, timeout: 0s) succeeds
 }
 
 test "with no deadlines, every thread is served" {

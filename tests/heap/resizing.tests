@@ -3,12 +3,9 @@ import sim
 import tasks
 import /allocator { BadSize, NoRoom }
 import /fairheap { Heap, Lease, Memory, OutOfBounds, Queue }
+import ../helpers { place }
 
 with Memory = Heap.new(100)
-
-fn place(lease: Lease) -> (Int, Int, Int) {
-  (lease.block.number, lease.block.offset, lease.block.offset + lease.block.size)
-}
 
 fn used() -> Size { fairheap.report().used }
 
@@ -18,9 +15,9 @@ test "a lease that grows keeps its bytes, and can write the new ones" {
   var lease = fairheap.allocate(10)
   lease.write(0, "0123456789")
   lease.resize(30)
-  expect place(lease) == (1, 0, 30) and lease.read(0, 10) == "0123456789".bytes
+  expect place(lease.block) == (1, 0, 30) and lease.read(0, 10) == "0123456789".bytes
   lease.write(29, "x")
-  expect used() == 30 and place(fairheap.allocate(5)) == (2, 30, 35)
+  expect used() == 30 and place(fairheap.allocate(5).block) == (2, 30, 35)
 }
 
 test "a lease that finds no room is as it was" {
@@ -30,7 +27,7 @@ test "a lease that finds no room is as it was" {
   second.write(0, "left there")
   second.free()
   expect first.resize(21) fails NoRoom { .. }
-  expect place(first) == (1, 0, 10) and used() == 20
+  expect place(first.block) == (1, 0, 10) and used() == 20
 
   first.resize(20)
   expect used() == 30 and first.read(10, 10) == "left there".bytes
@@ -46,7 +43,7 @@ test "a shrink wakes the waiter that it serves" {
       lease.resize(50)
       expect fairheap.report().waiters.is_empty()
     },
-    () => place(fairheap.allocate(50)),
+    () => place(fairheap.allocate(50).block),
   )
 
   expect offsets == (2, 50, 100) and lease.read(50, 1) fails OutOfBounds { block_size: 50, .. }
@@ -75,10 +72,10 @@ test "a lease is refused a bad size, and frees whatever size it has" {
 
 test "a lasting lease stays lasting when it's resized" {
   var lease = fairheap.allocate(10, lasting: true)
-  expect place(lease) == (1, 90, 100) and lease.resize(11) fails NoRoom { .. }
+  expect place(lease.block) == (1, 90, 100) and lease.resize(11) fails NoRoom { .. }
   for size in [4, 10] {
     lease.resize(size)
-    expect place(lease) == (1, 90, 90 + size) and lease.is_lasting()
+    expect place(lease.block) == (1, 90, 90 + size) and lease.is_lasting()
     expect used() == size and fairheap.report().lasting == size
   }
 }
@@ -89,7 +86,7 @@ test "a queue passes on a block's new size, and frees all of it" {
   lease.resize(3)
   queue.send(lease)
   var received = queue.receive() else panic("the queue is open")
-  expect place(received) == (1, 0, 3)
+  expect place(received.block) == (1, 0, 3)
   received.resize(70)
   queue.send(received)
   _ = take queue
