@@ -1,50 +1,20 @@
 // A request's time runs out while another task holds its core, so its own task can't withdraw it.
 import sim
 import tasks
-import /fairheap { Heap, Lease, Memory, NotServed }
+import /fairheap { Heap, Lease, Memory }
 import ../helpers { expect_nobody_waiting }
+import ./stalling { End, Limit, stall_claimant, wait_50ms }
 
 with Memory = Heap.new(100, patience: 0)
 
-type Limit = timeout | deadline | earlier_timeout | earlier_deadline
-
-// The size of the block that a wait returned, or why it failed.
-type End = got(Size) | failed(NotServed)
-
-fn wait_50ms(size: Size, limit: Limit = :timeout) -> End {
-  (timeout, deadline) = match limit {
-    :timeout => (50ms, forever)
-    :deadline => (forever, 50ms)
-    :earlier_timeout => (50ms, 10s)
-    :earlier_deadline => (10s, 50ms)
-  }
-
-  lease = tasks.limit_waits(deadline, () => fairheap.allocate(size, timeout)) catch NotServed(why) {
-    return :failed(why)
-  }
-
-  :got(lease.block.size)
-}
-
-// Request #1 holds 60 bytes, and #2 waits 50 ms for all 100. `calls` gets the lease of #1 and the
-// core, and #2 next runs a second later. Returns how its wait ended.
-fn stall_claimant<E>(limit: Limit, calls: fn(take Lease) fails E) -> End {
-  sim.set_max_delay(0ms)
-  first = fairheap.allocate(60)
-  var held: Lease? = first
-  tasks.all(
-    () => {
-      _ = tasks.sleep(1ms)
-      expect fairheap.report().waiters[0].standing is :claimed(_)
-      calls(held.take() else panic("it's only taken once"))
-      sim.block_core(1s)
-    },
-    () => wait_50ms(100, limit),
-  ).1
+// Request #1 holds 60 bytes, and #2 is stalled as it waits for all 100. `calls` gets #1's lease.
+fn stall_behind_a_lease<E>(limit: Limit, calls: fn(take Lease) fails E) -> End {
+  var held: Lease? = fairheap.allocate(60)
+  stall_claimant(100, limit, () => calls(held.take() else panic("it's only taken once")))
 }
 
 test "an expired claim keeps no request out" {
-  end = stall_claimant(each(Limit.all), first => {
+  end = stall_behind_a_lease(each(Limit.all), first => {
     sim.block_core(500ms)
     small = fairheap.allocate(10, timeout: 0s)
     expect_nobody_waiting(used: 70)
@@ -55,7 +25,7 @@ test "an expired claim keeps no request out" {
 }
 
 test "a free doesn't serve an expired request" {
-  end = stall_claimant(each(Limit.all), first => {
+  end = stall_behind_a_lease(each(Limit.all), first => {
     sim.block_core(500ms)
     first.free()
     expect_nobody_waiting(used: 0)
@@ -65,7 +35,7 @@ test "a free doesn't serve an expired request" {
 }
 
 test "a report serves those that an expired request held up" {
-  end = stall_claimant(each(Limit.all), _first => {
+  end = stall_behind_a_lease(each(Limit.all), _first => {
     sim.block_core(10ms)
     behind = fairheap.request(10)
     expect fairheap.report().waiters[1].standing is :behind_claims
@@ -78,7 +48,7 @@ test "a report serves those that an expired request held up" {
 }
 
 test "it's too late to cancel an expired request" {
-  end = stall_claimant(each(Limit.all), _first => {
+  end = stall_behind_a_lease(each(Limit.all), _first => {
     sim.block_core(500ms)
     expect not fairheap.cancel(2)
   })
@@ -87,7 +57,7 @@ test "it's too late to cancel an expired request" {
 }
 
 test "a request that's canceled in time fails as canceled" {
-  end = stall_claimant(each(Limit.all), _first => {
+  end = stall_behind_a_lease(each(Limit.all), _first => {
     sim.block_core(20ms)
     expect fairheap.cancel(2)
   })
@@ -97,7 +67,7 @@ test "a request that's canceled in time fails as canceled" {
 
 test "a request that's served in time keeps its block, unless its task is past its deadline" {
   limit = each(Limit.all)
-  end = stall_claimant(limit, first => {
+  end = stall_behind_a_lease(limit, first => {
     sim.block_core(20ms)
     first.free()
     sim.block_core(480ms)
@@ -110,7 +80,7 @@ test "a request that's served in time keeps its block, unless its task is past i
 
 test "a block that a queue frees doesn't serve an expired request" {
   is_closed = each(false, true)
-  end = stall_claimant(:timeout, first => {
+  end = stall_behind_a_lease(:timeout, first => {
     queue = fairheap.Queue.new()
     if is_closed { queue.close() }
     sim.block_core(500ms)
@@ -121,7 +91,7 @@ test "a block that a queue frees doesn't serve an expired request" {
 }
 
 test "a wait that begins late finds the expired claim gone" {
-  end = stall_claimant(:timeout, _first => {
+  end = stall_behind_a_lease(:timeout, _first => {
     behind = fairheap.request(10)
     sim.block_core(500ms)
     expect behind.wait(timeout: 0s).block.size == 10
@@ -189,7 +159,7 @@ test "a timeout may be negative, or longer than forever" {
 }
 
 test "the clock isn't read once no waiter has a limit" {
-  _ = stall_claimant(:timeout, _first => match each("served", "canceled", "expired") {
+  _ = stall_behind_a_lease(:timeout, _first => match each("served", "canceled", "expired") {
     "canceled" => _ = fairheap.cancel(2)
     "expired" => sim.block_core(500ms)
     else => {}

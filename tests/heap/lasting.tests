@@ -2,9 +2,10 @@
 import cores
 import sim
 import tasks
-import /fairheap { Heap, Lease, Memory, NotServed, Queue }
+import /fairheap { Heap, Lease, Memory, Queue }
 import /report { Standing }
 import ../helpers { expect_nothing_left, span }
+import ./stalling { stall_claimant }
 
 with Memory = Heap.new(100, patience: 0)
 
@@ -81,47 +82,30 @@ test "a worker that marks what it holds can wait for more" {
   expect size == 100
 }
 
-// Has #6 wait 50 ms for 45 bytes, while `calls` holds its core. Returns why it wasn't served.
-fn stall_claimant<E>(calls: fn() fails E) -> NotServed? {
-  sim.set_max_delay(0ms)
-  tasks.all(
-    () => {
-      _ = tasks.sleep(1ms)
-      expect standings() == [claimed(0, 45)]
-      calls()
-    },
-    () => {
-      fairheap.allocate(45, timeout: 50ms).free() catch NotServed(why) { return why }
-      none
-    },
-  ).1
-}
-
 test "a request whose claim is moved keeps its deadline" {
   (second, _fourth, _fifth) = scatter()
-  expect :timed_out == stall_claimant(() => {
+  end = stall_claimant(45, () => {
+    expect standings() == [claimed(0, 45)]
     sim.block_core(9ms)
     second.set_lasting(true)
     expect standings() == [claimed(30, 75)]
     sim.block_core(490ms)
     expect standings().is_empty()
-    sim.block_core(500ms)
   })
+
+  expect end == :failed(:timed_out)
 }
 
 test "a mark doesn't serve a request that has expired" {
   (second, _fourth, _fifth) = scatter()
   _large = fairheap.request(45)
-  sim.set_max_delay(0ms)
-  _ = tasks.all(
-    () => {
-      _ = tasks.sleep(1ms)
-      sim.block_core(500ms)
-      second.set_lasting(true)
-      expect used_and_lasting() == (65, 10)
-    },
-    () => expect fairheap.allocate(20, timeout: 50ms) fails :timed_out,
-  )
+  end = stall_claimant(20, () => {
+    sim.block_core(500ms)
+    second.set_lasting(true)
+    expect used_and_lasting() == (65, 10)
+  })
+
+  expect end == :failed(:timed_out)
 }
 
 test "a lasting block that nobody takes shuts nobody out" {

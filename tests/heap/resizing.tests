@@ -4,6 +4,7 @@ import tasks
 import /allocator { BadSize, NoRoom }
 import /fairheap { Heap, Lease, Memory, OutOfBounds, Queue }
 import ../helpers { place }
+import ./stalling { stall_claimant }
 
 with Memory = Heap.new(100)
 
@@ -132,26 +133,15 @@ test "a task that's past its deadline can still resize" {
   expect used() == 20
 }
 
-// Has a request wait 50 ms for 50 bytes, and makes `calls` once it's overdue but before it runs.
-fn after_expiry<E>(calls: fn() fails E) {
-  sim.set_max_delay(0ms)
-  _ = tasks.all(
-    () => {
-      _ = tasks.sleep(1ms)
-      expect fairheap.report().waiters[0].standing is :claimed(_)
-      sim.block_core(500ms)
-      calls()
-    },
-    () => expect fairheap.allocate(50, timeout: 50ms) fails :timed_out,
-  )
-}
-
 test "a request that has expired isn't served by a shrink, and keeps no block from growing"
     with Memory = Heap.new(100, patience: 0) {
   var lease = fairheap.allocate(60)
   size = each(10, 100)
-  after_expiry(() => {
+  end = stall_claimant(50, () => {
+    sim.block_core(500ms)
     lease.resize(size)
     expect used() == size
   })
+
+  expect end == :failed(:timed_out)
 }
