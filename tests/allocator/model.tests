@@ -23,6 +23,8 @@ type Model {
   waiters: List<Waiter> = [],
   lasting: Set<Int> = Set(),
   last_number: Int = 0,
+  // The waiters for which `brief_claim` was needed.
+  brief_claimants: List<Int> = [],
 }
 
 fn Model.new(capacity: Size, patience: Size) -> Model {
@@ -92,8 +94,9 @@ fn Model.runs(self, is_chosen: fn(Int) -> Bool) -> List<Stretch> {
 
 // A waiter may claim, and be served in the same call once a younger claim has ended. The real
 // allocator then no longer says which stretch it chose, so this asks its search.
-fn Model.brief_claim(self, waiter: Waiter, served: [Block]) -> Stretch {
+fn Model.brief_claim(edit self, waiter: Waiter, served: [Block]) -> Stretch {
   expect served.any(block => block.number == waiter.number)
+  @brief_claimants.push(waiter.number)
   regions = @runs(at => @is_claimable(at, 1))
   holes = @runs(at => @may_use(nobody, at))
   stretches.emptiest(regions, holes, waiter.size) else panic("there's a stretch")
@@ -282,7 +285,8 @@ type Step =
   | cancel(u16)
   | cancel_all(u16)
 
-fn run(capacity: Size, patience: Size, steps: [Step]) {
+// Takes the steps in both heaps, and returns the model as it is once every block has been freed.
+fn run(capacity: Size, patience: Size, steps: [Step]) -> ignorable Model {
   var real = Allocator.new(capacity, patience), model = Model.new(capacity, patience)
   var live = List<Block>()
   for index, step in steps {
@@ -356,6 +360,7 @@ fn run(capacity: Size, patience: Size, steps: [Step]) {
   }
 
   expect model.waiters.is_empty() and real.request(capacity) is :served(_)
+  model
 }
 
 test "a tiny heap follows the rules" (steps: List<Step>, capacity: u8, patience: u8) {
@@ -462,7 +467,13 @@ test "a crowded heap's report follows the rules" (seed: u32, patience: u8) {
   run(48, Int(patience) % 3, crowding_steps(seed, 48))
 }
 
-// Few seeds reach `brief_claim`, and this is one.
+// Drawn steps seldom reach `brief_claim`, so these are written out.
 test "a waiter can claim and be served in one call" {
-  run(48, 2, lasting_steps(858_443_117, 48, 300))
+  // Five blocks fill the heap. Then #6 claims 0..4, and #7 claims 4..12.
+  requests = [1, 8, 1, 4, 6, 4, 8].map(size => Step.request(u16(size - 1)))
+
+  // Freeing 1..9 and 10..14 serves neither. Marking 0..1 moves the claim of #6 to 12..16, which
+  // lets #7 have 1..9. That ends the claim of #7, which lets #6 have 10..14.
+  model = run(20, 0, requests + [Step.free(1), :free(2), :mark(0, true)])
+  expect model.brief_claimants == [6]
 }
