@@ -1,5 +1,5 @@
 import sim
-import ./tests/helpers { awaited, expect_nothing_left }
+import ./tests/helpers { awaited, expect_nothing_left, place, span }
 
 with Memory = Heap.new(100)
 
@@ -31,6 +31,50 @@ test "a waiter gets its block when a lease is dropped" {
 
 test "a size that could never be served fails at once" {
   expect allocate(each(-1, 0, 101)) fails BadSize { .. }
+}
+
+test "a heap's patience is 32 by default" with Memory = Heap.new(100) {
+  _first = allocate(60)
+  _second = request(50)
+  for _ in 0..31 { allocate(1).free() }
+  expect "{report()}".lines()[1] == "#2 needs 50 bytes, overtaken 31 times, would claim 50..100"
+  allocate(1).free()
+  expect "{report()}".lines()[1] == "#2 needs 50 bytes, overtaken 32 times, has claimed 50..100"
+}
+
+test "a heap with no bytes refuses every request" with Memory = Heap.new(0) {
+  expect allocate(1) fails BadSize { size: 1, capacity: 0 }
+  expect "{report()}" == "0 of 0 bytes in use, 0 waiting"
+}
+
+test "a heap's only byte can be claimed" with Memory = Heap.new(1, patience: 0) {
+  _first = allocate(1)
+  _second = request(1)
+  expect "{report()}".lines()[1] == "#2 needs 1 byte, overtaken 0 times, has claimed 0..1"
+}
+
+test "a bad size takes no number, and no request that fails overtakes a waiter"
+    with Memory = Heap.new(100, patience: 32) {
+  _first = allocate(60)
+  _second = request(50)
+  for size in [0, 101] { expect allocate(size) fails BadSize { .. } }
+
+  expect allocate(41, timeout: 0s) fails :timed_out
+  expect place(allocate(40).block) == (4, 60, 100)
+  expect report().waiters.map(waiter => (waiter.number, waiter.overtaken)) == [(2, 1)]
+}
+
+test "a timeout counts from the start of the wait, and not from the request"
+    with Memory = Heap.new(100, patience: 0) {
+  sim.set_max_delay(0ms)
+  start = Clock.monotonic()
+  _first = allocate(60)
+  second = request(100)
+  _ = tasks.sleep(100ms)
+  expect report().waiters.map(waiter => waiter.standing) == [:claimed(span(0, 100))]
+  expect second.wait(timeout: 50ms) fails :timed_out
+  expect Clock.monotonic() - start == 150ms
+  expect place(allocate(40, timeout: 0s).block) == (3, 60, 100)
 }
 
 test "a timeout of 0s takes only room that's free now" with Memory = Heap.new(100, patience: 0) {
@@ -223,6 +267,15 @@ test "each lease reads back what it wrote" with Memory = Heap.new(8) {
   left.write(3, "s")
   expect left.read(0, 4) == "plus".bytes and right.read(1, 3) == "ear".bytes
   expect right.read(4, 0).is_empty()
+}
+
+test "a new block holds zeros, or what an earlier one left there" with Memory = Heap.new(8) {
+  first = allocate(8)
+  expect first.read(0, 8) == [0, 0, 0, 0, 0, 0, 0, 0]
+  first.write(0, "abcdefgh")
+  first.free()
+  second = allocate(4, lasting: true)
+  expect place(second.block) == (2, 4, 8) and second.read(0, 4) == "efgh".bytes
 }
 
 test "a lease can't reach outside its block" with Memory = Heap.new(12) {

@@ -10,6 +10,23 @@ test "a claimant's list shrinks as its stretch drains" {
   expect awaited(heap.report()).map(each => numbers(each)) == [[1, 3]]
 }
 
+test "a report stays as it was when the heap changes" {
+  var heap = Allocator.new(100, patience: 0)
+  blocks = fill(edit heap, [30, 70])
+  _ = waiting(edit heap, 40)
+  before = heap.report()
+  text = "{before}"
+
+  _ = heap.set_lasting(blocks[1], true)
+  _ = heap.free(blocks[0])
+  expect "{before}" == text and awaited(before) == [blocks]
+  expect not blocks.any(block => before.is_lasting(block))
+
+  after = heap.report()
+  expect after.waiters is [waiter] and waiter.number == 3 and waiter.is_shut_out
+  expect awaited(after) == [blocks[1..]]
+}
+
 test "the text shows each waiter's standing and blocks" {
   var heap = Allocator.new(100, patience: 1)
   blocks = fill(edit heap, [30, 30, 39])
@@ -112,4 +129,29 @@ test "a list of more than ten blocks is printed once" {
 
 test "a list of ten is printed for each waiter" {
   expect "{behind_one_claim(10)}".lines().size == 34
+}
+
+test "two long lists of one length are told apart, and each is printed once" {
+  var heap = Allocator.new(22, patience: 0)
+  for lasting in [false, true] {
+    for _ in 0..11 { _ = served(edit heap, 1, lasting) }
+  }
+
+  for size in [11, 12, 1, 22] { _ = waiting(edit heap, size) }
+  text = "{heap.report()}"
+  lines = text.lines()
+  expect lines.size == 29
+  expect lines[1] == "#23 needs 11 bytes, overtaken 0 times, has claimed 0..11"
+  expect lines[13] == "#24 needs 12 bytes, overtaken 0 times, is shut out"
+  for at in 0..11 {
+    expect lines[2 + at] == "  waits on #{at + 1} at {at}..{at + 1}"
+    expect lines[14 + at] == "  waits on #{22 - at} at {11 + at}..{12 + at}, which is lasting"
+  }
+
+  expect lines[25..].join("\n") == """
+    #25 needs 1 byte, overtaken 0 times, is behind other claims
+      waits on the same blocks as #23
+    #26 needs 22 bytes, overtaken 0 times, is shut out
+      waits on the same blocks as #24
+    """
 }

@@ -85,3 +85,16 @@ test "a crowd can't rush past a large request in one free" {
   for _ in 0..50 { _ = waiting(edit heap, 1) }
   expect heap.free(blocks[0]).size == 3 and heap.claim_of(large) is not none
 }
+
+test "an allocator's patience is 32 by default" {
+  var heap = Allocator.new(100)
+  _ = served(edit heap, 60)
+  _ = waiting(edit heap, 50)
+  for _ in 0..31 { _ = heap.free(served(edit heap, 1)) }
+  expect "{heap.report()}".lines()[1]
+    == "#2 needs 50 bytes, overtaken 31 times, would claim 50..100"
+
+  _ = heap.free(served(edit heap, 1))
+  expect "{heap.report()}".lines()[1]
+    == "#2 needs 50 bytes, overtaken 32 times, has claimed 50..100"
+}
