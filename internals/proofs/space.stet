@@ -6,13 +6,6 @@ pub spec fn Space.is_sound(self) -> Bool {
   @holes_are_apart(edge) and @is_up_to_date_but_for(edge) and @lasting_are_live()
 }
 
-spec fn Space.lasting_are_live(self) -> Bool {
-  opaque
-  every stretch in @claims.lasting.all {
-    any block: Block { @is_live(block) and block.is_at(stretch) }
-  }
-}
-
 // This holds while one hole is being changed, before it's listed anew.
 spec fn Space.is_up_to_date_but_for(self, changing: u32) -> Bool {
   (every id: u32 {
@@ -119,30 +112,6 @@ pub proof fn no_claim_is_empty(space: Space, number: Int, stretch: Stretch) {
   if space.is_empty(stretch) { empty_stretch_is_in_a_hole(space, stretch) }
 }
 
-// No other block can take a lasting one's stretch while it's live.
-proof fn lasting_blocks_stay(space: Space, before: Space) {
-  require before.lasting_are_live(), identical(space.claims.lasting.all, before.claims.lasting.all)
-  require every block: Block {
-    if before.is_lasting(block) { space.is_live(block) }
-  }
-
-  claim space.lasting_are_live()
-  claim every block: Block { space.is_lasting(block) == before.is_lasting(block) }
-}
-
-proof fn claims_keep_off_lasting(space: Space, block: Block) {
-  claim every number: Int, stretch: Stretch {
-    if space.is_lasting(block) and space.has_claim(number, stretch) { block.avoids(stretch) }
-  }
-}
-
-pub proof fn longer_is_shut_out(space: Space, size: Size) {
-  require space.is_sound(), size > 0
-  claim space.shuts_out(size) == (size > space.longest_claimable())
-
-  lasting.fits_up_to_widest(space.claims.lasting, size)
-}
-
 // Wherever a request could go, `room` or `oldest_opening` knows of it. `own` is that request's
 // claim.
 pub proof fn no_room_is_missed(space: Space, number: Int, own: Stretch?, room: Stretch) {
@@ -186,21 +155,6 @@ proof fn empty_stretch_is_in_a_hole(space: Space, stretch: Stretch) {
     }
   } by {
     prove space.is_live(space.block_at(id))
-  }
-}
-
-proof fn room_to_grow_is_in_next_hole(space: Space, block: Block, part: Stretch) {
-  require space.is_sound(), space.is_live(block)
-  require block.offset + block.size == part.start < part.end
-  require space.has_room_to_grow(block, part.end - block.offset)
-
-  spec next = space.chain.segments[block.segment].next
-
-  claim space.chain.has_hole(next) and space.is_unclaimed_part(part, next)
-
-  empty_stretch_is_in_a_hole(space, part)
-  prove every each in space.claims.all { part.avoids(each.stretch) } by {
-    prove space.has_claim(each.number, each.stretch)
   }
 }
 
