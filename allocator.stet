@@ -200,7 +200,7 @@ pub fn Allocator.free(edit self, block: Block) -> List<Block> fails NotLive {
     }
 
     position = position_of(@line, each.number)
-    if @line.at(position).is_lasting { @space.add_lasting(each) }
+    if @line.at(position).is_lasting { @space.add_mark(each) }
     @line.leave(position, was_served: true)
   }
 
@@ -370,7 +370,13 @@ pub fn Allocator.set_lasting(edit self, block: Block, lasting: Bool) -> List<Blo
   var served = List<Block>()
   if @is_lasting(block) == lasting { return served }
 
-  if lasting { @make_lasting(block) } else { @space.make_ordinary(block) }
+  if lasting {
+    @end_claims_on(block)
+    @space.add_mark(block)
+  } else {
+    @space.remove_mark(block)
+  }
+
   @settle(edit served)
   served
 }
@@ -565,20 +571,18 @@ fn Allocator.grow(edit self, block: Block, size: Size) -> Resized fails NoRoom {
   Resized { block: grown, served }
 }
 
-fn Allocator.make_lasting(edit self, block: Block) {
-  proved require @is_live(block) and not @has_lasting(block)
+// Ends the claims that a block reaches into. Their requests stay in line.
+fn Allocator.end_claims_on(edit self, block: Block) {
+  proved require @is_live(block)
   claim every other: Block { @is_live(other) == (old self).is_live(other) }
-  claim every other: Block {
-    @has_lasting(other) == (other == block or (old self).has_lasting(other))
-  }
-
+  claim every other: Block { @has_lasting(other) == (old self).has_lasting(other) }
   claim every number: Int {
     @asks_the_same(old self, number)
       and @claim_of(number)
         == if (old self).claim_reaches(number, block) { none } else { (old self).claim_of(number) }
   }
 
-  ended = @space.make_lasting(block)
+  ended = @space.end_claims_on(block)
   prove every number: Int { ended.has(number) == (old self).claim_reaches(number, block) }
   for index, number in ended {
     invariant every other: Int {

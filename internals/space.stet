@@ -93,7 +93,7 @@ pub fn Space.allocate(edit self, number: Int, size: Size, is_lasting: Bool = fal
   block = @carve(id, number, Stretch { start, end: start + size })
   if block.segment != id { @list_hole(id) }
   proof lasting_blocks_stay(self, old self)
-  if is_lasting { @add_lasting(block) }
+  if is_lasting { @add_mark(block) }
   block
 }
 
@@ -112,19 +112,8 @@ pub inline fn Space.free(edit self, block: Block) -> List<Block> {
     @is_lasting(other) == (other != block and (old self).is_lasting(other))
   }
 
-  if @claims.lasting.has(block.stretch()) { @make_ordinary(block) }
-  @free_ordinary(block)
-}
-
-inline fn Space.free_ordinary(edit self, block: Block) -> List<Block> {
-  proved require @is_sound() and @is_live(block) and not @is_lasting(block)
-  claim @is_sound()
-  claim every other: Block {
-    @is_live(other) == (result.has(other) or (other != block and (old self).is_live(other)))
-  }
-
-  claim @has_handed_over(old self, result)
-  claim every other: Block { @is_lasting(other) == (old self).is_lasting(other) }
+  @lift_mark(block)
+  spec unmarked = self
 
   id = block.segment
   @used -= block.size
@@ -133,7 +122,7 @@ inline fn Space.free_ordinary(edit self, block: Block) -> List<Block> {
   @merge(id, @chain.segments[id].next)
   served = if @has_claims() { @hand_over(id) } else { List<Block>() }
   if @chain.is_hole(id) { @list_hole(id) }
-  proof lasting_blocks_stay(self, old self)
+  proof lasting_blocks_stay(self, unmarked)
   served
 }
 

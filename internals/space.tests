@@ -81,7 +81,8 @@ test "a block that's made lasting ends just the claims that it reaches into" {
   for number in 4..9 { _ = space.add_claim(number, 20) }
   expect space.release(blocks[0]).is_empty() and space.room() == 0
 
-  expect space.make_lasting(blocks[1]) == [4, 5, 6, 7]
+  expect space.end_claims_on(blocks[1]) == [4, 5, 6, 7]
+  space.add_mark(blocks[1])
   expect space.claims.all.map(each => each.number) == [8]
   expect space.room() == 15 and space.longest_claimable() == 35
   expect space.add_claim(9, 16) is none
@@ -91,11 +92,11 @@ test "a lasting block keeps claims off until it's freed or made ordinary" {
   var space = Space.new(50)
   blocks = [space.place(1, 10), space.place(2, 1), space.place(3, 9), space.place(4, 30)]
   for index in [0, 2] { space.release(blocks[index]) }
-  _ = space.make_lasting(blocks[1])
+  space.add_mark(blocks[1])
   expect space.is_lasting(blocks[1]) and space.add_claim(5, 40) is none
   expect space.add_claim(6, 25) == Stretch { start: 11, end: 36 }
 
-  if each(false, true) { space.release(blocks[1]) } else { space.make_ordinary(blocks[1]) }
+  if each(false, true) { space.release(blocks[1]) } else { space.remove_mark(blocks[1]) }
   expect not space.is_lasting(blocks[1]) and space.longest_claimable() == 50
 }
 
@@ -117,7 +118,7 @@ test "a block grows into part or all of the hole after it, and no further" {
 test "a lasting block that grows keeps claims off its new bytes" {
   var space = Space.new(50)
   block = space.place(1, 10)
-  _ = space.make_lasting(block)
+  space.add_mark(block)
   grown = space.grow(block, 30) else panic("there's room")
   expect space.is_lasting(grown) and space.longest_claimable() == 20
   expect space.add_claim(2, 21) is none
@@ -127,7 +128,7 @@ test "the bytes that are split off a block are ordinary, and are freed by themse
   var space = Space.new(30)
   block = space.place(1, 20)
   is_lasting = each(false, true)
-  if is_lasting { _ = space.make_lasting(block) }
+  if is_lasting { space.add_mark(block) }
 
   (kept, rest) = space.split(block, 5)
   expect kept == Block { ..block, size: 5 } and not space.is_live(block)

@@ -119,6 +119,61 @@ pub fn Space.remove_claim(edit self, stretch: Stretch) {
   }
 }
 
+// Ends the claims that a block reaches into, and returns whose they were.
+pub fn Space.end_claims_on(edit self, block: Block) -> List<Int> {
+  proved require @is_sound() and @is_live(block)
+  claim @is_sound() and identical(@chain, old @chain)
+  claim identical(@claims.lasting, old @claims.lasting)
+  claim every number: Int, stretch: Stretch {
+    @has_claim(number, stretch) == ((old self).has_claim(number, stretch) and block.avoids(stretch))
+  }
+
+  claim every number: Int {
+    result.has(number) == any stretch: Stretch {
+      (old self).has_claim(number, stretch) and not block.avoids(stretch)
+    }
+  }
+
+  bounds = block.stretch()
+  numbers = @claims.claimants_of(bounds)
+
+  // Those inside the block have no holes to list anew, so they go at once. At most two are left.
+  @remove_claims_inside(block)
+  while @claims.overlapping(bounds).first()?.stretch is some(stretch) {
+    invariant @is_sound() and identical(@chain, old @chain)
+    invariant identical(@claims.lasting, old @claims.lasting)
+    invariant every number: Int, other: Stretch {
+      if @has_claim(number, other) {
+        (old self).has_claim(number, other)
+      } else {
+        not (old self).has_claim(number, other) or not block.avoids(other)
+      }
+    }
+
+    @remove_claim(stretch)
+  }
+
+  numbers
+}
+
+fn Space.remove_claims_inside(edit self, block: Block) {
+  proved require @is_sound() and @is_live(block)
+  claim @is_sound() and identical(@chain, old @chain)
+  claim every number: Int, stretch: Stretch {
+    @has_claim(number, stretch)
+      == ((old self).has_claim(number, stretch) and not stretch.is_inside(block.stretch()))
+  }
+
+  _ = @claims.remove_inside(block.stretch())
+  prove every id: u32 {
+    if @chain.has_hole(id) { @is_up_to_date(id) }
+  } by {
+    if @chain.has_hole(id) {
+      prove (old self).is_up_to_date(id) and @chain.bounds(id).avoids(block.stretch())
+    }
+  }
+}
+
 // Makes a block of each claim that lies wholly inside a hole that isn't listed. What lies after
 // the last keeps the id, as in `carve`.
 fn Space.hand_over(edit self, id: u32) -> List<Block> {

@@ -1,4 +1,4 @@
-// Which blocks are lasting.
+// Which blocks are lasting. A *mark* is the record that one is.
 part of space
 
 pub fn Space.is_lasting(self, block: Block) -> Bool {
@@ -8,68 +8,8 @@ pub fn Space.is_lasting(self, block: Block) -> Bool {
 // Returns the largest size that the lasting blocks don't shut out.
 pub fn Space.longest_claimable(self) -> Size { @claims.lasting.widest_gap() }
 
-// Makes an ordinary block lasting. That ends the claims that it reaches into, and their numbers are
-// returned.
-pub fn Space.make_lasting(edit self, block: Block) -> List<Int> {
-  proved require @is_sound() and @is_live(block) and not @is_lasting(block)
-  claim @is_sound() and identical(@chain, old @chain)
-  claim every other: Block {
-    @is_lasting(other) == (other == block or (old self).is_lasting(other))
-  }
-
-  claim every number: Int, stretch: Stretch {
-    @has_claim(number, stretch) == ((old self).has_claim(number, stretch) and block.avoids(stretch))
-  }
-
-  claim every number: Int {
-    result.has(number) == any stretch: Stretch {
-      (old self).has_claim(number, stretch) and not block.avoids(stretch)
-    }
-  }
-
-  bounds = block.stretch()
-  numbers = @claims.claimants_of(bounds)
-
-  // Those inside the block have no holes to list anew, so they go at once. At most two are left.
-  @remove_claims_inside(block)
-  while @claims.overlapping(bounds).first()?.stretch is some(stretch) {
-    invariant @is_sound() and identical(@chain, old @chain)
-    invariant identical(@claims.lasting, old @claims.lasting)
-    invariant every number: Int, other: Stretch {
-      if @has_claim(number, other) {
-        (old self).has_claim(number, other)
-      } else {
-        not (old self).has_claim(number, other) or not block.avoids(other)
-      }
-    }
-
-    @remove_claim(stretch)
-  }
-
-  @add_lasting(block)
-  numbers
-}
-
-fn Space.remove_claims_inside(edit self, block: Block) {
-  proved require @is_sound() and @is_live(block)
-  claim @is_sound() and identical(@chain, old @chain)
-  claim every number: Int, stretch: Stretch {
-    @has_claim(number, stretch)
-      == ((old self).has_claim(number, stretch) and not stretch.is_inside(block.stretch()))
-  }
-
-  _ = @claims.remove_inside(block.stretch())
-  prove every id: u32 {
-    if @chain.has_hole(id) { @is_up_to_date(id) }
-  } by {
-    if @chain.has_hole(id) {
-      prove (old self).is_up_to_date(id) and @chain.bounds(id).avoids(block.stretch())
-    }
-  }
-}
-
-// Makes a block lasting that reaches into no claim, as a new one doesn't.
-pub fn Space.add_lasting(edit self, block: Block) {
+// Makes a block lasting. It mustn't reach into a claim, so call `end_claims_on` first if it might.
+pub fn Space.add_mark(edit self, block: Block) {
   proved require @is_sound() and @is_live(block)
   proved require every number: Int, stretch: Stretch {
     if @has_claim(number, stretch) { block.avoids(stretch) }
@@ -87,7 +27,7 @@ pub fn Space.add_lasting(edit self, block: Block) {
   @claims.add_lasting(block.stretch())
 }
 
-pub fn Space.make_ordinary(edit self, block: Block) {
+pub fn Space.remove_mark(edit self, block: Block) {
   proved require @is_sound() and @is_lasting(block)
   claim @is_sound() and identical(@chain, old @chain) and @has_claims_of(old self)
   claim every other: Block {
@@ -95,6 +35,27 @@ pub fn Space.make_ordinary(edit self, block: Block) {
   }
 
   @claims.remove_lasting(block.stretch())
+}
+
+// Removes a block's mark if it has one, and says whether it had. A mark is recorded by its block's
+// bounds, so it has to come off before those change. Left on, it would keep claims off the old
+// bytes, and pass to the next block that had just those.
+inline fn Space.lift_mark(edit self, block: Block) -> ignorable Bool {
+  proved require @is_sound() and @is_live(block)
+  claim result == (old self).is_lasting(block)
+  claim @is_sound() and identical(@chain, old @chain) and @has_claims_of(old self)
+  claim every other: Block {
+    @is_lasting(other) == (other != block and (old self).is_lasting(other))
+  }
+
+  // So the mark can go back on the same bytes.
+  claim every number: Int, stretch: Stretch {
+    if result and @has_claim(number, stretch) { block.avoids(stretch) }
+  }
+
+  was_lasting = @claims.lasting.has(block.stretch())
+  if was_lasting { @remove_mark(block) }
+  was_lasting
 }
 
 // The claims above are written in these terms.
@@ -124,12 +85,6 @@ proof fn lasting_blocks_stay(space: Space, before: Space) {
 
   claim space.lasting_are_live()
   claim every block: Block { space.is_lasting(block) == before.is_lasting(block) }
-}
-
-proof fn claims_keep_off_lasting(space: Space, block: Block) {
-  claim every number: Int, stretch: Stretch {
-    if space.is_lasting(block) and space.has_claim(number, stretch) { block.avoids(stretch) }
-  }
 }
 
 pub proof fn longer_is_shut_out(space: Space, size: Size) {

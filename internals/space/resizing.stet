@@ -24,12 +24,26 @@ pub fn Space.grow(edit self, block: Block, size: Size) -> Block? {
 
   if size - block.size > @room_after(block) { return none }
 
-  was_lasting = @is_lasting(block)
-  proof claims_keep_off_lasting(self, block)
+  was_lasting = @lift_mark(block)
+  spec unmarked = self
 
-  if was_lasting { @make_ordinary(block) }
-  grown = @grow_ordinary(block, size)
-  if was_lasting { @add_lasting(grown) }
+  // A second block is placed on the bytes that are needed, and the first then absorbs it.
+  hole = @chain.segments[block.segment].next
+  part = Stretch { start: block.offset + block.size, end: block.offset + size }
+  proof room_to_grow_is_in_next_hole(self, block, part)
+  @unlist_hole(hole)
+  added = @carve(hole, block.number, part)
+  if added.segment != hole { @list_hole(hole) }
+  prove @holes_are_apart(edge) and @is_up_to_date_but_for(edge)
+  prove @is_live(block) and @is_live(added)
+  @chain.absorb(block.segment, added.segment)
+  prove every id: u32 {
+    if @chain.has_hole(id) { @is_up_to_date(id) }
+  }
+
+  proof lasting_blocks_stay(self, unmarked)
+  grown = @block_at(block.segment)
+  if was_lasting { @add_mark(grown) }
   grown
 }
 
@@ -55,34 +69,6 @@ fn Space.room_after(self, block: Block) -> Size {
   if part.start == block.offset + block.size { part.size() } else { 0 }
 }
 
-// Places a block on the bytes that are needed, and joins the two.
-fn Space.grow_ordinary(edit self, block: Block, size: Size) -> Block {
-  proved require @is_sound() and @is_live(block) and not @is_lasting(block)
-  proved require size > block.size and @has_room_to_grow(block, size)
-  claim @is_sound() and @has_claims_of(old self) and result.is_resized(block, size)
-  claim every other: Block {
-    @is_live(other) == (other == result or (other != block and (old self).is_live(other)))
-  }
-
-  claim every other: Block { @is_lasting(other) == (old self).is_lasting(other) }
-
-  hole = @chain.segments[block.segment].next
-  part = Stretch { start: block.offset + block.size, end: block.offset + size }
-  proof room_to_grow_is_in_next_hole(self, block, part)
-  @unlist_hole(hole)
-  added = @carve(hole, block.number, part)
-  if added.segment != hole { @list_hole(hole) }
-  prove @holes_are_apart(edge) and @is_up_to_date_but_for(edge)
-  prove @is_live(block) and @is_live(added)
-  @chain.absorb(block.segment, added.segment)
-  prove every id: u32 {
-    if @chain.has_hole(id) { @is_up_to_date(id) }
-  }
-
-  proof lasting_blocks_stay(self, old self)
-  @block_at(block.segment)
-}
-
 // Shortens a block to `size`, and returns it and the rest of its bytes. Those are an ordinary block
 // with the same number, for the caller to free.
 pub fn Space.split(edit self, block: Block, size: Size) -> (Block, Block) {
@@ -92,24 +78,14 @@ pub fn Space.split(edit self, block: Block, size: Size) -> (Block, Block) {
   claim result.0.is_resized(block, size) and @has_split(old self, block, result.0, result.1)
   claim @passes_mark_on(old self, block, result.0)
 
-  was_lasting = @is_lasting(block)
-  proof claims_keep_off_lasting(self, block)
-  if was_lasting { @make_ordinary(block) }
-  (kept, rest) = @split_ordinary(block, size)
-  if was_lasting { @add_lasting(kept) }
-  (kept, rest)
-}
-
-fn Space.split_ordinary(edit self, block: Block, size: Size) -> (Block, Block) {
-  proved require @is_sound() and @is_live(block) and not @is_lasting(block)
-  proved require 0 < size < block.size
-  claim @is_sound() and @has_claims_of(old self)
-  claim result.0.is_resized(block, size) and @has_split(old self, block, result.0, result.1)
-  claim every other: Block { @is_lasting(other) == (old self).is_lasting(other) }
+  was_lasting = @lift_mark(block)
+  spec unmarked = self
 
   rest = @chain.split_back(block.segment, block.offset + size)
-  proof lasting_blocks_stay(self, old self)
-  (@block_at(block.segment), @block_at(rest))
+  proof lasting_blocks_stay(self, unmarked)
+  kept = @block_at(block.segment)
+  if was_lasting { @add_mark(kept) }
+  (kept, @block_at(rest))
 }
 
 // The claims above are written in these terms.
