@@ -101,8 +101,7 @@ pub fn Chain.split_front(edit self, id: u32, at: Size) -> u32 {
 
   Segment { start, previous, .. } = @segments[id]
   front = Segment { start, end: at, number: hole_number, previous, next: id }
-  front_id = @spare_ids.pop() else u32(@segments.size)
-  if front_id == @segments.size { @segments.push(front) } else { @segments[front_id] = front }
+  front_id = store(edit @segments, edit @spare_ids, front)
   @segments[id].start = at
   @segments[id].previous = front_id
   @segments[previous].next = front_id
@@ -120,8 +119,7 @@ pub fn Chain.split_back(edit self, id: u32, at: Size) -> u32 {
 
   Segment { end, number, next, .. } = @segments[id]
   back = Segment { start: at, end, number, previous: id, next }
-  back_id = @spare_ids.pop() else u32(@segments.size)
-  if back_id == @segments.size { @segments.push(back) } else { @segments[back_id] = back }
+  back_id = store(edit @segments, edit @spare_ids, back)
   @segments[id].end = at
   @segments[id].next = back_id
   @segments[next].previous = back_id
@@ -147,6 +145,14 @@ pub fn Chain.absorb(edit self, id: u32, neighbor: u32) {
   @segments[next].previous = previous
   @segments[neighbor].number = spare_number
   @spare_ids.push(neighbor)
+}
+
+// Stores a segment under a spare id, or else a new one, and returns that. It isn't a method, since
+// the chain is broken until the caller has linked the segment in.
+inline fn store(edit segments: List<Segment>, edit spare_ids: List<u32>, segment: Segment) -> u32 {
+  id = spare_ids.pop() else u32(segments.size)
+  if id == segments.size { segments.push(segment) } else { segments[id] = segment }
+  id
 }
 
 // Whether an id is a block's or a hole's.
