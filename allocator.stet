@@ -10,7 +10,7 @@ pub module
 import ./internals/line { Line, Position }
 import ./internals/space { Space }
 import ./internals/stretches
-import ./report { Queued, Report, Snapshot }
+import ./report { LineEntry, Report, Snapshot }
 
 pub const default_patience = 32
 
@@ -87,7 +87,8 @@ pub unique type Allocator {
     }
   }
 
-// A waiter claims a stretch once `patience` later requests have been served ahead of it.
+// A waiter claims a stretch once it has been overtaken `patience` times. It's overtaken whenever a
+// later request is served, and whenever a block grows.
 pub fn Allocator.new(capacity: Size, patience: Size = default_patience) -> Allocator uses tasks {
   claim result.capacity() == capacity and result.next_number() == 1
   claim every block: Block { not result.is_live(block) }
@@ -424,7 +425,7 @@ pub fn Allocator.report(self) -> Report {
 
   prove every number: Int {
     if @size_wanted(number) is some(size) {
-      @is_shut_out(number) == (@claim_of(number) is none and size > @space.longest_claimable())
+      @is_shut_out(number) == (@claim_of(number) is none and size > @space.shut_out_limit())
     }
   } by {
     if @size_wanted(number) is some(size) { space.longer_is_shut_out(@space, size) }
@@ -436,22 +437,22 @@ pub fn Allocator.report(self) -> Report {
 internal fn Allocator.snapshot(self) -> Snapshot {
   claim every block: Block { result.layout.blocks.has(block) == @is_live(block) }
   claim every block: Block { result.layout.has_lasting(block) == @has_lasting(block) }
-  claim result.layout.lasting.widest_gap() == @space.longest_claimable()
+  claim result.layout.lasting.shut_out_limit() == @space.shut_out_limit()
   claim every number: Int {
-    @is_waiting(number) == result.queued.any(each => each.number == number)
+    @is_waiting(number) == result.line.any(each => each.number == number)
   }
 
-  claim every each in result.queued {
+  claim every each in result.line {
     @size_wanted(each.number) == each.size and @claim_of(each.number) == each.claimed
   }
 
   Snapshot {
     capacity: @space.capacity,
     layout: @space.layout(),
-    queued: @line.positions().map(position => {
+    line: @line.positions().map(position => {
       waiter = @line.at(position)
       overtaken = @line.overtaken(position)
-      Queued { number: waiter.number, size: waiter.size, overtaken, claimed: waiter.claimed }
+      LineEntry { number: waiter.number, size: waiter.size, overtaken, claimed: waiter.claimed }
     }),
   }
 }
@@ -510,7 +511,7 @@ inline fn Allocator.try_claim(edit self, ahead_of: Position?) -> Bool {
   claim if (old self).nobody_fits() { @nobody_fits() }
   claim result or identical(self, old self)
 
-  position = @line.next_to_claim(@space.longest_claimable()) else return false
+  position = @line.next_to_claim(@space.shut_out_limit()) else return false
   if ahead_of is some(ready) and ready <= position { return false }
   if @line.overtaken(position) < @patience { return false }
 

@@ -91,7 +91,8 @@ pub OutOfBounds is Shown {
   }
 }
 
-// A waiter claims a stretch once `patience` later requests have been served ahead of it.
+// A waiter claims a stretch once it has been overtaken `patience` times. It's overtaken whenever a
+// later request is served, and whenever a block grows.
 pub fn Heap.new(capacity: Size, patience: Size = allocator.default_patience) -> Heap uses tasks {
   Heap {
     identity: Notify.new(),
@@ -320,7 +321,7 @@ internal fn Heap.take_answer(edit self, number: Int) -> Answer uses tasks, Clock
   if sleeper.answer is :pending {
     served = @allocator.cancel(number) catch _ { panic("it's still in line") }
     @deadlines.remove(number)
-    hand_over(edit @sleepers, edit @deadlines, served)
+    answer_served(edit @sleepers, edit @deadlines, served)
   }
 
   sleeper.answer
@@ -336,7 +337,7 @@ internal fn Heap.cancel(edit self, number: Int) -> Bool uses tasks, Clock {
   @expire()
   served = @allocator.cancel(number) catch _ { return false }
   give_answer(edit @sleepers, edit @deadlines, number, :canceled)
-  hand_over(edit @sleepers, edit @deadlines, served)
+  answer_served(edit @sleepers, edit @deadlines, served)
   true
 }
 
@@ -385,7 +386,7 @@ internal fn Heap.release(edit self, heap: Notify, block: Block) fails WrongHeap 
   @check_identity(heap)
   @expire()
   served = @allocator.free(block) catch allocator.NotLive(_) { return }
-  hand_over(edit @sleepers, edit @deadlines, served)
+  answer_served(edit @sleepers, edit @deadlines, served)
 }
 
 internal fn Heap.resize(edit self, heap: Notify, block: Block, size: Int) -> Block
@@ -409,7 +410,7 @@ internal fn Heap.resize(edit self, heap: Notify, block: Block, size: Int) -> Blo
     panic("a lease's block is live")
   }
 
-  hand_over(edit @sleepers, edit @deadlines, resized.served)
+  answer_served(edit @sleepers, edit @deadlines, resized.served)
   resized.block
 }
 
@@ -425,7 +426,7 @@ internal fn Heap.set_lasting(edit self, heap: Notify, block: Block, lasting: Boo
   @check_identity(heap)
   @expire()
   served = @allocator.set_lasting(block, lasting) catch _ { panic("a lease's block is live") }
-  hand_over(edit @sleepers, edit @deadlines, served)
+  answer_served(edit @sleepers, edit @deadlines, served)
 }
 
 internal fn Heap.is_lasting(self, heap: Notify, block: Block) -> Bool fails WrongHeap {
@@ -456,7 +457,7 @@ internal fn Heap.read(self, heap: Notify, offset: Size, size: Size) -> List<u8> 
 
 internal fn Heap.snapshot(edit self) -> Snapshot uses tasks, Clock {
   claim @has_ended_overdue(old self)
-  claim every each in result.queued { @allocator.is_waiting(each.number) }
+  claim every each in result.line { @allocator.is_waiting(each.number) }
 
   @expire()
   @allocator.snapshot()
@@ -502,7 +503,7 @@ fn Heap.expire(edit self) {
   if overdue.is_empty() { return }
   served = @allocator.cancel_all(overdue)
   time_out(edit @sleepers, overdue)
-  hand_over(edit @sleepers, edit @deadlines, served)
+  answer_served(edit @sleepers, edit @deadlines, served)
 }
 
 fn Heap.check_identity(self, heap: Notify) {
@@ -510,7 +511,7 @@ fn Heap.check_identity(self, heap: Notify) {
 }
 
 // A block is placed before its thread wakes, so the thread never wakes to find the room gone.
-fn hand_over(edit sleepers: Map<Int, Sleeper>, edit deadlines: Deadlines, served: [Block]) {
+fn answer_served(edit sleepers: Map<Int, Sleeper>, edit deadlines: Deadlines, served: [Block]) {
   claim has_answered(sleepers, old sleepers, served)
   claim every number: Int {
     deadlines.of(number)

@@ -107,20 +107,19 @@ fn counted(count: Int, noun: Str) -> Text {
   if count == 1 { "1 {noun}" } else { "{count} {noun}s" }
 }
 
-internal data Queued { number: Int, size: Size, overtaken: Int, claimed: Stretch? }
+// A waiter as the line knows it, before its standing has been worked out.
+internal data LineEntry { number: Int, size: Size, overtaken: Int, claimed: Stretch? }
 
 // All that a report is made from. It's quick to take, so the rest can be done without the lock.
-internal data Snapshot { capacity: Size, layout: space.Layout, queued: List<Queued> }
+internal data Snapshot { capacity: Size, layout: space.Layout, line: List<LineEntry> }
 
 internal fn Snapshot.report(take self) -> Report {
   claim every block: Block {
     result.lasting_blocks.has(block) == (old @layout).has_lasting(block)
   }
 
-  claim result.waiters.size == (old @queued).size
-  claim every index, waiter in result.waiters {
-    (old self).is_shown_by((old @queued)[index], waiter)
-  }
+  claim result.waiters.size == (old @line).size
+  claim every index, waiter in result.waiters { (old self).is_shown_by((old @line)[index], waiter) }
 
   claim every waiter in result.waiters {
     if waiter.standing is :claimed(stretch) | :would_claim(stretch) {
@@ -139,7 +138,7 @@ internal fn Snapshot.report(take self) -> Report {
   Report {
     capacity: @capacity,
     used: @layout.blocks.sum(block => block.size),
-    waiters: @queued.map(queued => @waiter_for(queued)),
+    waiters: @line.map(entry => @waiter_for(entry)),
     lasting: lasting_blocks.sum(block => block.size),
     lasting_blocks,
     blocks_in_claims: @blocks_in_claims(),
@@ -147,18 +146,18 @@ internal fn Snapshot.report(take self) -> Report {
   }
 }
 
-fn Snapshot.waiter_for(self, queued: Queued) -> Waiter {
-  claim @is_shown_by(queued, result)
+fn Snapshot.waiter_for(self, entry: LineEntry) -> Waiter {
+  claim @is_shown_by(entry, result)
 
-  Queued { number, size, overtaken, .. } = queued
-  is_shut_out = queued.claimed is none and size > @layout.lasting.widest_gap()
-  standing = if is_shut_out { Standing.behind_claims } else { @standing_of(queued) }
+  LineEntry { number, size, overtaken, .. } = entry
+  is_shut_out = entry.claimed is none and size > @layout.lasting.shut_out_limit()
+  standing = if is_shut_out { Standing.behind_claims } else { @standing_of(entry) }
   Waiter { number, size, overtaken, standing, is_shut_out }
 }
 
-fn Snapshot.standing_of(self, queued: Queued) -> Standing {
-  if queued.claimed is some(stretch) { return :claimed(stretch) }
-  stretch = stretches.emptiest(@layout.regions, @layout.holes, queued.size)
+fn Snapshot.standing_of(self, entry: LineEntry) -> Standing {
+  if entry.claimed is some(stretch) { return :claimed(stretch) }
+  stretch = stretches.emptiest(@layout.regions, @layout.holes, entry.size)
   :would_claim(stretch else return :behind_claims)
 }
 
@@ -185,11 +184,11 @@ pub spec fn Waiter.claimed(self) -> Stretch? {
   if @standing is :claimed(stretch) { stretch } else { none }
 }
 
-spec fn Snapshot.is_shown_by(self, queued: Queued, waiter: Waiter) -> Bool {
-  waiter.number == queued.number
-    and waiter.size == queued.size
-    and waiter.claimed() == queued.claimed
+spec fn Snapshot.is_shown_by(self, entry: LineEntry, waiter: Waiter) -> Bool {
+  waiter.number == entry.number
+    and waiter.size == entry.size
+    and waiter.claimed() == entry.claimed
     and waiter.is_shut_out
-      == (queued.claimed is none and queued.size > @layout.lasting.widest_gap())
+      == (entry.claimed is none and entry.size > @layout.lasting.shut_out_limit())
     and if waiter.is_shut_out { waiter.standing is :behind_claims }
 }

@@ -1,5 +1,5 @@
 // The claimed stretches, in order of address, and the lasting blocks that they keep off. A region
-// is a gap that those leave between them.
+// is a whole run of bytes that are neither claimed nor lasting, whether or not they're live.
 part proofs/claims
 
 import ./gaps { Gaps }
@@ -16,6 +16,7 @@ pub type Claims {
   pub readonly capacity: Size,
   pub readonly all: List<Claim> = [],
   pub readonly lasting: Lasting,
+  // The regions.
   claimable: Gaps,
 }
   claim @lasting.capacity == @capacity
@@ -27,7 +28,7 @@ pub type Claims {
   }
   // No claimed stretch has a byte of a lasting block.
   claim keep_off(@all, @lasting.all)
-  claim leave_just(@all, @lasting, @claimable)
+  claim has_the_claimable_bytes(@claimable, @all, @lasting)
 
 pub fn Claims.new(capacity: Size) -> Claims {
   Claims { capacity, lasting: Lasting.new(capacity), claimable: Gaps.new(capacity) }
@@ -155,6 +156,7 @@ pub fn Claims.claimants_of(self, bounds: Stretch) -> List<Int> {
   @overlapping(bounds).map(each => each.number)
 }
 
+// Returns the size of the longest stretch that could be claimed now.
 pub fn Claims.widest_region(self) -> Size {
   claim every part: Stretch {
     if @is_claimable(part) { part.size() <= result }
@@ -197,7 +199,7 @@ pub fn Claims.unclaimed_part(self, hole: Stretch) -> Stretch? {
 
   var index = @first_past(hole.start)
   if index < @all.size and @all[index].stretch.start <= hole.start { index += 1 }
-  hole.overlap(gap_before(@all, @capacity, index))
+  hole.overlap(unclaimed_before(@all, @capacity, index))
 }
 
 // Records a hole in the claims that it overlaps. Adds an opening for each whose request would fit
@@ -234,8 +236,8 @@ pub fn Claims.note_hole(edit self, id: u32, hole: Stretch, edit openings: List<O
     }
 
     @all[index].hole = id
-    start = max(hole.start, gap_before(@all, @capacity, index).start)
-    end = min(hole.end, gap_before(@all, @capacity, index + 1).end)
+    start = max(hole.start, unclaimed_before(@all, @capacity, index).start)
+    end = min(hole.end, unclaimed_before(@all, @capacity, index + 1).end)
     if end - start >= @all[index].stretch.size() {
       openings.push(Opening { number: @all[index].number, hole: id })
     }
@@ -249,7 +251,9 @@ fn Claims.first_past(self, offset: Size) -> Size {
   @all.partition_point(each => each.stretch.end <= offset)
 }
 
-fn gap_before(claims: [Claim], capacity: Size, index: Size) -> Stretch {
+// Returns the bytes between the claim at `index` and the one before it, lasting or not. The heap's
+// ends stand in for a claim that isn't there.
+fn unclaimed_before(claims: [Claim], capacity: Size, index: Size) -> Stretch {
   Stretch {
     start: if index > 0 { claims[index - 1].stretch.end } else { 0 },
     end: if index < claims.size { claims[index].stretch.start } else { capacity },

@@ -18,18 +18,18 @@ test "the regions follow the claims" {
   expect claims.widest_region() == 70
 }
 
-test "lasting blocks cut the gaps into regions" {
+test "lasting blocks cut the regions up, as claims do" {
   var claims = three_claims()
   for block in [span(80, 85), span(30, 32), span(90, 91)] { claims.add_lasting(block) }
   expect claims.regions(1) == [span(0, 10), span(32, 50), span(75, 80), span(85, 90), span(91, 100)]
   expect claims.regions(10) == [span(0, 10), span(32, 50)]
-  expect claims.widest_region() == 18 and claims.lasting.widest_gap() == 48
+  expect claims.widest_region() == 18 and claims.lasting.shut_out_limit() == 48
   expect claims.lasting.has(span(80, 85)) and not claims.lasting.has(span(80, 84))
 
   _ = claims.remove_inside(span(50, 75))
   expect claims.widest_region() == 48
   claims.remove_lasting(span(80, 85))
-  expect claims.widest_region() == 58 and claims.lasting.widest_gap() == 58
+  expect claims.widest_region() == 58 and claims.lasting.shut_out_limit() == 58
 }
 
 type Mark = unmarked | claimed | lasting
@@ -41,7 +41,7 @@ fn longest_run(marks: [Mark], is_fence: fn(Mark) -> Bool) -> Int {
 }
 
 // Each pick adds a claim or a lasting block in a cell of three bytes, or removes the one there.
-test "the widest region and the widest gap are always exact" (picks: List<(u8, Bool)>) {
+test "the widest region and the size that's shut out are always exact" (picks: List<(u8, Bool)>) {
   var claims = Claims.new(30), marks = List.filled(10, Mark.unmarked)
   for (pick, is_lasting) in picks {
     cell = Int(pick) % 10
@@ -55,7 +55,7 @@ test "the widest region and the widest gap are always exact" (picks: List<(u8, B
 
     marks[cell] = if marks[cell] is :unmarked { mark } else { :unmarked }
     expect claims.widest_region() == 3 * longest_run(marks, each => each is not :unmarked)
-    expect claims.lasting.widest_gap() == 3 * longest_run(marks, each => each is :lasting)
+    expect claims.lasting.shut_out_limit() == 3 * longest_run(marks, each => each is :lasting)
   }
 }
 

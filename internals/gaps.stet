@@ -156,6 +156,7 @@ spec fn is_gap(by_end: SortedMap<Int, Stretch>, gap: Stretch) -> Bool {
   by_end.value_of(gap.end) == gap
 }
 
+// Whether at least one byte lies between the two.
 spec fn are_apart(one: Stretch, other: Stretch) -> Bool {
   one.end < other.start or other.end < one.start
 }

@@ -1,28 +1,33 @@
-// Where the lasting blocks are, and the gaps that they leave.
+// Where the lasting blocks are, and which requests they shut out.
 import ./gaps { Gaps }
 import ./stretches { Stretch }
 
-pub type Lasting { pub readonly capacity: Size, pub readonly all: Set<Stretch> = Set(), gaps: Gaps }
+pub type Lasting {
+  pub readonly capacity: Size,
+  pub readonly all: Set<Stretch> = Set(),
+  // The rest of the heap, whether or not it's live or claimed.
+  not_lasting: Gaps,
+}
   claim every each in @all { each.start < each.end <= @capacity }
-  claim are_apart(@all)
-  claim leaves_just(@all, @capacity, @gaps)
+  claim are_disjoint(@all)
+  claim is_the_rest_of_the_heap(@not_lasting, @all, @capacity)
 
 pub fn Lasting.new(capacity: Size) -> Lasting {
   claim result.capacity == capacity and result.all.is_empty()
 
-  Lasting { capacity, gaps: Gaps.new(capacity) }
+  Lasting { capacity, not_lasting: Gaps.new(capacity) }
 }
 
 // Adds a block's stretch.
 pub fn Lasting.add(edit self, stretch: Stretch) {
   claim every each: Stretch { @all.has(each) == ((old @all).has(each) or each == stretch) }
 
-  @gaps.cut(stretch)
+  @not_lasting.cut(stretch)
   prove every each in @all { stretch.avoids(each) } by {
-    prove stretch.avoids(each) or (old @gaps).has_byte(max(each.start, stretch.start))
+    prove stretch.avoids(each) or (old @not_lasting).has_byte(max(each.start, stretch.start))
   }
 
-  prove (old @gaps).has_byte(stretch.end - 1)
+  prove (old @not_lasting).has_byte(stretch.end - 1)
   @all.add(stretch)
 }
 
@@ -33,10 +38,12 @@ pub fn Lasting.remove(edit self, stretch: Stretch) {
     takes_byte(@all, at) == (takes_byte(old @all, at) and not stretch.has_byte(at))
   }
 
-  @gaps.restore(stretch)
+  @not_lasting.restore(stretch)
   @all.swap_remove(stretch)
 }
 
+// Every free asks this, and many heaps have no lasting block. Testing for that first saves them
+// from hashing the stretch.
 pub inline fn Lasting.has(self, stretch: Stretch) -> Bool {
   claim result == @all.has(stretch)
 
@@ -44,7 +51,7 @@ pub inline fn Lasting.has(self, stretch: Stretch) -> Bool {
 }
 
 // Returns the size of the longest stretch that has no lasting byte. A longer request is shut out.
-pub fn Lasting.widest_gap(self) -> Size { @gaps.widest }
+pub fn Lasting.shut_out_limit(self) -> Size { @not_lasting.widest }
 
 // The claims above are written in these terms.
 
@@ -56,34 +63,36 @@ pub spec fn takes_byte(taken: Set<Stretch>, at: Int) -> Bool {
   any each in taken { each.has_byte(at) }
 }
 
-spec fn are_apart(taken: Set<Stretch>) -> Bool {
+// Whether no two share a byte. They may touch.
+spec fn are_disjoint(taken: Set<Stretch>) -> Bool {
   opaque
   every one in taken {
     every other in taken { one == other or one.avoids(other) }
   }
 }
 
-spec fn leaves_just(taken: Set<Stretch>, capacity: Int, gaps: Gaps) -> Bool {
+// Whether `rest` has just the bytes of the heap that aren't taken.
+spec fn is_the_rest_of_the_heap(rest: Gaps, taken: Set<Stretch>, capacity: Int) -> Bool {
   opaque
   every at: Int {
-    gaps.has_byte(at) == (0 <= at < capacity and not takes_byte(taken, at))
+    rest.has_byte(at) == (0 <= at < capacity and not takes_byte(taken, at))
   }
 }
 
-pub proof fn fits_up_to_widest(blocks: Lasting, size: Size) {
+pub proof fn fits_up_to_the_limit(blocks: Lasting, size: Size) {
   require size > 0
-  claim (size <= blocks.widest_gap()) == any room: Stretch {
+  claim (size <= blocks.shut_out_limit()) == any room: Stretch {
     room.size() == size and room.end <= blocks.capacity and avoids_all(blocks.all, room)
   }
 
-  gaps.widest_is_longest_covered(blocks.gaps)
+  gaps.widest_is_longest_covered(blocks.not_lasting)
   prove every part: Stretch {
-    blocks.gaps.covers(part)
+    blocks.not_lasting.covers(part)
       == (part.start < part.end <= blocks.capacity and avoids_all(blocks.all, part))
   } by {
-    if blocks.gaps.covers(part) {
+    if blocks.not_lasting.covers(part) {
       prove every each in blocks.all { part.avoids(each) } by {
-        prove part.avoids(each) or blocks.gaps.has_byte(max(each.start, part.start))
+        prove part.avoids(each) or blocks.not_lasting.has_byte(max(each.start, part.start))
       }
     }
   }

@@ -26,7 +26,9 @@ pub type Line {
   unclaimed: Tree = Tree.new([]),
   // The first position in that tree. It's kept, since nearly every call asks for it.
   first_unclaimed: Position? = none,
-  served_on_arrival: Int = 0,
+  // How often the whole line was overtaken, by a request that was served at once or a block that
+  // grew.
+  overtakes_of_all: Int = 0,
 }
   claim @waiters.size <= @tree.width() == @unclaimed.width()
   claim every later in 0..@waiters.size {
@@ -75,14 +77,14 @@ pub fn Line.join(edit self, number: Int, size: Size, is_lasting: Bool = false) {
 
   if @waiters.size == @tree.width() { @compact() }
   position = @waiters.size
-  @waiters.push(Waiter { number, size, is_lasting, overtaken_offset: -@served_on_arrival })
+  @waiters.push(Waiter { number, size, is_lasting, overtaken_offset: -@overtakes_of_all })
   @tree.set(position, size)
   @unclaimed.set(position, size)
   @first_unclaimed = @first_unclaimed else position
 }
 
 // Records that a request was served at once or a block grew, which overtakes everyone in line.
-pub fn Line.count_overtake(edit self) { @served_on_arrival += 1 }
+pub fn Line.count_overtake(edit self) { @overtakes_of_all += 1 }
 
 // Takes a waiter out of line. One that was served has overtaken those ahead of it.
 pub fn Line.leave(edit self, position: Position, was_served: Bool) {
@@ -158,9 +160,9 @@ pub fn Line.oldest_that_fits(self, room: Size) -> Position? {
   @tree.first_that_fits(room)
 }
 
-// Returns how many later requests have been served while this one waited.
+// Returns how often a later request has been served, or a block has grown, while this one waited.
 pub fn Line.overtaken(self, position: Position) -> Int {
-  @waiters[position].overtaken_offset + @served_on_arrival + @tree.served_behind(position)
+  @waiters[position].overtaken_offset + @overtakes_of_all + @tree.served_behind(position)
 }
 
 pub fn Line.positions(self) -> List<Position> {
@@ -193,7 +195,7 @@ fn Line.compact(edit self) {
 
   @waiters = @positions().map(position => Waiter {
     ..@waiters[position],
-    overtaken_offset: @overtaken(position) - @served_on_arrival,
+    overtaken_offset: @overtaken(position) - @overtakes_of_all,
   })
 
   @tree = Tree.new(@waiters.map(waiter => waiter.size))

@@ -107,7 +107,7 @@ pub inline fn Space.free(edit self, block: Block) -> List<Block> {
     @is_live(other) == (result.has(other) or (other != block and (old self).is_live(other)))
   }
 
-  claim @has_handed_over(old self, result)
+  claim @has_filled_claims(old self, result)
   claim every other: Block {
     @is_lasting(other) == (other != block and (old self).is_lasting(other))
   }
@@ -120,7 +120,7 @@ pub inline fn Space.free(edit self, block: Block) -> List<Block> {
   @chain.set_number(id, hole_number)
   @merge(id, @chain.segments[id].previous)
   @merge(id, @chain.segments[id].next)
-  served = if @has_claims() { @hand_over(id) } else { List<Block>() }
+  served = if @has_claims() { @fill_emptied_claims(id) } else { List<Block>() }
   if @chain.is_hole(id) { @list_hole(id) }
   proof lasting_blocks_stay(self, unmarked)
   served

@@ -84,7 +84,7 @@ test "a block that's made lasting ends just the claims that it reaches into" {
   expect space.end_claims_on(blocks[1]) == [4, 5, 6, 7]
   space.add_mark(blocks[1])
   expect space.claims.all.map(each => each.number) == [8]
-  expect space.room() == 15 and space.longest_claimable() == 35
+  expect space.room() == 15 and space.shut_out_limit() == 35
   expect space.add_claim(9, 16) is none
 }
 
@@ -97,7 +97,7 @@ test "a lasting block keeps claims off until it's freed or made ordinary" {
   expect space.add_claim(6, 25) == Stretch { start: 11, end: 36 }
 
   if each(false, true) { space.release(blocks[1]) } else { space.remove_mark(blocks[1]) }
-  expect not space.is_lasting(blocks[1]) and space.longest_claimable() == 50
+  expect not space.is_lasting(blocks[1]) and space.shut_out_limit() == 50
 }
 
 test "a block grows into part or all of the hole after it, and no further" {
@@ -120,7 +120,7 @@ test "a lasting block that grows keeps claims off its new bytes" {
   block = space.place(1, 10)
   space.add_mark(block)
   grown = space.grow(block, 30) else panic("there's room")
-  expect space.is_lasting(grown) and space.longest_claimable() == 20
+  expect space.is_lasting(grown) and space.shut_out_limit() == 20
   expect space.add_claim(2, 21) is none
 }
 

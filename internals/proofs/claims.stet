@@ -1,4 +1,4 @@
-// The lemmas about claimed stretches and the gaps between them.
+// The lemmas about claimed stretches and the regions that they leave.
 part of claims
 
 spec fn keep_off(claims: [Claim], blocks: Set<Stretch>) -> Bool {
@@ -10,11 +10,11 @@ spec fn takes_byte(claims: [Claim], at: Int) -> Bool {
   any each in claims { each.stretch.has_byte(at) }
 }
 
-// Whether the gaps have just the bytes of the heap that are neither claimed nor lasting.
-spec fn leave_just(claims: [Claim], blocks: Lasting, left: Gaps) -> Bool {
+// Whether the regions have just the bytes of the heap that are neither claimed nor lasting.
+spec fn has_the_claimable_bytes(regions: Gaps, claims: [Claim], blocks: Lasting) -> Bool {
   opaque
   every at: Int {
-    left.has_byte(at)
+    regions.has_byte(at)
       == (0 <= at < blocks.capacity
         and not takes_byte(claims, at)
         and not lasting.takes_byte(blocks.all, at))

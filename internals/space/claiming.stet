@@ -176,7 +176,7 @@ fn Space.remove_claims_inside(edit self, block: Block) {
 
 // Makes a block of each claim that lies wholly inside a hole that isn't listed. What lies after
 // the last keeps the id, as in `carve`.
-fn Space.hand_over(edit self, id: u32) -> List<Block> {
+fn Space.fill_emptied_claims(edit self, id: u32) -> List<Block> {
   proved require @chain.has_hole(id) and @bins.size_of(id) == 0
   proved require @holes_are_apart(edge) and @is_up_to_date_but_for(id)
   claim @is_ready_to_list(id)
@@ -184,7 +184,7 @@ fn Space.hand_over(edit self, id: u32) -> List<Block> {
     @is_live(block) == (result.has(block) or (old self).is_live(block))
   }
 
-  claim @has_handed_over(old self, result)
+  claim @has_filled_claims(old self, result)
 
   var served = List<Block>()
   emptied = @claims.remove_inside(@chain.bounds(id))
@@ -242,7 +242,7 @@ spec fn Space.is_live_byte(self, at: Int) -> Bool {
 
 // Whether each block has taken the place of one claim, in order of address, and the other claims
 // are as they were.
-pub spec fn Space.has_handed_over(self, before: Space, served: [Block]) -> Bool {
+pub spec fn Space.has_filled_claims(self, before: Space, served: [Block]) -> Bool {
   (every block in served {
     any stretch: Stretch {
       block.is_at(stretch) and before.has_claim(block.number, stretch)

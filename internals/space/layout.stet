@@ -23,7 +23,7 @@ pub fn Space.layout(self) -> Layout {
   proved require @is_sound()
   claim every block: Block { result.blocks.has(block) == @is_live(block) }
   claim every block: Block { result.has_lasting(block) == @is_lasting(block) }
-  claim result.lasting.widest_gap() == @longest_claimable()
+  claim result.lasting.shut_out_limit() == @shut_out_limit()
 
   Layout {
     blocks: @blocks(),

@@ -5,8 +5,8 @@ pub fn Space.is_lasting(self, block: Block) -> Bool {
   @is_live(block) and @claims.lasting.has(block.stretch())
 }
 
-// Returns the largest size that the lasting blocks don't shut out.
-pub fn Space.longest_claimable(self) -> Size { @claims.lasting.widest_gap() }
+// Returns the largest size that the lasting blocks don't shut out. The claims may leave less.
+pub fn Space.shut_out_limit(self) -> Size { @claims.lasting.shut_out_limit() }
 
 // Makes a block lasting. It mustn't reach into a claim, so call `end_claims_on` first if it might.
 pub fn Space.add_mark(edit self, block: Block) {
@@ -89,7 +89,7 @@ proof fn lasting_blocks_stay(space: Space, before: Space) {
 
 pub proof fn longer_is_shut_out(space: Space, size: Size) {
   require space.is_sound(), size > 0
-  claim space.shuts_out(size) == (size > space.longest_claimable())
+  claim space.shuts_out(size) == (size > space.shut_out_limit())
 
-  lasting.fits_up_to_widest(space.claims.lasting, size)
+  lasting.fits_up_to_the_limit(space.claims.lasting, size)
 }
