@@ -169,11 +169,8 @@ pub fn Allocator.free(edit self, block: Block) -> List<Block> fails NotLive {
     }
   }
 
-  claim if succeeds { @has_served(old self, result, canceled: none) }
+  claim if succeeds { @has_only_served(old self, result) }
   claim if succeeds { @keeps_marks(old self, result, but_for: block) }
-
-  // No new block is placed inside a claimed stretch.
-  claim if succeeds { (old self).claims_were_kept_by(result, canceled: none) }
 
   if not @space.is_live(block) { fail NotLive { number: block.number } }
 
@@ -212,8 +209,7 @@ pub fn Allocator.free(edit self, block: Block) -> List<Block> fails NotLive {
   }
 
   prove claims_agree(@space, @line)
-  prove @has_served(old self, served, canceled: none)
-  prove (old self).claims_were_kept_by(served, canceled: none)
+  prove @has_only_served(old self, served)
   prove @keeps_marks(old self, served, but_for: block)
   @settle(edit served)
   served
@@ -263,11 +259,8 @@ pub fn Allocator.cancel(edit self, number: Int) -> List<Block> fails NotWaiting 
     }
   }
 
-  claim if succeeds { @has_served(old self, result, canceled: number) }
+  claim if succeeds { @has_canceled(old self, [number], result) }
   claim if succeeds { @keeps_marks(old self, result, but_for: none) }
-
-  // No new block is placed inside a claimed stretch.
-  claim if succeeds { (old self).claims_were_kept_by(result, canceled: number) }
 
   // It holds no bytes, and leaves no claim behind.
   claim if succeeds { @has_no_trace_of(number) }
@@ -283,35 +276,16 @@ pub fn Allocator.cancel(edit self, number: Int) -> List<Block> fails NotWaiting 
 // Cancels several waiters at once. Taken one at a time, the end of one's claim could serve the
 // next, or let it claim.
 internal fn Allocator.cancel_all(edit self, numbers: [Int]) -> List<Block> {
-  claim @nobody_fits() and @next_number() == (old self).next_number()
+  claim @nobody_fits()
   claim every block: Block {
     @is_live(block) == (result.has(block) or (old self).is_live(block))
   }
 
+  claim @has_canceled(old self, numbers, result)
   claim @keeps_marks(old self, result, but_for: none)
 
-  // None of them is served, holds bytes or leaves a claim behind.
+  // None of them holds bytes or leaves a claim behind.
   claim every number in numbers { @has_no_trace_of(number) }
-  claim every block in result {
-    (old self).size_wanted(block.number) == block.size and not @is_waiting(block.number)
-  }
-
-  claim every j in 0..result.size {
-    every i in 0..j { result[i].number != result[j].number }
-  }
-
-  claim every number: Int {
-    numbers.has(number) or has_number(result, number) or @keeps_waiting(old self, number)
-  }
-
-  // No new block is placed inside another's claimed stretch.
-  claim every index, block in result {
-    every claimant: Int {
-      if (old self).claim_of(claimant) is some(stretch) and not block.avoids(stretch) {
-        numbers.has(claimant) or any i in 0..index + 1 { result[i].number == claimant }
-      }
-    }
-  }
 
   var served = List<Block>()
   for index, number in numbers {
@@ -468,13 +442,11 @@ fn Allocator.settle(edit self, edit served: List<Block>) {
     @is_live(block) == ((old self).is_live(block) or served[count..].has(block))
   }
 
-  claim @has_served(old self, served[count..], canceled: none)
-    and (old self).claims_were_kept_by(served[count..], canceled: none)
+  claim @has_only_served(old self, served[count..])
   claim @keeps_marks(old self, served[count..], but_for: none)
 
   while not @line.is_empty() {
-    invariant @has_served(old self, served[count..], canceled: none)
-    invariant (old self).claims_were_kept_by(served[count..], canceled: none)
+    invariant @has_only_served(old self, served[count..])
     invariant @keeps_marks(old self, served[count..], but_for: none)
 
     ready = @oldest_ready()
@@ -526,8 +498,7 @@ fn Allocator.serve(edit self, position: Position) -> Block {
     @is_live(block) == ((old self).is_live(block) or block == result)
   }
 
-  claim @has_served(old self, [result], canceled: none)
-    and (old self).claims_were_kept_by([result], canceled: none)
+  claim @has_only_served(old self, [result])
   claim @keeps_marks(old self, [result], but_for: none)
 
   waiter = @line.at(position)
@@ -669,8 +640,7 @@ pub spec fn Allocator.has_resized(self, before: Allocator, block: Block, resized
             or (resized.served.has(other) and before.wants_lasting(other.number))
         }
     })
-    and @has_served(before, resized.served, canceled: none)
-    and before.claims_were_kept_by(resized.served, canceled: none)
+    and @has_only_served(before, resized.served)
 }
 
 // Whether a request is in line just if it was before, for the same size and kind of block.
@@ -719,33 +689,28 @@ pub spec fn Allocator.keeps_waiting(self, before: Allocator, number: Int) -> Boo
     and (before.claim_of(number) is none or @claim_of(number) == before.claim_of(number))
 }
 
-// Whether each block went to a different waiter, has the size that it asked for and took it out of
-// line, and all the other waiters are still there.
-pub spec fn Allocator.has_served(self, before: Allocator, served: [Block], canceled: Int?) -> Bool {
-  @next_number() == before.next_number()
-    and (every block in served {
-      block.number != canceled
-        and before.size_wanted(block.number) == block.size
-        and not @is_waiting(block.number)
-    })
-    and (every j in 0..served.size {
-      every i in 0..j { served[i].number != served[j].number }
-    })
-    and every number: Int {
-      number == canceled or has_number(served, number) or @keeps_waiting(before, number)
-    }
+// Whether the blocks were given to waiters, the other waiters are still there, and no new block was
+// placed inside another's claimed stretch.
+pub spec fn Allocator.has_only_served(self, before: Allocator, served: [Block]) -> Bool {
+  @has_canceled(before, [], served)
 }
 
-// Whether none of the blocks is in a stretch that's claimed here, unless it's that claimant's own,
-// or the claimant was canceled or got an earlier one of them.
-pub spec fn Allocator.claims_were_kept_by(self, served: [Block], canceled: Int?) -> Bool {
-  every index, block in served {
-    every claimant: Int {
-      if @claim_of(claimant) is some(stretch) and not block.avoids(stretch) {
-        claimant == canceled or any i in 0..index + 1 { served[i].number == claimant }
-      }
+// The same, except that the `canceled` requests got nothing, and no longer count as waiters.
+pub spec fn Allocator.has_canceled(
+  self,
+  before: Allocator,
+  canceled: [Int],
+  served: [Block],
+) -> Bool {
+  @next_number() == before.next_number()
+    and @has_given(before, served)
+    and (every block in served { not canceled.has(block.number) })
+    and (every number: Int {
+      canceled.has(number) or has_number(served, number) or @keeps_waiting(before, number)
+    })
+    and every number: Int {
+      canceled.has(number) or before.claim_was_kept_by(number, served)
     }
-  }
 }
 
 // Whether no waiter could have a block that overlaps no live block, and nobody else's claim.
@@ -780,4 +745,20 @@ spec fn Allocator.has_only_claimed(self, before: Allocator) -> Bool {
     and (every block: Block { @is_live(block) == before.is_live(block) })
     and (every block: Block { @has_lasting(block) == before.has_lasting(block) })
     and every number: Int { @keeps_waiting(before, number) }
+}
+
+// These two are the halves of `has_canceled`, for at most one request. No call's claim uses them.
+// They stay because programs that import the package may name them in their own claims.
+
+pub spec fn Allocator.has_served(self, before: Allocator, served: [Block], canceled: Int?) -> Bool {
+  @next_number() == before.next_number()
+    and @has_given(before, served)
+    and (every block in served { block.number != canceled })
+    and every number: Int {
+      number == canceled or has_number(served, number) or @keeps_waiting(before, number)
+    }
+}
+
+pub spec fn Allocator.claims_were_kept_by(self, served: [Block], canceled: Int?) -> Bool {
+  every number: Int { number == canceled or @claim_was_kept_by(number, served) }
 }

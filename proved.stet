@@ -36,3 +36,16 @@ pub proof fn a_request_that_is_shut_out_has_no_claim(heap: Allocator, number: In
 
   claim heap.claim_of(number) is none
 }
+
+// So a program's claims in the two older terms still follow from the allocator's.
+pub proof fn the_older_terms_agree(
+  heap: Allocator,
+  before: Allocator,
+  served: [Block],
+  number: Int,
+) {
+  claim heap.has_only_served(before, served)
+    == (heap.has_served(before, served, none) and before.claims_were_kept_by(served, none))
+  claim heap.has_canceled(before, [number], served)
+    == (heap.has_served(before, served, number) and before.claims_were_kept_by(served, number))
+}
