@@ -174,40 +174,10 @@ pub fn Allocator.free(edit self, block: Block) -> List<Block> fails NotLive {
 
   if not @space.is_live(block) { fail NotLive { number: block.number } }
 
+  // A claimant whose stretch this empties gets exactly that stretch, ahead of any older waiter. So
+  // the space places those blocks itself. `serve` would end the claim, and then look for any room.
   var served = @space.free(block)
-  prove every each in served {
-    @line.wish_of(each.number) is some(wish)
-      and wish.claimed is some(stretch)
-      and each.is_at(stretch)
-  }
-
-  spec freed = @space
-  for index, each in served {
-    invariant every number: Int {
-      @line.wish_of(number)
-        == if has_number(served[..index], number) { none } else { (old @line).wish_of(number) }
-    }
-
-    invariant @line.is_older_than(@last_number + 1)
-    invariant @space.is_sound() and @space.has_claims_of(freed)
-    invariant every other: Block { @space.is_live(other) == freed.is_live(other) }
-    invariant every other: Block {
-      @space.is_lasting(other)
-        == (freed.is_lasting(other)
-          or (served[..index].has(other) and (old self).wants_lasting(other.number)))
-    }
-
-    position = position_of(@line, each.number)
-    if @line.at(position).is_lasting { @space.add_mark(each) }
-    @line.leave(position, was_served: true)
-  }
-
-  prove every other: Block {
-    if @space.is_live(other) {
-      other.number <= @last_number and @line.wish_of(other.number) is none
-    }
-  }
-
+  dismiss_served(edit @line, edit @space, served)
   prove claims_agree(@space, @line)
   prove @has_only_served(old self, served)
   prove @keeps_marks(old self, served, but_for: block)
@@ -493,6 +463,7 @@ inline fn Allocator.try_claim(edit self, ahead_of: Position?) -> Bool {
   true
 }
 
+// Gives a waiter a block in any room that it may use. Its own claim ends first, so that's room too.
 fn Allocator.serve(edit self, position: Position) -> Block {
   claim every block: Block {
     @is_live(block) == ((old self).is_live(block) or block == result)
@@ -507,6 +478,9 @@ fn Allocator.serve(edit self, position: Position) -> Block {
     else panic("only a waiter that fits is served")
 }
 
+// Cuts the block in two and frees the back, so that those bytes reach the waiters as any freed
+// block's do. The back needs a number for that moment. It shares its block's, since a new one would
+// change the next request's.
 fn Allocator.shrink(edit self, block: Block, size: Size) -> Resized {
   proved require @is_live(block) and 0 < size < block.size
   claim result.block.is_resized(block, size) and @has_resized(old self, block, result)
@@ -580,6 +554,24 @@ fn Allocator.dismiss(edit self, position: Position, was_served: Bool) {
 
   if @line.at(position).claimed is some(stretch) { @space.remove_claim(stretch) }
   @line.leave(position, was_served)
+}
+
+// Takes claimants out of line once the space has given them their blocks, and marks those that were
+// asked for as lasting. It isn't a method, since the line and the space disagree until it's done.
+inline fn dismiss_served(edit line: Line, edit space: Space, served: [Block]) {
+  proved require space.is_sound()
+    and every each in served { space.is_live(each) and space.avoids_claims(each) }
+
+  claim has_left(line, old line, served) and has_marked(space, old space, old line, served)
+
+  for index, each in served {
+    invariant has_left(line, old line, served[..index])
+    invariant has_marked(space, old space, old line, served[..index])
+
+    position = position_of(line, each.number)
+    if line.at(position).is_lasting { space.add_mark(each) }
+    line.leave(position, was_served: true)
+  }
 }
 
 fn position_of(line: Line, claimant: Int) -> Position {
@@ -738,6 +730,28 @@ spec fn claims_agree(space: Space, line: Line) -> Bool {
     space.has_claim(number, stretch)
       == (line.wish_of(number) is some(wish) and wish.claimed == stretch)
   }
+}
+
+// Whether these blocks' requests have left the line, and nothing else there has changed.
+spec fn has_left(line: Line, before: Line, served: [Block]) -> Bool {
+  (every number: Int {
+    line.wish_of(number) == if has_number(served, number) { none } else { before.wish_of(number) }
+  })
+    and every number: Int {
+      if before.is_older_than(number) { line.is_older_than(number) }
+    }
+}
+
+// Whether all that has changed is that the blocks that `line` wanted as lasting have been marked.
+spec fn has_marked(space: Space, before: Space, line: Line, served: [Block]) -> Bool {
+  space.is_sound()
+    and space.has_claims_of(before)
+    and (every block: Block { space.is_live(block) == before.is_live(block) })
+    and every block: Block {
+      space.is_lasting(block)
+        == (before.is_lasting(block)
+          or (served.has(block) and line.wish_of(block.number)?.is_lasting == true))
+    }
 }
 
 spec fn Allocator.has_only_claimed(self, before: Allocator) -> Bool {

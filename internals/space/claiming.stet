@@ -228,6 +228,12 @@ pub spec fn Space.has_claims_of(self, other: Space) -> Bool {
   }
 }
 
+pub spec fn Space.avoids_claims(self, block: Block) -> Bool {
+  every number: Int, stretch: Stretch {
+    if @has_claim(number, stretch) { block.avoids(stretch) }
+  }
+}
+
 // How many of the `size` bytes from `start` are in live blocks.
 spec fn Space.live_bytes(self, start: Int, size: Int) -> Int {
   range_list(start, start + size).count(at => @is_live_byte(at))

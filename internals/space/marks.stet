@@ -10,11 +10,7 @@ pub fn Space.shut_out_limit(self) -> Size { @claims.lasting.shut_out_limit() }
 
 // Makes a block lasting. It mustn't reach into a claim, so call `end_claims_on` first if it might.
 pub fn Space.add_mark(edit self, block: Block) {
-  proved require @is_sound() and @is_live(block)
-  proved require every number: Int, stretch: Stretch {
-    if @has_claim(number, stretch) { block.avoids(stretch) }
-  }
-
+  proved require @is_sound() and @is_live(block) and @avoids_claims(block)
   claim @is_sound() and identical(@chain, old @chain) and @has_claims_of(old self)
   claim every other: Block {
     @is_lasting(other) == (other == block or (old self).is_lasting(other))
@@ -49,9 +45,7 @@ inline fn Space.lift_mark(edit self, block: Block) -> ignorable Bool {
   }
 
   // So the mark can go back on the same bytes.
-  claim every number: Int, stretch: Stretch {
-    if result and @has_claim(number, stretch) { block.avoids(stretch) }
-  }
+  claim if result { @avoids_claims(block) }
 
   was_lasting = @claims.lasting.has(block.stretch())
   if was_lasting { @remove_mark(block) }
