@@ -15,6 +15,7 @@ part queues
 
 import tasks { Notify }
 import ./allocator { Allocator, BadSize, Block, NoRoom }
+import ./identity { HeapId }
 import ./internals/deadlines { Deadlines }
 import ./report { Report, Snapshot }
 
@@ -22,8 +23,7 @@ import ./report { Report, Snapshot }
 pub locked port Memory = Heap
 
 pub port type Heap {
-  // Tells this heap from any other, since their numbers overlap.
-  identity: Notify,
+  identity: HeapId,
   allocator: Allocator,
   bytes: List<u8>,
   // The requests that had to wait, until their callers have taken the answer or given up.
@@ -31,8 +31,7 @@ pub port type Heap {
   // When the waits that have a limit run out. A waiter's task may not get to run then, so whatever
   // uses the allocator calls `expire` first.
   deadlines: Deadlines = Deadlines.new(),
-  // Each queue's key is also what its receivers wait on.
-  queues: Map<Notify, Backlog> = Map(),
+  queues: Map<QueueKey, Backlog> = Map(),
 }
   claim @allocator.nobody_fits()
   // A thread has its answer as soon as its request has left the line, and no sooner.
@@ -66,10 +65,10 @@ internal type Answer = pending | served(Block) | canceled | timed_out
 internal type Ticket = served(Block) | waiting(Int, Notify)
 
 // A live block, which is freed when this is dropped, even by a panic.
-pub unique type Lease { heap: Notify, pub readonly block: Block } cleanup release(heap, block)
+pub unique type Lease { heap: HeapId, pub readonly block: Block } cleanup release(heap, block)
 
 // A place in line. Dropping it withdraws the request, and frees its block if it had been served.
-pub unique type Request { heap: Notify, ticket: Ticket } cleanup withdraw(heap, ticket)
+pub unique type Request { heap: HeapId, ticket: Ticket } cleanup withdraw(heap, ticket)
 
 pub type NotServed = timed_out | canceled
 
@@ -95,7 +94,7 @@ pub OutOfBounds is Shown {
 // later request is served, and whenever a block grows.
 pub fn Heap.new(capacity: Size, patience: Size = allocator.default_patience) -> Heap uses tasks {
   Heap {
-    identity: Notify.new(),
+    identity: HeapId.new(),
     allocator: Allocator.new(capacity, patience),
     bytes: List.filled(capacity, u8(0)),
   }
@@ -241,11 +240,11 @@ fn interruption() -> NotServed? {
   if reason is :timed_out { NotServed.timed_out } else { NotServed.canceled }
 }
 
-fn release(heap: Notify, block: Block) {
+fn release(heap: HeapId, block: Block) {
   Memory.release(heap, block) catch _ { wrong_heap() }
 }
 
-fn withdraw(heap: Notify, ticket: Ticket) {
+fn withdraw(heap: HeapId, ticket: Ticket) {
   match ticket {
     :served(block) => release(heap, block)
     :waiting(number, _) => Memory.withdraw(heap, number) catch _ { wrong_heap() }
@@ -259,7 +258,7 @@ fn wrong_heap() -> never {
   panic("a lease, a request or a queue was used under another heap's `with`")
 }
 
-internal fn Heap.request(edit self, size: Int, lasting: Bool) -> (Notify, Ticket) fails BadSize
+internal fn Heap.request(edit self, size: Int, lasting: Bool) -> (HeapId, Ticket) fails BadSize
     uses tasks, Clock {
   claim @has_ended_overdue(old self)
 
@@ -274,7 +273,7 @@ internal fn Heap.request(edit self, size: Int, lasting: Bool) -> (Notify, Ticket
   }
 }
 
-internal fn Heap.begin_wait(edit self, heap: Notify, number: Int, deadline: MonotonicTime?)
+internal fn Heap.begin_wait(edit self, heap: HeapId, number: Int, deadline: MonotonicTime?)
     fails WrongHeap uses tasks, Clock {
   claim fails == (heap != @identity)
   claim if succeeds { @has_ended_overdue(old self) }
@@ -342,7 +341,7 @@ internal fn Heap.cancel(edit self, number: Int) -> Bool uses tasks, Clock {
 }
 
 // This and `release` do nothing the second time, since a cleanup that's interrupted runs again.
-internal fn Heap.withdraw(edit self, heap: Notify, number: Int) fails WrongHeap uses tasks, Clock {
+internal fn Heap.withdraw(edit self, heap: HeapId, number: Int) fails WrongHeap uses tasks, Clock {
   claim fails == (heap != @identity)
   claim if succeeds { not @sleepers.has(number) }
 
@@ -360,7 +359,7 @@ internal fn Heap.withdraw(edit self, heap: Notify, number: Int) fails WrongHeap 
   if @take_answer(number) is :served(block) { @release(heap, block) }
 }
 
-internal fn Heap.release(edit self, heap: Notify, block: Block) fails WrongHeap uses tasks, Clock {
+internal fn Heap.release(edit self, heap: HeapId, block: Block) fails WrongHeap uses tasks, Clock {
   claim fails == (heap != @identity)
   claim if succeeds {
     not @allocator.is_live(block) and @has_ended_overdue(old self)
@@ -389,7 +388,7 @@ internal fn Heap.release(edit self, heap: Notify, block: Block) fails WrongHeap 
   answer_served(edit @sleepers, edit @deadlines, served)
 }
 
-internal fn Heap.resize(edit self, heap: Notify, block: Block, size: Int) -> Block
+internal fn Heap.resize(edit self, heap: HeapId, block: Block, size: Int) -> Block
     fails WrongHeap | BadSize | NoRoom uses tasks, Clock {
   claim (fails WrongHeap) == (heap != @identity)
   claim if heap == @identity { @has_ended_overdue(old self) }
@@ -414,7 +413,7 @@ internal fn Heap.resize(edit self, heap: Notify, block: Block, size: Int) -> Blo
   resized.block
 }
 
-internal fn Heap.set_lasting(edit self, heap: Notify, block: Block, lasting: Bool) fails WrongHeap
+internal fn Heap.set_lasting(edit self, heap: HeapId, block: Block, lasting: Bool) fails WrongHeap
     uses tasks, Clock {
   claim fails == (heap != @identity)
   claim if succeeds {
@@ -429,7 +428,7 @@ internal fn Heap.set_lasting(edit self, heap: Notify, block: Block, lasting: Boo
   answer_served(edit @sleepers, edit @deadlines, served)
 }
 
-internal fn Heap.is_lasting(self, heap: Notify, block: Block) -> Bool fails WrongHeap {
+internal fn Heap.is_lasting(self, heap: HeapId, block: Block) -> Bool fails WrongHeap {
   claim fails == (heap != @identity)
   claim if succeeds { result == @allocator.has_lasting(block) }
 
@@ -437,7 +436,7 @@ internal fn Heap.is_lasting(self, heap: Notify, block: Block) -> Bool fails Wron
   @allocator.is_lasting(block) catch _ { panic("a lease's block is live") }
 }
 
-internal fn Heap.write(edit self, heap: Notify, offset: Size, bytes: [u8]) fails WrongHeap {
+internal fn Heap.write(edit self, heap: HeapId, offset: Size, bytes: [u8]) fails WrongHeap {
   claim fails == (heap != @identity)
   claim if succeeds {
     @bytes == (old @bytes)[..offset] + bytes + (old @bytes)[offset + bytes.size..]
@@ -447,7 +446,7 @@ internal fn Heap.write(edit self, heap: Notify, offset: Size, bytes: [u8]) fails
   @bytes[offset..offset + bytes.size].copy_from(bytes)
 }
 
-internal fn Heap.read(self, heap: Notify, offset: Size, size: Size) -> List<u8> fails WrongHeap {
+internal fn Heap.read(self, heap: HeapId, offset: Size, size: Size) -> List<u8> fails WrongHeap {
   claim fails == (heap != @identity)
   claim if succeeds { result == @bytes[offset..offset + size] }
 
@@ -506,7 +505,7 @@ fn Heap.expire(edit self) {
   answer_served(edit @sleepers, edit @deadlines, served)
 }
 
-fn Heap.check_identity(self, heap: Notify) {
+fn Heap.check_identity(self, heap: HeapId) {
   if heap != @identity { fail WrongHeap {} }
 }
 

@@ -305,7 +305,7 @@ test "every use of a lease or a request is refused under another heap" with Memo
   waiter = request(4)
 
   // These stand for another heap's, which may have the same numbers.
-  heap = Notify.new()
+  heap = HeapId.new()
   misuse = each(Misuse.all)
   expect tasks.isolated(() => match misuse {
     :read => _ = Lease { heap, block: lease.block }.read(0, 4)
@@ -336,7 +336,7 @@ test "every use of a queue is refused under another heap" with Memory = Heap.new
   queue.send(allocate(1))
   lease = allocate(1)
 
-  heap = Notify.new()
+  heap = HeapId.new()
   misuse = each(QueueMisuse.all)
   expect tasks.isolated(() => match misuse {
     :send => Queue { heap, key: queue.key }.send(Lease { heap, block: lease.block })

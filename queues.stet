@@ -4,7 +4,7 @@ part of fairheap
 
 // Any number of tasks and threads can borrow this, to send and to receive. When it's dropped, even
 // by a panic, the blocks still in it are freed.
-pub unique type Queue { heap: Notify, key: Notify } cleanup discard(heap, key)
+pub unique type Queue { heap: HeapId, key: QueueKey } cleanup discard(heap, key)
 
 // The block wasn't sent, and has been freed.
 pub data QueueClosed {}
@@ -23,6 +23,10 @@ pub NotReceived is Shown {
     }
   }
 }
+
+// Tells a queue from the heap's others. Its receivers sleep on `news` until there's a block, or the
+// queue is closed.
+internal type QueueKey { news: Notify }
 
 // What the heap keeps of a queue. The oldest block is first.
 type Backlog { blocks: Deque<Block> = Deque(), is_closed: Bool = false }
@@ -54,7 +58,7 @@ pub fn Queue.receive(self, timeout: Duration = forever) -> Lease? fails NotRecei
   // A cancel only arrives at a wait, and the receivers of a busy queue may never have to.
   _ = tasks.may_wait()
   loop {
-    is_ready = @key.wait_until(
+    is_ready = @key.news.wait_until(
       deadline - Clock.monotonic(),
       () => Memory.has_news(@heap, @key) catch _ { wrong_heap() },
     )
@@ -79,19 +83,19 @@ pub fn Queue.close(self) uses Memory {
   Memory.close_queue(@heap, @key) catch _ { wrong_heap() }
 }
 
-fn discard(heap: Notify, key: Notify) {
+fn discard(heap: HeapId, key: QueueKey) {
   Memory.discard_queue(heap, key) catch _ { wrong_heap() }
 }
 
-internal fn Heap.open_queue(edit self) -> (Notify, Notify) uses tasks {
-  key = Notify.new()
+internal fn Heap.open_queue(edit self) -> (HeapId, QueueKey) uses tasks {
+  key = QueueKey { news: Notify.new() }
   @queues[key] = Backlog {}
   (@identity, key)
 }
 
 // Returns false if the queue is closed.
-internal fn Heap.enqueue(edit self, heap: Notify, key: Notify, block: Block) -> Bool fails WrongHeap
-    uses tasks {
+internal fn Heap.enqueue(edit self, heap: HeapId, key: QueueKey, block: Block) -> Bool
+    fails WrongHeap uses tasks {
   claim fails == (heap != @identity)
   claim if succeeds {
     result == not (old self).is_closed(key)
@@ -106,13 +110,13 @@ internal fn Heap.enqueue(edit self, heap: Notify, key: Notify, block: Block) -> 
   if backlog.is_closed { return false }
 
   // Receivers only sleep on an empty queue. All are woken, since any one of them may give up.
-  if backlog.blocks.is_empty() { key.wake_all() }
+  if backlog.blocks.is_empty() { key.news.wake_all() }
   backlog.blocks.push_back(block)
   true
 }
 
 // Whether there's a block to receive, or the queue has been closed.
-internal fn Heap.has_news(self, heap: Notify, key: Notify) -> Bool fails WrongHeap {
+internal fn Heap.has_news(self, heap: HeapId, key: QueueKey) -> Bool fails WrongHeap {
   claim fails == (heap != @identity)
 
   @check_identity(heap)
@@ -120,7 +124,7 @@ internal fn Heap.has_news(self, heap: Notify, key: Notify) -> Bool fails WrongHe
   backlog.is_closed or not backlog.blocks.is_empty()
 }
 
-internal fn Heap.dequeue(edit self, key: Notify) -> tasks.Next<Block> {
+internal fn Heap.dequeue(edit self, key: QueueKey) -> tasks.Next<Block> {
   claim match result {
     :ok(block) => (old self).queued(key) == [block] + @queued(key)
     :done | :not_yet => (old self).queued(key).is_empty()
@@ -135,7 +139,7 @@ internal fn Heap.dequeue(edit self, key: Notify) -> tasks.Next<Block> {
   if backlog.is_closed { :done } else { :not_yet }
 }
 
-internal fn Heap.close_queue(edit self, heap: Notify, key: Notify) fails WrongHeap uses tasks {
+internal fn Heap.close_queue(edit self, heap: HeapId, key: QueueKey) fails WrongHeap uses tasks {
   claim fails == (heap != @identity)
   claim if succeeds { @is_closed(key) and @queued(key) == (old self).queued(key) }
 
@@ -143,12 +147,12 @@ internal fn Heap.close_queue(edit self, heap: Notify, key: Notify) fails WrongHe
 
   @check_identity(heap)
   @queues[key].is_closed = true
-  key.wake_all()
+  key.news.wake_all()
 }
 
 // This does nothing the second time, since a cleanup that's interrupted runs again. No receiver is
 // left to wake, as each one borrows the queue.
-internal fn Heap.discard_queue(edit self, heap: Notify, key: Notify) fails WrongHeap
+internal fn Heap.discard_queue(edit self, heap: HeapId, key: QueueKey) fails WrongHeap
     uses tasks, Clock {
   claim fails == (heap != @identity)
   claim if succeeds { not @queues.has(key) }
@@ -177,16 +181,16 @@ internal fn Heap.discard_queue(edit self, heap: Notify, key: Notify) fails Wrong
 }
 
 // The blocks in a queue, oldest first.
-spec fn Heap.queued(self, key: Notify) -> [Block] {
+spec fn Heap.queued(self, key: QueueKey) -> [Block] {
   backlog = @queues.get(key) else return []
   backlog.blocks.items()
 }
 
-spec fn Heap.is_closed(self, key: Notify) -> Bool { @queues.get(key)?.is_closed == true }
+spec fn Heap.is_closed(self, key: QueueKey) -> Bool { @queues.get(key)?.is_closed == true }
 
 // Whether the other queues are as they were, and no block has been freed.
-spec fn Heap.changes_only_queue(self, before: Heap, key: Notify) -> Bool {
-  identical(@allocator, before.allocator) and every other: Notify {
+spec fn Heap.changes_only_queue(self, before: Heap, key: QueueKey) -> Bool {
+  identical(@allocator, before.allocator) and every other: QueueKey {
     other == key or identical(@queues.get(other), before.queues.get(other))
   }
 }

@@ -6,7 +6,7 @@
 part space/blocks, space/holes, space/claiming, space/marks, space/resizing, space/layout
 part proofs/space
 
-import tasks { Notify }
+import ../identity { HeapId }
 import ./bins { Bins }
 import ./chain { Chain, Segment, edge, hole_number }
 import ./claims { Claim, Claims, Opening }
@@ -14,8 +14,7 @@ import ./lasting { Lasting }
 import ./stretches { Stretch }
 
 pub type Space {
-  // Tells this heap's blocks from any other's, since their numbers overlap. Nobody waits on it.
-  identity: Notify,
+  identity: HeapId,
   pub readonly capacity: Size,
   pub readonly used: Size = 0,
   chain: Chain,
@@ -35,7 +34,7 @@ pub fn Space.new(capacity: Size) -> Space {
   claim every number: Int, stretch: Stretch { not result.has_claim(number, stretch) }
 
   var space = Space {
-    identity: Notify.new(),
+    identity: HeapId.new(),
     capacity,
     chain: Chain.new(capacity),
     claims: Claims.new(capacity),

@@ -6,7 +6,7 @@ pub type Block {
   pub readonly number: Int,
   pub readonly offset: Size,
   pub readonly size: Size,
-  heap: Notify,
+  heap: HeapId,
   segment: u32,
 }
 
