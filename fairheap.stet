@@ -16,8 +16,8 @@ part queues
 import tasks { Notify }
 import ./allocator { Allocator, BadSize, Block, NoRoom }
 import ./identity { HeapId }
-import ./internals/deadlines { Deadlines }
 import ./report { Report, Snapshot }
+import ./sleepers { Answer, Sleepers }
 
 // Provide this around the call that starts the threads, so that they all share one heap.
 pub locked port Memory = Heap
@@ -26,41 +26,35 @@ pub port type Heap {
   identity: HeapId,
   allocator: Allocator,
   bytes: List<u8>,
-  // The requests that had to wait, until their callers have taken the answer or given up.
-  sleepers: Map<Int, Sleeper> = Map(),
-  // When the waits that have a limit run out. A waiter's task may not get to run then, so whatever
-  // uses the allocator calls `expire` first.
-  deadlines: Deadlines = Deadlines.new(),
+  // A waiter's task may not get to run at its deadline, so whatever uses the allocator calls
+  // `expire` first.
+  sleepers: Sleepers = Sleepers.new(),
   queues: Map<QueueKey, Backlog> = Map(),
 }
   claim @allocator.nobody_fits()
   // A thread has its answer as soon as its request has left the line, and no sooner.
   claim every number: Int {
-    @allocator.is_waiting(number) == (answer_to(@sleepers, number) == :pending)
+    @allocator.is_waiting(number) == @sleepers.is_pending(number)
   }
   // The answer is its own block, or else it holds nothing.
   claim every number: Int {
-    if answer_to(@sleepers, number) is some(answer) {
-      0 < number < @allocator.next_number() and match answer {
-        :pending => true
-        :served(block) => block.number == number
-        :canceled | :timed_out => @allocator.has_no_trace_of(number)
+    if @sleepers.has(number) {
+      0 < number < @allocator.next_number() and match @sleepers.answer_to(number) {
+        none => true
+        some(:served(block)) => block.number == number
+        some(:canceled | :timed_out) => @allocator.has_no_trace_of(number)
+        some(:gave_up) => false  // That one is taken as soon as it's given.
       }
     }
   }
   // Only a request that's in line has a deadline.
   claim every number: Int {
-    @deadlines.of(number) is none or @allocator.is_waiting(number)
+    @sleepers.deadlines.of(number) is none or @allocator.is_waiting(number)
   }
   // It keeps that deadline for as long as it's there.
   claim every method except [begin_wait] {
     every number: Int { @keeps_deadline(old self, number) }
   }
-
-// Each has its own `wake`, so that serving one disturbs no other.
-type Sleeper { wake: Notify, answer: Answer = :pending }
-
-internal type Answer = pending | served(Block) | canceled | timed_out
 
 internal type Ticket = served(Block) | waiting(Int, Notify)
 
@@ -155,7 +149,7 @@ pub fn Request.wait(take self, timeout: Duration = forever) -> Lease fails NotSe
       if tasks.may_wait() { return lease }
       fail interruption() else NotServed.timed_out  // This gives back a block that came too late.
     }
-    :pending => fail interruption() else NotServed.timed_out
+    :gave_up => fail interruption() else NotServed.timed_out
     :canceled => fail NotServed.canceled
     :timed_out => fail NotServed.timed_out
   }
@@ -265,11 +259,7 @@ internal fn Heap.request(edit self, size: Int, lasting: Bool) -> (HeapId, Ticket
   @expire()
   match @allocator.request(size, lasting) {
     :served(block) => (@identity, :served(block))
-    :waiting(number) => {
-      wake = Notify.new()
-      @sleepers[number] = Sleeper { wake }
-      (@identity, :waiting(number, wake))
-    }
+    :waiting(number) => (@identity, :waiting(number, @sleepers.add(number)))
   }
 }
 
@@ -278,27 +268,27 @@ internal fn Heap.begin_wait(edit self, heap: HeapId, number: Int, deadline: Mono
   claim fails == (heap != @identity)
   claim if succeeds { @has_ended_overdue(old self) }
   claim if succeeds and deadline is not none and @allocator.is_waiting(number) {
-    @deadlines.of(number) == deadline
+    @sleepers.deadlines.of(number) == deadline
   }
 
   claim every other: Int { other == number or @keeps_deadline(old self, other) }
 
   @check_identity(heap)
   @expire()
-  if deadline is some(time) and not @is_answered(number) { @deadlines.set(number, time) }
+  if deadline is some(time) { @sleepers.set_deadline(number, time) }
 }
 
-internal fn Heap.is_answered(self, number: Int) -> Bool { @sleepers[number].answer is not :pending }
+internal fn Heap.is_answered(self, number: Int) -> Bool { @sleepers.is_answered(number) }
 
 // Ends a wait. A request that's still pending leaves the line under the same lock, so no cancel or
 // free can answer it once its thread has given up. The caller has to free any block that it gets.
 internal fn Heap.take_answer(edit self, number: Int) -> Answer uses tasks, Clock {
   claim @has_ended_overdue(old self)
 
-  // The answer is the one that it had, unless an expiry has just given it one.
-  claim result == answer_to(old @sleepers, number)
+  // The answer is the one that it had, or else it gives up, unless an expiry has just given it one.
+  claim result == ((old @sleepers).answer_to(number) else Answer.gave_up)
     or ((old @allocator).is_waiting(number)
-      and not (old @deadlines).is_empty()
+      and not (old @sleepers).deadlines.is_empty()
       and result is :timed_out | :served(_))
   claim if result is :served(block) { block.number == number }
   claim every block: Block {
@@ -316,27 +306,25 @@ internal fn Heap.take_answer(edit self, number: Int) -> Answer uses tasks, Clock
   }
 
   @expire()
-  sleeper = @sleepers.swap_remove(number) else panic("an answer is only taken once")
-  if sleeper.answer is :pending {
+  answer = @sleepers.take_answer(number)
+  if answer is :gave_up {
     served = @allocator.cancel(number) catch _ { panic("it's still in line") }
-    @deadlines.remove(number)
-    answer_served(edit @sleepers, edit @deadlines, served)
+    @sleepers.answer_served(served)
   }
 
-  sleeper.answer
+  answer
 }
 
 internal fn Heap.cancel(edit self, number: Int) -> Bool uses tasks, Clock {
   claim @has_ended_overdue(old self)
   claim not @allocator.is_waiting(number)
-  claim result
-    == ((old @allocator).is_waiting(number) and answer_to(@sleepers, number) == :canceled)
-  claim if (old @deadlines).is_empty() { result == (old @allocator).is_waiting(number) }
+  claim result == ((old @allocator).is_waiting(number) and @sleepers.answer_to(number) == :canceled)
+  claim if (old @sleepers).deadlines.is_empty() { result == (old @allocator).is_waiting(number) }
 
   @expire()
   served = @allocator.cancel(number) catch _ { return false }
-  give_answer(edit @sleepers, edit @deadlines, number, :canceled)
-  answer_served(edit @sleepers, edit @deadlines, served)
+  @sleepers.answer(number, :canceled)
+  @sleepers.answer_served(served)
   true
 }
 
@@ -346,8 +334,8 @@ internal fn Heap.withdraw(edit self, heap: HeapId, number: Int) fails WrongHeap 
   claim if succeeds { not @sleepers.has(number) }
 
   // Whatever the request had come to, it gives it all back.
-  claim if succeeds and answer_to(old @sleepers, number) is some(answer) {
-    if answer is :served(block) {
+  claim if succeeds and (old @sleepers).has(number) {
+    if (old @sleepers).answer_to(number) is some(:served(block)) {
       not @allocator.is_live(block)
     } else {
       @allocator.has_no_trace_of(number)
@@ -385,7 +373,7 @@ internal fn Heap.release(edit self, heap: HeapId, block: Block) fails WrongHeap 
   @check_identity(heap)
   @expire()
   served = @allocator.free(block) catch allocator.NotLive(_) { return }
-  answer_served(edit @sleepers, edit @deadlines, served)
+  @sleepers.answer_served(served)
 }
 
 internal fn Heap.resize(edit self, heap: HeapId, block: Block, size: Int) -> Block
@@ -409,7 +397,7 @@ internal fn Heap.resize(edit self, heap: HeapId, block: Block, size: Int) -> Blo
     panic("a lease's block is live")
   }
 
-  answer_served(edit @sleepers, edit @deadlines, resized.served)
+  @sleepers.answer_served(resized.served)
   resized.block
 }
 
@@ -425,7 +413,7 @@ internal fn Heap.set_lasting(edit self, heap: HeapId, block: Block, lasting: Boo
   @check_identity(heap)
   @expire()
   served = @allocator.set_lasting(block, lasting) catch _ { panic("a lease's block is live") }
-  answer_served(edit @sleepers, edit @deadlines, served)
+  @sleepers.answer_served(served)
 }
 
 internal fn Heap.is_lasting(self, heap: HeapId, block: Block) -> Bool fails WrongHeap {
@@ -464,9 +452,9 @@ internal fn Heap.snapshot(edit self) -> Snapshot uses tasks, Clock {
 
 // This doesn't edit the heap, so it can run beside reads and other reports.
 internal fn Heap.snapshot_if_untimed(self) -> Snapshot? {
-  claim (result is not none) == @deadlines.is_empty()
+  claim (result is not none) == @sleepers.deadlines.is_empty()
 
-  if @deadlines.is_empty() { @allocator.snapshot() } else { none }
+  if @sleepers.deadlines.is_empty() { @allocator.snapshot() } else { none }
 }
 
 // Ends the requests whose time has run out, and serves those that they held up.
@@ -476,12 +464,14 @@ fn Heap.expire(edit self) {
   // A waiter is timed out just if it's overdue. Any other stays in line, or is served.
   claim every number: Int {
     if (old @allocator).is_waiting(number) {
-      answer_to(@sleepers, number) is some(answer)
-        and answer is not :canceled
-        and (answer is :timed_out)
-          == any Clock.monotonic() returned now { (old @deadlines).is_overdue(number, now) }
+      @sleepers.has(number)
+        and @sleepers.answer_to(number) != :canceled
+        and (@sleepers.answer_to(number) == :timed_out)
+          == any Clock.monotonic() returned now {
+            (old @sleepers).deadlines.is_overdue(number, now)
+          }
     } else {
-      answer_to(@sleepers, number) == answer_to(old @sleepers, number)
+      @sleepers.keeps_answer(old @sleepers, number)
     }
   }
 
@@ -491,96 +481,35 @@ fn Heap.expire(edit self) {
       @allocator.is_live(block)
     } else if @allocator.is_live(block) {
       (old @allocator).is_waiting(block.number)
-        and answer_to(@sleepers, block.number) == :served(block)
+        and @sleepers.answer_to(block.number) == :served(block)
     }
   }
 
-  if @deadlines.is_empty() { return }
+  if @sleepers.deadlines.is_empty() { return }
 
   // The clock is read under the lock, so that a call that had to wait for the lock isn't behind.
-  overdue = @deadlines.take_overdue(Clock.monotonic())
+  overdue = @sleepers.answer_overdue(Clock.monotonic())
   if overdue.is_empty() { return }
   served = @allocator.cancel_all(overdue)
-  time_out(edit @sleepers, overdue)
-  answer_served(edit @sleepers, edit @deadlines, served)
+  @sleepers.answer_served(served)
 }
 
 fn Heap.check_identity(self, heap: HeapId) {
   if heap != @identity { fail WrongHeap {} }
 }
 
-// A block is placed before its thread wakes, so the thread never wakes to find the room gone.
-fn answer_served(edit sleepers: Map<Int, Sleeper>, edit deadlines: Deadlines, served: [Block]) {
-  claim has_answered(sleepers, old sleepers, served)
-  claim every number: Int {
-    deadlines.of(number)
-      == if any block in served { block.number == number } {
-        none
-      } else {
-        (old deadlines).of(number)
-      }
-  }
-
-  for block in served {
-    give_answer(edit sleepers, edit deadlines, block.number, :served(block))
-  }
-}
-
-// These aren't woken, since their own timers do that.
-fn time_out(edit sleepers: Map<Int, Sleeper>, overdue: [Int]) {
-  claim every number: Int {
-    answer_to(sleepers, number)
-      == if overdue.has(number) { Answer.timed_out } else { answer_to(old sleepers, number) }
-  }
-
-  for number in overdue { sleepers[number].answer = :timed_out }
-}
-
-fn give_answer(
-  edit sleepers: Map<Int, Sleeper>,
-  edit deadlines: Deadlines,
-  number: Int,
-  answer: Answer,
-) {
-  deadlines.remove(number)
-  edit sleeper = sleepers[number]
-  sleeper.answer = answer
-  sleeper.wake.wake_all()
-}
-
 // Whether this call has left no trace of the requests that were overdue when it read the clock. It
 // has to read it if any waiter had a deadline.
 spec fn Heap.has_ended_overdue(self, before: Heap) -> Bool {
-  before.deadlines.is_empty()
+  before.sleepers.deadlines.is_empty()
     or any Clock.monotonic() returned now {
       every number: Int {
-        if before.deadlines.is_overdue(number, now) { @allocator.has_no_trace_of(number) }
+        if before.sleepers.deadlines.is_overdue(number, now) { @allocator.has_no_trace_of(number) }
       }
     }
 }
 
 spec fn Heap.keeps_deadline(self, before: Heap, number: Int) -> Bool {
-  not @allocator.is_waiting(number) or @deadlines.of(number) == before.deadlines.of(number)
-}
-
-spec fn answer_to(sleepers: Map<Int, Sleeper>, number: Int) -> Answer? {
-  sleepers.get(number)?.answer
-}
-
-// Whether each request that has a block in `served` has been told so, and no other answer changed.
-spec fn has_answered(
-  sleepers: Map<Int, Sleeper>,
-  before: Map<Int, Sleeper>,
-  served: [Block],
-) -> Bool {
-  every number: Int {
-    if any block in served { block.number == number } {
-      before.has(number)
-        and answer_to(sleepers, number) is some(:served(block))
-        and block.number == number
-        and served.has(block)
-    } else {
-      answer_to(sleepers, number) == answer_to(before, number)
-    }
-  }
+  not @allocator.is_waiting(number)
+    or @sleepers.deadlines.of(number) == before.sleepers.deadlines.of(number)
 }

@@ -35,20 +35,15 @@ pub fn Deadlines.remove(edit self, number: Int) {
   if @by_number.swap_remove(number) is some(deadline) { _ = @by_time.remove((deadline, number)) }
 }
 
-// Removes the deadlines up to and including `now`, and returns whose they were.
-pub fn Deadlines.take_overdue(edit self, now: MonotonicTime) -> List<Int> {
-  claim every number: Int { result.has(number) == (old self).is_overdue(number, now) }
+// Returns whose deadline is the earliest, if that's at or before `now`.
+pub fn Deadlines.first_overdue(self, now: MonotonicTime) -> Int? {
+  claim if result is some(number) { @is_overdue(number, now) }
   claim every number: Int {
-    @of(number) == if result.has(number) { none } else { (old self).of(number) }
+    if @is_overdue(number, now) { result is not none }
   }
 
-  var overdue = List<Int>()
-  while @by_time.first()?.key is some((deadline, number)) and deadline <= now {
-    overdue.push(number)
-    @remove(number)
-  }
-
-  overdue
+  (deadline, number) = try @by_time.first()?.key
+  if deadline <= now { number } else { none }
 }
 
 pub spec fn Deadlines.of(self, number: Int) -> MonotonicTime? { @by_number.get(number) }
