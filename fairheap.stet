@@ -128,6 +128,17 @@ pub fn Request.number(self) -> Int {
 // Waits for the block, as `allocate` does.
 pub fn Request.wait(take self, timeout: Duration = forever) -> Lease fails NotServed
     uses Memory, tasks, Clock {
+  // A cancel only arrives at a wait, and a worker that keeps finding room never has to. So
+  // `may_wait` listens for one. If other tasks ran any sooner, they could put off the request's
+  // place in line or its deadline.
+  if @into_lease(timeout) is some(lease) and tasks.may_wait() { return lease }
+
+  // The task gave up, or its block came too late and has been given back.
+  fail interruption() else NotServed.timed_out
+}
+
+// Sleeps until the request has its answer, or returns none if this task gives up first.
+inline fn Request.into_lease(take self, timeout: Duration) -> Lease? fails NotServed {
   heap = @heap
   answer: Answer = match @ticket {
     :served(block) => :served(block)
@@ -141,17 +152,10 @@ pub fn Request.wait(take self, timeout: Duration = forever) -> Lease fails NotSe
   // Nothing may wait between here and the lease, or a stop could leave the block with no owner.
   @cancel_cleanup()
   match answer {
-    :served(block) => {
-      lease = Lease { heap, block }
-
-      // A cancel only arrives at a wait, and a worker that keeps finding room never has to. If
-      // other tasks ran any sooner, they could put off the request's place in line or its deadline.
-      if tasks.may_wait() { return lease }
-      fail interruption() else NotServed.timed_out  // This gives back a block that came too late.
-    }
-    :gave_up => fail interruption() else NotServed.timed_out
+    :served(block) => Lease { heap, block }
     :canceled => fail NotServed.canceled
     :timed_out => fail NotServed.timed_out
+    :gave_up => none
   }
 }
 
