@@ -177,8 +177,16 @@ pub fn Allocator.free(edit self, block: Block) -> List<Block> fails NotLive {
   // A claimant whose stretch this empties gets exactly that stretch, ahead of any older waiter. So
   // the space places those blocks itself. `serve` would end the claim, and then look for any room.
   var served = @space.free(block)
+  prove every each in served {
+    @line.wish_of(each.number) is some(wish)
+      and wish.claimed is some(stretch)
+      and each.is_at(stretch)
+  }
+
   dismiss_served(edit @line, edit @space, served)
   prove claims_agree(@space, @line)
+  prove @has_given(old self, served)
+  prove every number: Int { (old self).claim_was_kept_by(number, served) }
   prove @has_only_served(old self, served)
   prove @keeps_marks(old self, served, but_for: block)
   @settle(edit served)
@@ -416,6 +424,12 @@ fn Allocator.settle(edit self, edit served: List<Block>) {
   claim @keeps_marks(old self, served[count..], but_for: none)
 
   while not @line.is_empty() {
+    invariant @has_given(old self, served[count..])
+    invariant every number: Int { (old self).claim_was_kept_by(number, served[count..]) }
+    invariant every number: Int {
+      has_number(served[count..], number) or @keeps_waiting(old self, number)
+    }
+
     invariant @has_only_served(old self, served[count..])
     invariant @keeps_marks(old self, served[count..], but_for: none)
 

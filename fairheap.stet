@@ -329,6 +329,7 @@ internal fn Heap.cancel(edit self, number: Int) -> Bool uses tasks, Clock {
   served = @allocator.cancel(number) catch _ { return false }
   @sleepers.answer(number, :canceled)
   @sleepers.answer_served(served)
+  prove every each: Int { @allocator.is_waiting(each) == @sleepers.is_pending(each) }
   true
 }
 
