@@ -184,11 +184,14 @@ pub fn Allocator.free(edit self, block: Block) -> List<Block> fails NotLive {
   }
 
   dismiss_served(edit @line, edit @space, served)
-  prove claims_agree(@space, @line)
-  prove @has_given(old self, served)
-  prove every number: Int { (old self).claim_was_kept_by(number, served) }
-  prove @has_only_served(old self, served)
-  prove @keeps_marks(old self, served, but_for: block)
+  proof {
+    prove claims_agree(@space, @line)
+    prove @has_given(old self, served)
+    prove every number: Int { (old self).claim_was_kept_by(number, served) }
+    prove @has_only_served(old self, served)
+    prove @keeps_marks(old self, served, but_for: block)
+  }
+
   @settle(edit served)
   served
 }
@@ -424,6 +427,7 @@ fn Allocator.settle(edit self, edit served: List<Block>) {
   claim @keeps_marks(old self, served[count..], but_for: none)
 
   while not @line.is_empty() {
+    // The prover only finds `has_only_served` here if it's given the parts first.
     invariant @has_given(old self, served[count..])
     invariant every number: Int { (old self).claim_was_kept_by(number, served[count..]) }
     invariant every number: Int {
@@ -509,6 +513,8 @@ fn Allocator.shrink(edit self, block: Block, size: Size) -> Resized {
     if @space.may_use(number, room) { prove kept.avoids(room) and rest.avoids(room) }
   }
 
+  // So nobody fits yet. An importer has to find this proof again, and this step shortens the
+  // search.
   prove if (old self).nobody_fits() { @nobody_fits() }
   served = @free(rest) catch _ { panic("the rest is live") }
   Resized { block: kept, served }

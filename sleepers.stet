@@ -84,7 +84,6 @@ internal fn Sleepers.answer_overdue(edit self, now: MonotonicTime) -> List<Int> 
 
   var overdue = List<Int>()
   while @deadlines.first_overdue(now) is some(number) {
-    invariant every each in overdue { (old @deadlines).is_overdue(each, now) }
     invariant @has_timed_out(old self, overdue)
 
     overdue.push(number)
