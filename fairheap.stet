@@ -493,9 +493,9 @@ fn Heap.expire(edit self) {
   if @sleepers.deadlines.is_empty() { return }
 
   // The clock is read under the lock, so that a call that had to wait for the lock isn't behind.
-  overdue = @sleepers.answer_overdue(Clock.monotonic())
-  if overdue.is_empty() { return }
-  served = @allocator.cancel_all(overdue)
+  now = Clock.monotonic()
+  if @sleepers.deadlines.first_overdue(now) is none { return }
+  served = @allocator.cancel_all(@sleepers.answer_overdue(now))
   @sleepers.answer_served(served)
 }
 
