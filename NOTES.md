@@ -21,7 +21,6 @@ None.
 12. Placing, marking, resizing or freeing a lasting block takes no time in proportion to the other lasting blocks, unless the call makes a claim.
 
 ## Other rules
-- A request is overtaken each time that a later one gets a block while it waits, and each time that a block grows. With a patience of 0, it claims as soon as it has to wait.
 - The oldest waiter that has no claim and isn't shut out claims next. If the other claims, alone or with the lasting blocks, leave it no stretch that's long enough, it waits for one of them to end, and nobody behind it claims first, even if there's room for a shorter stretch. Otherwise small claims could starve it as small blocks did.
 - A request that loses its claim to a mark, or is no longer shut out, may have to wait behind younger claims, which stay where they are.
 - A stretch is exactly as long as its request. Of a block that crosses its edge, only the bytes inside count as its live bytes, but the claimant waits for the whole block.
@@ -29,7 +28,6 @@ None.
 - Freed room goes first to the claimants whose stretches it empties, and then to the oldest waiter that fits. The bytes that a shrink cuts off are freed in the same way, so a waiter that they serve overtakes the older ones.
 - A block can't grow into a claim even if the claimant is already waiting on it. It may still grow past the claim's end, if it adds no claimed byte.
 - A resize of a block that isn't live is refused for that, whatever size it asks for.
-- A request for less than a byte, or for more than the whole heap, is refused at once.
 - A request gets its block or its place in line before any other task runs. The others on its core may then run before it returns, even if there was room, and they see that block as live.
 - A request is served when its block is placed, even if its thread hasn't woken yet. From then on a lasting block is lasting, and `cancel` has no effect. But a task that's canceled or past its own deadline gives such a block back, and fails.
 - A call ends all the overdue requests together, and serves those that they held up, before it does its own work. A mark or a resize does so even if it leaves its block as it was, and those that it serves may take the bytes that the block would have grown into.
@@ -38,4 +36,3 @@ None.
 - A printed report writes every number without commas.
 - A task that's canceled or past its deadline can still send, but it receives nothing, even if a block is there or the queue has ended.
 - Closing a queue again does nothing. Which of several waiting receivers gets a block isn't specified.
-- A new block isn't cleared. It holds zeros, or what an earlier block left there.

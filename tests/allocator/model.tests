@@ -1,6 +1,6 @@
-// A plain heap with an owner for each byte, written from the rules in NOTES.md. It decides who is
-// served and who claims, and when. The rules leave some choice of where, so it takes each place
-// from the real allocator and checks it.
+// A plain heap with an owner for each byte, written from the rules in NOTES.md and README.md. It
+// decides who is served and who claims, and when. The rules leave some choice of where, so it takes
+// each place from the real allocator and checks it.
 import random
 import /allocator { Allocator, Block, NoRoom, NotLive, NotWaiting }
 import /internals/stretches { Stretch }
